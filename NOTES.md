@@ -1,0 +1,22 @@
+# Notes
+
+## Open questions about the spec
+- **Should survivors fail the run?** The spec says to pass along the suite's exit status, so they
+  don't. They only show in the report.
+- **Is a process that was handed the marker a target, if it isn't a descendant?** It is if it
+  started during the run, as when the suite has a job server start a helper with the suite's
+  environment. A process that was already running before the suite started never is.
+
+## Rules that must always hold
+1. Nothing is swept unless its environment has this run's exact marker. A neighboring run's
+   processes are safe, and so is one that only mentions the marker.
+2. A signal never reaches a stranger who got a straggler's process number. Identity and marker are
+   checked again just before every signal.
+3. No marked process is left running unless the report says so, even if it detached, ignored the
+   request to exit or was spawned during the sweep. That goes for an interrupted run too.
+4. A straggler gets its grace period to clean up before it's killed, unless stragglers keep being
+   replaced.
+5. The report names each straggler, never calls a running one stopped, and always says that a
+   process that wiped its environment can slip past.
+6. The suite's exit status is passed along, whatever the sweep finds.
+7. The sweep always ends, even if something can't be killed.
