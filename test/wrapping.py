@@ -1,0 +1,56 @@
+#!/usr/bin/env python3
+"""The suite runs as it would without the sweeper, and its exit status is passed along."""
+import os
+import subprocess
+from pathlib import Path
+
+from harness import PROGRAM, case, sweep
+
+
+@case
+def exit_status_is_passed_along():
+    for code in [0, 1, 2, 42, 255]:
+        assert sweep("sh", "-c", f"exit {code}").returncode == code
+    assert sweep("sh", "-c", "kill -KILL $$").returncode == 137
+
+
+@case
+def streams_are_the_suites_own():
+    result = sweep("sh", "-c", "cat; echo warning >&2", input="a\nb\n")
+    assert result.stdout == "a\nb\n" and result.stderr.startswith("warning\n"), result
+
+
+@case
+def arguments_arrive_unchanged():
+    words = [b"", b"a b", b"--help", b"--", b"-x", b"\xff\n"]
+    command = [PROGRAM, "--", "printf", "%s|", *words]
+    output = subprocess.run(command, capture_output=True).stdout
+    assert output == b"".join(word + b"|" for word in words), output
+
+
+@case
+def variables_and_descriptors_are_inherited():
+    variables = dict(os.environ, COLOR="red", STET_EXAMPLE="blue")
+    with open("log", "w") as log:
+        script = f'echo "$COLOR $STET_EXAMPLE" >&{log.fileno()}'
+        sweep("sh", "-c", script, env=variables, pass_fds=[log.fileno()])
+    assert Path("log").read_text() == "red blue\n"
+
+
+@case
+def signals_are_neither_blocked_nor_ignored():
+    command = ["grep", "-E", "^Sig(Blk|Ign)", "/proc/self/status"]
+    assert sweep(*command).stdout == subprocess.check_output(command, text=True)
+
+
+@case
+def a_command_that_cannot_start():
+    Path("notes").write_text("words")
+    for arguments, code, message in [
+        (["no-such-suite"], 127, "command not found"),
+        (["./notes"], 126, "permission denied"),
+        ([], 125, "COMMAND"),
+        (["--nonsense", "true"], 125, "unknown option"),
+    ]:
+        result = sweep(*arguments)
+        assert result.returncode == code and message in result.stderr, result
