@@ -1,6 +1,7 @@
 import cli
 import io
 import system
+import ./marker { Marker }
 import ./suite { Suite }
 
 // Runs a test suite, then stops the background processes that it left behind.
@@ -17,8 +18,9 @@ fn main() -> u8 {
     return own_failure
   }
 
+  marker = Marker.new(Random.bytes(16))
   program = options.program.text()
-  suite = Suite.start(program, options.arguments.texts()) catch e {
+  suite = Suite.start(program, options.arguments.texts(), marker) catch e {
     return io.report(e.exit_code, "sweep: {program}: {system.unquoted_line(e.message)}")
   }
 

@@ -1,6 +1,7 @@
 // The wrapped command: starting it, waiting for it and passing along how it ended.
 import exec
 import system
+import ./marker { Marker }
 
 pub type Suite { child: exec.Child }
 pub type Ending = exited(u8) | killed(SignalNumber)
@@ -15,13 +16,14 @@ pub table StartError | exit_code: u8 | message: Str {
 }
 
 // Starts the command as a shell would, with this program's streams, descriptors and process group.
-pub fn Suite.start(program: Str, arguments: [Text]) -> Suite {
+pub fn Suite.start(program: Str, arguments: [Text], run_marker: Marker) -> Suite {
   options = exec.Start {
     input: :inherit,
     output: :inherit,
     error: :inherit,
     group: :inherit,
     passes_inherited_fds: true,
+    env: [exec.Variable { name: system.any_setting(run_marker.name), value: marker.value }],
     settings: withheld_variables(),
   }
 

@@ -1,6 +1,7 @@
 #!/usr/bin/env python3
 """The suite runs as it would without the sweeper, and its exit status is passed along."""
 import os
+import re
 import subprocess
 from pathlib import Path
 
@@ -35,6 +36,15 @@ def variables_and_descriptors_are_inherited():
         script = f'echo "$COLOR $STET_EXAMPLE" >&{log.fileno()}'
         sweep("sh", "-c", script, env=variables, pass_fds=[log.fileno()])
     assert Path("log").read_text() == "red blue\n"
+
+
+@case
+def each_run_adds_a_marker_of_its_own():
+    def markers(*command):
+        return set(re.findall(r"^SWEEP_RUN_[0-9a-f]{32}=1$", sweep(*command).stdout, re.M))
+
+    first, second, nested = markers("env"), markers("env"), markers(PROGRAM, "env")
+    assert len(first - second) == 1 and len(nested - first) == 2, (first, second, nested)
 
 
 @case
