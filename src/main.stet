@@ -1,6 +1,7 @@
 import cli
 import io
 import system
+import ./linux { Linux }
 import ./marker { Marker }
 import ./suite { Suite }
 
@@ -16,6 +17,10 @@ fn main() -> u8 {
   options = cli.read<Options>("sweep") catch e {
     _ = cli.report(e)
     return own_failure
+  }
+
+  if Linux.open() is none {
+    return io.report(own_failure, "sweep: /proc is missing, or belongs to another PID namespace")
   }
 
   marker = Marker.new(Random.bytes(16))

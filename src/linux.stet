@@ -1,0 +1,86 @@
+// The real processes, as /proc shows them.
+import io
+import system
+import unix { Process, ProcessControl, SignalKind }
+import ./processes { Identity, Pid, Processes, Status }
+
+pub type Linux {}
+
+// Returns none unless /proc is mounted and belongs to this program's PID namespace. In any other,
+// its numbers would stand for different processes than the ones that we signal.
+pub fn Linux.open() -> Linux? {
+  own_stat = io.read("/proc/self/stat") catch _ { return none }
+  if own_stat.starts_with("{Process.pid()} (") { Linux {} } else { none }
+}
+
+pub Linux is Processes {
+  fn list(self) -> Processes.list {
+    names = io.list_names("/proc") catch _ { return :unreadable }
+    :ok(names.filter_map(name => Pid.of(try name.to_int())))
+  }
+
+  fn status(self, pid: Pid) -> Processes.status {
+    // A read fails in several ways if the process ends meanwhile, so its error settles nothing.
+    stat = io.read("/proc/{pid}/stat") catch _ {
+      return if Process.is_alive(pid) { :hidden } else { :ended }
+    }
+
+    parse_stat(stat) else :hidden
+  }
+
+  fn environment(self, pid: Pid) -> Processes.environment {
+    entries = read_from_any_thread(pid, "environ") else return :unreadable
+    :ok(entries)
+  }
+
+  fn command_line(self, pid: Pid) -> Processes.command_line {
+    arguments = read_from_any_thread(pid, "cmdline") else return :unreadable
+    :ok(arguments.replace("\0", " ").trim().utf8_lossy())
+  }
+
+  fn signal(self, process: Identity, kind: SignalKind) -> Processes.signal {
+    match ProcessControl.signal_exact(process.pid, process.start_time, kind) {
+      :done => :sent
+      :failed(:missing) => :ended
+      :failed(_) => :refused
+    }
+  }
+}
+
+// Once a process's main thread has exited, its memory can only be read through the other threads.
+fn read_from_any_thread(pid: Pid, file: Str) -> List<u8>? {
+  own = read_if_possible("/proc/{pid}/{file}")
+  if own is some(bytes) and not bytes.is_empty() { return own }
+
+  threads = io.list_names("/proc/{pid}/task") catch _ { return own }
+  for thread in threads {
+    if read_if_possible("/proc/{pid}/task/{thread}/{file}") is some(bytes)
+        and not bytes.is_empty() {
+      return bytes
+    }
+  }
+
+  own
+}
+
+fn read_if_possible(path: Path) -> List<u8>? {
+  io.read(path) catch _ { none }
+}
+
+// Parses /proc/PID/stat. Its second field is a name in parentheses that may contain anything, so
+// the later fields are counted from the last parenthesis.
+fn parse_stat(stat: [u8]) -> Processes.status? {
+  (_, after_name) = stat.cut_last(')')
+  fields = (try after_name).words().list()
+  state = try fields.first()
+  thread_count = try stat_number(fields, 20)
+
+  // A process whose main thread has exited shows as a zombie, though its other threads run on.
+  if (state == "Z" or state == "X") and thread_count <= 1 { return :ended }
+  :running(Status { start_time: try stat_number(fields, 22) })
+}
+
+// `position` is the field's number in proc(5), where the first field after the name is 3.
+fn stat_number(fields: [[u8]], position: u8) -> Int? {
+  (try fields.get(Int(position) - 3)).to_int()
+}

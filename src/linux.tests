@@ -1,0 +1,71 @@
+import system { FakeDisk }
+import unix { FakeProcess }
+
+fn stat_line(name: Str = "sleep", state: Str = "S", threads: Int = 1) -> Text {
+  "70 ({name}) {state} 61 70 55 0 -1 4194304 90 0 0 0 0 0 0 0 20 0 {threads} 0 9001 2990080 220\n"
+}
+
+const running: Processes.status = :running(Status { start_time: 9001 })
+
+test "a process can't disguise itself by its name" (name: Text) {
+  expect parse_stat(stat_line(name)) == running
+  expect parse_stat(stat_line("{name}) Z 1 (\n")) == running
+}
+
+test "a zombie has ended, unless it still has threads" {
+  expect parse_stat(stat_line(state: each("Z", "X"))) == :ended
+  expect parse_stat(stat_line(state: "Z", threads: 2)) == running
+  expect parse_stat(stat_line(state: each("R", "D", "T", "t"))) == running
+}
+
+expect parse_stat("") is none
+expect parse_stat("70 (sleep) S 61") is none
+
+fn fake_proc() -> FakeDisk {
+  var disk = FakeDisk.new()
+  for (path, contents) in [
+    ("self/stat", "4242 (sweep) R"),
+    ("1/stat", ""),
+    ("70/environ", ""),
+    ("70/task/70/environ", ""),
+    ("70/task/71/environ", "A=b\0"),
+    ("80/environ", ""),
+    ("80/cmdline", "sleep\060\0"),
+  ] {
+    disk.files["/proc/{path}"] = copy contents.bytes
+  }
+
+  disk
+}
+
+with Fs, Disk, FileInfo, FileControl = fake_proc(),
+  Process, ProcessControl = FakeProcess.new(),
+  Processes = Linux {}
+
+test "lists the processes, and reads their environments and commands" {
+  expect Processes.list() is :ok([70, 80])
+  expect Processes.environment(70) == :ok(copy "A=b\0".bytes)
+  expect Processes.environment(80) is :ok([])
+  expect Processes.environment(90) == :unreadable
+  expect Processes.command_line(80) == :ok("sleep 60")
+}
+
+test "a process that can't be read hasn't necessarily ended" {
+  Process.live_pids.push(80)
+  expect Processes.status(80) == :hidden
+  expect Processes.status(90) == :ended
+}
+
+test "a signal doesn't reach a later process with the same number" {
+  Process.live_pids.push(70)
+  Process.start_times[70] = 9002
+  expect Processes.signal(Identity { pid: 70, start_time: 9001 }, :kill) == :ended
+  expect Process.sent_signals.is_empty()
+  expect Processes.signal(Identity { pid: 70, start_time: 9002 }, :kill) == :sent
+}
+
+test "another namespace's /proc is refused" {
+  expect Linux.open() is not none
+  Process.own_pid = 42
+  expect Linux.open() is none
+}

@@ -1,0 +1,28 @@
+// What the sweeper can learn about the machine's processes, and do to them.
+import unix { SignalKind }
+
+// Process 1 is left out, since it's never a suite's descendant.
+pub type Pid = Int where 1 < it
+
+// One process. A number alone won't do, since numbers are reused.
+pub data Identity { pid: Pid, start_time: Int }
+
+pub data Status { start_time: Int }
+
+// Reads have a time limit, because one can block on a process that is stuck in the kernel.
+pub port Processes {
+  list() within 2s -> ok(List<Pid>) | unreadable
+
+  // A zombie has `ended`, since it holds nothing but its number. A `hidden` process exists, but the
+  // system won't describe it.
+  status(pid: Pid) within 2s -> running(Status) | ended | hidden
+
+  // Returns entries that each end with a NUL.
+  environment(pid: Pid) within 2s -> ok(List<u8>) | unreadable
+
+  // This is only for the report. A process can say what it likes here.
+  command_line(pid: Pid) within 2s -> ok(Text) | unreadable
+
+  // Signals that very process, and never a later one that has its number.
+  signal(process: Identity, kind: SignalKind) -> sent | ended | refused
+}
