@@ -1,0 +1,116 @@
+// A machine whose processes follow simple scripts, in simulated time.
+import unix { SignalKind }
+import ./marker { Marker }
+import ./processes { Identity, Pid, Processes, Status }
+
+pub fn our_marker() -> Marker { Marker.new([0xaa]) }
+
+pub table Environment | entries: Str {
+  ours                | "HOME=/root\0SWEEP_RUN_aa=1\0"
+  nested              | "SWEEP_RUN_aa=1\0SWEEP_RUN_bb=1\0"
+  neighbors           | "SWEEP_RUN_bb=1\0"
+  mentions            | "NOTE=SWEEP_RUN_aa=1\0"
+  wiped               | ""
+  unreadable          | ""
+}
+
+// What a process does about SIGTERM. Unless it's said otherwise, SIGKILL ends it.
+pub type Temper =
+  | exits
+  | cleans_up_for_a_second
+  | ignores_it
+  | cannot_be_killed
+  | cannot_be_signaled
+  | wipes_its_environment
+  | leaves_a_child
+  | is_replaced_forever
+  | leaves_its_number_to_a_stranger
+
+pub data Script {
+  environment: Environment = :ours,
+  temper: Temper = :exits,
+  is_paused: Bool = false,
+}
+
+pub data FakeProcess {
+  identity: Identity,
+  script: Script,
+  ends_at: MonotonicTime? = none,
+  signals: List<(SignalKind, MonotonicTime)> = [],
+}
+
+pub fn FakeProcess.is_running(self) -> Bool {
+  @script.is_paused or not (@ends_at is some(end) and end <= Clock.monotonic())
+}
+
+pub fn FakeProcess.is_marked(self) -> Bool { @script.environment is :ours | :nested }
+pub fn FakeProcess.signal_kinds(self) -> List<SignalKind> { @signals.map(signal => signal.0) }
+
+// `all` has every process that ever ran, in order. A process's start time is its position there.
+pub shared type FakeMachine { pub all: List<FakeProcess> = [] }
+
+pub fn FakeMachine.spawn(edit self, script: Script, pid: Pid? = none) -> Identity {
+  identity = Identity { pid: pid else (100 + @all.size), start_time: @all.size }
+  @all.push(FakeProcess { identity, script })
+  identity
+}
+
+pub fn FakeMachine.end(edit self, process: Identity) {
+  @all[process.start_time].ends_at = Clock.monotonic()
+  @all[process.start_time].script.is_paused = false
+}
+
+fn FakeMachine.holder(self, pid: Pid) -> FakeProcess? {
+  copy @all.first_where(process => process.identity.pid == pid and process.is_running())
+}
+
+fn FakeMachine.react(edit self, process: Identity, kind: SignalKind) {
+  index = process.start_time
+  script = copy @all[index].script
+  match (kind, script.temper) {
+    (:cont, _) => @all[index].script.is_paused = false
+    (_, :cannot_be_killed) | (:term, :ignores_it) => {}
+    (:term, :exits) => @all[index].ends_at = Clock.monotonic()
+    (:term, :cleans_up_for_a_second) => @all[index].ends_at = Clock.monotonic() + 1s
+    (:term, :wipes_its_environment) => @all[index].script.environment = :wiped
+    else => {
+      @end(process)
+      match script.temper {
+        :leaves_a_child => _ = @spawn(Script { temper: :cleans_up_for_a_second })
+        :is_replaced_forever => _ = @spawn(script)
+        :leaves_its_number_to_a_stranger =>
+          _ = @spawn(Script { environment: :neighbors }, process.pid)
+        else => {}
+      }
+    }
+  }
+}
+
+pub FakeMachine is Processes {
+  fn list(self) -> Processes.list {
+    :ok(@all.filter(process => process.is_running()).map(process => process.identity.pid))
+  }
+
+  fn status(self, pid: Pid) -> Processes.status {
+    process = @holder(pid) else return :ended
+    :running(Status { start_time: process.identity.start_time })
+  }
+
+  fn environment(self, pid: Pid) -> Processes.environment {
+    process = @holder(pid) else return :unreadable
+    if process.script.environment == :unreadable { return :unreadable }
+    :ok(copy process.script.environment.entries.bytes)
+  }
+
+  // Every process mentions the marker in its arguments, which must make no difference.
+  fn command_line(self, _pid: Pid) -> Processes.command_line { :ok("helper SWEEP_RUN_aa=1") }
+
+  // This goes by the number alone, as kill(2) does, so that a missing check would show.
+  fn signal(edit self, process: Identity, kind: SignalKind) -> Processes.signal {
+    receiver = @holder(process.pid) else return :ended
+    if receiver.script.temper == :cannot_be_signaled { return :refused }
+    @all[receiver.identity.start_time].signals.push((kind, Clock.monotonic()))
+    @react(receiver.identity, kind)
+    :sent
+  }
+}

@@ -1,0 +1,27 @@
+import ./fake_machine { Environment, FakeMachine, Script, our_marker }
+
+with Processes = FakeMachine {}
+
+test "only a process with the marker is signaled" {
+  environment = each(Environment.all)
+  process = Processes.spawn(Script { environment })
+  is_ours = environment is :ours | :nested
+  expect signal_if_marked(process, :kill, our_marker())
+    == if is_ours { :sent } else { :unconfirmed }
+  expect Processes.all[0].is_running() == not is_ours
+}
+
+test "a reused number isn't signaled, whoever has it now" {
+  process = Processes.spawn(Script {})
+  Processes.end(process)
+  _ = Processes.spawn(Script { environment: each(Environment.all) }, process.pid)
+  expect signal_if_marked(process, :kill, our_marker()) == :ended
+  expect Processes.signal never called
+}
+
+test "a process that can't be identified isn't signaled" {
+  process = Processes.spawn(Script {})
+  Processes.status.answer_next(each(:hidden, :timed_out))
+  expect signal_if_marked(process, :kill, our_marker()) == :unconfirmed
+  expect Processes.signal never called
+}
