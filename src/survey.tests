@@ -1,0 +1,42 @@
+import ./fake_machine { Environment, FakeMachine, Script, our_marker }
+
+with Processes = FakeMachine {}
+
+fn begin() -> Run { Run.begin(our_marker()) else panic("the fake can be listed") }
+
+test "finds the marked processes and no others, oldest first" {
+  run = begin()
+  parent = Processes.spawn(Script {}, 900)
+  child = Processes.spawn(Script { environment: :nested }, 5)
+  for environment in [Environment.neighbors, :mentions, :wiped, :unreadable] {
+    _ = Processes.spawn(Script { environment })
+  }
+
+  expect run.survey()?.marked == [parent, child]
+}
+
+test "a process from before the run is left out, but one that reuses its number isn't" {
+  earlier = Processes.spawn(Script {})
+  run = begin()
+  expect run.survey() == Survey {}
+  expect Processes.environment never called
+
+  Processes.end(earlier)
+  later = Processes.spawn(Script {}, earlier.pid)
+  expect run.survey()?.marked == [later]
+}
+
+test "only new hidden processes are counted" {
+  _ = Processes.spawn(Script {})
+  Processes.status.answer_next(:hidden)
+  run = begin()
+  _ = Processes.spawn(Script {})
+  for _ in 0..2 { Processes.status.answer_next(:hidden) }
+  expect run.survey() == Survey { hidden_count: 1 }
+}
+
+test "a listing that fails isn't taken for an empty one" {
+  run = begin()
+  Processes.list.answer_next(each(:unreadable, :timed_out))
+  expect run.survey() is none
+}
