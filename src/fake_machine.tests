@@ -47,7 +47,7 @@ pub fn FakeProcess.is_marked(self) -> Bool { @script.environment is :ours | :nes
 pub fn FakeProcess.signal_kinds(self) -> List<SignalKind> { @signals.map(signal => signal.0) }
 
 // `all` has every process that ever ran, in order. A process's start time is its position there.
-pub shared type FakeMachine { pub all: List<FakeProcess> = [] }
+pub shared type FakeMachine { pub all: List<FakeProcess> = [], pub can_list: Bool = true }
 
 pub fn FakeMachine.spawn(edit self, script: Script, pid: Pid? = none) -> Identity {
   identity = Identity { pid: pid else (100 + @all.size), start_time: @all.size }
@@ -88,6 +88,7 @@ fn FakeMachine.react(edit self, process: Identity, kind: SignalKind) {
 
 pub FakeMachine is Processes {
   fn list(self) -> Processes.list {
+    if not @can_list { return :unreadable }
     :ok(@all.filter(process => process.is_running()).map(process => process.identity.pid))
   }
 

@@ -1,0 +1,152 @@
+// Stops a run's stragglers: asks them to exit, kills the stubborn ones, and looks again.
+import tasks
+import unix { SignalKind }
+import ./processes { Identity, Processes }
+import ./survey { Run, Survey }
+import ./targets { Delivery }
+
+// After this many grace periods, stragglers are being replaced as fast as they leave, so later ones
+// are killed on sight.
+const max_grace_periods = 2
+
+// How long to go on killing and looking, apart from the grace periods.
+const patience = 5s
+
+// One look isn't enough, because a process's environment reads as empty in the middle of an exec.
+const quiet_looks_needed = 3
+
+const poll_interval = 10ms
+
+// The strongest signal that has reached a straggler.
+pub type Pressure = untouched | asked | killed
+
+pub data Straggler {
+  process: Identity,
+  command_line: Text,
+  pressure: Pressure = :untouched,
+  last_delivery: Delivery? = none,
+  // This stays false until the process is known to be gone.
+  has_ended: Bool = false,
+}
+
+pub data Outcome {
+  stragglers: List<Straggler>,
+  // False if the sweep gave up before things went quiet.
+  is_settled: Bool,
+  // This is none if the processes couldn't be listed.
+  last_survey: Survey?,
+}
+
+pub type Sweep {
+  run: Run,
+  grace: Duration,
+  stragglers: Map<Identity, Straggler> = Map(),
+  grace_periods: Int = 0,
+}
+
+pub fn Sweep.new(take run: Run, grace: Duration) -> Sweep { Sweep { run, grace } }
+
+pub fn Sweep.stop_stragglers(edit self) -> Outcome {
+  var deadline = Clock.monotonic() + patience, quiet_looks = 0
+  while quiet_looks < quiet_looks_needed and Clock.monotonic() < deadline {
+    survey = @look()
+    quiet_looks = if @is_quiet(survey) { quiet_looks + 1 } else { 0 }
+    asked = if survey is some(found) { @ask_or_kill(found.marked) } else { [] }
+    if not asked.is_empty() {
+      @give_grace(asked)
+      deadline = Clock.monotonic() + patience
+    }
+
+    _ = tasks.sleep(poll_interval)
+  }
+
+  last_survey = @look()
+  Outcome {
+    stragglers: @stragglers.values(),
+    is_settled: quiet_looks == quiet_looks_needed and @is_quiet(last_survey),
+    last_survey,
+  }
+}
+
+// Takes a survey, and brings the list of stragglers up to date.
+fn Sweep.look(edit self) -> Survey? {
+  survey = @run.survey()
+  if survey is some(found) {
+    for process in found.marked {
+      if @stragglers.has(process) { continue }
+      command_line = if Processes.command_line(process.pid) is :ok(line) { line } else { "" }
+      @stragglers[process] = Straggler { process, command_line }
+    }
+  }
+
+  // This goes by identity and not by the marker, since a dying process loses its environment before
+  // it lets go of its locks.
+  for _, edit straggler in @stragglers {
+    if not straggler.has_ended { straggler.has_ended = has_ended(straggler.process) }
+  }
+
+  survey
+}
+
+fn Sweep.is_quiet(self, survey: Survey?) -> Bool {
+  survey is some(found)
+    and found.marked.is_empty()
+    and @stragglers.all((_, straggler) => straggler.has_ended)
+}
+
+// Asks the processes that still have a grace period coming, and returns them. Kills the others.
+fn Sweep.ask_or_kill(edit self, marked: [Identity]) -> List<Identity> {
+  var asked = List<Identity>()
+  for process in marked {
+    if @grace_periods >= max_grace_periods or @straggler(process).pressure != :untouched {
+      @kill(process)
+    } else if @send(process, :term, :asked) {
+      // A paused process can't act on the request until it's continued.
+      _ = targets.signal_if_marked(process, :cont, @run.marker)
+      asked.push(process)
+    }
+  }
+
+  asked
+}
+
+// Waits for the processes to exit, and kills those that don't. Whatever they start meanwhile is
+// left alone, since it may be their cleanup.
+fn Sweep.give_grace(edit self, asked: [Identity]) {
+  @grace_periods += 1
+  deadline = Clock.monotonic() + @grace
+  for process in asked {
+    while Clock.monotonic() < deadline and not has_ended(process) { _ = tasks.sleep(poll_interval) }
+  }
+
+  for process in asked { @kill(process) }
+}
+
+fn Sweep.kill(edit self, process: Identity) { _ = @send(process, :kill, :killed) }
+
+// Returns whether the signal was sent.
+fn Sweep.send(edit self, process: Identity, kind: SignalKind, pressure: Pressure) -> Bool {
+  delivery = targets.signal_if_marked(process, kind, @run.marker)
+  edit straggler = @straggler(process)
+  straggler.last_delivery = delivery
+  if delivery == :sent { straggler.pressure = pressure }
+  delivery == :sent
+}
+
+fn Sweep.straggler(self, process: Identity) -> edit Straggler {
+  @stragglers.get(process) else panic("each marked process is listed when it's found")
+}
+
+// A process that can't be inspected counts as running.
+fn has_ended(process: Identity) -> Bool {
+  claim result
+    == (Processes.status(process.pid) returned :ended
+      or (last Processes.status(process.pid) returned :running(status)
+        and status.start_time != process.start_time))
+
+  match Processes.status(process.pid) {
+    :running(status) => status.start_time != process.start_time
+    :ended => true
+    else => false
+  }
+}

@@ -1,0 +1,85 @@
+import ./fake_machine { FakeMachine, Script, Temper, our_marker }
+
+with Processes = FakeMachine {}
+
+const grace = 3s
+
+// Sweeps after a suite that left these processes behind.
+fn sweep_after(scripts: [Script]) -> Outcome {
+  run = Run.begin(our_marker()) else panic("the fake can be listed")
+  for script in scripts { _ = Processes.spawn(script) }
+  var sweep = Sweep.new(run, grace)
+  sweep.stop_stragglers()
+}
+
+fn fates(outcome: Outcome) -> List<(Pressure, Bool)> {
+  outcome.stragglers.map(straggler => (straggler.pressure, straggler.has_ended))
+}
+
+test "the sweep takes no longer than its stragglers do" {
+  start = Clock.monotonic()
+  outcome = sweep_after([Script { temper: :cleans_up_for_a_second }, Script { is_paused: true }])
+  expect fates(outcome) == [(:asked, true), (:asked, true)] and outcome.is_settled
+  expect 1s <= Clock.monotonic() - start < 1200ms
+}
+
+test "a stubborn straggler is killed" {
+  expect fates(sweep_after([Script { temper: :ignores_it }])) == [(:killed, true)]
+  expect Processes.all[0].signal_kinds() == [:term, :cont, :kill]
+}
+
+test "a process that's spawned during the sweep gets a grace period too" {
+  outcome = sweep_after([Script { temper: :leaves_a_child }])
+  expect fates(outcome) == [(:asked, true), (:asked, true)] and outcome.is_settled
+}
+
+test "a straggler that can't be stopped is a survivor" {
+  temper = each(Temper.cannot_be_killed, :cannot_be_signaled, :wipes_its_environment)
+  outcome = sweep_after([Script { temper }])
+  expect outcome.stragglers.map(straggler => straggler.has_ended) == [false]
+  expect not outcome.is_settled
+}
+
+test "a straggler that's caught in the middle of an exec is still asked first" {
+  for _ in 0..each(1, 2) { Processes.environment.answer_next(:ok([])) }
+  expect fates(sweep_after([Script {}])) == [(:asked, true)]
+}
+
+test "a sweep that can't list the processes isn't settled" {
+  run = Run.begin(our_marker()) else panic("the fake can be listed")
+  Processes.can_list = false
+  var sweep = Sweep.new(run, grace)
+  expect sweep.stop_stragglers() == Outcome { stragglers: [], is_settled: false, last_survey: none }
+}
+
+type Scripts = List<Script> where it.size <= 5
+
+test "the rules hold for any mix of processes" (scripts: Scripts) {
+  start = Clock.monotonic()
+  outcome = sweep_after(scripts)
+  expect Clock.monotonic() - start < 2 * grace + 6s
+
+  is_endless = scripts.any(script => script.temper == :is_replaced_forever)
+  reported = Map.of(outcome.stragglers, straggler => (straggler.process, straggler.has_ended))
+  for index, process in copy Processes.all {
+    was_ours = process.is_marked()
+      or (index < scripts.size and scripts[index].environment is :ours | :nested)
+    if not was_ours {
+      expect process.signals.is_empty() and not reported.has(process.identity)
+      continue
+    }
+
+    expect reported.get(process.identity) == not process.is_running()
+    if process.is_running() {
+      expect not outcome.is_settled
+      expect process.script.temper is :cannot_be_killed | :cannot_be_signaled
+        | :wipes_its_environment | :is_replaced_forever
+    }
+
+    if process.signals.first_where(signal => signal.0 == :kill) is some((_, killed_at)) {
+      (first_kind, asked_at) = process.signals[0]
+      expect (first_kind == :term and killed_at - asked_at >= grace)
+        or (is_endless and index >= scripts.size)
+    }
+  }
+}
