@@ -1,9 +1,16 @@
 """Helpers for the scripts that run the built program. Each case runs in a folder of its own."""
+import fcntl
 import os
+import shlex
+import signal
 import subprocess
+import sys
 import tempfile
+import time
+from pathlib import Path
 
 PROGRAM = os.environ["PROGRAM"]
+HELPER = shlex.join([sys.executable, str(Path(__file__).resolve().with_name("helper.py"))])
 
 
 def case(check):
@@ -19,3 +26,37 @@ def sweep(*arguments, **options):
     return subprocess.run(
         [PROGRAM, *arguments], capture_output=True, errors="replace", timeout=100, **options
     )
+
+
+def start_sweep(*arguments, **options):
+    return subprocess.Popen([PROGRAM, *arguments], stderr=subprocess.PIPE, text=True, **options)
+
+
+def wait_for_file(name):
+    deadline = time.monotonic() + 30
+    while not os.path.exists(name):
+        assert time.monotonic() < deadline, f"{name} never appeared"
+        time.sleep(0.01)
+
+
+def is_locked(name):
+    with open(name) as file:
+        try:
+            fcntl.flock(file, fcntl.LOCK_EX | fcntl.LOCK_NB)
+            return False
+        except BlockingIOError:
+            return True
+
+
+def pid_of(name):
+    return int(Path(name).read_text())
+
+
+def expect_alive_then_kill(*names):
+    for name in names:
+        assert is_locked(name), f"{name} should have been left alone"
+        os.kill(pid_of(name), signal.SIGKILL)
+
+
+def expect_fate(report, name, fate):
+    assert f"pid {pid_of(name)} {fate}" in report, report

@@ -60,6 +60,7 @@ def a_command_that_cannot_start():
         (["no-such-suite"], 127, "command not found"),
         (["./notes"], 126, "permission denied"),
         ([], 125, "COMMAND"),
+        (["--grace", "soon", "true"], 125, "--grace"),
         (["--nonsense", "true"], 125, "unknown option"),
     ]:
         result = sweep(*arguments)

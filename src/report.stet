@@ -1,0 +1,76 @@
+// Words the outcome of a sweep.
+import printf
+import ./sweep { Outcome, Straggler }
+
+table Fate       | has_survived: Bool | text: Str {
+  left           | false              | "exited by itself"
+  exited         | false              | "exited when asked"
+  killed         | false              | "killed"
+  outlived_kill  | true               | "SURVIVED, even after SIGKILL"
+  out_of_reach   | true               | "SURVIVED, as we may not signal it"
+  unconfirmed    | true               | "SURVIVED, as its marker could no longer be confirmed"
+  found_too_late | true               | "SURVIVED, as it was found too late"
+}
+
+const caveat = "a process that wiped or overwrote its environment, or hides it, can slip past"
+
+// A command line can run to megabytes, and its start is enough to recognize it.
+const shown_command_bytes = 200
+
+fn fate(straggler: Straggler) -> Fate {
+  claim result.has_survived == not straggler.has_ended
+
+  if straggler.has_ended {
+    return match straggler.pressure {
+      :untouched => :left
+      :asked => :exited
+      :killed => :killed
+    }
+  }
+
+  if straggler.pressure == :killed { return :outlived_kill }
+  match straggler.last_delivery {
+    some(:refused) => :out_of_reach
+    some(:unconfirmed | :ended) => :unconfirmed
+    some(:sent) | none => :found_too_late
+  }
+}
+
+pub fn lines(outcome: Outcome) -> List<Text> {
+  var lines: List<Text> = [summary(outcome.stragglers)]
+  for straggler in outcome.stragglers {
+    lines.push(
+      "  pid {straggler.process.pid} {fate(straggler).text}: {shown(straggler.command_line)}"
+    )
+  }
+
+  match outcome.last_survey {
+    none => lines.push("WARNING: /proc couldn't be listed")
+    some(survey) => if survey.hidden_count > 0 {
+      lines.push(
+        "{survey.hidden_count.with_noun("new process", "new processes")} couldn't be inspected"
+      )
+    }
+  }
+
+  if not outcome.is_settled {
+    lines.push("WARNING: the sweep gave up, and more may be running")
+  }
+
+  lines.push("note: {caveat}")
+  lines
+}
+
+fn summary(stragglers: [Straggler]) -> Text {
+  if stragglers.is_empty() { return "no stragglers found" }
+  survivors = stragglers.count(straggler => not straggler.has_ended)
+  found = "{stragglers.size.with_noun("straggler", "stragglers")} found"
+  if survivors == 0 { "{found}, none survived" } else { "{found}, {survivors} SURVIVED" }
+}
+
+// A process chooses its own command line, so it mustn't be able to forge a line of the report.
+fn shown(command_line: Str) -> Text {
+  if command_line.is_empty() { return "(unknown command)" }
+  start = printf.replace_control_chars(command_line.first_bytes(shown_command_bytes))
+  if command_line.size > shown_command_bytes { "{start}..." } else { start }
+}

@@ -1,0 +1,55 @@
+import ./processes { Identity, Pid }
+import ./survey { Survey }
+
+fn straggler(pid: Pid, command_line: Str) -> Straggler {
+  Straggler { process: Identity { pid, start_time: 0 }, command_line }
+}
+
+const note = "note: a process that wiped or overwrote its environment, or hides it, can slip past"
+
+expect lines(Outcome { stragglers: [], is_settled: true, last_survey: Survey {} })
+  == ["no stragglers found", note]
+
+expect lines(Outcome { stragglers: [], is_settled: false, last_survey: none })[1]
+  == "WARNING: /proc couldn't be listed"
+
+test "names each straggler, and what became of it" {
+  stragglers: List<Straggler> = [
+    Straggler { ..straggler(11, ""), has_ended: true },
+    Straggler { ..straggler(12, "redis-server"), pressure: :asked, has_ended: true },
+    Straggler { ..straggler(13, "sleep 60"), pressure: :killed, has_ended: true },
+    Straggler { ..straggler(14, "cp /mnt/a b"), pressure: :killed },
+    Straggler { ..straggler(15, "dockerd"), last_delivery: :refused },
+    Straggler { ..straggler(16, "nginx"), pressure: :asked, last_delivery: :unconfirmed },
+    straggler(17, "worker"),
+  ]
+
+  expect lines(Outcome { stragglers, is_settled: false, last_survey: Survey { hidden_count: 2 } })
+    == [
+      "7 stragglers found, 4 SURVIVED",
+      "  pid 11 exited by itself: (unknown command)",
+      "  pid 12 exited when asked: redis-server",
+      "  pid 13 killed: sleep 60",
+      "  pid 14 SURVIVED, even after SIGKILL: cp /mnt/a b",
+      "  pid 15 SURVIVED, as we may not signal it: dockerd",
+      "  pid 16 SURVIVED, as its marker could no longer be confirmed: nginx",
+      "  pid 17 SURVIVED, as it was found too late: worker",
+      "2 new processes couldn't be inspected",
+      "WARNING: the sweep gave up, and more may be running",
+      note,
+    ]
+}
+
+test "every report admits its survivors and its blind spot" (outcome: Outcome) {
+  report = lines(outcome)
+  for index, each_one in outcome.stragglers {
+    expect report[index + 1].starts_with("  pid {each_one.process.pid} SURVIVED")
+      == not each_one.has_ended
+  }
+
+  expect report.last() == note
+  expect report.all(line => not line.contains("\n"))
+}
+
+expect shown("a\nb\r") == "a\u{fffd}b\u{fffd}"
+expect shown("é".repeat(101)) == "{"é".repeat(100)}..."
