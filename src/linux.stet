@@ -77,7 +77,12 @@ fn parse_stat(stat: [u8]) -> Processes.status? {
 
   // A process whose main thread has exited shows as a zombie, though its other threads run on.
   if (state == "Z" or state == "X") and thread_count <= 1 { return :ended }
-  :running(Status { start_time: try stat_number(fields, 22) })
+  process_group = try stat_number(fields, 5)
+  foreground_group = try stat_number(fields, 8)
+  :running(Status {
+    start_time: try stat_number(fields, 22),
+    is_in_foreground: process_group == foreground_group,
+  })
 }
 
 // `position` is the field's number in proc(5), where the first field after the name is 3.

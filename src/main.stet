@@ -1,11 +1,13 @@
 import cli
 import io
+import sockets { SignalQueue, Signals }
 import system
+import unix { SignalKind }
 import ./linux { Linux }
 import ./marker { Marker }
 import ./processes { Processes }
 import ./report
-import ./suite { Suite }
+import ./suite { Ending, Suite, watched_signals }
 import ./survey { Run }
 import ./sweep { Sweep }
 import ./targets
@@ -29,7 +31,7 @@ type Grace = Duration where it >= 0s, "can't be negative"
 // The exit code for this program's own failures, which suites seldom use.
 const own_failure: u8 = 125
 
-fn run_and_sweep(options: Options) -> u8 {
+fn run_and_sweep(options: Options, signals: SignalQueue) -> u8 {
   run = Run.begin(Marker.new(Random.bytes(16)))
     else return io.report(own_failure, "sweep: /proc can't be listed")
   program = options.program.text()
@@ -37,12 +39,23 @@ fn run_and_sweep(options: Options) -> u8 {
     return io.report(e.exit_code, "sweep: {program}: {system.unquoted_line(e.message)}")
   }
 
-  ending = suite.wait()
+  interruption = suite.wait(signals, options.grace)
   var sweep = Sweep.new(run, options.grace)
-  outcome = sweep.stop_stragglers()
+  sweep.stop_stragglers()
+  ending = suite.finish()
+  outcome = sweep.outcome()
 
   // Nothing is printed any sooner, so that a closed or full pipe can't get in the sweep's way.
-  for line in report.lines(outcome) { io.print_error("sweep: {line}") }
+  if interruption is some(signal) { say("interrupted by SIG{signal.name.upper_ascii()}") }
+  for line in report.lines(outcome) { say(line) }
+  pass_along(ending else return io.report(own_failure, "sweep: the suite itself SURVIVED"))
+}
+
+fn say(line: Str) { io.print_error("sweep: {line}") }
+
+fn pass_along(ending: Ending) -> u8 {
+  // A shell only stops its script at Ctrl-C if the command dies of the signal.
+  if ending == :killed(SignalKind.int.number) { Signals.exit_with_signal(:int) }
   ending.exit_code()
 }
 
@@ -56,5 +69,9 @@ fn main() -> u8 {
     own_failure,
     "sweep: /proc is missing, or belongs to another PID namespace",
   )
-  with Processes = linux { run_and_sweep(options) }
+
+  // Signals stay caught to the end, so that a repeated one can't cut the sweep short.
+  with Processes = linux {
+    sockets.receive_signals(watched_signals, signals => run_and_sweep(options, signals))
+  }
 }

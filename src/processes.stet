@@ -7,7 +7,11 @@ pub type Pid = Int where 1 < it
 // One process. A number alone won't do, since numbers are reused.
 pub data Identity { pid: Pid, start_time: Int }
 
-pub data Status { start_time: Int }
+pub data Status {
+  start_time: Int,
+  // Whether it gets the signals that are typed at its terminal, such as Ctrl-C.
+  is_in_foreground: Bool = false,
+}
 
 // Reads have a time limit, because one can block on a process that is stuck in the kernel.
 pub port Processes {

@@ -1,7 +1,16 @@
 // The wrapped command: starting it, waiting for it and passing along how it ended.
-import exec
+import exec { Exec }
+import sockets { SignalQueue }
 import system
+import tasks
+import unix { SignalKind }
 import ./marker { Marker }
+import ./processes { Pid, Processes }
+
+// The signals for `Suite.wait` to receive.
+pub const watched_signals: List<SignalKind> = [:int, :term, :hup, :quit]
+
+const time_to_die = 5s
 
 pub type Suite { child: exec.Child }
 pub type Ending = exited(u8) | killed(SignalNumber)
@@ -43,11 +52,42 @@ fn withheld_variables() -> List<exec.EnvVar> {
   })
 }
 
-pub fn Suite.wait(self) -> Ending {
-  match exec.wait_for_end(@child) {
+// Waits for the suite to end. If a signal interrupts the wait, the suite gets that signal and
+// `grace` to shut down by itself, and may still be running when this returns the signal.
+pub fn Suite.wait(self, signals: SignalQueue, grace: Duration) -> SignalKind? {
+  interruption = try @next_signal(signals)
+
+  // A second Ctrl-C would make many test runners skip their teardown.
+  is_from_terminal = interruption is :int | :quit and @is_in_foreground()
+  if not is_from_terminal { @signal(interruption) }
+  _ = tasks.limit_waits(grace, () => Exec.wait_without_reaping(@child))
+  interruption
+}
+
+// Returns none if the suite ends first.
+fn Suite.next_signal(self, signals: SignalQueue) -> SignalKind? {
+  (_, signal) = tasks.race(() => Exec.wait_without_reaping(@child), () => signals.next())
+  signal
+}
+
+fn Suite.is_in_foreground(self) -> Bool {
+  pid = Pid.of(Exec.pid(@child)) else return false
+  Processes.status(pid) is :running(status) and status.is_in_foreground
+}
+
+// This needs no marker or identity check: the suite is our own child, and keeps its number until we
+// reap it. If the signal fails, the suite runs on, and `finish` says so.
+fn Suite.signal(self, kind: SignalKind) { _ = Exec.signal(@child, kind, false) }
+
+// Returns how the suite ended, or none if it can't be stopped. An interrupted suite that has no
+// marker outlasts the sweep, so it's killed here.
+pub fn Suite.finish(take self) -> Ending? {
+  if not Exec.has_ended(@child) { @signal(:kill) }
+  match tasks.limit_waits(time_to_die, () => exec.wait_for_end(@child)) {
     :exited(code) => :exited(u8(code))
     :killed(signal) => :killed(signal)
-    :gone | :timed_out => panic("the suite is waited for once, with no time limit")
+    :timed_out => none
+    :gone => panic("the suite is reaped only here")
   }
 }
 

@@ -42,15 +42,15 @@ pub type Sweep {
   grace: Duration,
   stragglers: Map<Identity, Straggler> = Map(),
   grace_periods: Int = 0,
+  quiet_looks: Int = 0,
 }
 
 pub fn Sweep.new(take run: Run, grace: Duration) -> Sweep { Sweep { run, grace } }
 
-pub fn Sweep.stop_stragglers(edit self) -> Outcome {
-  var deadline = Clock.monotonic() + patience, quiet_looks = 0
-  while quiet_looks < quiet_looks_needed and Clock.monotonic() < deadline {
+pub fn Sweep.stop_stragglers(edit self) {
+  var deadline = Clock.monotonic() + patience
+  while @quiet_looks < quiet_looks_needed and Clock.monotonic() < deadline {
     survey = @look()
-    quiet_looks = if @is_quiet(survey) { quiet_looks + 1 } else { 0 }
     asked = if survey is some(found) { @ask_or_kill(found.marked) } else { [] }
     if not asked.is_empty() {
       @give_grace(asked)
@@ -59,11 +59,14 @@ pub fn Sweep.stop_stragglers(edit self) -> Outcome {
 
     _ = tasks.sleep(poll_interval)
   }
+}
 
+// Takes a last look, and says where things stand.
+pub fn Sweep.outcome(edit self) -> Outcome {
   last_survey = @look()
   Outcome {
     stragglers: @stragglers.values(),
-    is_settled: quiet_looks == quiet_looks_needed and @is_quiet(last_survey),
+    is_settled: @quiet_looks >= quiet_looks_needed,
     last_survey,
   }
 }
@@ -85,6 +88,7 @@ fn Sweep.look(edit self) -> Survey? {
     if not straggler.has_ended { straggler.has_ended = has_ended(straggler.process) }
   }
 
+  @quiet_looks = if @is_quiet(survey) { @quiet_looks + 1 } else { 0 }
   survey
 }
 

@@ -10,6 +10,7 @@ fn sweep_after(scripts: [Script]) -> Outcome {
   for script in scripts { _ = Processes.spawn(script) }
   var sweep = Sweep.new(run, grace)
   sweep.stop_stragglers()
+  sweep.outcome()
 }
 
 fn fates(outcome: Outcome) -> List<(Pressure, Bool)> {
@@ -49,7 +50,8 @@ test "a sweep that can't list the processes isn't settled" {
   run = Run.begin(our_marker()) else panic("the fake can be listed")
   Processes.can_list = false
   var sweep = Sweep.new(run, grace)
-  expect sweep.stop_stragglers() == Outcome { stragglers: [], is_settled: false, last_survey: none }
+  sweep.stop_stragglers()
+  expect sweep.outcome() == Outcome { stragglers: [], is_settled: false, last_survey: none }
 }
 
 type Scripts = List<Script> where it.size <= 5
