@@ -47,7 +47,11 @@ pub fn FakeProcess.is_marked(self) -> Bool { @script.environment is :ours | :nes
 pub fn FakeProcess.signal_kinds(self) -> List<SignalKind> { @signals.map(signal => signal.0) }
 
 // `all` has every process that ever ran, in order. A process's start time is its position there.
-pub shared type FakeMachine { pub all: List<FakeProcess> = [], pub can_list: Bool = true }
+pub shared type FakeMachine {
+  pub all: List<FakeProcess> = [],
+  pub can_list: Bool = true,
+  pub has_fleeting_orphans: Bool = false,
+}
 
 pub fn FakeMachine.spawn(edit self, script: Script, pid: Pid? = none) -> Identity {
   identity = Identity { pid: pid else (100 + @all.size), start_time: @all.size }
@@ -114,4 +118,6 @@ pub FakeMachine is Processes {
     @react(receiver.identity, kind)
     :sent
   }
+
+  fn reap_orphans(self) -> Bool { @has_fleeting_orphans }
 }

@@ -1,4 +1,5 @@
 // The real processes, as /proc shows them.
+import exec { Exec }
 import io
 import system
 import unix { Process, ProcessControl, SignalKind }
@@ -6,11 +7,17 @@ import ./processes { Identity, Pid, Processes, Status }
 
 pub type Linux {}
 
+// Makes this program the parent of its descendants' orphans.
+//
 // Returns none unless /proc is mounted and belongs to this program's PID namespace. In any other,
 // its numbers would stand for different processes than the ones that we signal.
 pub fn Linux.open() -> Linux? {
   own_stat = io.read("/proc/self/stat") catch _ { return none }
-  if own_stat.starts_with("{Process.pid()} (") { Linux {} } else { none }
+  if not own_stat.starts_with("{Process.pid()} (") { return none }
+
+  // Some emulators refuse this. The marker finds orphans all the same, so the run can go ahead.
+  _ = Exec.adopt_orphans()
+  Linux {}
 }
 
 pub Linux is Processes {
@@ -44,6 +51,12 @@ pub Linux is Processes {
       :failed(:missing) => :ended
       :failed(_) => :refused
     }
+  }
+
+  fn reap_orphans(self) -> Bool {
+    var found_any = false
+    while Exec.reap() is :exited(_, _) | :killed(_, _) { found_any = true }
+    found_any
   }
 }
 

@@ -1,3 +1,4 @@
+import exec { FakeExec, Orphan, Scripts }
 import system { FakeDisk }
 import unix { FakeProcess }
 
@@ -40,6 +41,7 @@ fn fake_proc() -> FakeDisk {
 
 with Fs, Disk, FileInfo, FileControl = fake_proc(),
   Process, ProcessControl = FakeProcess.new(),
+  Exec, Scripts = FakeExec.new(),
   Processes = Linux {}
 
 test "lists the processes, and reads their environments and commands" {
@@ -68,4 +70,10 @@ test "another namespace's /proc is refused" {
   expect Linux.open() is not none
   Process.own_pid = 42
   expect Linux.open() is none
+}
+
+test "reaps every orphan that has exited" {
+  Exec.orphans = [Orphan { pid: 70 }, Orphan { pid: 80, killed_by: 9 }]
+  expect Processes.reap_orphans()
+  expect not Processes.reap_orphans()
 }

@@ -29,4 +29,8 @@ pub port Processes {
 
   // Signals that very process, and never a later one that has its number.
   signal(process: Identity, kind: SignalKind) -> sent | ended | refused
+
+  // Reaps the suite's orphans that have exited, and returns whether there were any. They are this
+  // program's children, so one that comes and goes between two looks still leaves this trace.
+  reap_orphans() -> Bool
 }

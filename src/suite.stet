@@ -8,7 +8,7 @@ import ./marker { Marker }
 import ./processes { Pid, Processes }
 
 // The signals for `Suite.wait` to receive.
-pub const watched_signals: List<SignalKind> = [:int, :term, :hup, :quit]
+pub const watched_signals: List<SignalKind> = [:int, :term, :hup, :quit, :chld]
 
 const time_to_die = 5s
 
@@ -55,18 +55,34 @@ fn withheld_variables() -> List<exec.EnvVar> {
 // Waits for the suite to end. If a signal interrupts the wait, the suite gets that signal and
 // `grace` to shut down by itself, and may still be running when this returns the signal.
 pub fn Suite.wait(self, signals: SignalQueue, grace: Duration) -> SignalKind? {
-  interruption = try @next_signal(signals)
+  interruption = try @next_interruption(signals)
 
   // A second Ctrl-C would make many test runners skip their teardown.
   is_from_terminal = interruption is :int | :quit and @is_in_foreground()
   if not is_from_terminal { @signal(interruption) }
-  _ = tasks.limit_waits(grace, () => Exec.wait_without_reaping(@child))
+  deadline = Clock.monotonic() + grace
+  while Clock.monotonic() < deadline and not Exec.has_ended(@child) {
+    _ = @next_signal(signals, deadline - Clock.monotonic())
+  }
+
   interruption
 }
 
 // Returns none if the suite ends first.
-fn Suite.next_signal(self, signals: SignalQueue) -> SignalKind? {
-  (_, signal) = tasks.race(() => Exec.wait_without_reaping(@child), () => signals.next())
+fn Suite.next_interruption(self, signals: SignalQueue) -> SignalKind? {
+  while not Exec.has_ended(@child) {
+    if @next_signal(signals, forever) is some(signal) and signal != :chld { return signal }
+  }
+
+  none
+}
+
+// Returns none if the suite ends, or `wait` passes, before a signal comes.
+fn Suite.next_signal(self, signals: SignalQueue, wait: Duration) -> SignalKind? {
+  (_, signal) = tasks.race(() => Exec.wait_without_reaping(@child), () => signals.next(wait))
+
+  // A test that stops a daemon may wait for its number to vanish, and a zombie's wouldn't.
+  _ = Processes.reap_orphans()
   signal
 }
 

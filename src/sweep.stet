@@ -88,7 +88,9 @@ fn Sweep.look(edit self) -> Survey? {
     if not straggler.has_ended { straggler.has_ended = has_ended(straggler.process) }
   }
 
-  @quiet_looks = if @is_quiet(survey) { @quiet_looks + 1 } else { 0 }
+  // A process that keeps forking and exiting can dodge every survey, but not its parent.
+  has_turnover = Processes.reap_orphans()
+  @quiet_looks = if @is_quiet(survey) and not has_turnover { @quiet_looks + 1 } else { 0 }
   survey
 }
 

@@ -54,6 +54,11 @@ test "a sweep that can't list the processes isn't settled" {
   expect sweep.outcome() == Outcome { stragglers: [], is_settled: false, last_survey: none }
 }
 
+test "a sweep isn't settled while processes come and go unseen" {
+  Processes.has_fleeting_orphans = true
+  expect not sweep_after([]).is_settled
+}
+
 type Scripts = List<Script> where it.size <= 5
 
 test "the rules hold for any mix of processes" (scripts: Scripts) {

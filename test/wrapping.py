@@ -5,7 +5,7 @@ import re
 import subprocess
 from pathlib import Path
 
-from harness import PROGRAM, case, sweep
+from harness import HELPER, PROGRAM, case, sweep
 
 
 @case
@@ -51,6 +51,13 @@ def each_run_adds_a_marker_of_its_own():
 def signals_are_neither_blocked_nor_ignored():
     command = ["grep", "-E", "^Sig(Blk|Ign)", "/proc/self/status"]
     assert sweep(*command).stdout == subprocess.check_output(command, text=True)
+
+
+@case
+def a_daemon_that_the_suite_stops_leaves_no_zombie():
+    script = f"{HELPER} plain a; kill $(cat a); while kill -0 $(cat a); do sleep 0.01; done; exit 5"
+    result = sweep("sh", "-c", script)
+    assert result.returncode == 5 and "no stragglers" in result.stderr, result
 
 
 @case
