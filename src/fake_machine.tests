@@ -3,6 +3,8 @@ import unix { SignalKind }
 import ./marker { Marker }
 import ./processes { Identity, Pid, Processes, Status }
 
+pub const sweeper_pid = 50
+
 pub fn our_marker() -> Marker { Marker.new([0xaa]) }
 
 pub table Environment | entries: Str {
@@ -30,6 +32,7 @@ pub data Script {
   environment: Environment = :ours,
   temper: Temper = :exits,
   is_paused: Bool = false,
+  parent: Int = 1,
 }
 
 pub data FakeProcess {
@@ -91,6 +94,8 @@ fn FakeMachine.react(edit self, process: Identity, kind: SignalKind) {
 }
 
 pub FakeMachine is Processes {
+  fn own_pid(self) -> Int { sweeper_pid }
+
   fn list(self) -> Processes.list {
     if not @can_list { return :unreadable }
     :ok(@all.filter(process => process.is_running()).map(process => process.identity.pid))
@@ -98,7 +103,7 @@ pub FakeMachine is Processes {
 
   fn status(self, pid: Pid) -> Processes.status {
     process = @holder(pid) else return :ended
-    :running(Status { start_time: process.identity.start_time })
+    :running(Status { start_time: process.identity.start_time, parent: process.script.parent })
   }
 
   fn environment(self, pid: Pid) -> Processes.environment {

@@ -21,6 +21,8 @@ pub fn Linux.open() -> Linux? {
 }
 
 pub Linux is Processes {
+  fn own_pid(self) -> Int { Process.pid() }
+
   fn list(self) -> Processes.list {
     names = io.list_names("/proc") catch _ { return :unreadable }
     :ok(names.filter_map(name => Pid.of(try name.to_int())))
@@ -94,6 +96,7 @@ fn parse_stat(stat: [u8]) -> Processes.status? {
   foreground_group = try stat_number(fields, 8)
   :running(Status {
     start_time: try stat_number(fields, 22),
+    parent: try stat_number(fields, 4),
     is_in_foreground: process_group == foreground_group,
   })
 }

@@ -6,7 +6,7 @@ fn stat_line(name: Str = "sleep", state: Str = "S", threads: Int = 1) -> Text {
   "70 ({name}) {state} 61 70 55 0 -1 4194304 90 0 0 0 0 0 0 0 20 0 {threads} 0 9001 2990080 220\n"
 }
 
-const running: Processes.status = :running(Status { start_time: 9001 })
+const running: Processes.status = :running(Status { start_time: 9001, parent: 61 })
 
 test "a process can't disguise itself by its name" (name: Text) {
   expect parse_stat(stat_line(name)) == running

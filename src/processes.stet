@@ -9,12 +9,15 @@ pub data Identity { pid: Pid, start_time: Int }
 
 pub data Status {
   start_time: Int,
+  parent: Int = 0,
   // Whether it gets the signals that are typed at its terminal, such as Ctrl-C.
   is_in_foreground: Bool = false,
 }
 
 // Reads have a time limit, because one can block on a process that is stuck in the kernel.
 pub port Processes {
+  own_pid() -> Int
+
   list() within 2s -> ok(List<Pid>) | unreadable
 
   // A zombie has `ended`, since it holds nothing but its number. A `hidden` process exists, but the

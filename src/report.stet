@@ -1,5 +1,6 @@
 // Words the outcome of a sweep.
 import printf
+import ./survey { Survey }
 import ./sweep { Outcome, Straggler }
 
 table Fate       | has_survived: Bool | text: Str {
@@ -46,11 +47,7 @@ pub fn lines(outcome: Outcome) -> List<Text> {
 
   match outcome.last_survey {
     none => lines.push("WARNING: /proc couldn't be listed")
-    some(survey) => if survey.hidden_count > 0 {
-      lines.push(
-        "{survey.hidden_count.with_noun("new process", "new processes")} couldn't be inspected"
-      )
-    }
+    some(survey) => lines.append(untargeted(survey))
   }
 
   if not outcome.is_settled {
@@ -62,10 +59,32 @@ pub fn lines(outcome: Outcome) -> List<Text> {
 }
 
 fn summary(stragglers: [Straggler]) -> Text {
-  if stragglers.is_empty() { return "no stragglers found" }
+  if stragglers.is_empty() { return "no marked stragglers found" }
   survivors = stragglers.count(straggler => not straggler.has_ended)
   found = "{stragglers.size.with_noun("straggler", "stragglers")} found"
   if survivors == 0 { "{found}, none survived" } else { "{found}, {survivors} SURVIVED" }
+}
+
+fn untargeted(survey: Survey) -> List<Text> {
+  var lines = List<Text>()
+  if not survey.spared.is_empty() {
+    lines.push(
+      "{survey.spared.size.with_noun("other descendant", "other descendants")} LEFT RUNNING"
+    )
+  }
+
+  for spared in survey.spared {
+    reason = if spared.is_unreadable { "hides its environment" } else { "has no marker" }
+    lines.push("  pid {spared.pid} {reason}: {shown(spared.command_line)}")
+  }
+
+  if survey.hidden_count > 0 {
+    lines.push(
+      "{survey.hidden_count.with_noun("new process", "new processes")} couldn't be inspected"
+    )
+  }
+
+  lines
 }
 
 // A process chooses its own command line, so it mustn't be able to forge a line of the report.

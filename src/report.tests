@@ -1,5 +1,5 @@
 import ./processes { Identity, Pid }
-import ./survey { Survey }
+import ./survey { Spared }
 
 fn straggler(pid: Pid, command_line: Str) -> Straggler {
   Straggler { process: Identity { pid, start_time: 0 }, command_line }
@@ -8,7 +8,7 @@ fn straggler(pid: Pid, command_line: Str) -> Straggler {
 const note = "note: a process that wiped or overwrote its environment, or hides it, can slip past"
 
 expect lines(Outcome { stragglers: [], is_settled: true, last_survey: Survey {} })
-  == ["no stragglers found", note]
+  == ["no marked stragglers found", note]
 
 expect lines(Outcome { stragglers: [], is_settled: false, last_survey: none })[1]
   == "WARNING: /proc couldn't be listed"
@@ -38,6 +38,21 @@ test "names each straggler, and what became of it" {
       "WARNING: the sweep gave up, and more may be running",
       note,
     ]
+}
+
+test "names the descendants that weren't targets" {
+  spared: List<Spared> = [
+    Spared { pid: 11, is_unreadable: false, command_line: "nginx: master" },
+    Spared { pid: 12, is_unreadable: true, command_line: "ssh-agent" },
+  ]
+
+  expect lines(Outcome { stragglers: [], is_settled: true, last_survey: Survey { spared } }) == [
+    "no marked stragglers found",
+    "2 other descendants LEFT RUNNING",
+    "  pid 11 has no marker: nginx: master",
+    "  pid 12 hides its environment: ssh-agent",
+    note,
+  ]
 }
 
 test "every report admits its survivors and its blind spot" (outcome: Outcome) {

@@ -1,7 +1,7 @@
 // Looks through the machine's processes for the ones that belong to a run.
 import ./marker { Marker }
 import ./processes { Identity, Pid, Processes }
-import ./targets
+import ./targets { Marking }
 
 // `earlier` has the processes that were there before the suite started, including the sweeper. None
 // of them can be the suite's, so their environments are never read.
@@ -11,9 +11,15 @@ pub data Survey {
   // Parents come before their children, so that a script is stopped before it can see a command
   // die and go on to its next one.
   marked: List<Identity> = [],
+  // The suite's descendants that aren't targets. They're only reported.
+  spared: List<Spared> = [],
   // How many new processes the system wouldn't describe.
   hidden_count: Int = 0,
 }
+
+pub data Spared { pid: Pid, is_unreadable: Bool, command_line: Text }
+
+data Newcomer { process: Identity, parent: Int, marking: Marking }
 
 // Call this before the suite starts. Returns none if the processes can't be listed.
 pub fn Run.begin(take marker: Marker) -> Run? {
@@ -33,19 +39,48 @@ pub fn Run.begin(take marker: Marker) -> Run? {
 // Returns none if the processes can't be listed.
 pub fn Run.survey(self) -> Survey? {
   :ok(pids) = Processes.list() else return none
-  var survey = Survey {}
+  var newcomers = List<Newcomer>(), hidden_count = 0
   for pid in pids {
     match Processes.status(pid) {
       :running(status) => {
         process = Identity { pid, start_time: status.start_time }
         if @earlier.has(process) { continue }
-        if targets.marking(process, @marker) == :marked { survey.marked.push(process) }
+        marking = targets.marking(process, @marker)
+        newcomers.push(Newcomer { process, parent: status.parent, marking })
       }
       :ended => {}
-      else => if not @earlier_hidden.has(pid) { survey.hidden_count += 1 }
+      else => if not @earlier_hidden.has(pid) { hidden_count += 1 }
     }
   }
 
-  survey.marked.sort_by(process => (process.start_time, process.pid))
-  survey
+  newcomers.sort_by(newcomer => (newcomer.process.start_time, newcomer.process.pid))
+  Survey {
+    marked: newcomers
+      .filter(newcomer => newcomer.marking == :marked)
+      .map(newcomer => newcomer.process),
+    spared: spared_descendants(newcomers),
+    hidden_count,
+  }
+}
+
+// This program adopts the suite's orphans, so even one that has detached is still below it.
+fn spared_descendants(newcomers: [Newcomer]) -> List<Spared> {
+  var children = newcomers.group_by(newcomer => newcomer.parent)
+  var parents: List<Int> = [Processes.own_pid()], spared = List<Spared>()
+  while parents.pop() is some(parent) {
+    for child in children.swap_remove(parent) else [] {
+      pid = child.process.pid
+      parents.push(pid)
+      if child.marking == :marked { continue }
+      is_unreadable = child.marking == :unreadable
+      spared.push(Spared { pid, is_unreadable, command_line: command_line(pid) })
+    }
+  }
+
+  spared
+}
+
+// Returns an empty text if it can't be read.
+pub fn command_line(pid: Pid) -> Text {
+  if Processes.command_line(pid) is :ok(line) { line } else { "" }
 }

@@ -1,4 +1,4 @@
-import ./fake_machine { Environment, FakeMachine, Script, our_marker }
+import ./fake_machine { Environment, FakeMachine, Script, our_marker, sweeper_pid }
 
 with Processes = FakeMachine {}
 
@@ -24,6 +24,18 @@ test "a process from before the run is left out, but one that reuses its number 
   Processes.end(earlier)
   later = Processes.spawn(Script {}, earlier.pid)
   expect run.survey()?.marked == [later]
+}
+
+test "unmarked descendants are listed at any depth, and strangers aren't" {
+  run = begin()
+  child = Processes.spawn(Script { environment: :wiped, parent: sweeper_pid })
+  marked = Processes.spawn(Script { parent: child.pid })
+  hider = Processes.spawn(Script { environment: :unreadable, parent: marked.pid })
+  _ = Processes.spawn(Script { environment: :wiped })
+  survey = run.survey() else panic("the fake can be listed")
+  expect survey.marked == [marked]
+  expect survey.spared.map(spared => (spared.pid, spared.is_unreadable))
+    == [(child.pid, false), (hider.pid, true)]
 }
 
 test "only new hidden processes are counted" {

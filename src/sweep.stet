@@ -2,7 +2,7 @@
 import tasks
 import unix { SignalKind }
 import ./processes { Identity, Processes }
-import ./survey { Run, Survey }
+import ./survey { Run, Survey, command_line }
 import ./targets { Delivery }
 
 // After this many grace periods, stragglers are being replaced as fast as they leave, so later ones
@@ -63,7 +63,19 @@ pub fn Sweep.stop_stragglers(edit self) {
 
 // Takes a last look, and says where things stand.
 pub fn Sweep.outcome(edit self) -> Outcome {
-  last_survey = @look()
+  var last_survey = @look()
+
+  // A straggler that has dropped its marker is already listed, as a survivor.
+  running = Set.of(@stragglers.filter_map((process, straggler) => if straggler.has_ended {
+    none
+  } else {
+    process.pid
+  }))
+
+  if edit last_survey is some(survey) {
+    survey.spared.retain(spared => not running.has(spared.pid))
+  }
+
   Outcome {
     stragglers: @stragglers.values(),
     is_settled: @quiet_looks >= quiet_looks_needed,
@@ -77,8 +89,7 @@ fn Sweep.look(edit self) -> Survey? {
   if survey is some(found) {
     for process in found.marked {
       if @stragglers.has(process) { continue }
-      command_line = if Processes.command_line(process.pid) is :ok(line) { line } else { "" }
-      @stragglers[process] = Straggler { process, command_line }
+      @stragglers[process] = Straggler { process, command_line: command_line(process.pid) }
     }
   }
 

@@ -13,7 +13,7 @@ from harness import (
 @case
 def a_clean_run_still_admits_its_blind_spot():
     report = sweep("true").stderr.splitlines()
-    assert report[0] == "sweep: no stragglers found" and "slip past" in report[-1], report
+    assert report[0] == "sweep: no marked stragglers found" and "slip past" in report[-1], report
 
 
 @case
@@ -49,6 +49,7 @@ def a_helper_that_drops_the_marker_is_not_killed_but_admitted():
     expect_alive_then_kill("a")
     assert result.returncode == 0 and "1 SURVIVED" in result.stderr, result
     expect_fate(result.stderr, "a", "SURVIVED")
+    assert "LEFT RUNNING" not in result.stderr, result
 
 
 @case
@@ -65,6 +66,16 @@ def near_misses_are_left_alone():
     report = sweep("sh", "-c", script, env=dict(os.environ, OUTER=outer)).stderr
     expect_alive_then_kill("in_arguments", "in_value", "longer_name", "longer_value")
     assert not is_locked("exact") and "1 straggler found" in report, report
+    assert "4 other descendants LEFT RUNNING" in report, report
+    expect_fate(report, "in_arguments", "has no marker")
+
+
+@case
+def a_suite_that_leads_a_group_takes_no_unmarked_member_with_it():
+    script = "exec 9> a; flock 9; env -i sleep 60 > /dev/null 2>&1 & echo $! >&9; sleep 0.5"
+    report = sweep("setsid", "sh", "-c", script).stderr
+    expect_alive_then_kill("a")
+    expect_fate(report, "a", "has no marker")
 
 
 @case

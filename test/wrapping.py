@@ -57,7 +57,7 @@ def signals_are_neither_blocked_nor_ignored():
 def a_daemon_that_the_suite_stops_leaves_no_zombie():
     script = f"{HELPER} plain a; kill $(cat a); while kill -0 $(cat a); do sleep 0.01; done; exit 5"
     result = sweep("sh", "-c", script)
-    assert result.returncode == 5 and "no stragglers" in result.stderr, result
+    assert result.returncode == 5 and "no marked stragglers" in result.stderr, result
 
 
 @case
