@@ -3,6 +3,8 @@ import ./marker { Marker }
 import ./processes { Identity, Pid, Processes }
 import ./targets { Marking }
 
+const newborn_listings = 20
+
 // `earlier` has the processes that were there before the suite started, including the sweeper. None
 // of them can be the suite's, so their environments are never read.
 pub type Run { pub readonly marker: Marker, earlier: Set<Identity>, earlier_hidden: Set<Pid> }
@@ -61,6 +63,27 @@ pub fn Run.survey(self) -> Survey? {
     spared: spared_descendants(newcomers),
     hidden_count,
   }
+}
+
+// Watches briefly for a marked process that's just been born. This is much quicker off the mark
+// than a survey, so it can catch one that forks and exits over and over.
+pub fn Run.next_newborn(self) -> Identity? {
+  :ok(first_pids) = Processes.list() else return none
+  var known = Set.of(first_pids)
+  for _ in 0..newborn_listings {
+    :ok(pids) = Processes.list() else return none
+    for pid in pids {
+      if known.has(pid) { continue }
+      known.add(pid)
+      :running(status) = Processes.status(pid) else continue
+      process = Identity { pid, start_time: status.start_time }
+      if not @earlier.has(process) and targets.marking(process, @marker) == :marked {
+        return process
+      }
+    }
+  }
+
+  none
 }
 
 // This program adopts the suite's orphans, so even one that has detached is still below it.

@@ -43,6 +43,8 @@ pub type Sweep {
   stragglers: Map<Identity, Straggler> = Map(),
   grace_periods: Int = 0,
   quiet_looks: Int = 0,
+  // Whether an orphan exited between the last two looks.
+  has_turnover: Bool = false,
 }
 
 pub fn Sweep.new(take run: Run, grace: Duration) -> Sweep { Sweep { run, grace } }
@@ -50,8 +52,12 @@ pub fn Sweep.new(take run: Run, grace: Duration) -> Sweep { Sweep { run, grace }
 pub fn Sweep.stop_stragglers(edit self) {
   var deadline = Clock.monotonic() + patience
   while @quiet_looks < quiet_looks_needed and Clock.monotonic() < deadline {
-    survey = @look()
-    asked = if survey is some(found) { @ask_or_kill(found.marked) } else { [] }
+    var asked = if @look() is some(survey) { @ask_or_kill(survey.marked) } else { [] }
+    if asked.is_empty() and @has_turnover and @run.next_newborn() is some(process) {
+      @record(process)
+      asked = @ask_or_kill([process])
+    }
+
     if not asked.is_empty() {
       @give_grace(asked)
       deadline = Clock.monotonic() + patience
@@ -87,10 +93,7 @@ pub fn Sweep.outcome(edit self) -> Outcome {
 fn Sweep.look(edit self) -> Survey? {
   survey = @run.survey()
   if survey is some(found) {
-    for process in found.marked {
-      if @stragglers.has(process) { continue }
-      @stragglers[process] = Straggler { process, command_line: command_line(process.pid) }
-    }
+    for process in found.marked { @record(process) }
   }
 
   // This goes by identity and not by the marker, since a dying process loses its environment before
@@ -100,9 +103,14 @@ fn Sweep.look(edit self) -> Survey? {
   }
 
   // A process that keeps forking and exiting can dodge every survey, but not its parent.
-  has_turnover = Processes.reap_orphans()
-  @quiet_looks = if @is_quiet(survey) and not has_turnover { @quiet_looks + 1 } else { 0 }
+  @has_turnover = Processes.reap_orphans()
+  @quiet_looks = if @is_quiet(survey) and not @has_turnover { @quiet_looks + 1 } else { 0 }
   survey
+}
+
+fn Sweep.record(edit self, process: Identity) {
+  if @stragglers.has(process) { return }
+  @stragglers[process] = Straggler { process, command_line: command_line(process.pid) }
 }
 
 fn Sweep.is_quiet(self, survey: Survey?) -> Bool {

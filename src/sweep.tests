@@ -1,4 +1,5 @@
-import ./fake_machine { FakeMachine, Script, Temper, our_marker }
+import sim
+import ./fake_machine { Environment, FakeMachine, Script, Temper, our_marker }
 
 with Processes = FakeMachine {}
 
@@ -57,6 +58,18 @@ test "a sweep that can't list the processes isn't settled" {
 test "a sweep isn't settled while processes come and go unseen" {
   Processes.has_fleeting_orphans = true
   expect not sweep_after([]).is_settled
+}
+
+test "a process that dodges the survey is caught as it's born" {
+  sim.set_max_delay(0ms)  // The signal's time shows that it didn't wait for the next survey.
+  run = Run.begin(our_marker()) else panic("the fake can be listed")
+  for environment in [Environment.neighbors, :ours] { _ = Processes.spawn(Script { environment }) }
+  Processes.reap_orphans.answer_next(true)
+  for _ in 0..2 { Processes.list.answer_next(:ok([])) }
+  var sweep = Sweep.new(run, grace)
+  start = Clock.monotonic()
+  sweep.stop_stragglers()
+  expect Processes.all[0].signals.is_empty() and Processes.all[1].signals == [(:term, start)]
 }
 
 type Scripts = List<Script> where it.size <= 5

@@ -48,10 +48,16 @@ on_term = {
     "spawner": leave_a_child,
     "wiper": wipe_environment,
     "headless": signal.SIG_IGN,
+    "hopper": signal.SIG_IGN,
 }
 signal.signal(signal.SIGTERM, on_term[kind])
 os.close(ready_writer)
 if kind == "headless":
     threading.Thread(target=lambda: (time.sleep(60), os._exit(0))).start()
     ctypes.CDLL(None).pthread_exit(None)
+if kind == "hopper":
+    end = time.monotonic() + 60
+    while time.monotonic() < end and os.path.exists(name) and os.fork() == 0:
+        pass
+    os._exit(0)
 time.sleep(60)

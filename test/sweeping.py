@@ -44,6 +44,21 @@ def a_process_spawned_during_the_sweep_is_found():
 
 
 @case
+def a_helper_that_keeps_changing_its_number_is_stopped_or_admitted():
+    report = sweep("-g", "100ms", "sh", "-c", f"{HELPER} hopper a").stderr
+    has_survived = is_locked("a")
+    os.remove("a")  # This tells it to stop.
+    assert not has_survived or "more may be running" in report, report
+
+
+@case
+def a_thousand_stragglers_are_all_named():
+    script = "exec 9> a; flock 9; trap '' TERM; for i in $(seq 1000); do sleep 60 & done"
+    report = sweep("-g", "100ms", "sh", "-c", script).stderr
+    assert not is_locked("a") and report.count(" killed: ") == 1000, report[:1000]
+
+
+@case
 def a_helper_that_drops_the_marker_is_not_killed_but_admitted():
     result = sweep("-g", "2s", "sh", "-c", f"{HELPER} wiper a")
     expect_alive_then_kill("a")
