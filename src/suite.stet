@@ -8,7 +8,7 @@ import ./marker { Marker }
 import ./processes { Pid, Processes }
 
 // The signals for `Suite.wait` to receive.
-pub const watched_signals: List<SignalKind> = [:int, :term, :hup, :quit, :chld]
+pub const watched_signals: List<SignalKind> = [:int, :term, :hup, :quit, :usr1, :usr2, :alrm, :chld]
 
 const time_to_die = 5s
 
@@ -71,7 +71,13 @@ pub fn Suite.wait(self, signals: SignalQueue, grace: Duration) -> SignalKind? {
 // Returns none if the suite ends first.
 fn Suite.next_interruption(self, signals: SignalQueue) -> SignalKind? {
   while not Exec.has_ended(@child) {
-    if @next_signal(signals, forever) is some(signal) and signal != :chld { return signal }
+    signal = @next_signal(signals, forever) else continue
+    match signal {
+      :chld => {}
+      // What these mean is up to the suite. If one ends it, the sweep follows as usual.
+      :usr1 | :usr2 | :alrm => @signal(signal)
+      else => return signal
+    }
   }
 
   none

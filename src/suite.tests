@@ -32,6 +32,13 @@ test "an interruption is passed on to the suite" {
   expect interruption == signal and ending == :killed(signal.number)
 }
 
+test "other signals are passed on, but interrupt nothing" {
+  signal = each(SignalKind.usr1, :usr2, :alrm)
+  Signals.after(1s, signal)
+  expect run(Script { steps: [:sleep(1h)], ignores_signals: true }) is (none, some(:exited(0)))
+  expect Exec.signal(kind: signal) called
+}
+
 test "an interrupted suite is killed only if it outlasts its grace period" {
   Signals.after(1s, :term)
   (duration, expected) = each((3900ms, Ending.exited(0)), (4100ms, Ending.killed(9)))

@@ -40,6 +40,13 @@ def each_signal_reaches_the_suite_and_starts_the_sweep():
 
 
 @case
+def a_user_signal_does_not_end_the_sweeper():
+    run = interrupt(signal.SIGUSR1, "sh", "-c", f"{HELPER} plain a; : > ready; exec sleep 60")
+    report = run.communicate()[1]
+    assert run.returncode == 128 + signal.SIGUSR1 and not is_locked("a"), report
+
+
+@case
 def a_script_that_waits_for_a_command_still_runs_its_trap():
     script = "trap 'exit 9' TERM; sh -c ': > ready; exec sleep 60'"
     run = interrupt(signal.SIGTERM, "-g", "1s", "sh", "-c", script)
