@@ -141,7 +141,11 @@ fn Sweep.give_grace(edit self, asked: [Identity]) {
   @grace_periods += 1
   deadline = Clock.monotonic() + @grace
   for process in asked {
-    while Clock.monotonic() < deadline and not has_ended(process) { _ = tasks.sleep(poll_interval) }
+    while Clock.monotonic() < deadline and not has_ended(process) {
+      // One straggler's cleanup may be waiting for another's number to vanish.
+      _ = Processes.reap_orphans()
+      _ = tasks.sleep(poll_interval)
+    }
   }
 
   for process in asked { @kill(process) }

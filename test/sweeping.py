@@ -29,6 +29,18 @@ def detached_helpers_get_to_clean_up_even_if_paused():
 
 
 @case
+def a_helper_can_wait_for_another_to_vanish_as_it_cleans_up():
+    Path("watcher.sh").write_text("""
+        trap 'while kill -0 $(cat a); do sleep 0.01; done; : > cleaned; exit' TERM
+        : > ready
+        sleep 60 & wait
+    """)
+    script = f"{HELPER} plain a; sh watcher.sh & until [ -e ready ]; do sleep 0.01; done"
+    report = sweep("-g", "10s", "sh", "-c", script).stderr
+    assert os.path.exists("cleaned"), report
+
+
+@case
 def stubborn_helpers_are_killed_even_with_no_main_thread():
     result = sweep("-g", "200ms", "sh", "-c", f"{HELPER} stubborn a; {HELPER} headless b; sleep 0.2")
     assert result.returncode == 0, result
