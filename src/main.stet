@@ -17,7 +17,7 @@ claim never uses Processes.signal except [targets.signal_if_marked]
 
 // Runs a test suite, then stops the background processes that it left behind.
 data Options {
-  grace: Grace = 3s,  // how long a process gets to exit before it's killed
+  grace: Duration = 3s,  // how long a process gets to exit before it's killed
   program: cli.Setting,
   arguments: cli.Rest,
 }
@@ -25,8 +25,6 @@ data Options {
 Options is cli.Cli {
   grace as "-g --grace TIME", program as "COMMAND", arguments as "ARGUMENT"
 }
-
-type Grace = Duration where it >= 0s, "can't be negative"
 
 // The exit code for this program's own failures, which suites seldom use.
 const own_failure: u8 = 125

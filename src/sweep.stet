@@ -70,23 +70,14 @@ pub fn Sweep.stop_stragglers(edit self) {
 // Takes a last look, and says where things stand.
 pub fn Sweep.outcome(edit self) -> Outcome {
   var last_survey = @look()
+  stragglers = @stragglers.values()
 
   // A straggler that has dropped its marker is already listed, as a survivor.
-  running = Set.of(@stragglers.filter_map((process, straggler) => if straggler.has_ended {
-    none
-  } else {
-    process.pid
-  }))
+  survivors = stragglers.filter(straggler => not straggler.has_ended)
+  listed = Set.of(survivors.map(survivor => survivor.process.pid))
+  if edit last_survey is some(survey) { survey.spared.retain(spared => not listed.has(spared.pid)) }
 
-  if edit last_survey is some(survey) {
-    survey.spared.retain(spared => not running.has(spared.pid))
-  }
-
-  Outcome {
-    stragglers: @stragglers.values(),
-    is_settled: @quiet_looks >= quiet_looks_needed,
-    last_survey,
-  }
+  Outcome { stragglers, is_settled: @quiet_looks >= quiet_looks_needed, last_survey }
 }
 
 // Takes a survey, and brings the list of stragglers up to date.

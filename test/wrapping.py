@@ -68,6 +68,7 @@ def a_command_that_cannot_start():
         (["./notes"], 126, "permission denied"),
         ([], 125, "COMMAND"),
         (["--grace", "soon", "true"], 125, "--grace"),
+        (["--grace=-1s", "true"], 125, "--grace"),
         (["--nonsense", "true"], 125, "unknown option"),
     ]:
         result = sweep(*arguments)
