@@ -20,3 +20,22 @@
    process that wiped its environment can slip past.
 6. The suite's exit status is passed along, whatever the sweep finds.
 7. The sweep always ends, even if something can't be killed.
+
+## Other rules
+- The suite's own process is the one exception to rule 1. If it was interrupted and is still running
+  after the sweep, it's killed, even with no marker. If that fails, the exit code is 125.
+- SIGINT and SIGQUIT aren't passed on to a suite in its terminal's foreground, on the assumption that
+  the terminal sent them to it too. It's swept after the grace period either way.
+- After the first interruption, or once the sweep has begun, further signals are ignored. So an
+  interrupted run can take three grace periods to end, and some seconds more.
+- SIGUSR1, SIGUSR2 and SIGALRM are passed on to the suite, and aren't interruptions. Under nohup,
+  SIGHUP is ignored.
+- If the sweeper is killed outright, as by SIGKILL, the suite's own process dies with it, and nothing
+  is swept.
+- What a straggler starts while it cleans up is left alone until the stragglers that were asked have
+  exited, or their grace period is over.
+- A zombie isn't a straggler. The sweeper adopts the suite's orphans, and reaps them as they exit.
+  Where the system refuses that, unmarked orphans and ones that keep forking may go unreported.
+- The suite isn't started if /proc is missing or belongs to another PID namespace.
+- The report is printed only after the sweep. It shows the first 200 bytes of each command line, with
+  control characters replaced.
