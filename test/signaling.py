@@ -1,10 +1,13 @@
 #!/usr/bin/env python3
 """One signal reaches the suite's own process exactly once, however it's sent."""
 import fcntl
+import itertools
+import multiprocessing
 import os
 import signal
 import subprocess
 import sys
+import tempfile
 import termios
 import time
 from pathlib import Path
@@ -12,6 +15,9 @@ from pathlib import Path
 from harness import PROGRAM, case, start_sweep, wait_for_file
 
 LISTENER = [sys.executable, str(Path(__file__).resolve().with_name("listener.py"))]
+INTERRUPTIONS = ["INT", "TERM", "HUP", "QUIT"]
+USER_SIGNALS = ["USR1", "USR2", "ALRM"]
+KEYS = {"INT": b"\x03", "QUIT": b"\x1c"}
 
 # A script that's started in the background, or under nohup, inherits these as ignored.
 for inherited in [signal.SIGINT, signal.SIGHUP, signal.SIGQUIT]:
@@ -36,11 +42,33 @@ class Job:
     def to_group(self, name):
         os.killpg(self.run.pid, signal.Signals["SIG" + name])
 
+    def by_name(self, name):
+        """Signals what pkill or pkill -f would find in this job, given the sweeper's name."""
+        program = os.path.basename(PROGRAM)
+        for pid in self.members():
+            first_word = Path(f"/proc/{pid}/cmdline").read_text().split("\0")[0]
+            if program in first_word or program in Path(f"/proc/{pid}/comm").read_text():
+                os.kill(pid, signal.Signals["SIG" + name])
+
+    def typed(self, name):
+        os.write(self.keyboard, KEYS[name])
+
+    def members(self):
+        """Returns the processes of the job's session."""
+        def is_member(pid):
+            try:
+                return os.getsid(pid) == self.run.pid
+            except OSError:
+                return False
+
+        return [int(name) for name in os.listdir("/proc") if name.isdigit() and is_member(int(name))]
+
     def received(self):
         """Ends the listener, and returns the signals that it got, and that its worker got."""
         Path("sent").touch()
         self.report = self.run.communicate()[1]
         assert self.run.returncode == 5, self.report
+        assert self.members() == [], "the sweeper left something running"
         return Path("suite").read_text(), Path("worker").read_text()
 
 
@@ -66,3 +94,33 @@ def a_signal_to_the_sweeper_alone_reaches_a_suite_in_the_foreground():
     job = Job(has_terminal=True)
     job.to_sweeper("INT")
     assert job.received() == ("INT", "")
+
+
+def find_fault(top, name, send, has_terminal, is_nested, has_own_group):
+    """Sends one signal, and returns what went wrong, if anything did."""
+    os.chdir(tempfile.mkdtemp(dir=top))
+    job = Job(LISTENER + ["own-group"] * has_own_group, has_terminal, is_nested)
+    send(job, name)
+    received = job.received()
+    reaches_worker = send in [Job.to_group, Job.typed] and not has_own_group
+    report = [f"sweep: interrupted by SIG{name}"] * (name in INTERRUPTIONS)
+    report += ["sweep: no marked stragglers found"]
+    lines = [line for line in job.report.splitlines() if "slip past" not in line]
+    if received != (name, name * reaches_worker) or lines != report * (1 + is_nested):
+        setup = f"{has_terminal=} {is_nested=} {has_own_group=}"
+        return f"{name} {send.__name__} {setup}: {received} {lines}"
+
+
+@case
+def every_signal_arrives_once_by_every_route():
+    trials = [
+        (os.getcwd(), name, send, has_terminal, is_nested, has_own_group)
+        for name in INTERRUPTIONS + USER_SIGNALS
+        for send in [Job.to_sweeper, Job.to_group, Job.by_name, Job.typed]
+        for has_terminal, is_nested, has_own_group in itertools.product([False, True], repeat=3)
+        if send != Job.typed or (has_terminal and name in KEYS)
+        if send != Job.by_name or not is_nested  # That would be two signals, one to each sweeper.
+    ]
+    with multiprocessing.get_context("fork").Pool(12) as pool:
+        faults = [fault for fault in pool.starmap(find_fault, trials) if fault]
+    assert not faults, "\n".join([f"{len(faults)} of {len(trials)} went wrong:", *faults])
