@@ -4,6 +4,7 @@ import ./marker { Marker }
 import ./processes { Identity, Pid, Processes, Status }
 
 pub const sweeper_pid = 50
+pub const sweeper_group = 40
 
 pub fn our_marker() -> Marker { Marker.new([0xaa]) }
 
@@ -33,6 +34,7 @@ pub data Script {
   temper: Temper = :exits,
   is_paused: Bool = false,
   parent: Int = 1,
+  group: Int = 0,
 }
 
 pub data FakeProcess {
@@ -95,6 +97,7 @@ fn FakeMachine.react(edit self, process: Identity, kind: SignalKind) {
 
 pub FakeMachine is Processes {
   fn own_pid(self) -> Int { sweeper_pid }
+  fn own_group(self) -> Int { sweeper_group }
 
   fn list(self) -> Processes.list {
     if not @can_list { return :unreadable }
@@ -103,7 +106,11 @@ pub FakeMachine is Processes {
 
   fn status(self, pid: Pid) -> Processes.status {
     process = @holder(pid) else return :ended
-    :running(Status { start_time: process.identity.start_time, parent: process.script.parent })
+    :running(Status {
+      start_time: process.identity.start_time,
+      parent: process.script.parent,
+      group: process.script.group,
+    })
   }
 
   fn environment(self, pid: Pid) -> Processes.environment {

@@ -5,7 +5,7 @@ import system
 import unix { Process, ProcessControl, SignalKind }
 import ./processes { Identity, Pid, Processes, Status }
 
-pub type Linux {}
+pub type Linux { group: Int }
 
 // Makes this program the parent of its descendants' orphans.
 //
@@ -14,14 +14,16 @@ pub type Linux {}
 pub fn Linux.open() -> Linux? {
   own_stat = io.read("/proc/self/stat") catch _ { return none }
   if not own_stat.starts_with("{Process.pid()} (") { return none }
+  some(:running(status)) = parse_stat(own_stat) else return none
 
   // Some emulators refuse this. The marker finds orphans all the same, so the run can go ahead.
   _ = Exec.adopt_orphans()
-  Linux {}
+  Linux { group: status.group }
 }
 
 pub Linux is Processes {
   fn own_pid(self) -> Int { Process.pid() }
+  fn own_group(self) -> Int { @group }
 
   fn list(self) -> Processes.list {
     names = io.list_names("/proc") catch _ { return :unreadable }
@@ -92,12 +94,10 @@ fn parse_stat(stat: [u8]) -> Processes.status? {
 
   // A process whose main thread has exited shows as a zombie, though its other threads run on.
   if (state == "Z" or state == "X") and thread_count <= 1 { return :ended }
-  process_group = try stat_number(fields, 5)
-  foreground_group = try stat_number(fields, 8)
   :running(Status {
     start_time: try stat_number(fields, 22),
     parent: try stat_number(fields, 4),
-    is_in_foreground: process_group == foreground_group,
+    group: try stat_number(fields, 5),
   })
 }
 

@@ -6,7 +6,7 @@ fn stat_line(name: Str = "sleep", state: Str = "S", threads: Int = 1) -> Text {
   "70 ({name}) {state} 61 70 55 0 -1 4194304 90 0 0 0 0 0 0 0 20 0 {threads} 0 9001 2990080 220\n"
 }
 
-const running: Processes.status = :running(Status { start_time: 9001, parent: 61 })
+const running: Processes.status = :running(Status { start_time: 9001, parent: 61, group: 70 })
 
 test "a process can't disguise itself by its name" (name: Text) {
   expect parse_stat(stat_line(name)) == running
@@ -25,7 +25,7 @@ expect parse_stat("70 (sleep) S 61") is none
 fn fake_proc() -> FakeDisk {
   var disk = FakeDisk.new()
   for (path, contents) in [
-    ("self/stat", "4242 (sweep) R"),
+    ("self/stat", "4242 (sweep) R 61 4200 55 0 -1 4194304 90 0 0 0 0 0 0 0 20 0 1 0 9000"),
     ("1/stat", ""),
     ("70/environ", ""),
     ("70/task/70/environ", ""),
@@ -42,7 +42,7 @@ fn fake_proc() -> FakeDisk {
 with Fs, Disk, FileInfo, FileControl = fake_proc(),
   Process, ProcessControl = FakeProcess.new(),
   Exec, Scripts = FakeExec.new(),
-  Processes = Linux {}
+  Processes = Linux { group: 70 }
 
 test "lists the processes, and reads their environments and commands" {
   expect Processes.list() is :ok([70, 80])
@@ -67,7 +67,7 @@ test "a signal doesn't reach a later process with the same number" {
 }
 
 test "another namespace's /proc is refused" {
-  expect Linux.open() is not none
+  expect Linux.open() == Linux { group: 4200 }
   Process.own_pid = 42
   expect Linux.open() is none
 }

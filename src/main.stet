@@ -11,6 +11,7 @@ import ./suite { Ending, Suite, watched_signals }
 import ./survey { Run }
 import ./sweep { Sweep }
 import ./targets
+import ./witness { Witness, WitnessProcess }
 
 // No signal goes to a process that was found in /proc without the checks in signal_if_marked.
 claim never uses Processes.signal except [targets.signal_if_marked]
@@ -30,6 +31,7 @@ Options is cli.Cli {
 const own_failure: u8 = 125
 
 fn run_and_sweep(options: Options, signals: SignalQueue) -> u8 {
+  var witness_process = WitnessProcess.start()
   run = Run.begin(Marker.new(Random.bytes(16)))
     else return io.report(own_failure, "sweep: /proc can't be listed")
   program = options.program.text()
@@ -37,7 +39,8 @@ fn run_and_sweep(options: Options, signals: SignalQueue) -> u8 {
     return io.report(e.exit_code, "sweep: {program}: {system.unquoted_line(e.message)}")
   }
 
-  interruption = suite.wait(signals, options.grace)
+  interruption = with Witness = edit witness_process { suite.wait(signals, options.grace) }
+  witness_process.stop()
   var sweep = Sweep.new(run, options.grace)
   sweep.stop_stragglers()
   ending = suite.finish()
@@ -58,6 +61,11 @@ fn pass_along(ending: Ending) -> u8 {
 }
 
 fn main() -> u8 {
+  if witness.is_this_program() {
+    witness.report_signals()
+    return 0
+  }
+
   options = cli.read<Options>("sweep") catch e {
     _ = cli.report(e)
     return own_failure

@@ -7,16 +7,12 @@ pub type Pid = Int where 1 < it
 // One process. A number alone won't do, since numbers are reused.
 pub data Identity { pid: Pid, start_time: Int }
 
-pub data Status {
-  start_time: Int,
-  parent: Int = 0,
-  // Whether it gets the signals that are typed at its terminal, such as Ctrl-C.
-  is_in_foreground: Bool = false,
-}
+pub data Status { start_time: Int, parent: Int = 0, group: Int = 0 }
 
 // Reads have a time limit, because one can block on a process that is stuck in the kernel.
 pub port Processes {
   own_pid() -> Int
+  own_group() -> Int
 
   list() within 2s -> ok(List<Pid>) | unreadable
 

@@ -6,9 +6,11 @@ import tasks
 import unix { SignalKind }
 import ./marker { Marker }
 import ./processes { Pid, Processes }
+import ./relay { Arrival, Relay }
+import ./witness { Witness, relayed_signals }
 
 // The signals for `Suite.wait` to receive.
-pub const watched_signals: List<SignalKind> = [:int, :term, :hup, :quit, :usr1, :usr2, :alrm, :chld]
+pub const watched_signals: List<SignalKind> = relayed_signals + [:chld]
 
 const time_to_die = 5s
 
@@ -54,12 +56,10 @@ fn withheld_variables() -> List<exec.EnvVar> {
 
 // Waits for the suite to end. If a signal interrupts the wait, the suite gets that signal and
 // `grace` to shut down by itself, and may still be running when this returns the signal.
+//
+// Call this as soon as the suite has started.
 pub fn Suite.wait(self, signals: SignalQueue, grace: Duration) -> SignalKind? {
-  interruption = try @next_interruption(signals)
-
-  // A second Ctrl-C would make many test runners skip their teardown.
-  is_from_terminal = interruption is :int | :quit and @is_in_foreground()
-  if not is_from_terminal { @signal(interruption) }
+  interruption = try @relay_until_interrupted(signals)
   deadline = Clock.monotonic() + grace
   while Clock.monotonic() < deadline and not Exec.has_ended(@child) {
     _ = @next_signal(signals, deadline - Clock.monotonic())
@@ -68,33 +68,74 @@ pub fn Suite.wait(self, signals: SignalQueue, grace: Duration) -> SignalKind? {
   interruption
 }
 
-// Returns none if the suite ends first.
-fn Suite.next_interruption(self, signals: SignalQueue) -> SignalKind? {
-  while not Exec.has_ended(@child) {
-    signal = @next_signal(signals, forever) else continue
-    match signal {
-      :chld => {}
-      // What these mean is up to the suite. If one ends it, the sweep follows as usual.
-      :usr1 | :usr2 | :alrm => @signal(signal)
-      else => return signal
-    }
+// Sees that each signal reaches the suite once, up to the first interruption, and returns that.
+// Returns none if the suite ends without one.
+fn Suite.relay_until_interrupted(self, signals: SignalQueue) -> SignalKind? {
+  var relay = Relay.new()
+
+  // These came before the suite was there to get them.
+  for signal in pending_signals(signals) {
+    relay.hold(Arrival { signal, time: Clock.monotonic(), is_suite_in_group: false })
   }
 
-  none
+  loop {
+    wait = if relay.deadline() is some(deadline) { deadline - Clock.monotonic() } else { forever }
+    first = @next_signal(signals, wait)
+    has_ended = Exec.has_ended(@child)
+
+    // A whole pass has one time, so that a delay in it can't set two copies of a signal apart.
+    now = Clock.monotonic()
+    if first is some(signal) { @hold(edit relay, signal, now) }
+    if not has_ended and Witness.collect() is :ok(witnessed) {
+      for signal in witnessed { relay.note_witnessed(signal, now) }
+    }
+
+    for signal in pending_signals(signals) { @hold(edit relay, signal, now) }
+    if has_ended {
+      return relay.held_signals().first_where(signal => is_interruption(signal))
+    }
+
+    while relay.decide(now) is some(decision) {
+      if decision.passes_on { @signal(decision.signal) }
+      if is_interruption(decision.signal) { return decision.signal }
+    }
+  }
 }
 
-// Returns none if the suite ends, or `wait` passes, before a signal comes.
+fn Suite.hold(self, edit relay: Relay, signal: SignalKind, time: MonotonicTime) {
+  if signal == :chld { return }
+  relay.hold(Arrival { signal, time, is_suite_in_group: @is_in_our_group() })
+}
+
+// What the others mean is up to the suite. If one ends it, the sweep follows as usual.
+fn is_interruption(signal: SignalKind) -> Bool { signal is :int | :term | :hup | :quit }
+
+// Empties the queue, and returns the signals that are meant for the suite.
+fn pending_signals(signals: SignalQueue) -> List<SignalKind> {
+  var pending = List<SignalKind>()
+  while signals.next(0s) is some(signal) {
+    if signal != :chld { pending.push_unique(signal) }
+  }
+
+  pending
+}
+
+// Returns none if the suite ends, the witness has news or `wait` passes, before a signal comes.
 fn Suite.next_signal(self, signals: SignalQueue, wait: Duration) -> SignalKind? {
-  (_, signal) = tasks.race(() => Exec.wait_without_reaping(@child), () => signals.next(wait))
+  (_, _, signal) = tasks.race(
+    () => Witness.wait(),
+    () => Exec.wait_without_reaping(@child),
+    () => signals.next(wait),
+  )
 
   // A test that stops a daemon may wait for its number to vanish, and a zombie's wouldn't.
   _ = Processes.reap_orphans()
   signal
 }
 
-fn Suite.is_in_foreground(self) -> Bool {
+fn Suite.is_in_our_group(self) -> Bool {
   pid = Pid.of(Exec.pid(@child)) else return false
-  Processes.status(pid) is :running(status) and status.is_in_foreground
+  Processes.status(pid) is :running(status) and status.group == Processes.own_group()
 }
 
 // This needs no marker or identity check: the suite is our own child, and keeps its number until we

@@ -1,7 +1,8 @@
 import exec { FakeExec, FakeStreams, Script, Scripts }
 import sockets { FakeSignals, Signals }
 import system { FakeEnv }
-import ./fake_machine { FakeMachine, our_marker }
+import tasks
+import ./fake_machine { FakeMachine, our_marker, sweeper_group }
 import ./processes { Status }
 
 with Exec, Scripts = FakeExec.new(),
@@ -10,12 +11,45 @@ with Exec, Scripts = FakeExec.new(),
   Env = FakeEnv.new(),
   Processes = FakeMachine {}
 
+// It gets each of `coming` at its time, and takes `lag` to report it.
+type FakeWitness { coming: List<(MonotonicTime, SignalKind)>, lag: Duration }
+
+FakeWitness is Witness {
+  fn wait(self) -> Witness.wait {
+    next = @coming.min_by(signal => signal.0)
+    _ = tasks.sleep(if next is some((time, _)) { time + @lag - Clock.monotonic() } else { forever })
+    :ready
+  }
+
+  fn collect(edit self) -> Witness.collect {
+    now = Clock.monotonic()
+    had = @coming.filter(signal => signal.0 <= now).map(signal => signal.1)
+    @coming.retain(signal => signal.0 > now)
+    _ = tasks.sleep(@lag)
+    :ok(had)
+  }
+}
+
+type Target = sweeper | group | witness
+
+// When a signal is sent, and to whom. The suite's own copy of one to the group is left out.
+type Sending = (Duration, SignalKind, Target)
+
 // Returns the interruption, if there was one, and how the suite ended.
-fn run(script: Script) -> (SignalKind?, Ending?) {
+fn run(script: Script, sendings: [Sending] = [], lag: Duration = 0s) -> (SignalKind?, Ending?) {
+  var fake_witness = FakeWitness { coming: [], lag }
+  for (delay, signal, target) in sendings {
+    if target != :witness { Signals.after(delay, signal) }
+    if target != :sweeper {
+      fake_witness.coming.push((Clock.monotonic() + delay, signal))
+    }
+  }
+
   Exec.register("tests", script)
   sockets.receive_signals(watched_signals, signals => {
     suite = Suite.start("tests", [], our_marker())
-    interruption = suite.wait(signals, 3s)
+    _ = Processes.spawn(fake_machine.Script { group: sweeper_group }, Exec.pid(suite.child))
+    interruption = with Witness = edit fake_witness { suite.wait(signals, 3s) }
     (interruption, suite.finish())
   })
 }
@@ -46,8 +80,60 @@ test "an interrupted suite is killed only if it outlasts its grace period" {
 }
 
 test "a Ctrl-C that the terminal has delivered isn't repeated" {
-  Signals.after(1s, :int)
-  Processes.status.answer_next(:running(Status { start_time: 0, is_in_foreground: true }))
-  expect run(Script { steps: [:sleep(2s)] }) is (some(:int), some(:exited(0)))
+  expect run(Script { steps: [:sleep(2s)] }, [(1s, :int, :group)]) is (some(:int), some(:exited(0)))
   expect Exec.signal never called
+}
+
+test "a signal to the group is passed on to a suite that has left it, or can't be seen" {
+  Processes.status.answer_next(each(:running(Status { start_time: 0, group: 7 }), :hidden))
+  expect run(Script { steps: [:sleep(1h)] }, [(1s, :term, :group)])
+    is (some(:term), some(:killed(15)))
+}
+
+test "a signal to the group before the suite has started is passed on" {
+  expect run(Script { steps: [:sleep(1h)] }, [(0s, :term, :group)])
+    is (some(:term), some(:killed(15)))
+}
+
+test "copies within 50 ms of each other count as one signal to the group" {
+  (offset, passed_on) = each((-60ms, 1), (-40ms, 0), (40ms, 0), (60ms, 1))
+  sendings: List<Sending> = [(1s, :term, :sweeper), (1s + offset, :term, :witness)]
+  expect run(Script { steps: [:sleep(2s)] }, sendings).0 == :term
+  expect Exec.signals.size == passed_on
+}
+
+test "a witness that's slow to answer is waited for" {
+  expect run(Script { steps: [:sleep(3s)] }, [(1s, :int, :group)], lag: 500ms)
+    is (some(:int), some(:exited(0)))
+  expect Exec.signal never called
+}
+
+test "an interruption counts even if the suite ends while it's held" {
+  expect run(Script { steps: [:sleep(1010ms)] }, [(1s, :int, :sweeper)])
+    is (some(:int), some(:exited(0)))
+}
+
+type Relayed = Int where 0 <= it < 7
+type Pause = Int where 0 <= it <= 200
+
+test "up to the first interruption, the suite is sent just the signals that it missed" (
+  draws: List<(Pause, Relayed, Target)>,
+) {
+  var sendings = List<Sending>(), time = 1s, last_times = Map<SignalKind, Duration>()
+  var missed = List<SignalKind>(), interruption: SignalKind? = none, lifetime = 2s
+  for (pause, index, target) in draws {
+    // Closer repeats count as one signal, which another test covers.
+    signal = relayed_signals[index]
+    time = max(time + Duration.from_ms(pause + 1), (last_times.get(signal) else 0s) + 55ms)
+    last_times[signal] = time
+    sendings.push((time, signal, target))
+    if interruption is not none or target == :witness { continue }
+    lifetime = time + 1s
+    if target == :sweeper { missed.push(signal) }
+    if signal is not (:usr1 | :usr2 | :alrm) { interruption = signal }
+  }
+
+  script = Script { steps: [:sleep(lifetime)], ignores_signals: true }
+  expect run(script, sendings).0 == interruption
+  expect Exec.signals == missed
 }

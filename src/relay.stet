@@ -1,0 +1,47 @@
+// Decides which of the sweeper's signals to pass on, so that each reaches the suite once.
+import unix { SignalKind }
+
+// Copies of a signal that reach the sweeper and the witness this close together count as one signal
+// to the group. They needn't come at once: timeout signals its child and then its group, and
+// systemd signals a job's processes one by one.
+pub const window = 50ms
+
+pub data Arrival {
+  signal: SignalKind,
+  time: MonotonicTime,
+  // Whether the same signal, if it went to the sweeper's group, went to the suite too.
+  is_suite_in_group: Bool,
+}
+
+pub data Decision { signal: SignalKind, passes_on: Bool }
+
+pub type Relay {
+  held: Deque<Arrival> = Deque(),
+  last_witnessed: Map<SignalKind, MonotonicTime> = Map(),
+}
+
+pub fn Relay.new() -> Relay { Relay {} }
+
+pub fn Relay.hold(edit self, arrival: Arrival) { @held.push_back(arrival) }
+
+pub fn Relay.note_witnessed(edit self, signal: SignalKind, time: MonotonicTime) {
+  @last_witnessed[signal] = time
+}
+
+pub fn Relay.held_signals(self) -> List<SignalKind> { @held.map(arrival => arrival.signal) }
+
+// When the oldest signal has to be decided, if any is held.
+pub fn Relay.deadline(self) -> MonotonicTime? { (try @held.first()).time + window }
+
+// Decides the oldest signal, unless that's still open. All that the witness had by `now` has to
+// have been noted.
+pub fn Relay.decide(edit self, now: MonotonicTime) -> Decision? {
+  oldest = try @held.first()
+  suite_has_it = oldest.is_suite_in_group
+    and @last_witnessed.get(oldest.signal) is some(time)
+    and time >= oldest.time - window
+  if not suite_has_it and now < oldest.time + window { return none }
+
+  _ = @held.pop_front()
+  Decision { signal: oldest.signal, passes_on: not suite_has_it }
+}
