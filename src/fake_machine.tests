@@ -35,6 +35,7 @@ pub data Script {
   is_paused: Bool = false,
   parent: Int = 1,
   group: Int = 0,
+  handled_signals: u64 = 0,
 }
 
 pub data FakeProcess {
@@ -110,6 +111,7 @@ pub FakeMachine is Processes {
       start_time: process.identity.start_time,
       parent: process.script.parent,
       group: process.script.group,
+      handled_signals: process.script.handled_signals,
     })
   }
 

@@ -94,10 +94,13 @@ fn parse_stat(stat: [u8]) -> Processes.status? {
 
   // A process whose main thread has exited shows as a zombie, though its other threads run on.
   if (state == "Z" or state == "X") and thread_count <= 1 { return :ended }
+  blocked = try u64.of(try stat_number(fields, 32))
+  caught = try u64.of(try stat_number(fields, 34))
   :running(Status {
     start_time: try stat_number(fields, 22),
     parent: try stat_number(fields, 4),
     group: try stat_number(fields, 5),
+    handled_signals: blocked | caught,
   })
 }
 

@@ -3,10 +3,12 @@ import system { FakeDisk }
 import unix { FakeProcess }
 
 fn stat_line(name: Str = "sleep", state: Str = "S", threads: Int = 1) -> Text {
-  "70 ({name}) {state} 61 70 55 0 -1 4194304 90 0 0 0 0 0 0 0 20 0 {threads} 0 9001 2990080 220\n"
+  "70 ({name}) {state} 61 70 55 0 -1 4194304 90 0 0 0 0 0 0 0 20 0 {threads} 0 9001 2990080 220"
+    + " 18446744073709551615 1 1 0 0 0 4 512 1 2 0 0 0 17 3\n"
 }
 
-const running: Processes.status = :running(Status { start_time: 9001, parent: 61, group: 70 })
+const running: Processes.status =
+  :running(Status { start_time: 9001, parent: 61, group: 70, handled_signals: 514 })
 
 test "a process can't disguise itself by its name" (name: Text) {
   expect parse_stat(stat_line(name)) == running
@@ -25,7 +27,7 @@ expect parse_stat("70 (sleep) S 61") is none
 fn fake_proc() -> FakeDisk {
   var disk = FakeDisk.new()
   for (path, contents) in [
-    ("self/stat", "4242 (sweep) R 61 4200 55 0 -1 4194304 90 0 0 0 0 0 0 0 20 0 1 0 9000"),
+    ("self/stat", stat_line().replace("70 (sleep)", "4242 (sweep)")),
     ("1/stat", ""),
     ("70/environ", ""),
     ("70/task/70/environ", ""),
@@ -67,7 +69,7 @@ test "a signal doesn't reach a later process with the same number" {
 }
 
 test "another namespace's /proc is refused" {
-  expect Linux.open() == Linux { group: 4200 }
+  expect Linux.open() == Linux { group: 70 }
   Process.own_pid = 42
   expect Linux.open() is none
 }

@@ -35,7 +35,7 @@ fn run_and_sweep(options: Options, signals: SignalQueue) -> u8 {
   run = Run.begin(Marker.new(Random.bytes(16)))
     else return io.report(own_failure, "sweep: /proc can't be listed")
   program = options.program.text()
-  suite = Suite.start(program, options.arguments.texts(), run.marker) catch e {
+  suite = Suite.start(program, options.arguments.texts(), run.marker, signals) catch e {
     return io.report(e.exit_code, "sweep: {program}: {system.unquoted_line(e.message)}")
   }
 

@@ -7,7 +7,17 @@ pub type Pid = Int where 1 < it
 // One process. A number alone won't do, since numbers are reused.
 pub data Identity { pid: Pid, start_time: Int }
 
-pub data Status { start_time: Int, parent: Int = 0, group: Int = 0 }
+pub data Status {
+  start_time: Int,
+  parent: Int = 0,
+  group: Int = 0,
+  // The signals that it catches or blocks, as a bit for each, starting with signal 1.
+  handled_signals: u64 = 0,
+}
+
+pub fn Status.handles(self, signal: SignalKind) -> Bool {
+  (@handled_signals >> (signal.number - 1)) & 1 == 1
+}
 
 // Reads have a time limit, because one can block on a process that is stuck in the kernel.
 pub port Processes {

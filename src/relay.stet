@@ -10,7 +10,7 @@ pub data Arrival {
   signal: SignalKind,
   time: MonotonicTime,
   // Whether the same signal, if it went to the sweeper's group, went to the suite too.
-  is_suite_in_group: Bool,
+  group_includes_suite: Bool,
 }
 
 pub data Decision { signal: SignalKind, passes_on: Bool }
@@ -37,7 +37,7 @@ pub fn Relay.deadline(self) -> MonotonicTime? { (try @held.first()).time + windo
 // have been noted.
 pub fn Relay.decide(edit self, now: MonotonicTime) -> Decision? {
   oldest = try @held.first()
-  suite_has_it = oldest.is_suite_in_group
+  suite_has_it = oldest.group_includes_suite
     and @last_witnessed.get(oldest.signal) is some(time)
     and time >= oldest.time - window
   if not suite_has_it and now < oldest.time + window { return none }

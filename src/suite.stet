@@ -5,7 +5,7 @@ import system
 import tasks
 import unix { SignalKind }
 import ./marker { Marker }
-import ./processes { Pid, Processes }
+import ./processes { Pid, Processes, Status }
 import ./relay { Arrival, Relay }
 import ./witness { Witness, relayed_signals }
 
@@ -14,7 +14,8 @@ pub const watched_signals: List<SignalKind> = relayed_signals + [:chld]
 
 const time_to_die = 5s
 
-pub type Suite { child: exec.Child }
+// `early_signals` came before the suite was there to get them.
+pub type Suite { child: exec.Child, early_signals: List<SignalKind> }
 pub type Ending = exited(u8) | killed(SignalNumber)
 pub type SignalNumber = Int where 1 <= it <= 64
 
@@ -27,7 +28,12 @@ pub table StartError | exit_code: u8 | message: Str {
 }
 
 // Starts the command as a shell would, with this program's streams, descriptors and process group.
-pub fn Suite.start(program: Str, arguments: [Text], run_marker: Marker) -> Suite {
+pub fn Suite.start(
+  program: Str,
+  arguments: [Text],
+  run_marker: Marker,
+  signals: SignalQueue,
+) -> Suite {
   options = exec.Start {
     input: :inherit,
     output: :inherit,
@@ -38,8 +44,9 @@ pub fn Suite.start(program: Str, arguments: [Text], run_marker: Marker) -> Suite
     settings: withheld_variables(),
   }
 
+  early_signals = pending_signals(signals)
   match exec.start(exec.any_program(program, arguments), options) {
-    :started(child) => Suite { child }
+    :started(child) => Suite { child, early_signals }
     :failed(:missing | :not_folder) => fail StartError.not_found
     :failed(:denied) => fail StartError.denied
     :not_runnable | :failed(:is_folder) => fail StartError.not_a_program
@@ -72,12 +79,7 @@ pub fn Suite.wait(self, signals: SignalQueue, grace: Duration) -> SignalKind? {
 // Returns none if the suite ends without one.
 fn Suite.relay_until_interrupted(self, signals: SignalQueue) -> SignalKind? {
   var relay = Relay.new()
-
-  // These came before the suite was there to get them.
-  for signal in pending_signals(signals) {
-    relay.hold(Arrival { signal, time: Clock.monotonic(), is_suite_in_group: false })
-  }
-
+  @hold_startup_signals(edit relay, signals)
   loop {
     wait = if relay.deadline() is some(deadline) { deadline - Clock.monotonic() } else { forever }
     first = @next_signal(signals, wait)
@@ -102,9 +104,23 @@ fn Suite.relay_until_interrupted(self, signals: SignalQueue) -> SignalKind? {
   }
 }
 
+fn Suite.hold_startup_signals(self, edit relay: Relay, signals: SignalQueue) {
+  time = Clock.monotonic()
+  for signal in @early_signals {
+    relay.hold(Arrival { signal, time, group_includes_suite: false })
+  }
+
+  // These may have come just before the suite's birth, or just after. It can only have had one and
+  // lived if it handles that signal already.
+  for signal in pending_signals(signals) {
+    group_includes_suite = @status_in_our_group() is some(status) and status.handles(signal)
+    relay.hold(Arrival { signal, time, group_includes_suite })
+  }
+}
+
 fn Suite.hold(self, edit relay: Relay, signal: SignalKind, time: MonotonicTime) {
   if signal == :chld { return }
-  relay.hold(Arrival { signal, time, is_suite_in_group: @is_in_our_group() })
+  relay.hold(Arrival { signal, time, group_includes_suite: @status_in_our_group() is not none })
 }
 
 // What the others mean is up to the suite. If one ends it, the sweep follows as usual.
@@ -133,9 +149,10 @@ fn Suite.next_signal(self, signals: SignalQueue, wait: Duration) -> SignalKind? 
   signal
 }
 
-fn Suite.is_in_our_group(self) -> Bool {
-  pid = Pid.of(Exec.pid(@child)) else return false
-  Processes.status(pid) is :running(status) and status.group == Processes.own_group()
+// Returns none unless the suite is seen to be in this program's process group.
+fn Suite.status_in_our_group(self) -> Status? {
+  :running(status) = Processes.status(try Pid.of(Exec.pid(@child))) else return none
+  if status.group == Processes.own_group() { status } else { none }
 }
 
 // This needs no marker or identity check: the suite is our own child, and keeps its number until we

@@ -30,6 +30,8 @@ FakeWitness is Witness {
   }
 }
 
+const all_signals: u64 = 0x7fff_ffff
+
 type Target = sweeper | group | witness
 
 // When a signal is sent, and to whom. The suite's own copy of one to the group is left out.
@@ -47,8 +49,9 @@ fn run(script: Script, sendings: [Sending] = [], lag: Duration = 0s) -> (SignalK
 
   Exec.register("tests", script)
   sockets.receive_signals(watched_signals, signals => {
-    suite = Suite.start("tests", [], our_marker())
-    _ = Processes.spawn(fake_machine.Script { group: sweeper_group }, Exec.pid(suite.child))
+    suite = Suite.start("tests", [], our_marker(), signals)
+    process = fake_machine.Script { group: sweeper_group, handled_signals: all_signals }
+    _ = Processes.spawn(process, Exec.pid(suite.child))
     interruption = with Witness = edit fake_witness { suite.wait(signals, 3s) }
     (interruption, suite.finish())
   })
@@ -93,6 +96,18 @@ test "a signal to the group is passed on to a suite that has left it, or can't b
 test "a signal to the group before the suite has started is passed on" {
   expect run(Script { steps: [:sleep(1h)] }, [(0s, :term, :group)])
     is (some(:term), some(:killed(15)))
+}
+
+test "a signal to the group during the start is passed on, unless the suite can have handled it" {
+  term: u64 = 1 << 14
+  (handled_signals, passed_on) = each((all_signals ^ term, 1), (term, 0))
+  status = Status { start_time: 0, group: sweeper_group, handled_signals }
+  Processes.status.answer_next(:running(status))
+
+  // The queue is empty just before the start, and not just after.
+  Signals.received.answer_next(:quiet)
+  expect run(Script { steps: [:sleep(1s)] }, [(0s, :term, :group)]).0 == :term
+  expect Exec.signals.size == passed_on
 }
 
 test "copies within 50 ms of each other count as one signal to the group" {

@@ -12,7 +12,7 @@ import termios
 import time
 from pathlib import Path
 
-from harness import PROGRAM, case, start_sweep, wait_for_file
+from harness import PROGRAM, case, start_sweep, sweep, wait_for_file
 
 LISTENER = [sys.executable, str(Path(__file__).resolve().with_name("listener.py"))]
 INTERRUPTIONS = ["INT", "TERM", "HUP", "QUIT"]
@@ -94,6 +94,25 @@ def a_signal_to_the_sweeper_alone_reaches_a_suite_in_the_foreground():
     job = Job(has_terminal=True)
     job.to_sweeper("INT")
     assert job.received() == ("INT", "")
+
+
+@case
+def a_signal_while_the_run_is_starting_is_not_lost():
+    for step in range(40):
+        run = start_sweep("sleep", "30", start_new_session=True)
+        time.sleep(step * 0.0002)
+        os.killpg(run.pid, signal.SIGHUP)
+        report = run.communicate()[1]
+
+        # The sweeper dies of a signal that comes before it has started anything.
+        assert run.returncode in [128 + signal.SIGHUP, -signal.SIGHUP], report
+
+
+@case
+def a_suite_that_signals_its_group_at_once_gets_it_once():
+    script = "trap 'echo USR1' USR1; kill -USR1 0; sleep 0.1"
+    for _ in range(10):
+        assert sweep("sh", "-c", script, start_new_session=True).stdout == "USR1\n"
 
 
 def find_fault(top, name, send, has_terminal, is_nested, has_own_group):
