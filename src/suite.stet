@@ -126,10 +126,13 @@ fn Suite.hold(self, edit relay: Relay, signal: SignalKind, time: MonotonicTime) 
 // What the others mean is up to the suite. If one ends it, the sweep follows as usual.
 fn is_interruption(signal: SignalKind) -> Bool { signal is :int | :term | :hup | :quit }
 
-// Empties the queue, and returns the signals that are meant for the suite.
+// Takes what's in the queue, and returns the signals that are meant for the suite.
 fn pending_signals(signals: SignalQueue) -> List<SignalKind> {
   var pending = List<SignalKind>()
-  while signals.next(0s) is some(signal) {
+
+  // The queue has each signal at most once, and a flood could refill it forever.
+  for _ in watched_signals {
+    signal = signals.next(0s) else break
     if signal != :chld { pending.push_unique(signal) }
   }
 

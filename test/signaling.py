@@ -4,6 +4,7 @@ import fcntl
 import itertools
 import multiprocessing
 import os
+import select
 import signal
 import subprocess
 import sys
@@ -63,6 +64,13 @@ class Job:
 
         return [int(name) for name in os.listdir("/proc") if name.isdigit() and is_member(int(name))]
 
+    def witness(self):
+        [pid] = [
+            pid for pid in self.members()
+            if Path(f"/proc/{pid}/cmdline").read_text() == "signal-witness\0"
+        ]
+        return pid
+
     def received(self):
         """Ends the listener, and returns the signals that it got, and that its worker got."""
         Path("sent").touch()
@@ -113,6 +121,102 @@ def a_suite_that_signals_its_group_at_once_gets_it_once():
     script = "trap 'echo USR1' USR1; kill -USR1 0; sleep 0.1"
     for _ in range(10):
         assert sweep("sh", "-c", script, start_new_session=True).stdout == "USR1\n"
+
+
+@case
+def each_of_several_signals_arrives_once():
+    job = Job()
+    for send in [job.to_group, job.to_sweeper, job.to_sweeper, job.to_group, job.to_group]:
+        send("USR1")
+        time.sleep(0.3)
+    job.to_group("USR2")
+    job.to_sweeper("ALRM")
+    time.sleep(0.3)
+    job.to_sweeper("TERM")
+    time.sleep(0.3)
+    job.to_sweeper("INT")  # This comes after the first interruption.
+    assert job.received() == ("USR1 " * 5 + "USR2 ALRM TERM", "USR1 " * 3 + "USR2")
+
+
+@case
+def a_signal_to_each_process_in_turn_arrives_once():
+    job = Job()
+    for pid in sorted(job.members(), key=lambda pid: pid != job.run.pid):
+        os.kill(pid, signal.SIGTERM)
+    assert job.received() == ("TERM", "TERM")
+
+
+@case
+def a_signal_that_missed_the_sweeper_does_not_hide_a_later_one():
+    job = Job()
+    os.kill(job.witness(), signal.SIGTERM)
+    time.sleep(0.5)
+    job.to_sweeper("TERM")
+    assert job.received() == ("TERM", "")
+
+
+@case
+def a_signal_arrives_once_even_if_the_sweeper_or_its_witness_is_paused():
+    job = Job()
+    for name, paused in [("USR1", job.run.pid), ("USR2", job.witness())]:
+        os.kill(paused, signal.SIGSTOP)
+        time.sleep(0.1)
+        job.to_group(name)
+        time.sleep(0.3)
+        job.to_sweeper("CONT")
+    job.to_group("STOP")
+    time.sleep(0.1)
+    job.to_group("TERM")
+    time.sleep(0.3)
+    job.to_group("CONT")
+    assert job.received() == ("USR1 USR2 TERM", "USR1 USR2 TERM")
+
+
+@case
+def signals_are_still_passed_on_if_the_witness_is_killed():
+    job = Job()
+    os.kill(job.witness(), signal.SIGKILL)
+    job.to_sweeper("TERM")
+    assert job.received() == ("TERM", "")
+
+
+@case
+def a_background_job_that_listens_for_sigint_gets_it_once():
+    job = Job(preexec_fn=lambda: signal.signal(signal.SIGINT, signal.SIG_IGN))
+    job.to_group("INT")
+    assert job.received() == ("INT", "INT")
+
+
+@case
+def a_hangup_is_ignored_under_nohup():
+    job = Job(preexec_fn=lambda: signal.signal(signal.SIGHUP, signal.SIG_IGN))
+    job.to_sweeper("HUP")
+    assert job.received() == ("", "") and "interrupted" not in job.report
+
+
+@case
+def the_witness_dies_with_a_sweeper_that_is_killed():
+    job = Job(["sh", "-c", ": > ready; exec sleep 60"])
+    witness = os.pidfd_open(job.witness())
+    job.to_sweeper("KILL")
+    job.run.communicate()
+    assert select.select([witness], [], [], 30)[0]
+
+
+@case
+def an_inner_runs_witness_is_not_reported():
+    script = """
+        "$0" sh -c ': > ready; exec sleep 60' 2> /dev/null &
+        until [ -e ready ]; do sleep 0.01; done
+    """
+    report = sweep("sh", "-c", script, PROGRAM).stderr
+    assert "2 stragglers found" in report and "witness" not in report, report
+
+
+@case
+def a_suite_that_cannot_start_leaves_no_witness():
+    report = sweep(PROGRAM, "no-such-suite").stderr
+    assert "no marked stragglers" in report and "witness" not in report, report
 
 
 def find_fault(top, name, send, has_terminal, is_nested, has_own_group):
