@@ -20,16 +20,18 @@
    process that wiped its environment can slip past.
 6. The suite's exit status is passed along, whatever the sweep finds.
 7. The sweep always ends, even if something can't be killed.
+8. One interruption reaches the suite's own process once: never twice, and never not at all.
+   README.md gives the limits, where one way of sending a signal can't be told from another.
+9. The sweeper leaves nothing of its own running.
 
 ## Other rules
 - The suite's own process is the one exception to rule 1. If it was interrupted and is still running
   after the sweep, it's killed, even with no marker. If that fails, the exit code is 125.
-- SIGINT and SIGQUIT aren't passed on to a suite in its terminal's foreground, on the assumption that
-  the terminal sent them to it too. It's swept after the grace period either way.
+- The grace period of an interrupted suite starts once it has the signal.
+- The witness has no marker, so an outer run doesn't sweep it. It's gone before its own run's sweep.
 - After the first interruption, or once the sweep has begun, further signals are ignored. So an
   interrupted run can take three grace periods to end, and some seconds more.
-- SIGUSR1, SIGUSR2 and SIGALRM are passed on to the suite, and aren't interruptions. Under nohup,
-  SIGHUP is ignored.
+- SIGUSR1, SIGUSR2 and SIGALRM aren't interruptions. Under nohup, SIGHUP is ignored.
 - If the sweeper is killed outright, as by SIGKILL, the suite's own process dies with it, and nothing
   is swept.
 - What a straggler starts while it cleans up is left alone until the stragglers that were asked have

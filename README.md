@@ -33,11 +33,29 @@ that are descendants of the suite are listed as `LEFT RUNNING`.
 128 plus the signal's number, but for SIGINT the sweeper dies of that signal too. Its own codes are
 127 if the command wasn't found, 126 if it couldn't be run, and 125 for any other failure.
 
+## Signals
+One SIGINT, SIGTERM, SIGHUP, SIGQUIT, SIGUSR1, SIGUSR2 or SIGALRM reaches the suite's own process
+once, whether it's sent to the sweeper alone, sent to its process group or typed at the terminal.
+Nothing is passed on to the suite's other processes. The sweep's own signals are separate.
+
+A signal doesn't say who else got it. So while the suite runs, the sweeper keeps a second process in
+its group, which `ps -f` shows as `signal-witness`. **The rule is that a signal is passed on, 50 ms
+later, unless the witness got it too within 50 ms and the suite is in the sweeper's group.** That
+also suits `timeout`, `pkill sweep`, and a tool that signals all of a job's processes in quick
+succession. Its limits are:
+- A signal to the sweeper alone, within 50 ms of the same signal to the group, counts as that one.
+- A signal to the sweeper and the witness, but not the suite, looks like one to the group, and isn't
+  passed on. `pidof sweep` and `killall /path/to/sweep` go by the program's file, and find both. An
+  interrupted run is still swept.
+- A signal to the sweeper and the suite, but not the witness, arrives twice. So does one to the
+  group, if the witness couldn't start, was killed or takes over two seconds to answer.
+- A signal can be misjudged if it comes at the very moment that the suite starts or changes its group.
+
 ## What's proved
 - An environment matches if, and only if, one whole entry of it is the marker.
 - Before each signal of a sweep, the process's start time and environment have been read again, and
-  both matched. Signals to the suite's own process, after an interruption, aren't covered: they go to
-  the sweeper's child, whose number can't be reused yet.
+  both matched. Signals to the suite's own process and to the witness aren't covered: they go to
+  the sweeper's children, whose numbers can't be reused yet.
 - The check for whether a straggler has ended says yes only if its number is free, a zombie's or
   another process's. A straggler is classed as a survivor exactly when it isn't recorded as ended.
 - The code computed from the suite's ending is the suite's own, or 128 plus its signal.
@@ -48,6 +66,8 @@ that are descendants of the suite are listed as `LEFT RUNNING`.
 - That every straggler is found, gets its grace period and is then stopped or admitted, and that the
   sweep ends. Generated mixes of simulated processes test those, and so do the scripts in test/, on
   real ones. The scripts need Python 3.
+- That a signal reaches the suite once. A script tries each signal by each route on real processes,
+  and generated sequences test the timing on simulated ones.
 - The report's text, interruptions, nested and neighboring runs, and exiting with the computed code.
 
 Reused process numbers, unkillable processes and those that we may not read or signal are only
