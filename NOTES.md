@@ -18,7 +18,8 @@
    replaced.
 5. The report names each straggler, never calls a running one stopped, and always says that a
    process that wiped its environment can slip past.
-6. The suite's exit status is passed along, whatever the sweep finds.
+6. The suite's exit status is passed along, whatever the sweep finds, and however many of the
+   signals that README.md lists keep coming.
 7. The sweep always ends, even if something can't be killed.
 8. One interruption reaches the suite's own process once: never twice, and never not at all.
    README.md gives the limits, where one way of sending a signal can't be told from another.

@@ -2,6 +2,7 @@ import cli
 import io
 import sockets { SignalQueue, Signals }
 import system
+import tasks
 import unix { SignalKind }
 import ./linux { Linux }
 import ./marker { Marker }
@@ -76,8 +77,9 @@ fn main() -> u8 {
     "sweep: /proc is missing, or belongs to another PID namespace",
   )
 
-  // Signals stay caught to the end, so that a repeated one can't cut the sweep short.
+  // Signals stay caught to the end, so that a repeated one can't cut the sweep short. Returning
+  // would release them first, and one that came just then would replace the suite's exit status.
   with Processes = linux {
-    sockets.receive_signals(watched_signals, signals => run_and_sweep(options, signals))
+    sockets.receive_signals(watched_signals, signals => tasks.quit(run_and_sweep(options, signals)))
   }
 }

@@ -75,11 +75,38 @@ def repeated_signals_do_not_cut_the_sweep_short():
 
 
 @case
+def the_exit_status_survives_a_flood_of_signals():
+    suite = """if True:
+        import os, signal, sys, time
+        signal.signal(int(sys.argv[1]), signal.SIG_IGN)
+        open("ready", "w")
+        time.sleep(0.1)
+        if sys.argv[2] == "4": sys.exit(4)
+        signal.signal(signal.SIGINT, signal.SIG_DFL)
+        os.kill(os.getpid(), signal.SIGINT)
+    """
+    for name in ["INT", "TERM", "HUP", "QUIT", "USR1", "USR2", "ALRM"]:
+        number = signal.Signals["SIG" + name]
+        for send, status in [(os.kill, 4), (os.killpg, 4), (os.kill, -signal.SIGINT)]:
+            run = start_sweep(
+                "-g", "30s", sys.executable, "-c", suite, str(number.value), str(status),
+                start_new_session=True,
+            )
+            wait_for_file("ready")
+            os.remove("ready")
+            deadline = time.monotonic() + 60
+            while run.poll() is None:
+                assert time.monotonic() < deadline, f"a flood of {name} kept the run from ending"
+                send(run.pid, number)
+            report = run.communicate()[1]
+            assert run.returncode == status and "slip past" in report, (name, run.returncode, report)
+
+
+@case
 def the_sweep_happens_even_if_nobody_reads_the_report():
-    run = start_sweep("sh", "-c", f"{HELPER} plain a")
+    run = start_sweep("sh", "-c", f"{HELPER} plain a; exit 4")
     run.stderr.close()
-    run.wait()
-    assert not is_locked("a")
+    assert run.wait() == 4 and not is_locked("a")
 
 
 @case
