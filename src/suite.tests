@@ -1,4 +1,5 @@
 import exec { FakeExec, FakeStreams, Script, Scripts }
+import sim
 import sockets { FakeSignals, Signals }
 import system { FakeEnv }
 import tasks
@@ -67,6 +68,13 @@ test "an interruption is passed on to the suite" {
   Signals.after(1s, signal)
   (interruption, ending) = run(Script { steps: [:sleep(1h)] })
   expect interruption == signal and ending == :killed(signal.number)
+}
+
+test "a signal is passed on 50 ms after it came" {
+  sim.set_max_delay(0ms)
+  start = Clock.monotonic()
+  expect run(Script { steps: [:sleep(1h)] }, [(1s, :term, :sweeper)]).1 == :killed(15)
+  expect Clock.monotonic() - start == 1050ms
 }
 
 test "other signals are passed on, but interrupt nothing" {

@@ -1,7 +1,7 @@
 """listener.py [own-group]: a suite that records the signals that it and its worker get.
 
-It makes the file `ready`, and listens until half a second after the file `sent` appears. Then it
-writes the signals' names to the files `suite` and `worker`, and exits with 5.
+It makes the file `ready`, and adds each signal's name to the file `suite` or `worker` as it comes.
+Once the file `done` appears, it listens for repeats for half a second more, and exits with 5.
 """
 import os
 import select
@@ -15,6 +15,7 @@ watched = [signal.Signals["SIG" + name] for name in NAMES]
 signal.pthread_sigmask(signal.SIG_BLOCK, watched)
 if "own-group" in sys.argv:
     os.setpgid(0, 0)
+logs = [open(name, "w") for name in ["suite", "worker"]]
 is_worker = os.fork() == 0
 
 # Each delivery writes a byte here. Python's sigtimedwait can return garbage after a pause.
@@ -26,15 +27,16 @@ signal.pthread_sigmask(signal.SIG_UNBLOCK, watched)
 if not is_worker:
     Path("ready").write_text(str(os.getpid()))
 
-got = []
-end = time.monotonic() + 30
-while time.monotonic() < end:
-    if os.path.exists("sent"):
-        end = min(end, time.monotonic() + 0.5)
+# The last half second is counted in polls, so that a stalled machine doesn't use it up.
+polls_left = 25
+end = time.monotonic() + 120
+while polls_left > 0 and time.monotonic() < end:
+    if os.path.exists("done"):
+        polls_left -= 1
     if select.select([reader], [], [], 0.02)[0]:
-        got += [signal.Signals(number).name[3:] for number in os.read(reader, 100)]
+        for number in os.read(reader, 100):
+            print(signal.Signals(number).name[3:], file=logs[is_worker], flush=True)
 
-Path("worker" if is_worker else "suite").write_text(" ".join(got))
 if not is_worker:
     os.wait()
 sys.exit(5)

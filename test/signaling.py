@@ -6,10 +6,12 @@ import multiprocessing
 import os
 import select
 import signal
+import statistics
 import subprocess
 import sys
 import tempfile
 import termios
+import threading
 import time
 from pathlib import Path
 
@@ -71,13 +73,29 @@ class Job:
         ]
         return pid
 
-    def received(self):
-        """Ends the listener, and returns the signals that it got, and that its worker got."""
-        Path("sent").touch()
+    def logs(self):
+        """Returns the signals that the listener has had so far, and those that its worker has."""
+        return tuple(" ".join(Path(name).read_text().split()) for name in ["suite", "worker"])
+
+    def wait_for(self, suite, worker):
+        """Waits for these logs. A signal that isn't there after 20 seconds is lost, and not late."""
+        deadline = time.monotonic() + 20
+        while time.monotonic() < deadline:
+            if all(len(log) >= len(owed) for log, owed in zip(self.logs(), [suite, worker])):
+                return
+            time.sleep(0.005)
+
+    def finish(self):
+        """Ends the listener, and returns its logs."""
+        Path("done").touch()
         self.report = self.run.communicate()[1]
         assert self.run.returncode == 5, self.report
         assert self.members() == [], "the sweeper left something running"
-        return Path("suite").read_text(), Path("worker").read_text()
+        return self.logs()
+
+    def expect_received(self, suite, worker):
+        self.wait_for(suite, worker)
+        assert self.finish() == (suite, worker), (self.logs(), self.report)
 
 
 @case
@@ -101,7 +119,33 @@ def a_cancelled_job_finishes_its_teardown():
 def a_signal_to_the_sweeper_alone_reaches_a_suite_in_the_foreground():
     job = Job(has_terminal=True)
     job.to_sweeper("INT")
-    assert job.received() == ("INT", "")
+    job.expect_received("INT", "")
+
+
+@case
+def a_signal_is_passed_on_promptly():
+    job = Job()
+    delays = []
+    for count in range(1, 10):
+        start = time.monotonic()
+        job.to_sweeper("USR1")
+        job.wait_for(" ".join(["USR1"] * count), "")
+        delays.append(time.monotonic() - start)
+    job.expect_received(" ".join(["USR1"] * 9), "")
+
+    # A busy machine can hold up any one signal, so this goes by the typical delay.
+    assert statistics.median(delays) < 0.5, delays
+
+
+@case
+def a_signal_that_a_stalled_sweeper_passes_on_late_still_arrives_once():
+    job = Job()
+    job.to_sweeper("STOP")
+    job.to_sweeper("TERM")
+    wake = threading.Timer(1, job.to_sweeper, ["CONT"])
+    wake.start()
+    job.expect_received("TERM", "")
+    wake.join()
 
 
 @case
@@ -126,16 +170,19 @@ def a_suite_that_signals_its_group_at_once_gets_it_once():
 @case
 def each_of_several_signals_arrives_once():
     job = Job()
-    for send in [job.to_group, job.to_sweeper, job.to_sweeper, job.to_group, job.to_group]:
-        send("USR1")
+    suite, worker = [], []
+    steps = [[(send, "USR1")] for send in [Job.to_group] + [Job.to_sweeper] * 2 + [Job.to_group] * 2]
+    steps += [[(Job.to_group, "USR2"), (Job.to_sweeper, "ALRM")], [(Job.to_sweeper, "TERM")]]
+    for step in steps:
+        for send, name in step:
+            send(job, name)
+            suite.append(name)
+            if send == Job.to_group:
+                worker.append(name)
+        job.wait_for(" ".join(suite), " ".join(worker))
         time.sleep(0.3)
-    job.to_group("USR2")
-    job.to_sweeper("ALRM")
-    time.sleep(0.3)
-    job.to_sweeper("TERM")
-    time.sleep(0.3)
     job.to_sweeper("INT")  # This comes after the first interruption.
-    assert job.received() == ("USR1 " * 5 + "USR2 ALRM TERM", "USR1 " * 3 + "USR2")
+    job.expect_received("USR1 " * 5 + "USR2 ALRM TERM", "USR1 " * 3 + "USR2")
 
 
 @case
@@ -143,7 +190,7 @@ def a_signal_to_each_process_in_turn_arrives_once():
     job = Job()
     for pid in sorted(job.members(), key=lambda pid: pid != job.run.pid):
         os.kill(pid, signal.SIGTERM)
-    assert job.received() == ("TERM", "TERM")
+    job.expect_received("TERM", "TERM")
 
 
 @case
@@ -152,7 +199,7 @@ def a_signal_that_missed_the_sweeper_does_not_hide_a_later_one():
     os.kill(job.witness(), signal.SIGTERM)
     time.sleep(0.5)
     job.to_sweeper("TERM")
-    assert job.received() == ("TERM", "")
+    job.expect_received("TERM", "")
 
 
 @case
@@ -169,7 +216,7 @@ def a_signal_arrives_once_even_if_the_sweeper_or_its_witness_is_paused():
     job.to_group("TERM")
     time.sleep(0.3)
     job.to_group("CONT")
-    assert job.received() == ("USR1 USR2 TERM", "USR1 USR2 TERM")
+    job.expect_received("USR1 USR2 TERM", "USR1 USR2 TERM")
 
 
 @case
@@ -177,21 +224,21 @@ def signals_are_still_passed_on_if_the_witness_is_killed():
     job = Job()
     os.kill(job.witness(), signal.SIGKILL)
     job.to_sweeper("TERM")
-    assert job.received() == ("TERM", "")
+    job.expect_received("TERM", "")
 
 
 @case
 def a_background_job_that_listens_for_sigint_gets_it_once():
     job = Job(preexec_fn=lambda: signal.signal(signal.SIGINT, signal.SIG_IGN))
     job.to_group("INT")
-    assert job.received() == ("INT", "INT")
+    job.expect_received("INT", "INT")
 
 
 @case
 def a_hangup_is_ignored_under_nohup():
     job = Job(preexec_fn=lambda: signal.signal(signal.SIGHUP, signal.SIG_IGN))
     job.to_sweeper("HUP")
-    assert job.received() == ("", "") and "interrupted" not in job.report
+    assert job.finish() == ("", "") and "interrupted" not in job.report
 
 
 @case
@@ -224,8 +271,9 @@ def find_fault(top, name, send, has_terminal, is_nested, has_own_group):
     os.chdir(tempfile.mkdtemp(dir=top))
     job = Job(LISTENER + ["own-group"] * has_own_group, has_terminal, is_nested)
     send(job, name)
-    received = job.received()
     reaches_worker = send in [Job.to_group, Job.typed] and not has_own_group
+    job.wait_for(name, name * reaches_worker)
+    received = job.finish()
     report = [f"sweep: interrupted by SIG{name}"] * (name in INTERRUPTIONS)
     report += ["sweep: no marked stragglers found"]
     lines = [line for line in job.report.splitlines() if "slip past" not in line]
