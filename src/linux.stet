@@ -92,8 +92,9 @@ fn parse_stat(stat: [u8]) -> Processes.status? {
   state = try fields.first()
   thread_count = try stat_number(fields, 20)
 
-  // A process whose main thread has exited shows as a zombie, though its other threads run on.
-  if (state == "Z" or state == "X") and thread_count <= 1 { return :ended }
+  // A process whose main thread has exited shows as a zombie, though its other threads run on. If
+  // one of those calls exec, it shows for a moment as a zombie with no threads at all.
+  if (state == "Z" or state == "X") and thread_count == 1 { return :ended }
   blocked = try u64.of(try stat_number(fields, 32))
   caught = try u64.of(try stat_number(fields, 34))
   :running(Status {

@@ -21,6 +21,10 @@ test "a zombie has ended, unless it still has threads" {
   expect parse_stat(stat_line(state: each("R", "D", "T", "t"))) == running
 }
 
+test "a process whose second thread is in the middle of an exec hasn't ended" {
+  expect parse_stat(stat_line(state: each("Z", "X"), threads: each(0, 2))) == running
+}
+
 expect parse_stat("") is none
 expect parse_stat("70 (sleep) S 61") is none
 
