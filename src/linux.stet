@@ -31,6 +31,10 @@ pub Linux is Processes {
   }
 
   fn status(self, pid: Pid) -> Processes.status {
+    // Doubt never counts as an end. It takes a stat that says so, or a number that's free.
+    claim (result == :ended)
+      == (parse_stat returned some(:ended) or Process.is_alive(pid) returned false)
+
     // A read fails in several ways if the process ends meanwhile, so its error settles nothing.
     stat = io.read("/proc/{pid}/stat") catch _ {
       return if Process.is_alive(pid) { :hidden } else { :ended }
@@ -50,6 +54,14 @@ pub Linux is Processes {
   }
 
   fn signal(self, process: Identity, kind: SignalKind) -> Processes.signal {
+    claim before ProcessControl.signal_exact(pid, start_time, sent_kind) {
+      pid == process.pid and start_time == process.start_time and sent_kind == kind
+    }
+
+    claim ProcessControl.signal_exact.calls.size == 1
+    claim (result == :sent) == (ProcessControl.signal_exact returned :done)
+    claim (result == :ended) == (ProcessControl.signal_exact returned :failed(:missing))
+
     match ProcessControl.signal_exact(process.pid, process.start_time, kind) {
       :done => :sent
       :failed(:missing) => :ended

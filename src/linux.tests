@@ -64,6 +64,17 @@ test "a process that can't be read hasn't necessarily ended" {
   expect Processes.status(90) == :ended
 }
 
+test "a process whose stat makes no sense hasn't ended" {
+  Process.live_pids.push(80)
+  Fs.files["/proc/80/stat"] = copy each("", "80 (sleep", "80 (sleep) Z 61").bytes
+  expect Processes.status(80) == :hidden
+}
+
+test "a signal that the system refuses isn't counted as sent" {
+  ProcessControl.signal_exact.answer_next(:failed(each(:denied, :invalid)))
+  expect Processes.signal(Identity { pid: 70, start_time: 9001 }, :kill) == :refused
+}
+
 test "a signal doesn't reach a later process with the same number" {
   Process.live_pids.push(70)
   Process.start_times[70] = 9002
@@ -76,6 +87,12 @@ test "another namespace's /proc is refused" {
   expect Linux.open() == Linux { group: 70 }
   Process.own_pid = 42
   expect Linux.open() is none
+}
+
+test "a missing /proc is refused, and isn't taken for an empty one" {
+  Fs.files.clear()
+  expect Linux.open() is none
+  expect Processes.list() == :unreadable
 }
 
 test "reaps every orphan that has exited" {

@@ -1,9 +1,10 @@
 import cli
+import exec { Exec }
 import io
 import sockets { SignalQueue, Signals }
 import system
 import tasks
-import unix { SignalKind }
+import unix { ProcessControl, SignalKind }
 import ./linux { Linux }
 import ./marker { Marker }
 import ./processes { Processes }
@@ -16,6 +17,12 @@ import ./witness { Witness, WitnessProcess }
 
 // No signal goes to a process that was found in /proc without the checks in signal_if_marked.
 claim never uses Processes.signal except [targets.signal_if_marked]
+
+// Nor does any go by a bare number, which may be a stranger's by now.
+claim never uses ProcessControl except [Processes.signal]
+
+// The others go to this program's two children.
+claim never uses Exec.signal except [Suite.signal, Witness.collect, WitnessProcess.stop]
 
 // Runs a test suite, then stops the background processes that it left behind.
 data Options {

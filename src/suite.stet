@@ -160,7 +160,13 @@ fn Suite.status_in_our_group(self) -> Status? {
 
 // This needs no marker or identity check: the suite is our own child, and keeps its number until we
 // reap it. If the signal fails, the suite runs on, and `finish` says so.
-fn Suite.signal(self, kind: SignalKind) { _ = Exec.signal(@child, kind, false) }
+fn Suite.signal(self, kind: SignalKind) {
+  // The suite may lead a group by now, and its other members may have no marker.
+  claim before Exec.signal(_, sent_kind, to_group) { sent_kind == kind and not to_group }
+  claim Exec.signal.calls.size == 1
+
+  _ = Exec.signal(@child, kind, false)
+}
 
 // Returns how the suite ended, or none if it can't be stopped. An interrupted suite that has no
 // marker outlasts the sweep, so it's killed here.
