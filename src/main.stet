@@ -38,12 +38,11 @@ Options is cli.Cli {
 // The exit code for this program's own failures, which suites seldom use.
 const own_failure: u8 = 125
 
-fn run_and_sweep(options: Options, signals: SignalQueue) -> u8 {
+fn run_and_sweep(options: Options, run_marker: Marker, signals: SignalQueue) -> u8 {
   var witness_process = WitnessProcess.start()
-  run = Run.begin(Marker.new(Random.bytes(16)))
-    else return io.report(own_failure, "sweep: /proc can't be listed")
+  run = Run.begin(run_marker) else return io.report(own_failure, "sweep: /proc can't be listed")
   program = options.program.text()
-  suite = Suite.start(program, options.arguments.texts(), run.marker, signals) catch e {
+  suite = Suite.start(program, options.arguments.texts(), run_marker, signals) catch e {
     return io.report(e.exit_code, "sweep: {program}: {system.unquoted_line(e.message)}")
   }
 
@@ -87,6 +86,8 @@ fn main() -> u8 {
   // Signals stay caught to the end, so that a repeated one can't cut the sweep short. Returning
   // would release them first, and one that came just then would replace the suite's exit status.
   with Processes = linux {
-    sockets.receive_signals(watched_signals, signals => tasks.quit(run_and_sweep(options, signals)))
+    sockets.receive_signals(watched_signals, signals => {
+      tasks.quit(run_and_sweep(options, Marker.new(Random.bytes(16)), signals))
+    })
   }
 }
