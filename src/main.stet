@@ -39,6 +39,22 @@ Options is cli.Cli {
 const own_failure: u8 = 125
 
 fn run_and_sweep(options: Options, run_marker: Marker, signals: SignalQueue) -> u8 {
+  // The suite is given the very marker that the sweep goes by.
+  claim before Suite.start(_, _, given, _) { given == run_marker }
+  claim before targets.signal_if_marked(_, _, sought) { sought == run_marker }
+
+  // A suite that has started is swept up after and reported on, however it ends.
+  claim after Suite.start returned _ { report.lines called and Suite.finish called }
+  claim before Sweep.stop_stragglers(_) { Suite.wait returned _ and WitnessProcess.stop called }
+  claim before report.lines(_) { Sweep.stop_stragglers returned _ }
+
+  // The code is the suite's. If the suite never started, or never ended, it's one of our own.
+  claim every Suite.finish(_) returned ending {
+    result == if ending is some(known) { known.exit_code() } else { 125 }
+  }
+
+  claim Suite.finish called or 125 <= result <= 127
+
   var witness_process = WitnessProcess.start()
   run = Run.begin(run_marker) else return io.report(own_failure, "sweep: /proc can't be listed")
   program = options.program.text()
@@ -62,6 +78,8 @@ fn run_and_sweep(options: Options, run_marker: Marker, signals: SignalQueue) -> 
 fn say(line: Str) { io.print_error("sweep: {line}") }
 
 fn pass_along(ending: Ending) -> u8 {
+  claim before Signals.exit_with_signal(signal) { ending == :killed(signal.number) }
+
   // A shell only stops its script at Ctrl-C if the command dies of the signal.
   if ending == :killed(SignalKind.int.number) { Signals.exit_with_signal(:int) }
   ending.exit_code()

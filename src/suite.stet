@@ -171,6 +171,16 @@ fn Suite.signal(self, kind: SignalKind) {
 // Returns how the suite ended, or none if it can't be stopped. An interrupted suite that has no
 // marker outlasts the sweep, so it's killed here.
 pub fn Suite.finish(take self) -> Ending? {
+  // The ending is the one that the system gave.
+  claim exec.wait_for_end called
+  claim every exec.wait_for_end(_) returned end {
+    match result {
+      some(:exited(code)) => end == :exited(code)
+      some(:killed(signal)) => end == :killed(signal)
+      none => end == :timed_out
+    }
+  }
+
   if not Exec.has_ended(@child) { @signal(:kill) }
   match tasks.limit_waits(time_to_die, () => exec.wait_for_end(@child)) {
     :exited(code) => :exited(u8(code))
