@@ -48,6 +48,13 @@ fn run_and_sweep(options: Options, run_marker: Marker, signals: SignalQueue) -> 
   claim before Sweep.stop_stragglers(_) { Suite.wait returned _ and WitnessProcess.stop called }
   claim before report.lines(_) { Sweep.stop_stragglers returned _ }
 
+  // The report calls a straggler stopped only if it was seen to be gone.
+  claim before report.lines(outcome) {
+    every straggler in outcome.stragglers {
+      not straggler.has_ended or sweep.has_ended(straggler.process) returned true
+    }
+  }
+
   // The code is the suite's. If the suite never started, or never ended, it's one of our own.
   claim every Suite.finish(_) returned ending {
     result == if ending is some(known) { known.exit_code() } else { 125 }

@@ -46,12 +46,32 @@ pub type Sweep {
   // Whether an orphan exited between the last two looks.
   has_turnover: Bool = false,
 }
+  claim every process, straggler in @stragglers { straggler.process == process }
+
+pub spec fn Sweep.lists_as_ended(self, process: Identity) -> Bool {
+  @stragglers.get(process) is some(straggler) and straggler.has_ended
+}
+
+// What each step of a sweep keeps to. It's still the same run, no straggler has been forgotten, and
+// one is only newly listed as ended if it was checked, and found to be gone.
+pub spec fn Sweep.follows_from(self, earlier: Sweep) -> Bool {
+  identical(@run, earlier.run)
+    and every process, _ in earlier.stragglers { @stragglers.has(process) }
+    and every process, straggler in @stragglers {
+      not straggler.has_ended or earlier.lists_as_ended(process) or has_ended(process) returned true
+    }
+}
 
 pub fn Sweep.new(take run: Run, grace: Duration) -> Sweep { Sweep { run, grace } }
 
 pub fn Sweep.stop_stragglers(edit self) {
+  claim before targets.signal_if_marked(_, _, marker) { marker == (old self).run.marker }
+  claim @follows_from(old self)
+
   var deadline = Clock.monotonic() + patience
   while @quiet_looks < quiet_looks_needed and Clock.monotonic() < deadline {
+    invariant @follows_from(old self)
+
     var asked = if @look() is some(survey) { @ask_or_kill(survey.marked) } else { [] }
     if asked.is_empty() and @has_turnover and @run.next_newborn() is some(process) {
       @record(process)
@@ -69,6 +89,9 @@ pub fn Sweep.stop_stragglers(edit self) {
 
 // Takes a last look, and says where things stand.
 pub fn Sweep.outcome(edit self) -> Outcome {
+  claim @follows_from(old self)
+  claim result.stragglers == @stragglers.values()
+
   var last_survey = @look()
   stragglers = @stragglers.values()
 
@@ -82,6 +105,8 @@ pub fn Sweep.outcome(edit self) -> Outcome {
 
 // Takes a survey, and brings the list of stragglers up to date.
 fn Sweep.look(edit self) -> Survey? {
+  claim @follows_from(old self)
+
   survey = @run.survey()
   if survey is some(found) {
     for process in found.marked { @record(process) }
@@ -90,6 +115,8 @@ fn Sweep.look(edit self) -> Survey? {
   // This goes by identity and not by the marker, since a dying process loses its environment before
   // it lets go of its locks.
   for _, edit straggler in @stragglers {
+    invariant every process, listed in @stragglers { listed.process == process }
+
     if not straggler.has_ended { straggler.has_ended = has_ended(straggler.process) }
   }
 
@@ -100,6 +127,8 @@ fn Sweep.look(edit self) -> Survey? {
 }
 
 fn Sweep.record(edit self, process: Identity) {
+  claim @follows_from(old self)
+
   if @stragglers.has(process) { return }
   @stragglers[process] = Straggler { process, command_line: command_line(process.pid) }
 }
@@ -112,6 +141,9 @@ fn Sweep.is_quiet(self, survey: Survey?) -> Bool {
 
 // Asks the processes that still have a grace period coming, and returns them. Kills the others.
 fn Sweep.ask_or_kill(edit self, marked: [Identity]) -> List<Identity> {
+  claim before targets.signal_if_marked(_, _, marker) { marker == (old self).run.marker }
+  claim @follows_from(old self)
+
   var asked = List<Identity>()
   for process in marked {
     if @grace_periods >= max_grace_periods or @straggler(process).pressure != :untouched {
@@ -129,6 +161,9 @@ fn Sweep.ask_or_kill(edit self, marked: [Identity]) -> List<Identity> {
 // Waits for the processes to exit, and kills those that don't. Whatever they start meanwhile is
 // left alone, since it may be their cleanup.
 fn Sweep.give_grace(edit self, asked: [Identity]) {
+  claim before targets.signal_if_marked(_, _, marker) { marker == (old self).run.marker }
+  claim @follows_from(old self)
+
   @grace_periods += 1
   deadline = Clock.monotonic() + @grace
   for process in asked {
@@ -146,6 +181,8 @@ fn Sweep.kill(edit self, process: Identity) { _ = @send(process, :kill, :killed)
 
 // Returns whether the signal was sent.
 fn Sweep.send(edit self, process: Identity, kind: SignalKind, pressure: Pressure) -> Bool {
+  claim @follows_from(old self)
+
   delivery = targets.signal_if_marked(process, kind, @run.marker)
   edit straggler = @straggler(process)
   straggler.last_delivery = delivery
