@@ -55,6 +55,10 @@ fn run_and_sweep(options: Options, run_marker: Marker, signals: SignalQueue) -> 
     }
   }
 
+  // Nor does it pass over a marked process that was there at the end.
+  claim before Run.begin(_) { Suite.start never called }
+  claim before report.lines(outcome) { outcome.is_complete() }
+
   // The code is the suite's. If the suite never started, or never ended, it's one of our own.
   claim every Suite.finish(_) returned ending {
     result == if ending is some(known) { known.exit_code() } else { 125 }

@@ -40,9 +40,27 @@ pub fn Run.begin(take marker: Marker) -> Run? {
 
 // Returns none if the processes can't be listed.
 pub fn Run.survey(self) -> Survey? {
+  // Each process that's listed is looked at, and each new one has its environment checked.
+  claim (result is not none) == (Processes.list returned :ok(_))
+  claim after Processes.list() returned :ok(pids) {
+    every pid in pids { Processes.status(pid) called }
+  }
+
+  claim after Processes.status(pid) returned :running(status) {
+    process = Identity { pid, start_time: status.start_time }
+    @earlier.has(process) or targets.marking(process, @marker) called
+  }
+
+  // None that has the marker is left out.
+  claim every targets.marking(process, _) returned marking {
+    marking != :marked or (result is some(survey) and survey.marked.has(process))
+  }
+
   :ok(pids) = Processes.list() else return none
   var newcomers = List<Newcomer>(), hidden_count = 0
   for pid in pids {
+    invariant has_each_marked(newcomers)
+
     match Processes.status(pid) {
       :running(status) => {
         process = Identity { pid, start_time: status.start_time }
@@ -56,12 +74,20 @@ pub fn Run.survey(self) -> Survey? {
   }
 
   newcomers.sort_by(newcomer => (newcomer.process.start_time, newcomer.process.pid))
+  prove has_each_marked(newcomers)
   Survey {
     marked: newcomers
       .filter(newcomer => newcomer.marking == :marked)
       .map(newcomer => newcomer.process),
     spared: spared_descendants(newcomers),
     hidden_count,
+  }
+}
+
+spec fn has_each_marked(newcomers: [Newcomer]) -> Bool {
+  every targets.marking(process, _) returned marking {
+    marking != :marked
+      or any newcomer in newcomers { newcomer.process == process and newcomer.marking == :marked }
   }
 }
 

@@ -37,6 +37,15 @@ pub data Outcome {
   last_survey: Survey?,
 }
 
+// Each marked process of the last survey is listed. And unless the outcome admits that the sweep
+// gave up, that survey found none, and every straggler has ended.
+pub spec fn Outcome.is_complete(self) -> Bool {
+  survey = @last_survey else return not @is_settled
+  survey.marked.all(process => @stragglers.any(straggler => straggler.process == process))
+    and (not @is_settled
+      or (survey.marked.is_empty() and @stragglers.all(straggler => straggler.has_ended)))
+}
+
 pub type Sweep {
   run: Run,
   grace: Duration,
@@ -74,10 +83,13 @@ pub fn Sweep.stop_stragglers(edit self) {
 
     var asked = if @look() is some(survey) { @ask_or_kill(survey.marked) } else { [] }
     if asked.is_empty() and @has_turnover and @run.next_newborn() is some(process) {
+      prove @follows_from(old self)
       @record(process)
+      prove @follows_from(old self)
       asked = @ask_or_kill([process])
     }
 
+    prove @follows_from(old self)
     if not asked.is_empty() {
       @give_grace(asked)
       deadline = Clock.monotonic() + patience
@@ -91,6 +103,8 @@ pub fn Sweep.stop_stragglers(edit self) {
 pub fn Sweep.outcome(edit self) -> Outcome {
   claim @follows_from(old self)
   claim result.stragglers == @stragglers.values()
+  claim result.is_complete()
+  claim last Run.survey returned taken and result.last_survey?.marked == taken?.marked
 
   var last_survey = @look()
   stragglers = @stragglers.values()
@@ -106,19 +120,28 @@ pub fn Sweep.outcome(edit self) -> Outcome {
 // Takes a survey, and brings the list of stragglers up to date.
 fn Sweep.look(edit self) -> Survey? {
   claim @follows_from(old self)
+  claim last Run.survey returned taken and result == taken
+  claim if result is some(found) {
+    every process in found.marked { @stragglers.has(process) }
+  }
+
+  claim if @quiet_looks > 0 {
+    result is some(found)
+      and found.marked.is_empty()
+      and every _, straggler in @stragglers { straggler.has_ended }
+  }
 
   survey = @run.survey()
   if survey is some(found) {
-    for process in found.marked { @record(process) }
+    for at, process in found.marked {
+      invariant @follows_from(old self)
+      invariant every done in found.marked[..at] { @stragglers.has(done) }
+
+      @record(process)
+    }
   }
 
-  // This goes by identity and not by the marker, since a dying process loses its environment before
-  // it lets go of its locks.
-  for _, edit straggler in @stragglers {
-    invariant every process, listed in @stragglers { listed.process == process }
-
-    if not straggler.has_ended { straggler.has_ended = has_ended(straggler.process) }
-  }
+  @note_endings()
 
   // A process that keeps forking and exiting can dodge every survey, but not its parent.
   @has_turnover = Processes.reap_orphans()
@@ -126,8 +149,21 @@ fn Sweep.look(edit self) -> Survey? {
   survey
 }
 
+// This goes by identity and not by the marker, since a dying process loses its environment before
+// it lets go of its locks.
+fn Sweep.note_endings(edit self) {
+  claim @follows_from(old self)
+
+  for _, edit straggler in @stragglers {
+    invariant every process, listed in @stragglers { listed.process == process }
+
+    if not straggler.has_ended { straggler.has_ended = has_ended(straggler.process) }
+  }
+}
+
 fn Sweep.record(edit self, process: Identity) {
   claim @follows_from(old self)
+  claim @stragglers.has(process)
 
   if @stragglers.has(process) { return }
   @stragglers[process] = Straggler { process, command_line: command_line(process.pid) }

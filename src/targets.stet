@@ -7,6 +7,10 @@ pub type Marking = marked | unmarked | unreadable
 pub type Delivery = sent | ended | refused | unconfirmed
 
 pub fn marking(process: Identity, marker: Marker) -> Marking {
+  claim Processes.environment(process.pid) called
+  claim (result == :marked)
+    == (last Processes.environment(process.pid) returned :ok(entries) and marker.is_in(entries))
+
   :ok(environment) = Processes.environment(process.pid) else return :unreadable
   if marker.is_in(environment) { :marked } else { :unmarked }
 }
