@@ -25,6 +25,7 @@ pub type Temper =
   | cannot_be_killed
   | cannot_be_signaled
   | wipes_its_environment
+  | hides_itself
   | leaves_a_child
   | is_replaced_forever
   | leaves_its_number_to_a_stranger
@@ -42,6 +43,7 @@ pub data FakeProcess {
   identity: Identity,
   script: Script,
   ends_at: MonotonicTime? = none,
+  is_hidden: Bool = false,
   signals: List<(SignalKind, MonotonicTime)> = [],
 }
 
@@ -57,6 +59,9 @@ pub shared type FakeMachine {
   pub all: List<FakeProcess> = [],
   pub can_list: Bool = true,
   pub has_fleeting_orphans: Bool = false,
+  // How many more times a process forks and exits just after its environment is read. Its parent
+  // isn't the sweeper, so that leaves no orphan to reap.
+  pub hops_left: Int = 0,
 }
 
 pub fn FakeMachine.spawn(edit self, script: Script, pid: Pid? = none) -> Identity {
@@ -83,6 +88,7 @@ fn FakeMachine.react(edit self, process: Identity, kind: SignalKind) {
     (:term, :exits) => @all[index].ends_at = Clock.monotonic()
     (:term, :cleans_up_for_a_second) => @all[index].ends_at = Clock.monotonic() + 1s
     (:term, :wipes_its_environment) => @all[index].script.environment = :wiped
+    (:term, :hides_itself) => @all[index].is_hidden = true
     else => {
       @end(process)
       match script.temper {
@@ -107,6 +113,7 @@ pub FakeMachine is Processes {
 
   fn status(self, pid: Pid) -> Processes.status {
     process = @holder(pid) else return :ended
+    if process.is_hidden { return :hidden }
     :running(Status {
       start_time: process.identity.start_time,
       parent: process.script.parent,
@@ -115,9 +122,15 @@ pub FakeMachine is Processes {
     })
   }
 
-  fn environment(self, pid: Pid) -> Processes.environment {
+  fn environment(edit self, pid: Pid) -> Processes.environment {
     process = @holder(pid) else return :unreadable
     if process.script.environment == :unreadable { return :unreadable }
+    if @hops_left > 0 {
+      @hops_left -= 1
+      @end(process.identity)
+      _ = @spawn(process.script)
+    }
+
     :ok(copy process.script.environment.entries.bytes)
   }
 

@@ -1,12 +1,10 @@
 import sim
-import ./fake_machine { Environment, FakeMachine, Script, Temper, our_marker }
+import ./fake_machine { Environment, FakeMachine, Script, Temper, our_marker, sweeper_pid }
 
 with Processes = FakeMachine {}
 
-const grace = 3s
-
 // Sweeps after a suite that left these processes behind.
-fn sweep_after(scripts: [Script]) -> Outcome {
+fn sweep_after(scripts: [Script], grace: Duration = 3s) -> Outcome {
   run = Run.begin(our_marker()) else panic("the fake can be listed")
   for script in scripts { _ = Processes.spawn(script) }
   var sweep = Sweep.new(run, grace)
@@ -35,8 +33,24 @@ test "a process that's spawned during the sweep gets a grace period too" {
   expect fates(outcome) == [(:asked, true), (:asked, true)] and outcome.is_settled
 }
 
+test "a long grace period doesn't use up the time for looking again" {
+  outcome = sweep_after([Script { temper: :ignores_it }, Script { temper: :leaves_a_child }], 1m)
+  expect fates(outcome) == [(:killed, true), (:asked, true), (:asked, true)] and outcome.is_settled
+}
+
+test "a look isn't quiet just because the process that it found has gone already" {
+  Processes.hops_left = each(1..8)
+  expect sweep_after([Script {}]).is_settled
+  expect Processes.all.all(process => not process.is_running())
+}
+
+test "a process that always gets away is admitted" {
+  Processes.hops_left = Int.max_value()
+  expect not sweep_after([Script {}]).is_settled
+}
+
 test "a straggler that can't be stopped is a survivor" {
-  temper = each(Temper.cannot_be_killed, :cannot_be_signaled, :wipes_its_environment)
+  temper = each(Temper.cannot_be_killed, :cannot_be_signaled, :wipes_its_environment, :hides_itself)
   outcome = sweep_after([Script { temper }])
   expect outcome.stragglers.map(straggler => straggler.has_ended) == [false]
   expect not outcome.is_settled
@@ -47,10 +61,20 @@ test "a straggler that's caught in the middle of an exec is still asked first" {
   expect fates(sweep_after([Script {}])) == [(:asked, true)]
 }
 
+test "a straggler whose command line can't be read is still stopped and listed" {
+  Processes.command_line.answer_next(each(:unreadable, :timed_out))
+  expect fates(sweep_after([Script {}])) == [(:asked, true)]
+}
+
+test "a straggler that the request didn't reach is asked again, and not killed" {
+  Processes.signal.answer_next(each(:ended, :refused))
+  expect fates(sweep_after([Script { temper: :cleans_up_for_a_second }])) == [(:asked, true)]
+}
+
 test "a sweep that can't list the processes isn't settled" {
   run = Run.begin(our_marker()) else panic("the fake can be listed")
   Processes.can_list = false
-  var sweep = Sweep.new(run, grace)
+  var sweep = Sweep.new(run, 3s)
   sweep.stop_stragglers()
   expect sweep.outcome() == Outcome { stragglers: [], is_settled: false, last_survey: none }
 }
@@ -66,7 +90,7 @@ test "a process that dodges the survey is caught as it's born" {
   for environment in [Environment.neighbors, :ours] { _ = Processes.spawn(Script { environment }) }
   Processes.reap_orphans.answer_next(true)
   for _ in 0..2 { Processes.list.answer_next(:ok([])) }
-  var sweep = Sweep.new(run, grace)
+  var sweep = Sweep.new(run, 3s)
   start = Clock.monotonic()
   sweep.stop_stragglers()
   expect Processes.all[0].signals.is_empty() and Processes.all[1].signals == [(:term, start)]
@@ -74,9 +98,10 @@ test "a process that dodges the survey is caught as it's born" {
 
 type Scripts = List<Script> where it.size <= 5
 
-test "the rules hold for any mix of processes" (scripts: Scripts) {
+test "the rules hold for any mix of processes" (scripts: Scripts, has_long_grace: Bool) {
   start = Clock.monotonic()
-  outcome = sweep_after(scripts)
+  grace = if has_long_grace { 6s } else { 3s }
+  outcome = sweep_after(scripts, grace)
   expect Clock.monotonic() - start < 2 * grace + 6s
 
   is_endless = scripts.any(script => script.temper == :is_replaced_forever)
@@ -93,7 +118,7 @@ test "the rules hold for any mix of processes" (scripts: Scripts) {
     if process.is_running() {
       expect not outcome.is_settled
       expect process.script.temper is :cannot_be_killed | :cannot_be_signaled
-        | :wipes_its_environment | :is_replaced_forever
+        | :wipes_its_environment | :hides_itself | :is_replaced_forever
     }
 
     if process.signals.first_where(signal => signal.0 == :kill) is some((_, killed_at)) {
@@ -101,5 +126,27 @@ test "the rules hold for any mix of processes" (scripts: Scripts) {
       expect (first_kind == :term and killed_at - asked_at >= grace)
         or (is_endless and index >= scripts.size)
     }
+  }
+}
+
+test "when reads are late or fail, no stranger is signaled and a survivor is admitted" {
+  run = Run.begin(our_marker()) else panic("the fake can be listed")
+  temper = each(Temper.ignores_it, :cannot_be_killed, :leaves_its_number_to_a_stranger)
+  ours = Processes.spawn(Script { temper, parent: sweeper_pid })
+  _ = Processes.spawn(Script { environment: :neighbors })
+  var sweep = Sweep.new(run, 30ms)
+  outcome = simulate(() => {
+    sweep.stop_stragglers()
+    sweep.outcome()
+  })
+
+  expect Processes.all[1..].all(stranger => stranger.signals.is_empty())
+  if not Processes.all[0].is_running() { return }
+  if not outcome.stragglers.is_empty() {
+    expect outcome.stragglers.all(straggler => not straggler.has_ended) and not outcome.is_settled
+  } else if outcome.is_settled {
+    // Its marker could never be read, so it's no target. It still can't be passed over.
+    expect outcome.last_survey is some(survey)
+      and (survey.spared.any(spared => spared.pid == ours.pid) or survey.hidden_count > 0)
   }
 }
