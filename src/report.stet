@@ -38,12 +38,16 @@ fn fate(straggler: Straggler) -> Fate {
 }
 
 pub fn lines(outcome: Outcome) -> List<Text> {
-  var lines: List<Text> = [summary(outcome.stragglers)]
-  for straggler in outcome.stragglers {
-    lines.push(
-      "  pid {straggler.process.pid} {fate(straggler).text}: {shown(straggler.command_line)}"
-    )
+  // Each straggler has its line, and the report owns up to what it may have missed.
+  claim every index, straggler in outcome.stragglers {
+    result.get(index + 1) == straggler_line(straggler)
   }
+
+  claim outcome.is_settled or result.has("WARNING: the sweep gave up, and more may be running")
+  claim result.last() == "note: {caveat}"
+
+  var lines: List<Text> = [summary(outcome.stragglers)]
+  for straggler in outcome.stragglers { lines.push(straggler_line(straggler)) }
 
   match outcome.last_survey {
     none => lines.push("WARNING: /proc couldn't be listed")
@@ -56,6 +60,10 @@ pub fn lines(outcome: Outcome) -> List<Text> {
 
   lines.push("note: {caveat}")
   lines
+}
+
+fn straggler_line(straggler: Straggler) -> Text {
+  "  pid {straggler.process.pid} {fate(straggler).text}: {shown(straggler.command_line)}"
 }
 
 fn summary(stragglers: [Straggler]) -> Text {
