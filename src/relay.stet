@@ -36,6 +36,28 @@ pub fn Relay.deadline(self) -> MonotonicTime? { (try @held.first()).time + windo
 // Decides the oldest signal, unless that's still open. All that the witness had by `now` has to
 // have been noted.
 pub fn Relay.decide(edit self, now: MonotonicTime) -> Decision? {
+  // A signal leaves the queue only with a decision about it, so it has exactly one.
+  claim if result is some(decision) {
+    (old @held).first()?.signal == decision.signal
+      and @held.size == (old @held).size - 1
+      and every at in 0..@held.size { @held[at] == (old @held)[at + 1] }
+  } else {
+    identical(@held, old @held)
+  }
+
+  // It's never held for more than 50 ms, and never passed on sooner.
+  claim if (old @held).first() is some(arrival) {
+    if now >= arrival.time + 50ms { result is not none } else { result?.passes_on != true }
+  }
+
+  // It's withheld exactly when there's reason to think that the suite has it.
+  claim if result is some(decision) and (old @held).first() is some(arrival) {
+    decision.passes_on
+      != (arrival.group_includes_suite
+        and (old @last_witnessed).get(arrival.signal) is some(seen_at)
+        and seen_at >= arrival.time - 50ms)
+  }
+
   oldest = try @held.first()
   suite_has_it = oldest.group_includes_suite
     and @last_witnessed.get(oldest.signal) is some(time)

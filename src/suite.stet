@@ -78,6 +78,10 @@ pub fn Suite.wait(self, signals: SignalQueue, grace: Duration) -> SignalKind? {
 // Sees that each signal reaches the suite once, up to the first interruption, and returns that.
 // Returns none if the suite ends without one.
 fn Suite.relay_until_interrupted(self, signals: SignalQueue) -> SignalKind? {
+  claim before Suite.signal(_, sent) {
+    last Relay.decide returned some(decision) and decision.passes_on and decision.signal == sent
+  }
+
   var relay = Relay.new()
   @hold_startup_signals(edit relay, signals)
   loop {
