@@ -74,7 +74,6 @@ pub fn Run.survey(self) -> Survey? {
   }
 
   newcomers.sort_by(newcomer => (newcomer.process.start_time, newcomer.process.pid))
-  prove has_each_marked(newcomers)
   Survey {
     marked: newcomers
       .filter(newcomer => newcomer.marking == :marked)

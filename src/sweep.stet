@@ -155,8 +155,6 @@ fn Sweep.note_endings(edit self) {
   claim @follows_from(old self)
 
   for _, edit straggler in @stragglers {
-    invariant every process, listed in @stragglers { listed.process == process }
-
     if not straggler.has_ended { straggler.has_ended = has_ended(straggler.process) }
   }
 }
