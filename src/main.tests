@@ -13,10 +13,10 @@ with Exec, Scripts = FakeExec.new(),
   Stderr = FakeStderr.new(),
   Processes = FakeMachine {}
 
-// Runs `sweep tests`, with a suite that plays `script` and starts a helper of each temper. There's
-// no witness unless the test has registered one.
-fn run_suite(script: Script, helpers: [Temper] = []) -> u8 {
-  Env.arguments = ["tests"]
+// Runs `sweep FLAGS tests`, with a suite that plays `script` and starts a helper of each temper.
+// There's no witness unless the test has registered one.
+fn run_suite(script: Script, helpers: [Temper] = [], flags: [Text] = []) -> u8 {
+  Env.arguments = flags + ["tests"]
   Env.trusts_arguments = true
   Exec.only_scripts = true
   Exec.register("tests", script)
@@ -53,6 +53,18 @@ test "by default, a straggler has three seconds to exit" {
   _ = run_suite(Script { steps: [:sleep(1s)] }, [:ignores_it])
   expect Processes.all[0].signals is [(:term, asked_at), (:cont, _), (:kill, killed_at)]
     and killed_at - asked_at == 3s
+}
+
+test "--grace sets the time that an interrupted suite has, and then a straggler" {
+  sim.set_max_delay(0ms)
+  (flag, grace) = each(("--grace=0s", 0s), ("--grace=200ms", 200ms), ("--grace=1m", 1m))
+  interrupted_at = Clock.monotonic() + 1050ms
+  Signals.after(1s, :term)
+  expect run_suite(Script { steps: [:sleep(1h)], ignores_signals: true }, [:ignores_it], [flag])
+    == 137
+  expect Processes.all[0].signals is [(:term, asked_at), (:cont, _), (:kill, killed_at)]
+    and asked_at - interrupted_at == grace
+    and killed_at - asked_at == grace
 }
 
 test "an interrupted run is swept, and its survivors are admitted" {

@@ -132,9 +132,10 @@ fn is_interruption(signal: SignalKind) -> Bool { signal is :int | :term | :hup |
 
 // Takes what's in the queue, and returns the signals that are meant for the suite.
 fn pending_signals(signals: SignalQueue) -> List<SignalKind> {
-  var pending = List<SignalKind>()
-
   // The queue has each signal at most once, and a flood could refill it forever.
+  claim SignalQueue.next.calls.size <= watched_signals.size
+
+  var pending = List<SignalKind>()
   for _ in watched_signals {
     signal = signals.next(0s) else break
     if signal != :chld { pending.push_unique(signal) }

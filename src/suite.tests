@@ -102,8 +102,10 @@ test "a signal to the group is passed on to a suite that has left it, or can't b
 }
 
 test "a signal to the group before the suite has started is passed on" {
-  expect run(Script { steps: [:sleep(1h)] }, [(0s, :term, :group)])
-    is (some(:term), some(:killed(15)))
+  signal = each(relayed_signals)
+  interruption: SignalKind? = if signal is :usr1 | :usr2 | :alrm { none } else { signal }
+  expect run(Script { steps: [:sleep(1h)] }, [(0s, signal, :group)])
+    == (interruption, :killed(signal.number))
 }
 
 test "a signal to the group during the start is passed on, unless the suite can have handled it" {

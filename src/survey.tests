@@ -26,6 +26,13 @@ test "a process from before the run is left out, but one that reuses its number 
   expect run.survey()?.marked == [later]
 }
 
+test "a process from before the run isn't a newborn, even if a listing missed it" {
+  _ = Processes.spawn(Script {})
+  run = begin()
+  Processes.list.answer_next(:ok([]))
+  expect run.next_newborn() is none
+}
+
 test "unmarked descendants are listed at any depth, and strangers aren't" {
   run = begin()
   child = Processes.spawn(Script { environment: :wiped, parent: sweeper_pid })
