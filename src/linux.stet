@@ -58,6 +58,7 @@ pub Linux is Processes {
       pid == process.pid and start_time == process.start_time and sent_kind == kind
     }
 
+    claim never uses ProcessControl except [ProcessControl.signal_exact]
     claim ProcessControl.signal_exact.calls.size == 1
     claim (result == :sent) == (ProcessControl.signal_exact returned :done)
     claim (result == :ended) == (ProcessControl.signal_exact returned :failed(:missing))
