@@ -52,23 +52,61 @@ succession. Its limits are:
 - A signal can be misjudged if it comes at the very moment that the suite starts or changes its group.
 
 ## What's proved
-- An environment matches if, and only if, one whole entry of it is the marker.
+The proofs go by what the system answers. None says that /proc is read or parsed correctly.
+
+**Who is signaled**
+- An environment matches if, and only if, one whole entry of it is the marker. The sweep goes by the
+  same marker that the suite is started with. That it lands in the suite's environment is only
+  tested.
 - Before each signal of a sweep, the process's start time and environment have been read again, and
-  both matched. Signals to the suite's own process and to the witness aren't covered: they go to
-  the sweeper's children, whose numbers can't be reused yet.
-- The check for whether a straggler has ended says yes only if its number is free, a zombie's or
-  another process's. A straggler is classed as a survivor exactly when it isn't recorded as ended.
-- The code computed from the suite's ending is the suite's own, or 128 plus its signal.
+  both matched. The system is given that start time along with the number, and the signal counts as
+  sent only if the system says so.
+- The only other signals come from the code for the suite's own process and the witness. Those are
+  the sweeper's children, whose numbers can't be reused yet. The suite's never go to its group.
+
+**What's reported**
+- Every suite that starts is followed by a sweep and a report, unless the sweeper panics, hangs or
+  is killed first.
+- A survey of /proc looks at each process that's listed, checks the environment of each new one that
+  it can identify, and keeps each that it finds marked.
+- Each marked process of the last survey has a line in the report, and a straggler that has been
+  listed is never dropped. Unless the report warns that the sweep gave up, that survey found none,
+  and every straggler has ended.
+- A straggler is classed as stopped only if it was checked and its number was free, or its stat was
+  parsed as a zombie's or another process's. Any other is classed as a survivor.
+- The report ends with the note on what can slip past. The proofs stop at the report's lines, so
+  their wording, the summary's count and printing them are only tested.
+
+**The exit code**
+- The code that's computed is the one that the system gave for the suite, or 128 plus its signal. If
+  the suite never started or wasn't seen to end, it's 125, 126 or 127. Exiting with it is only
+  tested.
+
+**Passing signals on**
+- The relay decides each signal that it holds at most once. It withholds one exactly when the suite
+  was seen in the sweeper's group, and the witness's latest copy was no more than 50 ms earlier. It
+  passes none on before 50 ms, and always decides if it's asked after that.
+- Up to the first interruption, the suite is sent a signal only if the relay's last decision was to
+  pass that one on. Feeding the relay, asking it on time and acting on each decision once are only
+  tested.
 
 ## What's only tested
-- Reading /proc, and sending a signal through a pidfd, which closes the gap between the check and the
-  signal on Linux 5.3 and later.
-- That every straggler is found, gets its grace period and is then stopped or admitted, and that the
-  sweep ends. Generated mixes of simulated processes test those, and so do the scripts in test/, on
-  real ones. The scripts need Python 3.
+- Reading and parsing /proc, and sending a signal through a pidfd, which closes the gap between the
+  check and the signal on Linux 5.3 and later.
+- That every straggler is found, gets its grace period and is then stopped, and that the sweep ends.
+  Generated mixes of simulated processes test those, and so do the scripts in test/, on real ones.
+  The scripts need Python 3. A simulation also makes reads of /proc late or fail.
 - That a signal reaches the suite once. A script tries each signal by each route on real processes,
   and generated sequences test the timing on simulated ones.
-- The report's text, interruptions, nested and neighboring runs, and exiting with the computed code.
+- That the exit status holds under a flood of any of the seven signals, and that the witness is gone
+  by the end.
+- The `LEFT RUNNING` list, the default grace period and `--grace`, interruptions, and nested and
+  neighboring runs.
 
-Reused process numbers, unkillable processes and those that we may not read or signal are only
-simulated.
+Some things are only simulated: reused process numbers, unkillable processes and suites, those that
+we may not read or signal, and a witness that can't start, answers late or never answers.
+
+## What's checked at run time
+Arithmetic and indexes that the compiler couldn't prove safe are checked as they run. So are two
+assumptions: that each process that the sweep signals is in its list, and that the suite is reaped
+only once. If one fails, the sweeper stops with 101, and may not have swept.
