@@ -61,6 +61,16 @@ test "a straggler that's caught in the middle of an exec is still asked first" {
   expect fates(sweep_after([Script {}])) == [(:asked, true)]
 }
 
+test "a straggler that turns up in what would have been the last look is stopped" {
+  run = Run.begin(our_marker()) else panic("the fake can be listed")
+  _ = Processes.spawn(Script {})
+  for _ in 0..3 { Processes.list.answer_next(:ok([])) }
+  var sweep = Sweep.new(run, 3s)
+  sweep.stop_stragglers()
+  outcome = sweep.outcome()
+  expect fates(outcome) == [(:asked, true)] and outcome.is_settled
+}
+
 test "a straggler whose command line can't be read is still stopped and listed" {
   Processes.command_line.answer_next(each(:unreadable, :timed_out))
   expect fates(sweep_after([Script {}])) == [(:asked, true)]

@@ -64,6 +64,17 @@ def a_deaf_suite_is_killed_even_with_no_marker():
 
 
 @case
+def a_deaf_suite_with_no_marker_does_not_leave_its_last_helper():
+    """A runner that sets its title loses its own marker, but still gives it to what it starts."""
+    runner = 'trap : TERM; : > ready; for i in $(seq 3000); do env "$@" flock a sleep 60; done'
+    script = 'exec env -i sh -c "$0" runner $(env | grep ^SWEEP_RUN_) 2> /dev/null'
+    run = interrupt(signal.SIGTERM, "-g", "100ms", "sh", "-c", script, runner)
+    report = run.communicate()[1]
+    assert run.returncode == 137 and not is_locked("a"), report[-1000:]
+    assert "none survived" in report and "gave up" not in report, report[-1000:]
+
+
+@case
 def repeated_signals_do_not_cut_the_sweep_short():
     script = f"{HELPER} stubborn a; : > ready; exec sleep 60"
     run = interrupt(signal.SIGTERM, "-g", "1s", "sh", "-c", script)
