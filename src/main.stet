@@ -48,6 +48,9 @@ fn run_and_sweep(options: Options, run_marker: Marker, signals: SignalQueue) -> 
   claim before Sweep.stop_stragglers(_) { Suite.wait returned _ and WitnessProcess.stop called }
   claim before report.lines(_) { Sweep.stop_stragglers returned _ }
 
+  // The suite can start processes for as long as it lives, so a sweep comes after its end.
+  claim after Suite.finish returned _ { Sweep.stop_stragglers called }
+
   // The report calls a straggler stopped only if it was seen to be gone.
   claim before report.lines(outcome) {
     every straggler in outcome.stragglers {

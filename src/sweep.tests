@@ -71,6 +71,27 @@ test "a straggler that turns up in what would have been the last look is stopped
   expect fates(outcome) == [(:asked, true)] and outcome.is_settled
 }
 
+type Disturbance = straggler | orphan | failed_listing
+
+test "the sweep doesn't give up over something that passes, whichever look it comes in" {
+  run = Run.begin(our_marker()) else panic("the fake can be listed")
+  for _ in 0..each(0..8) {
+    Processes.list.answer_next(:ok([]))
+    Processes.reap_orphans.answer_next(false)
+  }
+
+  match each(Disturbance.all) {
+    :straggler => _ = Processes.spawn(Script { temper: each(Temper.exits, :ignores_it) })
+    :orphan => Processes.reap_orphans.answer_next(true)
+    :failed_listing => Processes.list.answer_next(:unreadable)
+  }
+
+  var sweep = Sweep.new(run, 3s)
+  sweep.stop_stragglers()
+  outcome = sweep.outcome()
+  expect outcome.is_settled and outcome.stragglers.all(straggler => straggler.has_ended)
+}
+
 test "a straggler whose command line can't be read is still stopped and listed" {
   Processes.command_line.answer_next(each(:unreadable, :timed_out))
   expect fates(sweep_after([Script {}])) == [(:asked, true)]
