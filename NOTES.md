@@ -27,7 +27,8 @@
 
 ## Other rules
 - The suite's own process is the one exception to rule 1. If it was interrupted and is still running
-  after the sweep, it's killed, even with no marker. If that fails, the exit code is 125.
+  after the sweep, it's killed, even with no marker, and what it started meanwhile is swept too. If
+  the kill fails, the exit code is 125.
 - The grace period of an interrupted suite starts once it has the signal.
 - The witness has no marker, so an outer run doesn't sweep it. It's gone before its own run's sweep.
 - After the first interruption, or once the sweep has begun, further signals are ignored. So an

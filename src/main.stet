@@ -46,7 +46,7 @@ fn run_and_sweep(options: Options, run_marker: Marker, signals: SignalQueue) -> 
   // A suite that has started is swept up after and reported on, however it ends.
   claim after Suite.start returned _ { report.lines called and Suite.finish called }
   claim before Sweep.stop_stragglers(_) { Suite.wait returned _ and WitnessProcess.stop called }
-  claim before report.lines(_) { Sweep.stop_stragglers returned _ }
+  claim before report.lines(outcome) { last Sweep.stop_stragglers returned outcome }
 
   // The suite can start processes for as long as it lives, so a sweep comes after its end.
   claim after Suite.finish returned _ { Sweep.stop_stragglers called }
@@ -79,9 +79,11 @@ fn run_and_sweep(options: Options, run_marker: Marker, signals: SignalQueue) -> 
   interruption = with Witness = edit witness_process { suite.wait(signals, options.grace) }
   witness_process.stop()
   var sweep = Sweep.new(run, options.grace)
-  sweep.stop_stragglers()
+
+  // A suite that has outlasted its grace period is first asked to exit along with its stragglers.
+  if not suite.has_ended() { _ = sweep.stop_stragglers() }
   ending = suite.finish()
-  outcome = sweep.outcome()
+  outcome = sweep.stop_stragglers()
 
   // Nothing is printed any sooner, so that a closed or full pipe can't get in the sweep's way.
   if interruption is some(signal) { say("interrupted by SIG{signal.name.upper_ascii()}") }

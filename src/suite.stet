@@ -68,12 +68,14 @@ fn withheld_variables() -> List<exec.EnvVar> {
 pub fn Suite.wait(self, signals: SignalQueue, grace: Duration) -> SignalKind? {
   interruption = try @relay_until_interrupted(signals)
   deadline = Clock.monotonic() + grace
-  while Clock.monotonic() < deadline and not Exec.has_ended(@child) {
+  while Clock.monotonic() < deadline and not @has_ended() {
     _ = @next_signal(signals, deadline - Clock.monotonic())
   }
 
   interruption
 }
+
+pub fn Suite.has_ended(self) -> Bool { Exec.has_ended(@child) }
 
 // Sees that each signal reaches the suite once, up to the first interruption, and returns that.
 // Returns none if the suite ends without one.
@@ -87,7 +89,7 @@ fn Suite.relay_until_interrupted(self, signals: SignalQueue) -> SignalKind? {
   loop {
     wait = if relay.deadline() is some(deadline) { deadline - Clock.monotonic() } else { forever }
     first = @next_signal(signals, wait)
-    has_ended = Exec.has_ended(@child)
+    has_ended = @has_ended()
 
     // A whole pass has one time, so that a delay in it can't set two copies of a signal apart.
     now = Clock.monotonic()
@@ -186,7 +188,7 @@ pub fn Suite.finish(take self) -> Ending? {
     }
   }
 
-  if not Exec.has_ended(@child) { @signal(:kill) }
+  if not @has_ended() { @signal(:kill) }
   match tasks.limit_waits(time_to_die, () => exec.wait_for_end(@child)) {
     :exited(code) => :exited(u8(code))
     :killed(signal) => :killed(signal)

@@ -13,7 +13,7 @@ const max_grace_periods = 2
 const patience = 5s
 
 // One look isn't enough, because a process's environment reads as empty in the middle of an exec.
-const quiet_looks_needed = 3
+const quiet_looks_needed = 4
 
 const poll_interval = 10ms
 
@@ -73,15 +73,26 @@ pub spec fn Sweep.follows_from(self, earlier: Sweep) -> Bool {
 
 pub fn Sweep.new(take run: Run, grace: Duration) -> Sweep { Sweep { run, grace } }
 
-pub fn Sweep.stop_stragglers(edit self) {
+// Goes on until things are quiet or its patience runs out, and says where they stood at the last
+// look. If it's called again, the stragglers and the grace periods so far still count.
+pub fn Sweep.stop_stragglers(edit self) -> Outcome {
   claim before targets.signal_if_marked(_, _, marker) { marker == (old self).run.marker }
   claim @follows_from(old self)
+  claim result.stragglers == @stragglers.values()
+  claim result.is_complete()
+  claim last Run.survey returned taken and result.last_survey?.marked == taken?.marked
 
+  @quiet_looks = 0
   var deadline = Clock.monotonic() + patience
-  while @quiet_looks < quiet_looks_needed and Clock.monotonic() < deadline {
+  loop {
     invariant @follows_from(old self)
 
-    var asked = if @look() is some(survey) { @ask_or_kill(survey.marked) } else { [] }
+    // However long a look takes, what it finds is acted on if it began in time.
+    is_out_of_time = Clock.monotonic() >= deadline
+    survey = @look()
+    if @is_settled() or is_out_of_time { return @outcome(survey) }
+
+    var asked = if survey is some(found) { @ask_or_kill(found.marked) } else { [] }
     if asked.is_empty() and @has_turnover and @run.next_newborn() is some(process) {
       prove @follows_from(old self)
       @record(process)
@@ -99,22 +110,21 @@ pub fn Sweep.stop_stragglers(edit self) {
   }
 }
 
-// Takes a last look, and says where things stand.
-pub fn Sweep.outcome(edit self) -> Outcome {
-  claim @follows_from(old self)
-  claim result.stragglers == @stragglers.values()
-  claim result.is_complete()
-  claim last Run.survey returned taken and result.last_survey?.marked == taken?.marked
+fn Sweep.is_settled(self) -> Bool { @quiet_looks >= quiet_looks_needed }
 
-  var last_survey = @look()
+fn Sweep.outcome(self, take survey: Survey?) -> Outcome {
+  claim result.stragglers == @stragglers.values() and result.is_settled == @is_settled()
+  claim result.last_survey?.marked == survey?.marked
+
+  var last_survey = survey
   stragglers = @stragglers.values()
 
   // A straggler that has dropped its marker is already listed, as a survivor.
   survivors = stragglers.filter(straggler => not straggler.has_ended)
   listed = Set.of(survivors.map(survivor => survivor.process.pid))
-  if edit last_survey is some(survey) { survey.spared.retain(spared => not listed.has(spared.pid)) }
+  if edit last_survey is some(found) { found.spared.retain(spared => not listed.has(spared.pid)) }
 
-  Outcome { stragglers, is_settled: @quiet_looks >= quiet_looks_needed, last_survey }
+  Outcome { stragglers, is_settled: @is_settled(), last_survey }
 }
 
 // Takes a survey, and brings the list of stragglers up to date.

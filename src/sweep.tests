@@ -9,7 +9,6 @@ fn sweep_after(scripts: [Script], grace: Duration = 3s) -> Outcome {
   for script in scripts { _ = Processes.spawn(script) }
   var sweep = Sweep.new(run, grace)
   sweep.stop_stragglers()
-  sweep.outcome()
 }
 
 fn fates(outcome: Outcome) -> List<(Pressure, Bool)> {
@@ -66,8 +65,7 @@ test "a straggler that turns up in what would have been the last look is stopped
   _ = Processes.spawn(Script {})
   for _ in 0..3 { Processes.list.answer_next(:ok([])) }
   var sweep = Sweep.new(run, 3s)
-  sweep.stop_stragglers()
-  outcome = sweep.outcome()
+  outcome = sweep.stop_stragglers()
   expect fates(outcome) == [(:asked, true)] and outcome.is_settled
 }
 
@@ -87,8 +85,7 @@ test "the sweep doesn't give up over something that passes, whichever look it co
   }
 
   var sweep = Sweep.new(run, 3s)
-  sweep.stop_stragglers()
-  outcome = sweep.outcome()
+  outcome = sweep.stop_stragglers()
   expect outcome.is_settled and outcome.stragglers.all(straggler => straggler.has_ended)
 }
 
@@ -106,8 +103,7 @@ test "a sweep that can't list the processes isn't settled" {
   run = Run.begin(our_marker()) else panic("the fake can be listed")
   Processes.can_list = false
   var sweep = Sweep.new(run, 3s)
-  sweep.stop_stragglers()
-  expect sweep.outcome() == Outcome { stragglers: [], is_settled: false, last_survey: none }
+  expect sweep.stop_stragglers() == Outcome { stragglers: [], is_settled: false, last_survey: none }
 }
 
 test "a sweep isn't settled while processes come and go unseen" {
@@ -123,7 +119,7 @@ test "a process that dodges the survey is caught as it's born" {
   for _ in 0..2 { Processes.list.answer_next(:ok([])) }
   var sweep = Sweep.new(run, 3s)
   start = Clock.monotonic()
-  sweep.stop_stragglers()
+  _ = sweep.stop_stragglers()
   expect Processes.all[0].signals.is_empty() and Processes.all[1].signals == [(:term, start)]
 }
 
@@ -166,10 +162,7 @@ test "when reads are late or fail, no stranger is signaled and a survivor is adm
   ours = Processes.spawn(Script { temper, parent: sweeper_pid })
   _ = Processes.spawn(Script { environment: :neighbors })
   var sweep = Sweep.new(run, 30ms)
-  outcome = simulate(() => {
-    sweep.stop_stragglers()
-    sweep.outcome()
-  })
+  outcome = simulate(() => sweep.stop_stragglers())
 
   expect Processes.all[1..].all(stranger => stranger.signals.is_empty())
   if not Processes.all[0].is_running() { return }
