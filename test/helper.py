@@ -4,6 +4,7 @@ The file NAME has the daemon's pid. Whatever happens, the daemon exits within a 
 """
 import ctypes
 import fcntl
+import mmap
 import os
 import signal
 import subprocess
@@ -49,9 +50,18 @@ on_term = {
     "wiper": wipe_environment,
     "headless": signal.SIG_IGN,
     "hopper": signal.SIG_IGN,
+    "bulky": signal.SIG_DFL,
+    "bulky-starter": signal.SIG_DFL,
 }
 signal.signal(signal.SIGTERM, on_term[kind])
+if kind.startswith("bulky"):
+    # It takes as long to exit or exec as one with a heap of gigabytes, but needs about 200 MB.
+    memory = os.memfd_create("bulk")
+    os.ftruncate(memory, 128 << 20)
+    bulk = [mmap.mmap(memory, 0, mmap.MAP_SHARED | mmap.MAP_POPULATE) for _ in range(250)]
 os.close(ready_writer)
+if kind == "bulky-starter":
+    os.execv("/bin/sleep", ["sleep", "60"])
 if kind == "headless":
     threading.Thread(target=lambda: (time.sleep(60), os._exit(0))).start()
     ctypes.CDLL(None).pthread_exit(None)

@@ -56,6 +56,19 @@ def a_process_spawned_during_the_sweep_is_found():
 
 
 @case
+def a_helper_that_is_slow_to_start_its_program_is_stopped():
+    report = sweep("sh", "-c", f"{HELPER} bulky-starter a").stderr
+    assert not is_locked("a"), report
+    expect_fate(report, "a", "exited when asked")
+
+
+@case
+def a_helper_that_is_slow_to_exit_is_waited_for():
+    report = sweep("sh", "-c", f"{HELPER} bulky a; kill $(cat a)").stderr
+    assert not is_locked("a") and "LEFT RUNNING" not in report and "gave up" not in report, report
+
+
+@case
 def a_helper_that_keeps_changing_its_number_is_stopped_or_admitted():
     report = sweep("-g", "100ms", "sh", "-c", f"{HELPER} hopper a").stderr
     has_survived = is_locked("a")
