@@ -44,12 +44,16 @@ pub data FakeProcess {
   script: Script,
   ends_at: MonotonicTime? = none,
   is_hidden: Bool = false,
+  // Until then it's in an exec or an exit, and shows neither an environment nor a command line.
+  blank_until: MonotonicTime? = none,
   signals: List<(SignalKind, MonotonicTime)> = [],
 }
 
 pub fn FakeProcess.is_running(self) -> Bool {
   @script.is_paused or not (@ends_at is some(end) and end <= Clock.monotonic())
 }
+
+fn FakeProcess.is_blank(self) -> Bool { @blank_until is some(end) and Clock.monotonic() < end }
 
 pub fn FakeProcess.is_marked(self) -> Bool { @script.environment is :ours | :nested }
 pub fn FakeProcess.signal_kinds(self) -> List<SignalKind> { @signals.map(signal => signal.0) }
@@ -125,6 +129,10 @@ pub FakeMachine is Processes {
   fn environment(edit self, pid: Pid) -> Processes.environment {
     process = @holder(pid) else return :unreadable
     if process.script.environment == :unreadable { return :unreadable }
+    if process.is_blank() {
+      return if process.ends_at is none { :ok([]) } else { :unreadable }
+    }
+
     if @hops_left > 0 {
       @hops_left -= 1
       @end(process.identity)
@@ -135,7 +143,10 @@ pub FakeMachine is Processes {
   }
 
   // Every process mentions the marker in its arguments, which must make no difference.
-  fn command_line(self, _pid: Pid) -> Processes.command_line { :ok("helper SWEEP_RUN_aa=1") }
+  fn command_line(self, pid: Pid) -> Processes.command_line {
+    is_blank = @holder(pid) is some(process) and process.is_blank()
+    :ok(if is_blank { "" } else { "helper SWEEP_RUN_aa=1" })
+  }
 
   // This goes by the number alone, as kill(2) does, so that a missing check would show.
   fn signal(edit self, process: Identity, kind: SignalKind) -> Processes.signal {

@@ -60,6 +60,35 @@ test "a straggler that's caught in the middle of an exec is still asked first" {
   expect fates(sweep_after([Script {}])) == [(:asked, true)]
 }
 
+type BlankMs = Int where 0 <= it <= 8000
+
+test "a descendant is judged by its marker, however long it takes to exec or exit" (
+  blank_ms: BlankMs,
+  environment: Environment,
+  is_exiting: Bool,
+  has_unmarked_parent: Bool,
+) {
+  run = Run.begin(our_marker()) else panic("the fake can be listed")
+  other = Processes.spawn(Script { environment: :wiped, parent: sweeper_pid })
+  parent = if has_unmarked_parent { other.pid } else { sweeper_pid }
+  pid = Processes.spawn(Script { environment, parent }).pid
+  end = Clock.monotonic() + Duration.from_ms(blank_ms)
+  Processes.all[1].blank_until = end
+  if is_exiting { Processes.all[1].ends_at = end }
+  var sweep = Sweep.new(run, 3s)
+  outcome = sweep.stop_stragglers()
+
+  process = copy Processes.all[1]
+  is_listed = outcome.stragglers.any(straggler => straggler.process.pid == pid)
+    or outcome.last_survey is some(survey) and survey.spared.any(spared => spared.pid == pid)
+  if process.is_running() { expect is_listed }
+  if not process.is_marked() { expect process.signals.is_empty() }
+  if blank_ms < 4500 { expect outcome.is_settled }
+  if outcome.is_settled {
+    expect process.is_running() == not (process.is_marked() or is_exiting)
+  }
+}
+
 test "a straggler that turns up in what would have been the last look is stopped" {
   run = Run.begin(our_marker()) else panic("the fake can be listed")
   _ = Processes.spawn(Script {})
