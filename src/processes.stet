@@ -33,7 +33,7 @@ pub port Processes {
   // Returns entries that each end with a NUL.
   environment(pid: Pid) within 2s -> ok(List<u8>) | unreadable
 
-  // This is only for the report. A process can say what it likes here.
+  // A process can say what it likes here, so this never makes one a target.
   command_line(pid: Pid) within 2s -> ok(Text) | unreadable
 
   // Signals that very process, and never a later one that has its number.

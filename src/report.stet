@@ -82,7 +82,12 @@ fn untargeted(survey: Survey) -> List<Text> {
   }
 
   for spared in survey.spared {
-    reason = if spared.is_unreadable { "hides its environment" } else { "has no marker" }
+    reason = match spared.marking {
+      :unmarked => "has no marker"
+      :unreadable => "hides its environment"
+      else => "may be marked, but was starting, exiting or stuck"
+    }
+
     lines.push("  pid {spared.pid} {reason}: {shown(spared.command_line)}")
   }
 

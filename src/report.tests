@@ -42,15 +42,17 @@ test "names each straggler, and what became of it" {
 
 test "names the descendants that weren't targets" {
   spared: List<Spared> = [
-    Spared { pid: 11, is_unreadable: false, command_line: "nginx: master" },
-    Spared { pid: 12, is_unreadable: true, command_line: "ssh-agent" },
+    Spared { pid: 11, marking: :unmarked, command_line: "nginx: master" },
+    Spared { pid: 12, marking: :unreadable, command_line: "ssh-agent" },
+    Spared { pid: 13, marking: :undecided, command_line: "" },
   ]
 
   expect lines(Outcome { stragglers: [], is_settled: true, last_survey: Survey { spared } }) == [
     "no marked stragglers found",
-    "2 other descendants LEFT RUNNING",
+    "3 other descendants LEFT RUNNING",
     "  pid 11 has no marker: nginx: master",
     "  pid 12 hides its environment: ssh-agent",
+    "  pid 13 may be marked, but was starting, exiting or stuck: (unknown command)",
     note,
   ]
 }

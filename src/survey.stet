@@ -13,13 +13,19 @@ pub data Survey {
   // Parents come before their children, so that a script is stopped before it can see a command
   // die and go on to its next one.
   marked: List<Identity> = [],
-  // The suite's descendants that aren't targets. They're only reported.
+  // The suite's descendants that aren't targets, or aren't yet known to be.
   spared: List<Spared> = [],
   // How many new processes the system wouldn't describe.
   hidden_count: Int = 0,
 }
 
-pub data Spared { pid: Pid, is_unreadable: Bool, command_line: Text }
+pub data Spared { pid: Pid, marking: NotMarked, command_line: Text }
+pub type NotMarked = Marking where it != :marked
+
+// Whether there's nothing to stop, and no descendant that may yet turn out to be a straggler.
+pub fn Survey.is_clear(self) -> Bool {
+  @marked.is_empty() and @spared.all(spared => spared.marking != :undecided)
+}
 
 data Newcomer { process: Identity, parent: Int, marking: Marking }
 
@@ -120,8 +126,7 @@ fn spared_descendants(newcomers: [Newcomer]) -> List<Spared> {
       pid = child.process.pid
       parents.push(pid)
       if child.marking == :marked { continue }
-      is_unreadable = child.marking == :unreadable
-      spared.push(Spared { pid, is_unreadable, command_line: command_line(pid) })
+      spared.push(Spared { pid, marking: child.marking, command_line: command_line(pid) })
     }
   }
 

@@ -41,8 +41,8 @@ test "unmarked descendants are listed at any depth, and strangers aren't" {
   _ = Processes.spawn(Script { environment: :wiped })
   survey = run.survey() else panic("the fake can be listed")
   expect survey.marked == [marked]
-  expect survey.spared.map(spared => (spared.pid, spared.is_unreadable))
-    == [(child.pid, false), (hider.pid, true)]
+  expect survey.spared.map(spared => (spared.pid, spared.marking))
+    == [(child.pid, :unmarked), (hider.pid, :unreadable)]
 }
 
 test "only new hidden processes are counted" {

@@ -12,7 +12,7 @@ const max_grace_periods = 2
 // How long to go on killing and looking, apart from the grace periods.
 const patience = 5s
 
-// One look isn't enough, because a process's environment reads as empty in the middle of an exec.
+// One look isn't enough, because a process can fork or exec while it's being looked at.
 const quiet_looks_needed = 4
 
 const poll_interval = 10ms
@@ -179,7 +179,7 @@ fn Sweep.record(edit self, process: Identity) {
 
 fn Sweep.is_quiet(self, survey: Survey?) -> Bool {
   survey is some(found)
-    and found.marked.is_empty()
+    and found.is_clear()
     and @stragglers.all((_, straggler) => straggler.has_ended)
 }
 

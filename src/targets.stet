@@ -3,7 +3,10 @@ import unix { SignalKind }
 import ./marker { Marker }
 import ./processes { Identity, Processes }
 
-pub type Marking = marked | unmarked | unreadable
+// A process is `undecided` while it shows no environment and no command line either. That's so in
+// the middle of an exec or an exit, which takes as long as freeing its memory does.
+pub type Marking = marked | unmarked | unreadable | undecided
+
 pub type Delivery = sent | ended | refused | unconfirmed
 
 pub fn marking(process: Identity, marker: Marker) -> Marking {
@@ -11,8 +14,16 @@ pub fn marking(process: Identity, marker: Marker) -> Marking {
   claim (result == :marked)
     == (last Processes.environment(process.pid) returned :ok(entries) and marker.is_in(entries))
 
-  :ok(environment) = Processes.environment(process.pid) else return :unreadable
-  if marker.is_in(environment) { :marked } else { :unmarked }
+  match Processes.environment(process.pid) {
+    :ok(entries) if marker.is_in(entries) => :marked
+    :ok(entries) if not entries.is_empty() or has_program(process) => :unmarked
+    :unreadable if has_program(process) => :unreadable
+    else => :undecided
+  }
+}
+
+fn has_program(process: Identity) -> Bool {
+  Processes.command_line(process.pid) is :ok(line) and not line.is_empty()
 }
 
 // Sends the signal only if this is still the same process, and it still carries the marker.
