@@ -40,6 +40,8 @@
   exited, or their grace period is over.
 - A descendant that's in the middle of an exec or an exit shows no environment, so the sweep waits
   for it. If it runs out of time first, the report says that the process may be marked.
+- A process that's stuck in the kernel holds up each read of it for a second, and then counts as
+  unreadable.
 - A zombie isn't a straggler. The sweeper adopts the suite's orphans, and reaps them as they exit.
   Where the system refuses that, unmarked orphans and ones that keep forking may go unreported.
 - The suite isn't started if /proc is missing or belongs to another PID namespace.

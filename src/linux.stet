@@ -1,11 +1,26 @@
 // The real processes, as /proc shows them.
+import cores
 import exec { Exec }
 import io
 import system
+import tasks
 import unix { Process, ProcessControl, SignalKind }
 import ./processes { Identity, Pid, Processes, Status }
 
-pub type Linux { group: Int }
+// Together these are within the port's time limit.
+const time_to_read = 1s
+const time_to_start_thread = 500ms
+
+const max_newborn_age = 10ms
+
+pub type Linux {
+  group: Int,
+  is_out_of_threads: Bool = false,
+  last_listing: Listing? = none,
+  listing_before_last: Listing? = none,
+}
+
+data Listing { time: MonotonicTime, pids: List<Pid> }
 
 // Makes this program the parent of its descendants' orphans.
 //
@@ -25,31 +40,35 @@ pub Linux is Processes {
   fn own_pid(self) -> Int { Process.pid() }
   fn own_group(self) -> Int { @group }
 
-  fn list(self) -> Processes.list {
+  fn list(edit self) -> Processes.list {
+    time = Clock.monotonic()
     names = io.list_names("/proc") catch _ { return :unreadable }
-    :ok(names.filter_map(name => Pid.of(try name.to_int())))
+    pids = names.filter_map(name => Pid.of(try name.to_int()))
+    @listing_before_last = replace(edit @last_listing, Listing { time, pids })
+    :ok(pids)
   }
 
-  fn status(self, pid: Pid) -> Processes.status {
+  fn status(edit self, pid: Pid) -> Processes.status {
     // Doubt never counts as an end. It takes a stat that says so, or a number that's free.
     claim (result == :ended)
       == (parse_stat returned some(:ended) or Process.is_alive(pid) returned false)
 
     // A read fails in several ways if the process ends meanwhile, so its error settles nothing.
-    stat = io.read("/proc/{pid}/stat") catch _ {
+    stat = @unless_stuck(pid, () => read_if_possible("/proc/{pid}/stat")) else {
       return if Process.is_alive(pid) { :hidden } else { :ended }
     }
 
     parse_stat(stat) else :hidden
   }
 
-  fn environment(self, pid: Pid) -> Processes.environment {
-    entries = read_from_any_thread(pid, "environ") else return :unreadable
+  fn environment(edit self, pid: Pid) -> Processes.environment {
+    entries = @unless_stuck(pid, () => read_from_any_thread(pid, "environ")) else return :unreadable
     :ok(entries)
   }
 
-  fn command_line(self, pid: Pid) -> Processes.command_line {
-    arguments = read_from_any_thread(pid, "cmdline") else return :unreadable
+  fn command_line(edit self, pid: Pid) -> Processes.command_line {
+    arguments =
+      @unless_stuck(pid, () => read_from_any_thread(pid, "cmdline")) else return :unreadable
     :ok(arguments.replace("\0", " ").trim().utf8_lossy())
   }
 
@@ -75,6 +94,35 @@ pub Linux is Processes {
     while Exec.reap() is :exited(_, _) | :killed(_, _) { found_any = true }
     found_any
   }
+}
+
+// A read of a process that's stuck in the kernel, as on a dead mount, blocks whatever the time
+// limit. So another thread makes it, and can be left behind.
+fn Linux.unless_stuck(edit self, pid: Pid, read: concurrent fn() -> List<u8>?) -> List<u8>? {
+  if not @is_out_of_threads and not @is_newborn(pid) {
+    if on_another_thread(time_to_read, read) is some(answer) { return answer }
+
+    // Our own stat never blocks. If that's late too, the stragglers may have used up the limit on
+    // processes, and a read that could block is then the only way to find them.
+    own_stat = on_another_thread(time_to_start_thread, () => read_if_possible("/proc/self/stat"))
+    if own_stat is not none { return none }
+    @is_out_of_threads = true
+  }
+
+  read()
+}
+
+// A newborn has hardly had time to get stuck. And if it's one that keeps forking and exiting, it
+// would be gone before another thread had read it.
+fn Linux.is_newborn(self, pid: Pid) -> Bool {
+  @listing_before_last is some(listing)
+    and Clock.monotonic() - listing.time < max_newborn_age
+    and not listing.pids.has(pid)
+}
+
+// Returns none if there's no answer in time.
+fn on_another_thread<R: Owned>(limit: Duration, read: concurrent fn() -> R) -> R? {
+  tasks.limit_waits(limit, () => some(cores.without_blocking(read))) catch _ { none }
 }
 
 // Once a process's main thread has exited, its memory can only be read through the other threads.

@@ -1,4 +1,5 @@
 import exec { FakeExec, Orphan, Scripts }
+import sim
 import system { FakeDisk }
 import unix { FakeProcess }
 
@@ -99,4 +100,18 @@ test "reaps every orphan that has exited" {
   Exec.orphans = [Orphan { pid: 70 }, Orphan { pid: 80, killed_by: 9 }]
   expect Processes.reap_orphans()
   expect not Processes.reap_orphans()
+}
+
+test "a process is a newborn only if it was missing from a listing a moment ago" {
+  sim.set_max_delay(0ms)
+  var linux = Linux { group: 70 }
+  for new_file in ["/proc/90/stat", "/proc/91/stat"] {
+    expect not linux.is_newborn(90)
+    with Processes = edit linux { _ = Processes.list() }
+    Fs.files[new_file] = []
+  }
+
+  expect linux.is_newborn(90) and not linux.is_newborn(80)
+  _ = tasks.sleep(10ms)
+  expect not linux.is_newborn(90)
 }

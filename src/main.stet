@@ -119,7 +119,7 @@ fn main() -> u8 {
 
   // Signals stay caught to the end, so that a repeated one can't cut the sweep short. Returning
   // would release them first, and one that came just then would replace the suite's exit status.
-  with Processes = linux {
+  with Processes = take linux {
     sockets.receive_signals(watched_signals, signals => {
       tasks.quit(run_and_sweep(options, Marker.new(Random.bytes(16)), signals))
     })

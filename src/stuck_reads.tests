@@ -15,7 +15,7 @@ const files: List<Text> = [
 fn read_each_file() -> u8 {
   linux = Linux.open() else return 1
   _ = tasks.sleep(1s)
-  with Processes = linux {
+  with Processes = take linux {
     for pid in [80, 70] {
       if Processes.status(pid) is :running(_) { Console.print("{pid}/stat") }
       if Processes.environment(pid) is :ok(_) { Console.print("{pid}/environ") }
@@ -45,5 +45,16 @@ test "a file that never answers doesn't hold up the reads of the others" with sc
     reader = start_reader("/proc/{stuck}")
     expect reader.wait_for_exit(3s) == 0
     expect reader.stdout().trim() == files.filter(file => file != stuck).join("\n")
+  })
+}
+
+// A scene can't refuse a thread, but this looks the same: no read is answered, not even of our
+// stat.
+test "if no other thread answers, the files are read without one" with scenarios {
+  scenarios.run(read_each_file, autostart: false, () => {
+    reader = start_reader("/proc")
+    _ = tasks.sleep(1750ms)
+    set_disk_fault(:ok)
+    expect reader.wait_for_exit(1s) == 0 and reader.stdout().trim() == files.join("\n")
   })
 }
