@@ -102,6 +102,13 @@ test "reaps every orphan that has exited" {
   expect not Processes.reap_orphans()
 }
 
+test "reaping stops in time, even if orphans exit faster than they're reaped" {
+  Exec.orphans = List.filled_by(1000, at => Orphan { pid: 100 + at })
+  start = Clock.monotonic()
+  for tick in 0..20 { Clock.monotonic.answer_next(start + 100ms * tick) }
+  expect Processes.reap_orphans() and Exec.reap.calls.size <= 20
+}
+
 test "a process is a newborn only if it was missing from a listing a moment ago" {
   sim.set_max_delay(0ms)
   var linux = Linux { group: 70 }
