@@ -13,6 +13,9 @@ const time_to_start_thread = 500ms
 
 const max_newborn_age = 10ms
 
+// Orphans can exit faster than they're reaped, and go on doing so.
+const time_to_reap = 1s
+
 pub type Linux {
   group: Int,
   is_out_of_threads: Bool = false,
@@ -90,8 +93,13 @@ pub Linux is Processes {
   }
 
   fn reap_orphans(self) -> Bool {
+    deadline = Clock.monotonic() + time_to_reap
     var found_any = false
-    while Exec.reap() is :exited(_, _) | :killed(_, _) { found_any = true }
+    while Exec.reap() is :exited(_, _) | :killed(_, _) {
+      found_any = true
+      if Clock.monotonic() >= deadline { break }
+    }
+
     found_any
   }
 }
