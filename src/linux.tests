@@ -105,8 +105,8 @@ test "reaps every orphan that has exited" {
 test "reaping stops in time, even if orphans exit faster than they're reaped" {
   Exec.orphans = List.filled_by(1000, at => Orphan { pid: 100 + at })
   start = Clock.monotonic()
-  for tick in 0..20 { Clock.monotonic.answer_next(start + 100ms * tick) }
-  expect Processes.reap_orphans() and Exec.reap.calls.size <= 20
+  for tick in 0..=10 { Clock.monotonic.answer_next(start + 100ms * tick) }
+  expect Processes.reap_orphans() and Exec.reap.calls.size == 10
 }
 
 test "a process is a newborn only if it was missing from a listing a moment ago" {

@@ -99,6 +99,9 @@ spec fn has_each_marked(newcomers: [Newcomer]) -> Bool {
 // Watches briefly for a marked process that's just been born. This is much quicker off the mark
 // than a survey, so it can catch one that forks and exits over and over.
 pub fn Run.next_newborn(self) -> Identity? {
+  // What it returns is reported as a straggler, so it can't be a stranger.
+  claim if result is some(process) { targets.marking(process, @marker) returned :marked }
+
   :ok(first_pids) = Processes.list() else return none
   var known = Set.of(first_pids)
   for _ in 0..newborn_listings {

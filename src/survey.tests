@@ -15,6 +15,14 @@ test "finds the marked processes and no others, oldest first" {
   expect run.survey()?.marked == [parent, child]
 }
 
+test "a parent comes before its child, even if the listing has it later" {
+  run = begin()
+  parent = Processes.spawn(Script {}, 900)
+  child = Processes.spawn(Script {}, 5)
+  Processes.list.answer_next(:ok([5, 900]))
+  expect run.survey()?.marked == [parent, child]
+}
+
 test "a process from before the run is left out, but one that reuses its number isn't" {
   earlier = Processes.spawn(Script {})
   run = begin()

@@ -38,12 +38,14 @@ pub data Outcome {
 }
 
 // Each marked process of the last survey is listed. And unless the outcome admits that the sweep
-// gave up, that survey found none, and every straggler has ended.
+// gave up, that survey found none, left no descendant undecided, and every straggler has ended.
 pub spec fn Outcome.is_complete(self) -> Bool {
   survey = @last_survey else return not @is_settled
   survey.marked.all(process => @stragglers.any(straggler => straggler.process == process))
     and (not @is_settled
-      or (survey.marked.is_empty() and @stragglers.all(straggler => straggler.has_ended)))
+      or (survey.marked.is_empty()
+        and survey.spared.all(spared => spared.marking != :undecided)
+        and @stragglers.all(straggler => straggler.has_ended)))
 }
 
 pub type Sweep {
@@ -115,6 +117,9 @@ fn Sweep.is_settled(self) -> Bool { @quiet_looks >= quiet_looks_needed }
 fn Sweep.outcome(self, take survey: Survey?) -> Outcome {
   claim result.stragglers == @stragglers.values() and result.is_settled == @is_settled()
   claim result.last_survey?.marked == survey?.marked
+  claim if survey is some(given) and given.is_clear() {
+    result.last_survey is some(kept) and kept.is_clear()
+  }
 
   var last_survey = survey
   stragglers = @stragglers.values()
@@ -137,7 +142,7 @@ fn Sweep.look(edit self) -> Survey? {
 
   claim if @quiet_looks > 0 {
     result is some(found)
-      and found.marked.is_empty()
+      and found.is_clear()
       and every _, straggler in @stragglers { straggler.has_ended }
   }
 

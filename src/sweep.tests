@@ -1,5 +1,6 @@
 import sim
 import ./fake_machine { Environment, FakeMachine, Script, Temper, our_marker, sweeper_pid }
+import ./processes { Pid }
 
 with Processes = FakeMachine {}
 
@@ -96,6 +97,33 @@ test "a straggler that turns up in what would have been the last look is stopped
   var sweep = Sweep.new(run, 3s)
   outcome = sweep.stop_stragglers()
   expect fates(outcome) == [(:asked, true)] and outcome.is_settled
+}
+
+test "a second sweep looks as often as the first" {
+  var sweep = Sweep.new(Run.begin(our_marker()) else panic("the fake can be listed"), 3s)
+  expect sweep.stop_stragglers().is_settled
+  _ = Processes.spawn(Script {})
+  for _ in 0..3 { Processes.list.answer_next(:ok([])) }
+  expect fates(sweep.stop_stragglers()) == [(:asked, true)]
+}
+
+// The fake machine, where it takes a second to read an environment.
+type SlowMachine {}
+
+SlowMachine is Processes {
+  fn environment(self, pid: Pid) -> Processes.environment {
+    _ = tasks.sleep(1s)
+    Processes.environment(pid)
+  }
+
+  forward own_pid, own_group, list, status, command_line, signal, reap_orphans
+}
+
+test "what a look finds is acted on, even if the look used up all the time" {
+  var sweep = Sweep.new(Run.begin(our_marker()) else panic("the fake can be listed"), 3s)
+  for _ in 0..6 { _ = Processes.spawn(Script {}) }
+  outcome = with Processes = SlowMachine {} { sweep.stop_stragglers() }
+  expect fates(outcome) == List.filled(6, (Pressure.asked, true))
 }
 
 type Disturbance = straggler | orphan | failed_listing

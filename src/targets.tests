@@ -25,3 +25,9 @@ test "a process that can't be identified isn't signaled" {
   expect signal_if_marked(process, :kill, our_marker()) == :unconfirmed
   expect Processes.signal never called
 }
+
+test "a read that's late doesn't mean that a process hides its environment" {
+  process = Processes.spawn(Script {})
+  Processes.environment.answer_next(:timed_out)
+  expect marking(process, our_marker()) == :undecided
+}
