@@ -6,6 +6,17 @@
 - **Is a process that was handed the marker a target, if it isn't a descendant?** It is if it
   started during the run, as when the suite has a job server start a helper with the suite's
   environment. A process that was already running before the suite started never is.
+- **Should the suite's other processes get the grace period of an interruption too?** They don't. If
+  `sweep sh -c 'cd x; pytest'` gets SIGTERM as a group, the shell dies at once, and the sweep's own
+  SIGTERM reaches pytest 10 ms after the first, in its teardown. Waiting would slow every such run.
+- **Should other fatal signals start a sweep?** Only those in README.md do. After SIGABRT, as from
+  `timeout -s ABRT`, or SIGXCPU, the sweeper dies with nothing swept and nothing reported.
+- **Should a signal that was ignored at the start stay ignored?** Only SIGHUP does. So Ctrl-C at a
+  script ends a run that it began with `&`, though the bare suite would have gone on.
+- **Should a second interruption hurry things?** It's ignored. So only SIGKILL ends a sweeper that
+  has a long grace period, or whose report is stuck in a pipe that nobody reads.
+- **Are the limits on signals in README.md acceptable?** The likeliest to be met is
+  `kill -INT $(pidof sweep)`. The suite never gets that SIGINT, but only SIGTERM after a grace period.
 
 ## Rules that must always hold
 1. Nothing is swept unless its environment has this run's exact marker. A neighboring run's
@@ -41,7 +52,10 @@
 - A descendant that's in the middle of an exec or an exit shows no environment, so the sweep waits
   for it. If it runs out of time first, the report says that the process may be marked.
 - A process that's stuck in the kernel holds up each read of it for a second, and then counts as
-  unreadable.
+  unreadable. It can still hang the sweep if no thread can be started, or if it gets stuck within
+  10 ms of its birth or just as it's signaled.
+- If the sweeper takes over from a shell by `exec`, what that shell's background jobs leave behind
+  during the run is listed as `LEFT RUNNING` too.
 - A zombie isn't a straggler. The sweeper adopts the suite's orphans, and reaps them as they exit.
   Where the system refuses that, unmarked orphans and ones that keep forking may go unreported.
 - The suite isn't started if /proc is missing or belongs to another PID namespace.

@@ -19,8 +19,9 @@ The usage is `sweep [--grace TIME] COMMAND [ARGUMENT...]`. The grace period is 3
 2. On SIGINT, SIGTERM, SIGHUP or SIGQUIT, the suite gets that signal and a grace period to shut down.
 3. Then, or when the suite ends, it looks through /proc for new processes that have exactly that
    entry in their environment. They get SIGTERM (and SIGCONT), a grace period, and then SIGKILL.
-4. It looks again until nothing more turns up. Newcomers get a second grace period, and any after
-   those are killed on sight. If five seconds of that don't settle things, it gives up and says so.
+4. It looks again until nothing more turns up, and no descendant is still starting a program or
+   exiting. Newcomers get a second grace period, and any after those are killed on sight. If five
+   seconds of that don't settle things, it gives up and says so.
 5. It names each straggler, with `SURVIVED` beside any that's still running.
 
 Runs can be nested. An inner run sweeps only its own processes, and the outer run covers them too.
@@ -56,22 +57,23 @@ The proofs go by what the system answers. None says that /proc is read or parsed
 
 **Who is signaled**
 - An environment matches if, and only if, one whole entry of it is the marker. The sweep goes by the
-  same marker that the suite is started with. That it lands in the suite's environment is only
-  tested.
+  same marker that the suite is started with. That it's unique, and lands in the suite's environment,
+  is only tested.
 - Before each signal of a sweep, the process's start time and environment have been read again, and
   both matched. The system is given that start time along with the number, and the signal counts as
   sent only if the system says so.
-- The only other signals come from the code for the suite's own process and the witness. Those are
-  the sweeper's children, whose numbers can't be reused yet. The suite's never go to its group.
+- The only other signals come from the code for the suite's own process and the witness, which are
+  the sweeper's children. The suite's never go to its group.
 
 **What's reported**
 - Every suite that starts is followed by a sweep and a report, unless the sweeper panics, hangs or
-  is killed first.
+  is killed first. The last sweep comes after the suite has ended, or couldn't be killed.
 - A survey of /proc looks at each process that's listed, checks the environment of each new one that
   it can identify, and keeps each that it finds marked.
 - Each marked process of the last survey has a line in the report, and a straggler that has been
   listed is never dropped. Unless the report warns that the sweep gave up, that survey found none,
-  and every straggler has ended.
+  listed no descendant as "may be marked", and every straggler has ended. Telling which descendants
+  those are is only tested.
 - A straggler is classed as stopped only if it was checked and its number was free, or its stat was
   parsed as a zombie's or another process's. Any other is classed as a survivor.
 - The report ends with the note on what can slip past. The proofs stop at the report's lines, so
@@ -93,9 +95,10 @@ The proofs go by what the system answers. None says that /proc is read or parsed
 ## What's only tested
 - Reading and parsing /proc, and sending a signal through a pidfd, which closes the gap between the
   check and the signal on Linux 5.3 and later.
-- That every straggler is found, gets its grace period and is then stopped, and that the sweep ends.
-  Generated mixes of simulated processes test those, and so do the scripts in test/, on real ones.
-  The scripts need Python 3. A simulation also makes reads of /proc late or fail.
+- That every straggler is found, gets its grace period and is then stopped, and that the sweep ends,
+  but doesn't give up early. Generated mixes of simulated processes test those, and so do the
+  scripts in test/, on real ones. The scripts need Python 3. A simulation also makes reads of /proc
+  late or fail.
 - That a signal reaches the suite once. A script tries each signal by each route on real processes,
   and generated sequences test the timing on simulated ones.
 - That the exit status holds under a flood of any of the seven signals, and that the witness is gone
@@ -104,7 +107,8 @@ The proofs go by what the system answers. None says that /proc is read or parsed
   neighboring runs.
 
 Some things are only simulated: reused process numbers, unkillable processes and suites, those that
-we may not read or signal, and a witness that can't start, answers late or never answers.
+we may not read or signal, reads that never return, having no thread to read with, an endless flood
+of orphans, and a witness that can't start, answers late or never answers.
 
 ## What's checked at run time
 Arithmetic and indexes that the compiler couldn't prove safe are checked as they run. So are two
