@@ -16,7 +16,8 @@
 - **Should a second interruption hurry things?** It's ignored. So only SIGKILL ends a sweeper that
   has a long grace period, or whose report is stuck in a pipe that nobody reads.
 - **Are the limits on signals in README.md acceptable?** The likeliest to be met is
-  `kill -INT $(pidof sweep)`. The suite never gets that SIGINT, but only SIGTERM after a grace period.
+  `kill -INT $(pidof sweep)`. The suite never gets that SIGINT, but only SIGTERM after a grace
+  period.
 
 ## Rules that must always hold
 1. Nothing is swept unless its environment has this run's exact marker. A neighboring run's

@@ -57,8 +57,8 @@ The proofs go by what the system answers. None says that /proc is read or parsed
 
 **Who is signaled**
 - An environment matches if, and only if, one whole entry of it is the marker. The sweep goes by the
-  same marker that the suite is started with. That it's unique, and lands in the suite's environment,
-  is only tested.
+  same marker that the suite is started with. That it's unique, and lands in the suite's
+  environment, is only tested.
 - Before each signal of a sweep, the process's start time and environment have been read again, and
   both matched. The system is given that start time along with the number, and the signal counts as
   sent only if the system says so.
