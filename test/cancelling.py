@@ -1,0 +1,93 @@
+#!/usr/bin/env python3
+"""A job that's cancelled gets to finish its teardown, as it would without the sweeper."""
+import fcntl
+import os
+import re
+import shlex
+import signal
+import subprocess
+import sys
+import termios
+import time
+from pathlib import Path
+
+from harness import case, is_locked, start_sweep, wait_for_file
+
+RUNNER = shlex.join([sys.executable, str(Path(__file__).resolve().with_name("runner.py"))])
+CLEAN = "no marked stragglers found"
+ONE_STOPPED = "1 straggler found, none survived"
+
+# A script that's started in the background, or under nohup, inherits these as ignored.
+for inherited in [signal.SIGINT, signal.SIGHUP, signal.SIGQUIT]:
+    signal.signal(inherited, signal.SIG_DFL)
+
+
+def cancel(whom, names, *arguments, grace="60s"):
+    """Sends the signals to a run, and returns its status, its output and the gist of its report.
+
+    The run has to end well within the default `grace`, so a needless wait fails.
+    """
+    keyboard, terminal = os.openpty()
+    run = start_sweep(
+        "-g", grace, *arguments, stdin=terminal, stdout=subprocess.PIPE, start_new_session=True,
+        preexec_fn=lambda: fcntl.ioctl(0, termios.TIOCSCTTY, 0),
+    )
+    wait_for_file("ready")
+    os.remove("ready")
+    for name in names:
+        time.sleep(0.3)
+        if whom == "typed":
+            os.write(keyboard, {"INT": b"\x03", "QUIT": b"\x1c"}[name])
+        else:
+            send = {"group": os.killpg, "sweeper": os.kill}[whom]
+            send(run.pid, signal.Signals["SIG" + name])
+    output, report = run.communicate(timeout=30)
+    gist = re.findall(r"^sweep: (?!note)(?: +pid \d+ )?([^:\n]+)", report, re.M)
+    return run.returncode, output.splitlines(), gist
+
+
+def expect(result, *expected):
+    assert result == expected, result
+
+
+@case
+def a_runner_behind_a_shell_finishes_its_teardown():
+    result = cancel("group", ["TERM"], "sh", "-c", f"{RUNNER} 60 TERM; echo done")
+    expect(result, 143, ["teardown finished"], ["interrupted by SIGTERM", CLEAN])
+
+
+@case
+def a_teardown_still_has_its_detached_helper_which_is_not_waited_for():
+    result = cancel("group", ["HUP"], "sh", "-c", f"DATABASE=1 {RUNNER} 60 HUP TERM; echo done")
+    report = ["interrupted by SIGHUP", ONE_STOPPED, "exited when asked"]
+    expect(result, 129, ["database is still up", "teardown finished"], report)
+    assert not is_locked("database")
+
+
+@case
+def ctrl_c_lets_a_runner_in_the_background_finish_its_teardown():
+    result = cancel("typed", ["INT"], "sh", "-c", f"{RUNNER} 60 INT TERM & wait")
+    expect(result, -signal.SIGINT, ["teardown finished"], ["interrupted by SIGINT", CLEAN])
+
+
+@case
+def a_member_of_the_group_that_outlasts_the_grace_period_is_asked_and_then_killed():
+    Path("deaf.py").write_text("""if True:
+        import signal, time
+        signal.pthread_sigmask(signal.SIG_BLOCK, [signal.SIGTERM])
+        open("ready", "w")
+        signal.sigwait([signal.SIGTERM])
+        first = time.monotonic()
+        while signal.sigtimedwait([signal.SIGTERM], 60):
+            print("asked", "in time" if time.monotonic() - first > 1 else "too soon", flush=True)
+    """)
+    script = f"{shlex.quote(sys.executable)} deaf.py; echo done"
+    result = cancel("group", ["TERM"], "sh", "-c", script, grace="1500ms")
+    expect(result, 143, ["asked in time"], ["interrupted by SIGTERM", ONE_STOPPED, "killed"])
+
+
+@case
+def the_group_is_not_waited_for_after_a_signal_to_the_sweeper_alone():
+    result = cancel("sweeper", ["TERM"], "sh", "-c", f"{RUNNER} 60 TERM; echo done")
+    report = ["interrupted by SIGTERM", ONE_STOPPED, "exited when asked"]
+    expect(result, 143, ["teardown finished"], report)
