@@ -42,6 +42,7 @@ pub data Script {
 pub data FakeProcess {
   identity: Identity,
   script: Script,
+  starts_at: MonotonicTime? = none,
   ends_at: MonotonicTime? = none,
   is_hidden: Bool = false,
   // Until then it's in an exec or an exit, and shows neither an environment nor a command line.
@@ -50,6 +51,7 @@ pub data FakeProcess {
 }
 
 pub fn FakeProcess.is_running(self) -> Bool {
+  if @starts_at is some(start) and Clock.monotonic() < start { return false }
   @script.is_paused or not (@ends_at is some(end) and end <= Clock.monotonic())
 }
 

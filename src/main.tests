@@ -1,9 +1,9 @@
-import exec { FakeExec, FakeStreams, Script, Scripts }
+import exec { FakeExec, FakeStreams, Script, ScriptStep, Scripts }
 import sim
 import sockets { FakeSignals }
 import system { FakeEnv, FakeLog }
 import unix { FakeStderr, Stderr }
-import ./fake_machine { FakeMachine, Temper, our_marker }
+import ./fake_machine { Environment, FakeMachine, Temper, our_marker, sweeper_group }
 
 with Exec, Scripts = FakeExec.new(),
   Net = FakeStreams.new(),
@@ -115,4 +115,80 @@ test "a suite that can't start never looks as if it had passed" {
   Exec.spawn.answer_next(:not_runnable)  // This is the witness.
   Exec.spawn.answer_next(answer)
   expect run_suite(Script {}) == code
+}
+
+// Registers a witness that gets these signals after `delay`, and answers roll calls around then.
+fn register_witness(delay: Duration, signals: [SignalKind]) {
+  answer: ScriptStep = :stdout("{Char(u8(SignalKind.rt0.number))}")
+  var steps: List<ScriptStep> = [answer, :sleep(delay)]
+  for signal in signals { steps.push(:stdout("{Char(u8(signal.number))}")) }
+  for _ in 0..100 { steps.extend([:sleep(1ms), answer]) }
+  Exec.register("/proc/self/exe", Script { steps: steps + [:sleep(1h)], ignores_signals: true })
+}
+
+// Has a process start and end at these times, unless it's stopped first.
+fn schedule(script: fake_machine.Script, from: MonotonicTime, to: MonotonicTime) -> Int {
+  index = Processes.spawn(script).start_time
+  Processes.all[index].starts_at = from
+  Processes.all[index].ends_at = to
+  index
+}
+
+type Ms = Int where 0 <= it <= 700
+type Few<T> = List<T> where it.size <= 3
+
+// One process of a teardown, which starts as the one before it exits.
+data Step { ms: Ms, is_in_exec: Bool }
+
+// A process that runs until it's stopped.
+data Bystander { environment: Environment, is_in_group: Bool }
+
+test "the sweep begins when all that an interruption covers has ended, or after one grace period" (
+  goes_to_group: Bool,
+  suite_ms: Ms?,
+  teardown: Few<Step>,
+  bystanders: Few<Bystander>,
+) {
+  sim.set_max_delay(0ms)
+  signal = sim.one_of([SignalKind.int, :term, :hup, :quit])
+  born_at = Clock.monotonic() + 500ms
+  interrupted_at = Clock.monotonic() + 1s
+  Signals.after(1s, signal)
+  register_witness(1s, if goes_to_group { [signal] } else { [] })
+
+  // This one has detached, and shows when the sweep begins.
+  _ = schedule(fake_machine.Script {}, born_at, born_at + 1h)
+
+  var group_lasts = 0s, step_ends = List<(Int, MonotonicTime)>()
+  for step in teardown {
+    from = if group_lasts == 0s { born_at } else { interrupted_at + group_lasts }
+    group_lasts += Duration.from_ms(step.ms)
+    to = interrupted_at + group_lasts
+    index = schedule(fake_machine.Script { group: sweeper_group }, from, to)
+    if step.is_in_exec { Processes.all[index].blank_until = to }
+    step_ends.push((index, to))
+  }
+
+  for bystander in bystanders {
+    group = if bystander.is_in_group { sweeper_group } else { 7 }
+    script = fake_machine.Script { environment: bystander.environment, group }
+    index = schedule(script, born_at, born_at + 1h)
+    if bystander.is_in_group and Processes.all[index].is_marked() { group_lasts = 1h }
+  }
+
+  suite_lasts = if suite_ms is some(ms) { Duration.from_ms(ms) } else { 1h }
+  script = Script { code: 4, steps: [:sleep(1s + suite_lasts)], ignores_signals: true }
+  expect run_suite(script, flags: ["--grace=1s"]) == if suite_ms is none { 137 } else { 4 }
+  expect printed()[0] == "sweep: interrupted by SIG{signal.name.upper_ascii()}"
+
+  covered = if goes_to_group { max(suite_lasts, group_lasts) } else { suite_lasts }
+  due = interrupted_at + min(covered, 1s)
+  expect Processes.all.all(process => process.signals.all(sent => sent.1 >= due))
+  expect Processes.all[0].signals is [(:term, asked_at), ..] and asked_at <= due + 100ms
+  expect Processes.all.all(process => not (process.is_marked() and process.is_running()))
+  for (index, end) in step_ends {
+    if end <= due {
+      expect not printed().any(line => line.contains("pid {100 + index} "))
+    }
+  }
 }
