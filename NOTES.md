@@ -6,9 +6,6 @@
 - **Is a process that was handed the marker a target, if it isn't a descendant?** It is if it
   started during the run, as when the suite has a job server start a helper with the suite's
   environment. A process that was already running before the suite started never is.
-- **Should the suite's other processes get the grace period of an interruption too?** They don't. If
-  `sweep sh -c 'cd x; pytest'` gets SIGTERM as a group, the shell dies at once, and the sweep's own
-  SIGTERM reaches pytest 10 ms after the first, in its teardown. Waiting would slow every such run.
 - **Should other fatal signals start a sweep?** Only those in README.md do. After SIGABRT, as from
   `timeout -s ABRT`, or SIGXCPU, the sweeper dies with nothing swept and nothing reported.
 - **Should a signal that was ignored at the start stay ignored?** Only SIGHUP does. So Ctrl-C at a
@@ -32,16 +29,23 @@
    process that wiped its environment can slip past.
 6. The suite's exit status is passed along, whatever the sweep finds, and however many of the
    signals that README.md lists keep coming.
-7. The sweep always ends, even if something can't be killed.
+7. The sweep always ends, and so does an interrupted run, even if something can't be killed.
 8. One interruption reaches the suite's own process once: never twice, and never not at all.
    README.md gives the limits, where one way of sending a signal can't be told from another.
 9. The sweeper leaves nothing of its own running.
+10. After an interruption to the whole group, the sweep signals nothing while a marked process in
+    that group is still running within its grace period.
 
 ## Other rules
 - The suite's own process is the one exception to rule 1. If it was interrupted and is still running
   after the sweep, it's killed, even with no marker, and what it started meanwhile is swept too. If
   the kill fails, the exit code is 125.
-- The grace period of an interrupted suite starts once it has the signal.
+- The grace period of an interrupted suite starts once it has the signal. If the suite has died of
+  it, that can be 50 ms later, when the witness has had its time.
+- The wait for the group follows only if the first interruption went to the group, and does so even
+  if the suite has left it. A process that exits during the wait isn't listed.
+- That wait goes on while a member of the group is in an exec or an exit, or orphans keep exiting
+  there, since those may be marked. A member that hides its environment or its stat isn't waited for.
 - The witness has no marker, so an outer run doesn't sweep it. It's gone before its own run's sweep.
 - After the first interruption, or once the sweep has begun, further signals are ignored. So an
   interrupted run can take three grace periods to end, and some seconds more.

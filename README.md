@@ -17,6 +17,9 @@ The usage is `sweep [--grace TIME] COMMAND [ARGUMENT...]`. The grace period is 3
 1. It runs the command with one more variable, `SWEEP_RUN_<random id>=1`. That's the marker. If your
    test runner filters the environment, as tox and Bazel do, have it pass on `SWEEP_RUN_*`.
 2. On SIGINT, SIGTERM, SIGHUP or SIGQUIT, the suite gets that signal and a grace period to shut down.
+   If it went to the sweeper's process group, or was typed at the terminal, that one grace period
+   also covers every marked process in the group, even one that starts meanwhile. Nothing is swept
+   until they and the suite have all ended, or the time is up. Detached helpers aren't waited for.
 3. Then, or when the suite ends, it looks through /proc for new processes that have exactly that
    entry in their environment. They get SIGTERM (and SIGCONT), a grace period, and then SIGKILL.
 4. It looks again until nothing more turns up, and no descendant is still starting a program or
@@ -51,6 +54,11 @@ succession. Its limits are:
 - A signal to the sweeper and the suite, but not the witness, arrives twice. So does one to the
   group, if the witness couldn't start, was killed or takes over two seconds to answer.
 - A signal can be misjudged if it comes at the very moment that the suite starts or changes its group.
+
+The witness also tells whether an interruption went to the group, with the same limits. So without a
+witness, only the suite's own process is waited for. **The sweeper can't know of signals that the
+suite sends by itself.** In `sweep timeout 600 sh -c ...`, `timeout` signals a group of its own and
+exits with the shell, and the sweep may then cut a teardown short. Write `timeout 600 sweep ...`.
 
 ## What's proved
 The proofs go by what the system answers. None says that /proc is read or parsed correctly.

@@ -64,7 +64,8 @@ pub fn FakeProcess.signal_kinds(self) -> List<SignalKind> { @signals.map(signal 
 pub shared type FakeMachine {
   pub all: List<FakeProcess> = [],
   pub can_list: Bool = true,
-  pub has_fleeting_orphans: Bool = false,
+  // The process group, if any, in which orphans keep coming and going between two looks.
+  pub fleeting_orphans_group: Int? = none,
   // How many more times a process forks and exits just after its environment is read. Its parent
   // isn't the sweeper, so that leaves no orphan to reap.
   pub hops_left: Int = 0,
@@ -159,5 +160,9 @@ pub FakeMachine is Processes {
     :sent
   }
 
-  fn reap_orphans(self) -> Bool { @has_fleeting_orphans }
+  fn reap_orphans(self) -> Bool { @fleeting_orphans_group is not none }
+
+  fn has_exited_orphan(self, group: Int) -> Processes.has_exited_orphan {
+    :ok(@fleeting_orphans_group == group)
+  }
 }

@@ -102,6 +102,10 @@ pub Linux is Processes {
 
     found_any
   }
+
+  fn has_exited_orphan(self, group: Int) -> Processes.has_exited_orphan {
+    :ok(Exec.unreaped() is :ok(pids) and pids.any(pid => zombie_group(pid) == group))
+  }
 }
 
 // A read of a process that's stuck in the kernel, as on a dead mount, blocks whatever the time
@@ -153,11 +157,15 @@ fn read_if_possible(path: Path) -> List<u8>? {
   io.read(path) catch _ { none }
 }
 
-// Parses /proc/PID/stat. Its second field is a name in parentheses that may contain anything, so
-// the later fields are counted from the last parenthesis.
+// A zombie can't be stuck, so this needs no other thread.
+fn zombie_group(pid: Int) -> Int? {
+  stat = try read_if_possible("/proc/{pid}/stat")
+  stat_number(try stat_fields(stat), 5)
+}
+
+// Parses /proc/PID/stat.
 fn parse_stat(stat: [u8]) -> Processes.status? {
-  (_, after_name) = stat.cut_last(')')
-  fields = (try after_name).words().list()
+  fields = try stat_fields(stat)
   state = try fields.first()
   thread_count = try stat_number(fields, 20)
 
@@ -172,6 +180,13 @@ fn parse_stat(stat: [u8]) -> Processes.status? {
     group: try stat_number(fields, 5),
     handled_signals: blocked | caught,
   })
+}
+
+// The second field is a name in parentheses that may contain anything, so the later fields are
+// counted from the last parenthesis.
+fn stat_fields(stat: [u8]) -> List<[u8]>? {
+  (_, after_name) = stat.cut_last(')')
+  (try after_name).words().list()
 }
 
 // `position` is the field's number in proc(5), where the first field after the name is 3.

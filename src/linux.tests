@@ -102,6 +102,15 @@ test "reaps every orphan that has exited" {
   expect not Processes.reap_orphans()
 }
 
+test "an orphan that has exited is known by its group until it's reaped" {
+  Exec.adopts_orphans = true
+  Exec.orphans = [Orphan { pid: 80 }, Orphan { pid: 70 }]
+  Fs.files["/proc/70/stat"] = copy stat_line(state: "Z").bytes
+  expect Processes.has_exited_orphan(70) == :ok(true)
+  expect Processes.has_exited_orphan(61) == :ok(false)
+  expect Processes.reap_orphans() and Processes.has_exited_orphan(70) == :ok(false)
+}
+
 test "reaping stops in time, even if orphans exit faster than they're reaped" {
   Exec.orphans = List.filled_by(1000, at => Orphan { pid: 100 + at })
   start = Clock.monotonic()

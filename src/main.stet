@@ -80,13 +80,16 @@ fn run_and_sweep(options: Options, run_marker: Marker, signals: SignalQueue) -> 
   witness_process.stop()
   var sweep = Sweep.new(run, options.grace)
 
+  // The suite's own process may be just a shell, which has left the teardown to others.
+  if interruption is some(cause) and cause.went_to_group { sweep.wait_for_group(cause.grace_ends) }
+
   // A suite that has outlasted its grace period is first asked to exit along with its stragglers.
   if not suite.has_ended() { _ = sweep.stop_stragglers() }
   ending = suite.finish()
   outcome = sweep.stop_stragglers()
 
   // Nothing is printed any sooner, so that a closed or full pipe can't get in the sweep's way.
-  if interruption is some(signal) { say("interrupted by SIG{signal.name.upper_ascii()}") }
+  if interruption is some(cause) { say("interrupted by SIG{cause.signal.name.upper_ascii()}") }
   for line in report.lines(outcome) { say(line) }
   pass_along(ending else return io.report(own_failure, "sweep: the suite itself SURVIVED"))
 }

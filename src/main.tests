@@ -3,7 +3,7 @@ import sim
 import sockets { FakeSignals }
 import system { FakeEnv, FakeLog }
 import unix { FakeStderr, Stderr }
-import ./fake_machine { Environment, FakeMachine, Temper, our_marker, sweeper_group }
+import ./fake_machine { Environment, FakeMachine, Temper, our_marker, sweeper_group, sweeper_pid }
 
 with Exec, Scripts = FakeExec.new(),
   Net = FakeStreams.new(),
@@ -164,7 +164,7 @@ test "the sweep begins when all that an interruption covers has ended, or after 
     from = if group_lasts == 0s { born_at } else { interrupted_at + group_lasts }
     group_lasts += Duration.from_ms(step.ms)
     to = interrupted_at + group_lasts
-    index = schedule(fake_machine.Script { group: sweeper_group }, from, to)
+    index = schedule(fake_machine.Script { parent: sweeper_pid, group: sweeper_group }, from, to)
     if step.is_in_exec { Processes.all[index].blank_until = to }
     step_ends.push((index, to))
   }

@@ -42,4 +42,7 @@ pub port Processes {
   // Reaps the suite's orphans that have exited, and returns whether there were any. They are this
   // program's children, so one that comes and goes between two looks still leaves this trace.
   reap_orphans() -> Bool
+
+  // Whether an orphan that was in this process group has exited, and has yet to be reaped.
+  has_exited_orphan(group: Int) within 2s -> ok(Bool)
 }

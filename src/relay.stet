@@ -13,7 +13,7 @@ pub data Arrival {
   group_includes_suite: Bool,
 }
 
-pub data Decision { signal: SignalKind, passes_on: Bool }
+pub data Decision { signal: SignalKind, went_to_group: Bool, passes_on: Bool }
 
 pub type Relay {
   held: Deque<Arrival> = Deque(),
@@ -58,12 +58,20 @@ pub fn Relay.decide(edit self, now: MonotonicTime) -> Decision? {
         and seen_at >= arrival.time - 50ms)
   }
 
+  // It counts as one to the group exactly when the witness had it too, wherever the suite is. The
+  // witness gets the whole 50 ms for that.
+  claim if result is some(decision) and (old @held).first() is some(arrival) {
+    decision.went_to_group
+        == ((old @last_witnessed).get(arrival.signal) is some(seen_at)
+          and seen_at >= arrival.time - 50ms)
+      and (decision.went_to_group or now >= arrival.time + 50ms)
+  }
+
   oldest = try @held.first()
-  suite_has_it = oldest.group_includes_suite
-    and @last_witnessed.get(oldest.signal) is some(time)
-    and time >= oldest.time - window
+  went_to_group = @last_witnessed.get(oldest.signal) is some(time) and time >= oldest.time - window
+  suite_has_it = went_to_group and oldest.group_includes_suite
   if not suite_has_it and now < oldest.time + window { return none }
 
   _ = @held.pop_front()
-  Decision { signal: oldest.signal, passes_on: not suite_has_it }
+  Decision { signal: oldest.signal, went_to_group, passes_on: not suite_has_it }
 }

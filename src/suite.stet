@@ -6,7 +6,7 @@ import tasks
 import unix { SignalKind }
 import ./marker { Marker }
 import ./processes { Pid, Processes, Status }
-import ./relay { Arrival, Relay }
+import ./relay { Arrival, Decision, Relay }
 import ./witness { Witness, relayed_signals }
 
 // The signals for `Suite.wait` to receive.
@@ -18,6 +18,8 @@ const time_to_die = 5s
 pub type Suite { child: exec.Child, early_signals: List<SignalKind> }
 pub type Ending = exited(u8) | killed(SignalNumber)
 pub type SignalNumber = Int where 1 <= it <= 64
+
+pub data Interruption { signal: SignalKind, went_to_group: Bool, grace_ends: MonotonicTime }
 
 // The exit codes are the ones that env and timeout use.
 pub table StartError | exit_code: u8 | message: Str {
@@ -62,24 +64,24 @@ fn withheld_variables() -> List<exec.EnvVar> {
 }
 
 // Waits for the suite to end. If a signal interrupts the wait, the suite gets that signal and
-// `grace` to shut down by itself, and may still be running when this returns the signal.
+// `grace` to shut down by itself, and may still be running when this returns.
 //
 // Call this as soon as the suite has started.
-pub fn Suite.wait(self, signals: SignalQueue, grace: Duration) -> SignalKind? {
-  interruption = try @relay_until_interrupted(signals)
-  deadline = Clock.monotonic() + grace
-  while Clock.monotonic() < deadline and not @has_ended() {
-    _ = @next_signal(signals, deadline - Clock.monotonic())
+pub fn Suite.wait(self, signals: SignalQueue, grace: Duration) -> Interruption? {
+  decision = try @relay_until_interrupted(signals)
+  grace_ends = Clock.monotonic() + grace
+  while Clock.monotonic() < grace_ends and not @has_ended() {
+    _ = @next_signal(signals, grace_ends - Clock.monotonic())
   }
 
-  interruption
+  Interruption { signal: decision.signal, went_to_group: decision.went_to_group, grace_ends }
 }
 
 pub fn Suite.has_ended(self) -> Bool { Exec.has_ended(@child) }
 
 // Sees that each signal reaches the suite once, up to the first interruption, and returns that.
 // Returns none if the suite ends without one.
-fn Suite.relay_until_interrupted(self, signals: SignalQueue) -> SignalKind? {
+fn Suite.relay_until_interrupted(self, signals: SignalQueue) -> Decision? {
   claim before Suite.signal(_, sent) {
     last Relay.decide returned some(decision) and decision.passes_on and decision.signal == sent
   }
@@ -87,27 +89,31 @@ fn Suite.relay_until_interrupted(self, signals: SignalQueue) -> SignalKind? {
   var relay = Relay.new()
   @hold_startup_signals(edit relay, signals)
   loop {
-    wait = if relay.deadline() is some(deadline) { deadline - Clock.monotonic() } else { forever }
-    first = @next_signal(signals, wait)
+    first = @next_signal(signals, time_to_decide(relay))
     has_ended = @has_ended()
 
     // A whole pass has one time, so that a delay in it can't set two copies of a signal apart.
     now = Clock.monotonic()
     if first is some(signal) { @hold(edit relay, signal, now) }
-    if not has_ended and Witness.collect() is :ok(witnessed) {
+    if (not has_ended or holds_interruption(relay)) and Witness.collect() is :ok(witnessed) {
       for signal in witnessed { relay.note_witnessed(signal, now) }
     }
 
     for signal in pending_signals(signals) { @hold(edit relay, signal, now) }
-    if has_ended {
-      return relay.held_signals().first_where(signal => is_interruption(signal))
-    }
+    if has_ended and not holds_interruption(relay) { return none }
 
     while relay.decide(now) is some(decision) {
-      if decision.passes_on { @signal(decision.signal) }
-      if is_interruption(decision.signal) { return decision.signal }
+      if decision.passes_on and not has_ended { @signal(decision.signal) }
+      if is_interruption(decision.signal) { return decision }
     }
+
+    // The interruption may be what ended the suite, and it still matters who else got it.
+    if has_ended { _ = tasks.sleep(time_to_decide(relay)) }
   }
+}
+
+fn time_to_decide(relay: Relay) -> Duration {
+  if relay.deadline() is some(deadline) { deadline - Clock.monotonic() } else { forever }
 }
 
 fn Suite.hold_startup_signals(self, edit relay: Relay, signals: SignalQueue) {
@@ -131,6 +137,10 @@ fn Suite.hold(self, edit relay: Relay, signal: SignalKind, time: MonotonicTime) 
 
 // What the others mean is up to the suite. If one ends it, the sweep follows as usual.
 fn is_interruption(signal: SignalKind) -> Bool { signal is :int | :term | :hup | :quit }
+
+fn holds_interruption(relay: Relay) -> Bool {
+  relay.held_signals().any(signal => is_interruption(signal))
+}
 
 // Takes what's in the queue, and returns the signals that are meant for the suite.
 fn pending_signals(signals: SignalQueue) -> List<SignalKind> {

@@ -13,12 +13,18 @@ with Exec, Scripts = FakeExec.new(),
   Processes = FakeMachine {}
 
 // It gets each of `coming` at its time, and takes `lag` to report it.
-type FakeWitness { coming: List<(MonotonicTime, SignalKind)>, lag: Duration }
+type FakeWitness {
+  coming: List<(MonotonicTime, SignalKind)>,
+  lag: Duration,
+  // As with the real one, each report ends one wait, even if it isn't collected.
+  reported: List<(MonotonicTime, SignalKind)> = [],
+}
 
 FakeWitness is Witness {
-  fn wait(self) -> Witness.wait {
-    next = @coming.min_by(signal => signal.0)
-    _ = tasks.sleep(if next is some((time, _)) { time + @lag - Clock.monotonic() } else { forever })
+  fn wait(edit self) -> Witness.wait {
+    next = copy @coming.filter(signal => not @reported.has(signal)).min_by(signal => signal.0)
+    delay = if next is some((time, _)) { time + @lag - Clock.monotonic() } else { forever }
+    if tasks.sleep(delay) == :woke and next is some(signal) { @reported.push(signal) }
     :ready
   }
 
@@ -38,8 +44,13 @@ type Target = sweeper | group | witness
 // When a signal is sent, and to whom. The suite's own copy of one to the group is left out.
 type Sending = (Duration, SignalKind, Target)
 
-// Returns the interruption, if there was one, and how the suite ended.
+// Returns the signal that interrupted the suite, if one did, and how the suite ended.
 fn run(script: Script, sendings: [Sending] = [], lag: Duration = 0s) -> (SignalKind?, Ending?) {
+  (interruption, ending) = run_in_full(script, sendings, lag)
+  (interruption?.signal, ending)
+}
+
+fn run_in_full(script: Script, sendings: [Sending], lag: Duration) -> (Interruption?, Ending?) {
   var fake_witness = FakeWitness { coming: [], lag }
   for (delay, signal, target) in sendings {
     if target != :witness { Signals.after(delay, signal) }
@@ -136,6 +147,18 @@ test "a witness that's slow to answer is waited for" {
 test "an interruption counts even if the suite ends while it's held" {
   expect run(Script { steps: [:sleep(1010ms)] }, [(1s, :int, :sweeper)])
     is (some(:int), some(:exited(0)))
+}
+
+test "the witness says whether an interruption went to the group, whenever the suite ends" {
+  sim.set_max_delay(0ms)
+  (offset, went_to_group) =
+    each((-60ms, false), (-40ms, true), (0s, true), (40ms, true), (60ms, false))
+  sendings: List<Sending> = [(1s, :term, :sweeper), (1s + offset, :term, :witness)]
+  script = Script { steps: [:sleep(each(1s, 1010ms, 2s))], ignores_signals: true }
+  expect run_in_full(script, sendings, 0s).0?.went_to_group == went_to_group
+
+  // It doesn't spin while it waits for the witness.
+  expect Exec.has_ended.calls.size < 10
 }
 
 type Relayed = Int where 0 <= it < 7

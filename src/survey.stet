@@ -96,6 +96,21 @@ spec fn has_each_marked(newcomers: [Newcomer]) -> Bool {
   }
 }
 
+// Whether one look finds no sign of a marked process in this program's process group.
+pub fn Run.is_group_clear(self) -> Bool {
+  group = Processes.own_group()
+  :ok(pids) = Processes.list() else return false
+  for pid in pids {
+    :running(status) = Processes.status(pid) else continue
+    process = Identity { pid, start_time: status.start_time }
+    if status.group != group or @earlier.has(process) { continue }
+    if targets.marking(process, @marker) is :marked | :undecided { return false }
+  }
+
+  // One that has only just exited may have left a child that the listing missed.
+  Processes.has_exited_orphan(group) is :ok(false)
+}
+
 // Watches briefly for a marked process that's just been born. This is much quicker off the mark
 // than a survey, so it can catch one that forks and exits over and over.
 pub fn Run.next_newborn(self) -> Identity? {

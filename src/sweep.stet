@@ -75,6 +75,18 @@ pub spec fn Sweep.follows_from(self, earlier: Sweep) -> Bool {
 
 pub fn Sweep.new(take run: Run, grace: Duration) -> Sweep { Sweep { run, grace } }
 
+// Waits until no marked process is left in this program's process group, or until `deadline`.
+pub fn Sweep.wait_for_group(self, deadline: MonotonicTime) {
+  var quiet_looks = 0
+  while quiet_looks < quiet_looks_needed and Clock.monotonic() < deadline {
+    quiet_looks = if @run.is_group_clear() { quiet_looks + 1 } else { 0 }
+
+    // A teardown that stops a daemon may wait for its number to vanish.
+    _ = Processes.reap_orphans()
+    _ = tasks.sleep(poll_interval)
+  }
+}
+
 // Goes on until things are quiet or its patience runs out, and says where they stood at the last
 // look. If it's called again, the stragglers and the grace periods so far still count.
 pub fn Sweep.stop_stragglers(edit self) -> Outcome {

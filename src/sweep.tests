@@ -1,5 +1,7 @@
 import sim
-import ./fake_machine { Environment, FakeMachine, Script, Temper, our_marker, sweeper_pid }
+import ./fake_machine {
+  Environment, FakeMachine, Script, Temper, our_marker, sweeper_group, sweeper_pid,
+}
 import ./processes { Pid }
 
 with Processes = FakeMachine {}
@@ -116,7 +118,7 @@ SlowMachine is Processes {
     Processes.environment(pid)
   }
 
-  forward own_pid, own_group, list, status, command_line, signal, reap_orphans
+  forward own_pid, own_group, list, status, command_line, signal, reap_orphans, has_exited_orphan
 }
 
 test "what a look finds is acted on, even if the look used up all the time" {
@@ -164,7 +166,7 @@ test "a sweep that can't list the processes isn't settled" {
 }
 
 test "a sweep isn't settled while processes come and go unseen" {
-  Processes.has_fleeting_orphans = true
+  Processes.fleeting_orphans_group = 7
   expect not sweep_after([]).is_settled
 }
 
@@ -230,4 +232,41 @@ test "when reads are late or fail, no stranger is signaled and a survivor is adm
     expect outcome.last_survey is some(survey)
       and (survey.spared.any(spared => spared.pid == ours.pid) or survey.hidden_count > 0)
   }
+}
+
+// Returns how long the group is waited for, out of three seconds, once `prepare` has been called.
+fn group_wait(prepare: fn()) -> Duration {
+  sim.set_max_delay(0ms)
+  sweep = Sweep.new(Run.begin(our_marker()) else panic("the fake can be listed"), 1h)
+  prepare()
+  start = Clock.monotonic()
+  sweep.wait_for_group(start + 3s)
+  Clock.monotonic() - start
+}
+
+test "a member of the group is waited for, even if a few looks in a row miss it" {
+  waited = group_wait(() => {
+    _ = Processes.spawn(Script { group: sweeper_group })
+    for _ in 0..3 {
+      for answer in [Processes.list.ok([]), :ok([]), :ok([]), :ok([100])] {
+        Processes.list.answer_next(answer)
+      }
+    }
+  })
+
+  expect waited == 3s
+}
+
+test "the group isn't taken for empty while the processes can't be listed" {
+  expect group_wait(() => { Processes.can_list = false }) == 3s
+}
+
+test "processes that come and go unseen are waited for only if they're in the group" {
+  (group, expected) = each((sweeper_group, 3s), (7, 40ms))
+  expect group_wait(() => { Processes.fleeting_orphans_group = group }) == expected
+}
+
+test "a member of the group from before the run isn't waited for" {
+  _ = Processes.spawn(Script { group: sweeper_group })
+  expect group_wait(() => {}) == 40ms
 }

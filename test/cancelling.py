@@ -11,7 +11,7 @@ import termios
 import time
 from pathlib import Path
 
-from harness import case, is_locked, start_sweep, wait_for_file
+from harness import HELPER, PROGRAM, case, is_locked, start_sweep, wait_for_file
 
 RUNNER = shlex.join([sys.executable, str(Path(__file__).resolve().with_name("runner.py"))])
 CLEAN = "no marked stragglers found"
@@ -91,3 +91,63 @@ def the_group_is_not_waited_for_after_a_signal_to_the_sweeper_alone():
     result = cancel("sweeper", ["TERM"], "sh", "-c", f"{RUNNER} 60 TERM; echo done")
     report = ["interrupted by SIGTERM", ONE_STOPPED, "exited when asked"]
     expect(result, 143, ["teardown finished"], report)
+
+
+@case
+def the_group_is_not_waited_for_if_only_a_second_interruption_went_to_it():
+    script = "trap 'kill -HUP 0' TERM; (trap '' HUP; : > ready; exec sleep 60) & wait"
+    result = cancel("sweeper", ["TERM"], "sh", "-c", script)
+    expect(result, 129, [], ["interrupted by SIGTERM", ONE_STOPPED, "exited when asked"])
+
+
+@case
+def the_group_is_not_waited_for_in_a_run_that_is_not_interrupted():
+    script = "(trap '' USR1; : > ready; exec sleep 60) & wait"
+    result = cancel("group", ["USR1"], "sh", "-c", script)
+    expect(result, 128 + signal.SIGUSR1, [], [ONE_STOPPED, "exited when asked"])
+
+
+@case
+def a_teardown_finishes_under_timeout_in_a_nested_run_and_if_the_suite_has_left_the_group():
+    finished, report = ["teardown finished"], ["interrupted by SIGTERM", CLEAN]
+    shell = ["sh", "-c", f"{RUNNER} 60 TERM; echo done"]
+    expect(cancel("group", ["TERM"], PROGRAM, "-g", "60s", *shell), 143, finished, report * 2)
+
+    script = f"{RUNNER} 60 TERM & exec setsid sleep 60"
+    expect(cancel("group", ["TERM"], "sh", "-c", script), 143, finished, report)
+
+    # This signals its child, and only then its group.
+    command = ["timeout", "60", PROGRAM, "-g", "60s", *shell]
+    run = subprocess.Popen(command, stdout=subprocess.PIPE, stderr=subprocess.PIPE, text=True)
+    wait_for_file("ready")
+    run.send_signal(signal.SIGALRM)
+    output, errors = run.communicate(timeout=30)
+    assert output.splitlines() == finished and CLEAN in errors, (output, errors)
+
+
+@case
+def a_teardown_that_is_handed_from_one_process_to_the_next_finishes():
+    Path("step.sh").write_text("""
+        if [ "$1" = 0 ]; then echo teardown finished; else sh step.sh $(($1 - 1)) & fi
+    """)
+    script = "trap 'sh step.sh 500 & exit 3' TERM; sleep 60 & : > ready; wait"
+    result = cancel("group", ["TERM"], "sh", "-c", script)
+    expect(result, 3, ["teardown finished"], ["interrupted by SIGTERM", CLEAN])
+
+
+@case
+def a_teardown_can_wait_for_its_shell_and_its_daemon_to_vanish():
+    Path("runner.sh").write_text("""
+        vanish() { while kill -0 $1 2> /dev/null; do sleep 0.01; done; }
+        trap 'vanish $PPID; kill $(cat a); vanish $(cat a); echo teardown finished; exit' TERM
+        sleep 60 & : > ready; wait
+    """)
+    result = cancel("group", ["TERM"], "sh", "-c", f"{HELPER} plain a; sh runner.sh; echo done")
+    expect(result, 143, ["teardown finished"], ["interrupted by SIGTERM", CLEAN])
+
+
+@case
+def a_detached_helper_that_keeps_leaving_orphans_is_not_waited_for():
+    churn = ": > ready; for i in $(seq 6000); do (true &); sleep 0.005; done; sleep 60"
+    status, _, report = cancel("group", ["TERM"], "sh", "-c", 'setsid sh -c "$0" & wait', churn)
+    assert status == 143 and "none survived" in report[1], report
