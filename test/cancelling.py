@@ -1,5 +1,5 @@
 #!/usr/bin/env python3
-"""A job that's cancelled gets to finish its teardown, as it would without the sweeper."""
+"""A cancelled job finishes its teardown, and one that ignores the signal runs on."""
 import fcntl
 import os
 import re
@@ -14,6 +14,7 @@ from pathlib import Path
 from harness import HELPER, PROGRAM, case, is_locked, start_sweep, wait_for_file
 
 RUNNER = shlex.join([sys.executable, str(Path(__file__).resolve().with_name("runner.py"))])
+LISTENER = [sys.executable, str(Path(__file__).resolve().with_name("listener.py"))]
 CLEAN = "no marked stragglers found"
 ONE_STOPPED = "1 straggler found, none survived"
 
@@ -22,15 +23,20 @@ for inherited in [signal.SIGINT, signal.SIGHUP, signal.SIGQUIT]:
     signal.signal(inherited, signal.SIG_DFL)
 
 
-def cancel(whom, names, *arguments, grace="60s"):
+def cancel(whom, names, *arguments, grace="60s", ignored=None):
     """Sends the signals to a run, and returns its status, its output and the gist of its report.
 
     The run has to end well within the default `grace`, so a needless wait fails.
     """
+    def prepare():
+        fcntl.ioctl(0, termios.TIOCSCTTY, 0)
+        if ignored:
+            signal.signal(signal.Signals["SIG" + ignored], signal.SIG_IGN)
+
     keyboard, terminal = os.openpty()
     run = start_sweep(
         "-g", grace, *arguments, stdin=terminal, stdout=subprocess.PIPE, start_new_session=True,
-        preexec_fn=lambda: fcntl.ioctl(0, termios.TIOCSCTTY, 0),
+        preexec_fn=prepare,
     )
     wait_for_file("ready")
     os.remove("ready")
@@ -151,3 +157,25 @@ def a_detached_helper_that_keeps_leaving_orphans_is_not_waited_for():
     churn = ": > ready; for i in $(seq 6000); do (true &); sleep 0.005; done; sleep 60"
     status, _, report = cancel("group", ["TERM"], "sh", "-c", 'setsid sh -c "$0" & wait', churn)
     assert status == 143 and "none survived" in report[1], report
+
+
+@case
+def a_run_that_began_with_a_signal_ignored_goes_on():
+    for whom, name in [("group", "INT"), ("typed", "INT"), ("typed", "QUIT"), ("sweeper", "TERM")]:
+        result = cancel(whom, [name], *shlex.split(RUNNER), "1", grace="200ms", ignored=name)
+        expect(result, 0, ["tests finished", "teardown finished"], [CLEAN])
+
+
+@case
+def an_ignored_signal_reaches_a_suite_that_listens_for_it_once():
+    script = '(until [ -s suite ]; do sleep 0.01; done; : > done) & exec "$@"'
+    command = ["sh", "-c", script, "listener", *LISTENER]
+    result = cancel("sweeper", ["INT"], *command, grace="200ms", ignored="INT")
+    expect(result, 5, [], [CLEAN])
+    assert Path("suite").read_text() == "INT\n" and Path("worker").read_text() == ""
+
+
+@case
+def a_signal_that_was_not_ignored_still_interrupts():
+    result = cancel("group", ["QUIT", "TERM"], *shlex.split(RUNNER), "60", "TERM", ignored="QUIT")
+    expect(result, 1, ["teardown finished"], ["interrupted by SIGTERM", CLEAN])
