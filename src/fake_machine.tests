@@ -64,6 +64,7 @@ pub fn FakeProcess.signal_kinds(self) -> List<SignalKind> { @signals.map(signal 
 pub shared type FakeMachine {
   pub all: List<FakeProcess> = [],
   pub can_list: Bool = true,
+  pub ignored_at_start: List<SignalKind> = [],
   // The process group, if any, in which orphans keep coming and going between two looks.
   pub fleeting_orphans_group: Int? = none,
   // How many more times a process forks and exits just after its environment is read. Its parent
@@ -112,6 +113,7 @@ fn FakeMachine.react(edit self, process: Identity, kind: SignalKind) {
 pub FakeMachine is Processes {
   fn own_pid(self) -> Int { sweeper_pid }
   fn own_group(self) -> Int { sweeper_group }
+  fn was_ignored_at_start(self, signal: SignalKind) -> Bool { @ignored_at_start.has(signal) }
 
   fn list(self) -> Processes.list {
     if not @can_list { return :unreadable }

@@ -5,7 +5,7 @@ import io
 import system
 import tasks
 import unix { Process, ProcessControl, SignalKind }
-import ./processes { Identity, Pid, Processes, Status }
+import ./processes { Identity, Pid, Processes, Status, has_signal }
 
 // Together these are within the port's time limit.
 const time_to_read = 1s
@@ -18,6 +18,7 @@ const time_to_reap = 1s
 
 pub type Linux {
   group: Int,
+  ignored_signals: u64 = 0,
   is_out_of_threads: Bool = false,
   last_listing: Listing? = none,
   listing_before_last: Listing? = none,
@@ -25,7 +26,8 @@ pub type Linux {
 
 data Listing { time: MonotonicTime, pids: List<Pid> }
 
-// Makes this program the parent of its descendants' orphans.
+// Makes this program the parent of its descendants' orphans. Call it before catching any signal,
+// since it notes which ones are ignored.
 //
 // Returns none unless /proc is mounted and belongs to this program's PID namespace. In any other,
 // its numbers would stand for different processes than the ones that we signal.
@@ -36,12 +38,13 @@ pub fn Linux.open() -> Linux? {
 
   // Some emulators refuse this. The marker finds orphans all the same, so the run can go ahead.
   _ = Exec.adopt_orphans()
-  Linux { group: status.group }
+  Linux { group: status.group, ignored_signals: status.ignored_signals }
 }
 
 pub Linux is Processes {
   fn own_pid(self) -> Int { Process.pid() }
   fn own_group(self) -> Int { @group }
+  fn was_ignored_at_start(self, signal: SignalKind) -> Bool { has_signal(@ignored_signals, signal) }
 
   fn list(edit self) -> Processes.list {
     time = Clock.monotonic()
@@ -179,6 +182,7 @@ fn parse_stat(stat: [u8]) -> Processes.status? {
     parent: try stat_number(fields, 4),
     group: try stat_number(fields, 5),
     handled_signals: blocked | caught,
+    ignored_signals: try u64.of(try stat_number(fields, 33)),
   })
 }
 

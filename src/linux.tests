@@ -8,8 +8,13 @@ fn stat_line(name: Str = "sleep", state: Str = "S", threads: Int = 1) -> Text {
     + " 18446744073709551615 1 1 0 0 0 4 512 1 2 0 0 0 17 3\n"
 }
 
-const running: Processes.status =
-  :running(Status { start_time: 9001, parent: 61, group: 70, handled_signals: 514 })
+const running: Processes.status = :running(Status {
+  start_time: 9001,
+  parent: 61,
+  group: 70,
+  handled_signals: 514,
+  ignored_signals: 1,
+})
 
 test "a process can't disguise itself by its name" (name: Text) {
   expect parse_stat(stat_line(name)) == running
@@ -85,9 +90,21 @@ test "a signal doesn't reach a later process with the same number" {
 }
 
 test "another namespace's /proc is refused" {
-  expect Linux.open() == Linux { group: 70 }
+  expect Linux.open() == Linux { group: 70, ignored_signals: 1 }
   Process.own_pid = 42
   expect Linux.open() is none
+}
+
+test "knows which signals were ignored at the start" {
+  (ignored, bits) = each((SignalKind.int, 2), (:quit, 4), (:term, 16384))
+  Fs.files["/proc/self/stat"] = copy stat_line()
+    .replace("70 (sleep)", "4242 (sweep)")
+    .replace(" 512 1 2 ", " 512 {bits} 2 ").bytes
+  with Processes = Linux.open() else panic("the fake has a /proc") {
+    expect [SignalKind.hup, :int, :quit, :usr1, :term].filter(
+      signal => Processes.was_ignored_at_start(signal)
+    ) == [ignored]
+  }
 }
 
 test "a missing /proc is refused, and isn't taken for an empty one" {

@@ -11,18 +11,23 @@ pub data Status {
   start_time: Int,
   parent: Int = 0,
   group: Int = 0,
-  // The signals that it catches or blocks, as a bit for each, starting with signal 1.
+  // The signals that it catches or blocks, and those that it ignores. Each has a bit, from
+  // signal 1.
   handled_signals: u64 = 0,
+  ignored_signals: u64 = 0,
 }
 
-pub fn Status.handles(self, signal: SignalKind) -> Bool {
-  (@handled_signals >> (signal.number - 1)) & 1 == 1
-}
+pub fn Status.handles(self, signal: SignalKind) -> Bool { has_signal(@handled_signals, signal) }
+
+pub fn has_signal(bits: u64, signal: SignalKind) -> Bool { (bits >> (signal.number - 1)) & 1 == 1 }
 
 // Reads have a time limit, because one can block on a process that is stuck in the kernel.
 pub port Processes {
   own_pid() -> Int
   own_group() -> Int
+
+  // Whether this program was started with the signal ignored, as a script's `&` leaves SIGINT.
+  was_ignored_at_start(signal: SignalKind) -> Bool
 
   list() within 2s -> ok(List<Pid>) | unreadable
 

@@ -68,6 +68,13 @@ fn withheld_variables() -> List<exec.EnvVar> {
 //
 // Call this as soon as the suite has started.
 pub fn Suite.wait(self, signals: SignalQueue, grace: Duration) -> Interruption? {
+  // Only an interruption cuts the wait short, and a signal that was ignored at the start isn't one.
+  claim if result is some(interruption) {
+    Processes.was_ignored_at_start(interruption.signal) returned false
+  } else {
+    Suite.has_ended returned true
+  }
+
   decision = try @relay_until_interrupted(signals)
   grace_ends = Clock.monotonic() + grace
   while Clock.monotonic() < grace_ends and not @has_ended() {

@@ -149,6 +149,14 @@ test "an interruption counts even if the suite ends while it's held" {
     is (some(:int), some(:exited(0)))
 }
 
+test "an ignored signal doesn't count, even if it comes as the suite starts or ends" {
+  signal = each(SignalKind.int, :quit, :term)
+  Processes.ignored_at_start = [signal]
+  sendings: List<Sending> = [(each(0s, 9990ms), signal, each(Target.sweeper, :group))]
+  expect run(Script { steps: [:sleep(10s)], ignores_signals: true }, sendings)
+    is (none, some(:exited(0)))
+}
+
 test "the witness says whether an interruption went to the group, whenever the suite ends" {
   sim.set_max_delay(0ms)
   (offset, went_to_group) =
@@ -166,7 +174,9 @@ type Pause = Int where 0 <= it <= 200
 
 test "up to the first interruption, the suite is sent just the signals that it missed" (
   draws: List<(Pause, Relayed, Target)>,
+  ignored: List<Relayed>,
 ) {
+  Processes.ignored_at_start = ignored.map(index => relayed_signals[index])
   var sendings = List<Sending>(), time = 1s, last_times = Map<SignalKind, Duration>()
   var missed = List<SignalKind>(), interruption: SignalKind? = none, lifetime = 2s
   for (pause, index, target) in draws {
@@ -178,7 +188,7 @@ test "up to the first interruption, the suite is sent just the signals that it m
     if interruption is not none or target == :witness { continue }
     lifetime = time + 1s
     if target == :sweeper { missed.push(signal) }
-    if signal is not (:usr1 | :usr2 | :alrm) { interruption = signal }
+    if signal is not (:usr1 | :usr2 | :alrm) and not ignored.has(index) { interruption = signal }
   }
 
   script = Script { steps: [:sleep(lifetime)], ignores_signals: true }

@@ -118,7 +118,8 @@ SlowMachine is Processes {
     Processes.environment(pid)
   }
 
-  forward own_pid, own_group, list, status, command_line, signal, reap_orphans, has_exited_orphan
+  forward own_pid, own_group, was_ignored_at_start, list, status, command_line, signal
+  forward reap_orphans, has_exited_orphan
 }
 
 test "what a look finds is acted on, even if the look used up all the time" {
