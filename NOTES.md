@@ -8,8 +8,6 @@
   environment. A process that was already running before the suite started never is.
 - **Should other fatal signals start a sweep?** Only those in README.md do. After SIGABRT, as from
   `timeout -s ABRT`, or SIGXCPU, the sweeper dies with nothing swept and nothing reported.
-- **Should a signal that was ignored at the start stay ignored?** Only SIGHUP does. So Ctrl-C at a
-  script ends a run that it began with `&`, though the bare suite would have gone on.
 - **Should a second interruption hurry things?** It's ignored. So only SIGKILL ends a sweeper that
   has a long grace period, or whose report is stuck in a pipe that nobody reads.
 - **Are the limits on signals in README.md acceptable?** The likeliest to be met is
@@ -35,6 +33,7 @@
 9. The sweeper leaves nothing of its own running.
 10. After an interruption to the whole group, the sweep signals nothing while a marked process in
     that group is still running within its grace period.
+11. A signal that was ignored at the start never makes the sweeper stop the suite.
 
 ## Other rules
 - The suite's own process is the one exception to rule 1. If it was interrupted and is still running

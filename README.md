@@ -42,12 +42,17 @@ One SIGINT, SIGTERM, SIGHUP, SIGQUIT, SIGUSR1, SIGUSR2 or SIGALRM reaches the su
 once, whether it's sent to the sweeper alone, sent to its process group or typed at the terminal.
 Nothing is passed on to the suite's other processes. The sweep's own signals are separate.
 
+**A SIGINT, SIGQUIT or SIGTERM that was ignored when the sweeper started isn't an interruption,** as
+with Ctrl-C after a script's `sweep ... &`. The suite starts with it ignored too. Like SIGUSR1, it
+still reaches the suite once, but starts no grace period and no sweep.
+
 A signal doesn't say who else got it. So while the suite runs, the sweeper keeps a second process in
 its group, which `ps -f` shows as `signal-witness`. **The rule is that a signal is passed on, 50 ms
 later, unless the witness got it too within 50 ms and the suite is in the sweeper's group.** That
 also suits `timeout`, `pkill sweep`, and a tool that signals all of a job's processes in quick
 succession. Its limits are:
 - A signal to the sweeper alone, within 50 ms of the same signal to the group, counts as that one.
+  The times are those at which the sweeper notices each, which on a busy machine can be late.
 - A signal to the sweeper and the witness, but not the suite, looks like one to the group, and isn't
   passed on. `pidof sweep` and `killall /path/to/sweep` go by the program's file, and find both. An
   interrupted run is still swept.

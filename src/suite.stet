@@ -143,7 +143,9 @@ fn Suite.hold(self, edit relay: Relay, signal: SignalKind, time: MonotonicTime) 
 }
 
 // What the others mean is up to the suite. If one ends it, the sweep follows as usual.
-fn is_interruption(signal: SignalKind) -> Bool { signal is :int | :term | :hup | :quit }
+fn is_interruption(signal: SignalKind) -> Bool {
+  signal is :int | :term | :hup | :quit and not Processes.was_ignored_at_start(signal)
+}
 
 fn holds_interruption(relay: Relay) -> Bool {
   relay.held_signals().any(signal => is_interruption(signal))

@@ -138,6 +138,18 @@ test "copies within 50 ms of each other count as one signal to the group" {
   expect Exec.signals.size == passed_on
 }
 
+test "copies that are 55 ms apart are told apart in the midst of other signals" {
+  sim.set_max_delay(0ms)
+  sendings: List<Sending> = [
+    (1001ms, :usr2, :group),
+    (1004ms, :usr1, :group),
+    (1005ms, :int, :witness),
+    (1060ms, :int, :sweeper),
+  ]
+
+  expect run(Script { steps: [:sleep(2s)] }, sendings) == (:int, :killed(2))
+}
+
 test "a witness that's slow to answer is waited for" {
   expect run(Script { steps: [:sleep(3s)] }, [(1s, :int, :group)], lag: 500ms)
     is (some(:int), some(:exited(0)))
@@ -175,14 +187,19 @@ type Pause = Int where 0 <= it <= 200
 test "up to the first interruption, the suite is sent just the signals that it missed" (
   draws: List<(Pause, Relayed, Target)>,
   ignored: List<Relayed>,
+  is_sweeper_slow: Bool,
 ) {
+  // A signal has no time stamp, so to a sweeper that's busy with others, two copies can look
+  // closer.
+  if not is_sweeper_slow { sim.set_max_delay(0ms) }
+  repeat_gap = if is_sweeper_slow { 100ms } else { 55ms }
   Processes.ignored_at_start = ignored.map(index => relayed_signals[index])
   var sendings = List<Sending>(), time = 1s, last_times = Map<SignalKind, Duration>()
   var missed = List<SignalKind>(), interruption: SignalKind? = none, lifetime = 2s
   for (pause, index, target) in draws {
     // Closer repeats count as one signal, which another test covers.
     signal = relayed_signals[index]
-    time = max(time + Duration.from_ms(pause + 1), (last_times.get(signal) else 0s) + 55ms)
+    time = max(time + Duration.from_ms(pause + 1), (last_times.get(signal) else 0s) + repeat_gap)
     last_times[signal] = time
     sendings.push((time, signal, target))
     if interruption is not none or target == :witness { continue }

@@ -232,6 +232,7 @@ def a_background_job_that_listens_for_sigint_gets_it_once():
     job = Job(preexec_fn=lambda: signal.signal(signal.SIGINT, signal.SIG_IGN))
     job.to_group("INT")
     job.expect_received("INT", "INT")
+    assert "interrupted" not in job.report, job.report
 
 
 @case
