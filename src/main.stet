@@ -48,6 +48,20 @@ fn run_and_sweep(options: Options, run_marker: Marker, signals: SignalQueue) -> 
   claim before Sweep.stop_stragglers(_) { Suite.wait returned _ and WitnessProcess.stop called }
   claim before report.lines(outcome) { last Sweep.stop_stragglers returned outcome }
 
+  // After an interruption to the group, nothing is signaled until the group has been waited for.
+  claim before targets.signal_if_marked(_, _, _) {
+    last Suite.wait returned interruption
+      and (interruption is none
+        or (interruption is some(cause)
+          and (not cause.went_to_group
+            or Sweep.wait_for_group(deadline: cause.grace_ends) returned _)))
+  }
+
+  // In no other run is it waited for.
+  claim before Sweep.wait_for_group(_, _) {
+    last Suite.wait returned some(cause) and cause.went_to_group
+  }
+
   // The suite can start processes for as long as it lives, so a sweep comes after its end.
   claim after Suite.finish returned _ { Sweep.stop_stragglers called }
 

@@ -75,6 +75,13 @@ pub fn Suite.wait(self, signals: SignalQueue, grace: Duration) -> Interruption? 
     Suite.has_ended returned true
   }
 
+  // Whether it went to the group is as the relay decided.
+  claim if result is some(interruption) {
+    last Relay.decide returned some(decision)
+      and decision.signal == interruption.signal
+      and decision.went_to_group == interruption.went_to_group
+  }
+
   decision = try @relay_until_interrupted(signals)
   grace_ends = Clock.monotonic() + grace
   while Clock.monotonic() < grace_ends and not @has_ended() {

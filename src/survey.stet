@@ -96,9 +96,23 @@ spec fn has_each_marked(newcomers: [Newcomer]) -> Bool {
   }
 }
 
-// Whether one look finds no sign of a marked process in this program's process group.
-pub fn Run.is_group_clear(self) -> Bool {
-  group = Processes.own_group()
+// Whether one look finds no sign of a marked process in this process group.
+pub fn Run.is_group_clear(self, group: Int) -> Bool {
+  // Each process that's listed was looked at, and no new one in the group was marked or undecided.
+  claim not result or Processes.list returned :ok(_)
+  claim after Processes.list() returned :ok(pids) {
+    not result or every pid in pids { Processes.status(pid) called }
+  }
+
+  claim after Processes.status(pid) returned :running(status) {
+    process = Identity { pid, start_time: status.start_time }
+    status.group != group or @earlier.has(process) or targets.marking(process, @marker) called
+  }
+
+  claim every targets.marking(_, _) returned marking {
+    not result or marking is :unmarked | :unreadable
+  }
+
   :ok(pids) = Processes.list() else return false
   for pid in pids {
     :running(status) = Processes.status(pid) else continue

@@ -77,14 +77,24 @@ pub fn Sweep.new(take run: Run, grace: Duration) -> Sweep { Sweep { run, grace }
 
 // Waits until no marked process is left in this program's process group, or until `deadline`.
 pub fn Sweep.wait_for_group(self, deadline: MonotonicTime) {
+  claim never uses Processes.signal
+  claim before Run.is_group_clear(_, group) { Processes.own_group returned group }
+  claim last Run.is_group_clear returned true or has_passed(deadline) returned true
+
   var quiet_looks = 0
-  while quiet_looks < quiet_looks_needed and Clock.monotonic() < deadline {
-    quiet_looks = if @run.is_group_clear() { quiet_looks + 1 } else { 0 }
+  while quiet_looks < quiet_looks_needed and not has_passed(deadline) {
+    quiet_looks = if @run.is_group_clear(Processes.own_group()) { quiet_looks + 1 } else { 0 }
 
     // A teardown that stops a daemon may wait for its number to vanish.
     _ = Processes.reap_orphans()
     _ = tasks.sleep(poll_interval)
   }
+}
+
+fn has_passed(deadline: MonotonicTime) -> Bool {
+  claim last Clock.monotonic returned now and result == (now >= deadline)
+
+  Clock.monotonic() >= deadline
 }
 
 // Goes on until things are quiet or its patience runs out, and says where they stood at the last
