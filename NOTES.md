@@ -1,18 +1,9 @@
 # Notes
 
 ## Open questions about the spec
-- **Should survivors fail the run?** The spec says to pass along the suite's exit status, so they
-  don't. They only show in the report.
-- **Is a process that was handed the marker a target, if it isn't a descendant?** It is if it
-  started during the run, as when the suite has a job server start a helper with the suite's
-  environment. A process that was already running before the suite started never is.
-- **Should other fatal signals start a sweep?** Only those in README.md do. After SIGABRT, as from
-  `timeout -s ABRT`, or SIGXCPU, the sweeper dies with nothing swept and nothing reported.
-- **Should a second interruption hurry things?** It's ignored. So only SIGKILL ends a sweeper that
-  has a long grace period, or whose report is stuck in a pipe that nobody reads.
-- **Are the limits on signals in README.md acceptable?** The likeliest to be met is
-  `kill -INT $(pidof sweep)`. The suite never gets that SIGINT, but only SIGTERM after a grace
-  period.
+- **Should a second interruption start the wait for the group, if the first went to the sweeper
+  alone?** It doesn't, since a second interruption is ignored. So if a job runner signals the sweeper
+  and then, within the grace period, its group, a teardown behind a shell can still be cut short.
 
 ## Rules that must always hold
 1. Nothing is swept unless its environment has this run's exact marker. A neighboring run's
@@ -32,25 +23,27 @@
    README.md gives the limits, where one way of sending a signal can't be told from another.
 9. The sweeper leaves nothing of its own running.
 10. After an interruption to the whole group, the sweep signals nothing while a marked process in
-    that group is still running within its grace period.
+    that group is still running within its grace period. README.md gives the limits.
 11. A signal that was ignored at the start never makes the sweeper stop the suite.
 
 ## Other rules
+- A process that's handed the marker during the run is a target, even if it isn't a descendant. One
+  that was already running before the suite started never is.
 - The suite's own process is the one exception to rule 1. If it was interrupted and is still running
   after the sweep, it's killed, even with no marker, and what it started meanwhile is swept too. If
   the kill fails, the exit code is 125.
 - The grace period of an interrupted suite starts once it has the signal. If the suite has died of
   it, that can be 50 ms later, when the witness has had its time.
-- The wait for the group follows only if the first interruption went to the group, and does so even
-  if the suite has left it. A process that exits during the wait isn't listed.
-- That wait goes on while a member of the group is in an exec or an exit, or orphans keep exiting
-  there, since those may be marked. A member that hides its environment or its stat isn't waited for.
+- The sweeper's group is waited for even if the suite has left it. A process that exits during that
+  wait isn't listed.
+- The wait goes on while a member of the group is in an exec or an exit, or orphans keep exiting
+  there, as those may be marked. A member that hides its environment or its stat isn't waited for.
 - The witness has no marker, so an outer run doesn't sweep it. It's gone before its own run's sweep.
-- After the first interruption, or once the sweep has begun, further signals are ignored. So an
-  interrupted run can take three grace periods to end, and some seconds more.
+- After the first interruption, or once the sweep has begun, further signals are ignored, since job
+  runners repeat theirs. So an interrupted run can take three grace periods to end, and some seconds
+  more, and only a fatal signal such as SIGKILL hurries it.
 - SIGUSR1, SIGUSR2 and SIGALRM aren't interruptions. Under nohup, SIGHUP is ignored.
-- If the sweeper is killed outright, as by SIGKILL, the suite's own process dies with it, and nothing
-  is swept.
+- If the sweeper is killed outright, as by SIGKILL, the suite's own process dies with it.
 - What a straggler starts while it cleans up is left alone until the stragglers that were asked have
   exited, or their grace period is over.
 - A descendant that's in the middle of an exec or an exit shows no environment, so the sweep waits

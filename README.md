@@ -65,6 +65,9 @@ witness, only the suite's own process is waited for. **The sweeper can't know of
 suite sends by itself.** In `sweep timeout 600 sh -c ...`, `timeout` signals a group of its own and
 exits with the shell, and the sweep may then cut a teardown short. Write `timeout 600 sweep ...`.
 
+**Other fatal signals, such as SIGABRT, SIGXCPU and SIGKILL, end the sweeper with no sweep and no
+report.**
+
 ## What's proved
 The proofs go by what the system answers. None says that /proc is read or parsed correctly.
 
