@@ -108,6 +108,16 @@ The proofs go by what the system answers. None says that /proc is read or parsed
   pass that one on. Feeding the relay, asking it on time and acting on each decision once are only
   tested.
 
+**Interruptions**
+- The suite is waited for until it's seen to have ended, unless a signal interrupts that. One that
+  was found to have been ignored at the start never does. Finding which were is only tested.
+- An interruption counts as one to the group exactly when the witness's latest copy was no more than
+  50 ms earlier. After one, the sweep signals nothing until the group has been waited for, and no
+  other run has that wait.
+- That wait ends only at the deadline that it's given, or after a look in which no new process of
+  the group was found to be marked, or in an exec or an exit. That the deadline is one grace period
+  away, that the looks miss nothing, and that the wait lasts no longer than it must are only tested.
+
 ## What's only tested
 - Reading and parsing /proc, and sending a signal through a pidfd, which closes the gap between the
   check and the signal on Linux 5.3 and later.
@@ -117,10 +127,12 @@ The proofs go by what the system answers. None says that /proc is read or parsed
   late or fail.
 - That a signal reaches the suite once. A script tries each signal by each route on real processes,
   and generated sequences test the timing on simulated ones.
+- That a cancelled job's teardown finishes, and that a run with an ignored signal goes on. Generated
+  jobs test when the sweep begins, and a script cancels real ones.
 - That the exit status holds under a flood of any of the seven signals, and that the witness is gone
   by the end.
-- The `LEFT RUNNING` list, the default grace period and `--grace`, interruptions, and nested and
-  neighboring runs.
+- The `LEFT RUNNING` list, the default grace period and `--grace`, the rest of what an interruption
+  does, and nested and neighboring runs.
 
 Some things are only simulated: reused process numbers, unkillable processes and suites, those that
 we may not read or signal, reads that never return, having no thread to read with, an endless flood
