@@ -2,8 +2,8 @@
 
 ## Open questions about the spec
 - **Should a second interruption start the wait for the group, if the first went to the sweeper
-  alone?** It doesn't, since a second interruption is ignored. So if a job runner signals the sweeper
-  and then, within the grace period, its group, a teardown behind a shell can still be cut short.
+  alone?** It doesn't, since a second interruption is ignored. So if a job runner signals the
+  sweeper and then its group, a teardown behind a shell can still be cut short.
 
 ## Rules that must always hold
 1. Nothing is swept unless its environment has this run's exact marker. A neighboring run's

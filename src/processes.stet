@@ -11,9 +11,9 @@ pub data Status {
   start_time: Int,
   parent: Int = 0,
   group: Int = 0,
-  // The signals that it catches or blocks, and those that it ignores. Each has a bit, from
-  // signal 1.
+  // The signals that it catches or blocks, as a bit for each, starting with signal 1.
   handled_signals: u64 = 0,
+  // Those that it ignores, likewise.
   ignored_signals: u64 = 0,
 }
 

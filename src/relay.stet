@@ -58,13 +58,16 @@ pub fn Relay.decide(edit self, now: MonotonicTime) -> Decision? {
         and seen_at >= arrival.time - 50ms)
   }
 
-  // It counts as one to the group exactly when the witness had it too, wherever the suite is. The
-  // witness gets the whole 50 ms for that.
+  // It counts as one to the group exactly when the witness had it too, wherever the suite is.
   claim if result is some(decision) and (old @held).first() is some(arrival) {
     decision.went_to_group
-        == ((old @last_witnessed).get(arrival.signal) is some(seen_at)
-          and seen_at >= arrival.time - 50ms)
-      and (decision.went_to_group or now >= arrival.time + 50ms)
+      == ((old @last_witnessed).get(arrival.signal) is some(seen_at)
+        and seen_at >= arrival.time - 50ms)
+  }
+
+  // The witness gets the whole 50 ms for that.
+  claim if result is some(decision) and (old @held).first() is some(arrival) {
+    decision.went_to_group or now >= arrival.time + 50ms
   }
 
   oldest = try @held.first()
