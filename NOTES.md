@@ -1,9 +1,8 @@
 # Notes
 
 ## Open questions about the spec
-- **Should a second interruption start the wait for the group, if the first went to the sweeper
-  alone?** It doesn't, since a second interruption is ignored. So if a job runner signals the
-  sweeper and then its group, a teardown behind a shell can still be cut short.
+- **Should an interruption to the group during `--settle` start the sweep at once?** It ends that
+  wait, but rule 10 still holds, so marked processes in the group then get their grace period.
 
 ## Rules that must always hold
 1. Nothing is swept unless its environment has this run's exact marker. A neighboring run's
@@ -16,8 +15,9 @@
    replaced.
 5. The report names each straggler, never calls a running one stopped, and always says that a
    process that wiped its environment can slip past.
-6. The suite's exit status is passed along, whatever the sweep finds, and however many of the
-   signals that README.md lists keep coming.
+6. A failing suite's exit status is passed along, whatever the sweep finds, and however many of the
+   signals that README.md lists keep coming. So is a 0, unless `--fail-on` fails the run or the
+   `--report` file can't be written.
 7. The sweep always ends, and so does an interrupted run, even if something can't be killed.
 8. One interruption reaches the suite's own process once: never twice, and never not at all.
    README.md gives the limits, where one way of sending a signal can't be told from another.
@@ -25,6 +25,12 @@
 10. After an interruption to the whole group, the sweep signals nothing while a marked process in
     that group is still running within its grace period. README.md gives the limits.
 11. A signal that was ignored at the start never makes the sweeper stop the suite.
+12. With `--fail-on`, a run whose report admits a survivor never exits 0.
+13. The `--report` file, the printed report and the exit status agree. The file appears whole or not
+    at all, and never for a suite that didn't start.
+14. A label comes from that straggler's own environment, and no variable is shown unless `--label`
+    named it.
+15. None of the suite's processes is signaled during the `--settle` wait.
 
 ## Other rules
 - A process that's handed the marker during the run is a target, even if it isn't a descendant. One
@@ -39,6 +45,10 @@
 - The wait goes on while a member of the group is in an exec or an exit, or orphans keep exiting
   there, as those may be marked. A member that hides its environment or its stat isn't waited for.
 - The witness has no marker, so an outer run doesn't sweep it. It's gone before its own run's sweep.
+- `--settle` also waits while a descendant is in an exec or an exit, orphans keep exiting or /proc
+  can't be listed. It doesn't wait for a process that hides its environment or its stat.
+- During `--settle`, the witness is only asked once an interruption comes. So an earlier copy that
+  went to the witness alone makes that one count as sent to the group.
 - After the first interruption, or once the sweep has begun, further signals are ignored, since job
   runners repeat theirs. So an interrupted run can take three grace periods to end, and some seconds
   more, and only a fatal signal such as SIGKILL hurries it.
@@ -58,3 +68,11 @@
 - The suite isn't started if /proc is missing or belongs to another PID namespace.
 - The report is printed only after the sweep. It shows the first 200 bytes of each command line, with
   control characters replaced.
+- A straggler that "exited by itself" wasn't signaled, so it doesn't fail `--fail-on stragglers`.
+- If an environment has a variable twice, the label is the first. A straggler has no labels if its
+  identity couldn't be confirmed just after its environment was read.
+- A label's name is printed with control characters replaced. In the file it's as it was given.
+- The file's `note` is the closing note without `sweep: note: `.
+- An old `--report` file is removed even if the suite then can't start, but not if an option is bad.
+- If the suite itself makes a regular file at FILE, the report replaces it. Anything else there is
+  left alone, and counts as a failure to write. That failure is printed after the closing note.

@@ -59,6 +59,8 @@ succession. Its limits are:
 - A signal to the sweeper and the suite, but not the witness, arrives twice. So does one to the
   group, if the witness couldn't start, was killed or takes over two seconds to answer.
 - A signal can be misjudged if it comes at the very moment that the suite starts or changes its group.
+- A second interruption is ignored, and starts no wait for the group. So if a job runner signals the
+  sweeper and later its group, a teardown behind a shell can be cut short.
 
 The witness also tells whether an interruption went to the group, with the same limits. So without a
 witness, only the suite's own process is waited for. **The sweeper can't know of signals that the
