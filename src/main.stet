@@ -7,12 +7,13 @@ import tasks
 import unix { ProcessControl, SignalKind }
 import ./linux { Linux }
 import ./marker { Marker }
-import ./processes { Processes }
+import ./processes { Identity, Processes }
 import ./report
 import ./suite { Ending, Suite, watched_signals }
 import ./survey { Run }
 import ./sweep { Sweep }
 import ./targets
+import ./verdict { FailOn, own_failure }
 import ./witness { Witness, WitnessProcess }
 
 // No signal goes to a process that was found in /proc without the checks in signal_if_marked.
@@ -27,16 +28,14 @@ claim never uses Exec.signal except [Suite.signal, Witness.collect, WitnessProce
 // Runs a test suite, then stops the background processes that it left behind.
 data Options {
   grace: Duration = 3s,  // how long a process gets to exit before it's killed
+  fail_on: FailOn?,      // exit with 123 if a suite that passed left these behind
   program: cli.Setting,
   arguments: cli.Rest,
 }
 
 Options is cli.Cli {
-  grace as "-g --grace TIME", program as "COMMAND", arguments as "ARGUMENT"
+  grace as "-g --grace TIME", fail_on as "--fail-on", program as "COMMAND", arguments as "ARGUMENT"
 }
-
-// The exit code for this program's own failures, which suites seldom use.
-const own_failure: u8 = 125
 
 fn run_and_sweep(options: Options, run_marker: Marker, signals: SignalQueue) -> u8 {
   // The suite is given the very marker that the sweep goes by.
@@ -46,7 +45,7 @@ fn run_and_sweep(options: Options, run_marker: Marker, signals: SignalQueue) -> 
   // A suite that has started is swept up after and reported on, however it ends.
   claim after Suite.start returned _ { report.lines called and Suite.finish called }
   claim before Sweep.stop_stragglers(_) { Suite.wait returned _ and WitnessProcess.stop called }
-  claim before report.lines(outcome) { last Sweep.stop_stragglers returned outcome }
+  claim before report.lines(outcome, _) { last Sweep.stop_stragglers returned outcome }
 
   // After an interruption to the group, nothing is signaled until the group has been waited for.
   claim before targets.signal_if_marked(_, _, _) {
@@ -66,7 +65,7 @@ fn run_and_sweep(options: Options, run_marker: Marker, signals: SignalQueue) -> 
   claim after Suite.finish returned _ { Sweep.stop_stragglers called }
 
   // The report calls a straggler stopped only if it was seen to be gone.
-  claim before report.lines(outcome) {
+  claim before report.lines(outcome, _) {
     every straggler in outcome.stragglers {
       not straggler.has_ended or sweep.has_ended(straggler.process) returned true
     }
@@ -74,11 +73,22 @@ fn run_and_sweep(options: Options, run_marker: Marker, signals: SignalQueue) -> 
 
   // Nor does it pass over a marked process that was there at the end.
   claim before Run.begin(_) { Suite.start never called }
-  claim before report.lines(outcome) { outcome.is_complete() }
+  claim before report.lines(outcome, _) { outcome.is_complete() }
 
-  // The code is the suite's. If the suite never started, or never ended, it's one of our own.
+  // The code is the suite's, unless that's 0 and the run has failed. If the suite never started, or
+  // never ended, it's one of our own.
   claim every Suite.finish(_) returned ending {
-    result == if ending is some(known) { known.exit_code() } else { 125 }
+    code = if ending is some(known) { known.exit_code() } else { 125 }
+    result == if code == 0 and verdict.has_failed returned true { 123 } else { code }
+  }
+
+  // Only --fail-on fails a run, and with it, one that admits a survivor never passes.
+  claim every verdict.has_failed(_, _, _) returned has_failed {
+    not has_failed or options.fail_on is not none
+  }
+
+  claim every report.lines(outcome, _) returned _ {
+    options.fail_on is none or not outcome.admits_survivor() or result != 0
   }
 
   claim Suite.finish called or 125 <= result <= 127
@@ -98,24 +108,35 @@ fn run_and_sweep(options: Options, run_marker: Marker, signals: SignalQueue) -> 
   if interruption is some(cause) and cause.went_to_group { sweep.wait_for_group(cause.grace_ends) }
 
   // A suite that has outlasted its grace period is first asked to exit along with its stragglers.
-  if not suite.has_ended() { _ = sweep.stop_stragglers() }
+  var suite_process: Identity? = none
+  if not suite.has_ended() {
+    suite_process = suite.process()
+    _ = sweep.stop_stragglers()
+  }
+
   ending = suite.finish()
   outcome = sweep.stop_stragglers()
+  has_failed = verdict.has_failed(options.fail_on, outcome, suite_process)
 
   // Nothing is printed any sooner, so that a closed or full pipe can't get in the sweep's way.
   if interruption is some(cause) { say("interrupted by SIG{cause.signal.name.upper_ascii()}") }
-  for line in report.lines(outcome) { say(line) }
-  pass_along(ending else return io.report(own_failure, "sweep: the suite itself SURVIVED"))
+  for line in report.lines(outcome, has_failed) { say(line) }
+  if ending is some(known) {
+    pass_along_sigint(known)
+  } else {
+    Log.line("sweep: the suite itself SURVIVED")
+  }
+
+  verdict.status(ending, has_failed)
 }
 
 fn say(line: Str) { io.print_error("sweep: {line}") }
 
-fn pass_along(ending: Ending) -> u8 {
+// A shell only stops its script at Ctrl-C if the command dies of the signal.
+fn pass_along_sigint(ending: Ending) {
   claim before Signals.exit_with_signal(signal) { ending == :killed(signal.number) }
 
-  // A shell only stops its script at Ctrl-C if the command dies of the signal.
   if ending == :killed(SignalKind.int.number) { Signals.exit_with_signal(:int) }
-  ending.exit_code()
 }
 
 fn main() -> u8 {

@@ -48,6 +48,26 @@ test "the exit code is the suite's, whatever the sweep finds" {
   expect Signals.exit_signal is none
 }
 
+test "--fail-on replaces only a status of 0" {
+  (level, temper, has_failed) = each(
+    ("survivors", Temper.ignores_it, false),
+    ("survivors", Temper.cannot_be_killed, true),
+    ("stragglers", Temper.exits, true),
+  )
+
+  code = each(0, 4)
+  status = run_suite(Script { code, steps: [:sleep(1s)] }, [temper], ["--fail-on={level}"])
+  expect Int(status) == if has_failed and code == 0 { 123 } else { code }
+  expect printed().has("sweep: FAILED: the suite left processes behind") == has_failed
+}
+
+test "a failed run still dies of the Ctrl-C that killed its suite" {
+  Signals.after(1s, :int)
+  expect run_suite(Script { steps: [:sleep(1h)] }, [:exits], ["--fail-on=stragglers"]) == 130
+  expect Signals.exit_signal == :int
+  expect printed().last_items(2) == ["sweep: FAILED: the suite left processes behind", note]
+}
+
 test "by default, a straggler has three seconds to exit" {
   sim.set_max_delay(0ms)
   _ = run_suite(Script { steps: [:sleep(1s)] }, [:ignores_it])

@@ -37,7 +37,7 @@ fn fate(straggler: Straggler) -> Fate {
   }
 }
 
-pub fn lines(outcome: Outcome) -> List<Text> {
+pub fn lines(outcome: Outcome, has_failed: Bool) -> List<Text> {
   // Each straggler has its line, and the report owns up to what it may have missed.
   claim every index, straggler in outcome.stragglers {
     result.get(index + 1) == straggler_line(straggler)
@@ -45,6 +45,9 @@ pub fn lines(outcome: Outcome) -> List<Text> {
 
   claim outcome.is_settled or result.has("WARNING: the sweep gave up, and more may be running")
   claim result.last() == "note: {caveat}"
+  claim if has_failed {
+    result.get(result.size - 2) == "FAILED: the suite left processes behind"
+  }
 
   var lines: List<Text> = [summary(outcome.stragglers)]
   for straggler in outcome.stragglers { lines.push(straggler_line(straggler)) }
@@ -58,6 +61,7 @@ pub fn lines(outcome: Outcome) -> List<Text> {
     lines.push("WARNING: the sweep gave up, and more may be running")
   }
 
+  if has_failed { lines.push("FAILED: the suite left processes behind") }
   lines.push("note: {caveat}")
   lines
 }

@@ -7,10 +7,10 @@ fn straggler(pid: Pid, command_line: Str) -> Straggler {
 
 const note = "note: a process that wiped or overwrote its environment, or hides it, can slip past"
 
-expect lines(Outcome { stragglers: [], is_settled: true, last_survey: Survey {} })
+expect lines(Outcome { stragglers: [], is_settled: true, last_survey: Survey {} }, false)
   == ["no marked stragglers found", note]
 
-expect lines(Outcome { stragglers: [], is_settled: false, last_survey: none })[1]
+expect lines(Outcome { stragglers: [], is_settled: false, last_survey: none }, false)[1]
   == "WARNING: /proc couldn't be listed"
 
 test "names each straggler, and what became of it" {
@@ -24,7 +24,10 @@ test "names each straggler, and what became of it" {
     straggler(17, "worker"),
   ]
 
-  expect lines(Outcome { stragglers, is_settled: false, last_survey: Survey { hidden_count: 2 } })
+  expect lines(
+    Outcome { stragglers, is_settled: false, last_survey: Survey { hidden_count: 2 } },
+    false,
+  )
     == [
       "7 stragglers found, 4 SURVIVED",
       "  pid 11 exited by itself: (unknown command)",
@@ -47,24 +50,26 @@ test "names the descendants that weren't targets" {
     Spared { pid: 13, marking: :undecided, command_line: "" },
   ]
 
-  expect lines(Outcome { stragglers: [], is_settled: true, last_survey: Survey { spared } }) == [
-    "no marked stragglers found",
-    "3 other descendants LEFT RUNNING",
-    "  pid 11 has no marker: nginx: master",
-    "  pid 12 hides its environment: ssh-agent",
-    "  pid 13 may be marked, but was starting, exiting or stuck: (unknown command)",
-    note,
-  ]
+  expect lines(Outcome { stragglers: [], is_settled: true, last_survey: Survey { spared } }, false)
+    == [
+      "no marked stragglers found",
+      "3 other descendants LEFT RUNNING",
+      "  pid 11 has no marker: nginx: master",
+      "  pid 12 hides its environment: ssh-agent",
+      "  pid 13 may be marked, but was starting, exiting or stuck: (unknown command)",
+      note,
+    ]
 }
 
-test "every report admits its survivors and its blind spot" (outcome: Outcome) {
-  report = lines(outcome)
+test "every report admits its survivors and its blind spot" (outcome: Outcome, has_failed: Bool) {
+  report = lines(outcome, has_failed)
   for index, each_one in outcome.stragglers {
     expect report[index + 1].starts_with("  pid {each_one.process.pid} SURVIVED")
       == not each_one.has_ended
   }
 
   expect report.last() == note
+  expect (report[report.size - 2] == "FAILED: the suite left processes behind") == has_failed
   expect report.all(line => not line.contains("\n"))
 }
 

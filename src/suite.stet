@@ -5,7 +5,7 @@ import system
 import tasks
 import unix { SignalKind }
 import ./marker { Marker }
-import ./processes { Pid, Processes, Status }
+import ./processes { Identity, Pid, Processes, Status }
 import ./relay { Arrival, Decision, Relay }
 import ./witness { Witness, relayed_signals }
 
@@ -92,6 +92,13 @@ pub fn Suite.wait(self, signals: SignalQueue, grace: Duration) -> Interruption? 
 }
 
 pub fn Suite.has_ended(self) -> Bool { Exec.has_ended(@child) }
+
+// Returns none unless the suite's own process is seen to be running.
+pub fn Suite.process(self) -> Identity? {
+  pid = try Pid.of(Exec.pid(@child))
+  :running(status) = Processes.status(pid) else return none
+  Identity { pid, start_time: status.start_time }
+}
 
 // Sees that each signal reaches the suite once, up to the first interruption, and returns that.
 // Returns none if the suite ends without one.

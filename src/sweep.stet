@@ -48,6 +48,16 @@ pub spec fn Outcome.is_complete(self) -> Bool {
         and @stragglers.all(straggler => straggler.has_ended)))
 }
 
+// A straggler SURVIVED, a descendant is LEFT RUNNING, or the report warns that there may be more.
+pub spec fn Outcome.admits_survivor(self) -> Bool {
+  survey = @last_survey else return true
+  not @is_settled
+    or survey.spared.size > 0
+    or any straggler in @stragglers { not straggler.has_ended }
+}
+
+pub fn Outcome.has_warning(self) -> Bool { not @is_settled or @last_survey is none }
+
 pub type Sweep {
   run: Run,
   grace: Duration,

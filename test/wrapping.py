@@ -69,6 +69,7 @@ def a_command_that_cannot_start():
         ([], 125, "COMMAND"),
         (["--grace", "soon", "true"], 125, "--grace"),
         (["--grace=-1s", "true"], 125, "--grace"),
+        (["--fail-on", "leaks", "true"], 125, "--fail-on"),
         (["--nonsense", "true"], 125, "unknown option"),
     ]:
         result = sweep(*arguments)
