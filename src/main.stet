@@ -5,6 +5,7 @@ import sockets { SignalQueue, Signals }
 import system
 import tasks
 import unix { ProcessControl, SignalKind }
+import ./labels { LabelName }
 import ./linux { Linux }
 import ./marker { Marker }
 import ./processes { Identity, Processes }
@@ -27,14 +28,19 @@ claim never uses Exec.signal except [Suite.signal, Witness.collect, WitnessProce
 
 // Runs a test suite, then stops the background processes that it left behind.
 data Options {
-  grace: Duration = 3s,  // how long a process gets to exit before it's killed
-  fail_on: FailOn?,      // exit with 123 if a suite that passed left these behind
+  grace: Duration = 3s,     // how long a process gets to exit before it's killed
+  fail_on: FailOn?,         // exit with 123 if a suite that passed left these behind
+  labels: List<LabelName>,  // show each straggler's value of this variable
   program: cli.Setting,
   arguments: cli.Rest,
 }
 
 Options is cli.Cli {
-  grace as "-g --grace TIME", fail_on as "--fail-on", program as "COMMAND", arguments as "ARGUMENT"
+  grace as "-g --grace TIME",
+  fail_on as "--fail-on",
+  labels as "--label NAME",
+  program as "COMMAND",
+  arguments as "ARGUMENT"
 }
 
 fn run_and_sweep(options: Options, run_marker: Marker, signals: SignalQueue) -> u8 {
@@ -72,7 +78,7 @@ fn run_and_sweep(options: Options, run_marker: Marker, signals: SignalQueue) -> 
   }
 
   // Nor does it pass over a marked process that was there at the end.
-  claim before Run.begin(_) { Suite.start never called }
+  claim before Run.begin(_, _) { Suite.start never called }
   claim before report.lines(outcome, _) { outcome.is_complete() }
 
   // The code is the suite's, unless that's 0 and the run has failed. If the suite never started, or
@@ -94,7 +100,8 @@ fn run_and_sweep(options: Options, run_marker: Marker, signals: SignalQueue) -> 
   claim Suite.finish called or 125 <= result <= 127
 
   var witness_process = WitnessProcess.start()
-  run = Run.begin(run_marker) else return io.report(own_failure, "sweep: /proc can't be listed")
+  run = Run.begin(run_marker, options.labels)
+    else return io.report(own_failure, "sweep: /proc can't be listed")
   program = options.program.text()
   suite = Suite.start(program, options.arguments.texts(), run_marker, signals) catch e {
     return io.report(e.exit_code, "sweep: {program}: {system.unquoted_line(e.message)}")

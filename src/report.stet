@@ -1,5 +1,6 @@
 // Words the outcome of a sweep.
 import printf
+import ./labels { Label }
 import ./survey { Survey }
 import ./sweep { Outcome, Straggler }
 
@@ -16,7 +17,7 @@ table Fate       | has_survived: Bool | text: Str {
 const caveat = "a process that wiped or overwrote its environment, or hides it, can slip past"
 
 // A command line can run to megabytes, and its start is enough to recognize it.
-const shown_command_bytes = 200
+const shown_bytes = 200
 
 fn fate(straggler: Straggler) -> Fate {
   claim result.has_survived == not straggler.has_ended
@@ -67,7 +68,12 @@ pub fn lines(outcome: Outcome, has_failed: Bool) -> List<Text> {
 }
 
 fn straggler_line(straggler: Straggler) -> Text {
-  "  pid {straggler.process.pid} {fate(straggler).text}: {shown(straggler.command_line)}"
+  labels = straggler.labels.map(label => label_text(label)).join("")
+  "  pid {straggler.process.pid} {fate(straggler).text}: {shown_command(straggler.command_line)}{labels}"
+}
+
+fn label_text(label: Label) -> Text {
+  " [{printf.replace_control_chars(label.name)}={shown_value(label)}]"
 }
 
 fn summary(stragglers: [Straggler]) -> Text {
@@ -92,7 +98,7 @@ fn untargeted(survey: Survey) -> List<Text> {
       else => "may be marked, but was starting, exiting or stuck"
     }
 
-    lines.push("  pid {spared.pid} {reason}: {shown(spared.command_line)}")
+    lines.push("  pid {spared.pid} {reason}: {shown_command(spared.command_line)}")
   }
 
   if survey.hidden_count > 0 {
@@ -104,9 +110,15 @@ fn untargeted(survey: Survey) -> List<Text> {
   lines
 }
 
-// A process chooses its own command line, so it mustn't be able to forge a line of the report.
-fn shown(command_line: Str) -> Text {
-  if command_line.is_empty() { return "(unknown command)" }
-  start = printf.replace_control_chars(command_line.first_bytes(shown_command_bytes))
-  if command_line.size > shown_command_bytes { "{start}..." } else { start }
+fn shown_command(command_line: Str) -> Text {
+  if command_line.is_empty() { "(unknown command)" } else { shown(command_line) }
+}
+
+fn shown_value(label: Label) -> Text { shown(label.value.utf8_lossy()) }
+
+// A process chooses its own command line and variables, so they mustn't be able to forge a line of
+// the report.
+fn shown(text: Str) -> Text {
+  start = printf.replace_control_chars(text.first_bytes(shown_bytes))
+  if text.size > shown_bytes { "{start}..." } else { start }
 }

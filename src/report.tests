@@ -75,3 +75,18 @@ test "every report admits its survivors and its blind spot" (outcome: Outcome, h
 
 expect shown("a\nb\r") == "a\u{fffd}b\u{fffd}"
 expect shown("é".repeat(101)) == "{"é".repeat(100)}..."
+
+test "labels are cut and cleaned as command lines are, but an empty one stays empty" {
+  labels: List<Label> = [
+    Label { name: "A\n", value: ['a', '\n', 0xff] },
+    Label { name: "B", value: [] },
+    Label { name: "C", value: "x".repeat(201).bytes },
+  ]
+
+  expect straggler_line(Straggler {
+    ..straggler(11, "sleep 8"),
+    labels,
+    pressure: :killed,
+    has_ended: true,
+  }) == "  pid 11 killed: sleep 8 [A\u{fffd}=a\u{fffd}\u{fffd}] [B=] [C={"x".repeat(200)}...]"
+}

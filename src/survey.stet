@@ -1,4 +1,5 @@
 // Looks through the machine's processes for the ones that belong to a run.
+import ./labels { Label, LabelName }
 import ./marker { Marker }
 import ./processes { Identity, Pid, Processes }
 import ./targets { Marking }
@@ -7,20 +8,26 @@ const newborn_listings = 20
 
 // `earlier` has the processes that were there before the suite started, including the sweeper. None
 // of them can be the suite's, so their environments are never read.
-pub type Run { pub readonly marker: Marker, earlier: Set<Identity>, earlier_hidden: Set<Pid> }
+pub type Run {
+  pub readonly marker: Marker,
+  label_names: List<LabelName>,
+  earlier: Set<Identity>,
+  earlier_hidden: Set<Pid>,
+}
 
 pub data Survey {
   // Parents come before their children, so that a script is stopped before it can see a command
   // die and go on to its next one.
-  marked: List<Identity> = [],
+  marked: List<Sighting> = [],
   // The suite's descendants that aren't targets, or aren't yet known to be.
   spared: List<Spared> = [],
   // How many new processes the system wouldn't describe.
   hidden_count: Int = 0,
 }
 
+pub data Sighting { process: Identity, labels: List<Label> }
 pub data Spared { pid: Pid, marking: NotMarked, command_line: Text }
-pub type NotMarked = Marking where it != :marked
+pub type NotMarked = Marking where it is not :marked(_)
 
 // Whether there's nothing to stop, and no descendant that may yet turn out to be a straggler.
 pub fn Survey.is_clear(self) -> Bool {
@@ -30,9 +37,9 @@ pub fn Survey.is_clear(self) -> Bool {
 data Newcomer { process: Identity, parent: Int, marking: Marking }
 
 // Call this before the suite starts. Returns none if the processes can't be listed.
-pub fn Run.begin(take marker: Marker) -> Run? {
+pub fn Run.begin(take marker: Marker, take label_names: List<LabelName> = []) -> Run? {
   :ok(pids) = Processes.list() else return none
-  var run = Run { marker, earlier: Set(), earlier_hidden: Set() }
+  var run = Run { marker, label_names, earlier: Set(), earlier_hidden: Set() }
   for pid in pids {
     match Processes.status(pid) {
       :running(status) => run.earlier.add(Identity { pid, start_time: status.start_time })
@@ -54,12 +61,13 @@ pub fn Run.survey(self) -> Survey? {
 
   claim after Processes.status(pid) returned :running(status) {
     process = Identity { pid, start_time: status.start_time }
-    @earlier.has(process) or targets.marking(process, @marker) called
+    @earlier.has(process) or targets.marking(process, @marker, _) called
   }
 
   // None that has the marker is left out.
-  claim every targets.marking(process, _) returned marking {
-    marking != :marked or (result is some(survey) and survey.marked.has(process))
+  claim every targets.marking(process, _, _) returned marking {
+    marking is not :marked(_)
+      or (result is some(survey) and survey.marked.any(seen => seen.process == process))
   }
 
   :ok(pids) = Processes.list() else return none
@@ -71,7 +79,7 @@ pub fn Run.survey(self) -> Survey? {
       :running(status) => {
         process = Identity { pid, start_time: status.start_time }
         if @earlier.has(process) { continue }
-        marking = targets.marking(process, @marker)
+        marking = targets.marking(process, @marker, @label_names)
         newcomers.push(Newcomer { process, parent: status.parent, marking })
       }
       :ended => {}
@@ -81,18 +89,22 @@ pub fn Run.survey(self) -> Survey? {
 
   newcomers.sort_by(newcomer => (newcomer.process.start_time, newcomer.process.pid))
   Survey {
-    marked: newcomers
-      .filter(newcomer => newcomer.marking == :marked)
-      .map(newcomer => newcomer.process),
+    marked: newcomers.filter_map(newcomer => sighting(newcomer.process, newcomer.marking)),
     spared: spared_descendants(newcomers),
     hidden_count,
   }
 }
 
+fn sighting(process: Identity, marking: Marking) -> Sighting? {
+  :marked(labels) = marking else return none
+  Sighting { process, labels }
+}
+
 spec fn has_each_marked(newcomers: [Newcomer]) -> Bool {
-  every targets.marking(process, _) returned marking {
-    marking != :marked
-      or any newcomer in newcomers { newcomer.process == process and newcomer.marking == :marked }
+  every targets.marking(process, _, _) returned marking {
+    marking is not :marked(_) or any newcomer in newcomers {
+      newcomer.process == process and newcomer.marking is :marked(_)
+    }
   }
 }
 
@@ -106,10 +118,10 @@ pub fn Run.is_group_clear(self, group: Int) -> Bool {
 
   claim after Processes.status(pid) returned :running(status) {
     process = Identity { pid, start_time: status.start_time }
-    status.group != group or @earlier.has(process) or targets.marking(process, @marker) called
+    status.group != group or @earlier.has(process) or targets.marking(process, @marker, _) called
   }
 
-  claim every targets.marking(_, _) returned marking {
+  claim every targets.marking(_, _, _) returned marking {
     not result or marking is :unmarked | :unreadable
   }
 
@@ -118,7 +130,7 @@ pub fn Run.is_group_clear(self, group: Int) -> Bool {
     :running(status) = Processes.status(pid) else continue
     process = Identity { pid, start_time: status.start_time }
     if status.group != group or @earlier.has(process) { continue }
-    if targets.marking(process, @marker) is :marked | :undecided { return false }
+    if targets.marking(process, @marker) is :marked(_) | :undecided { return false }
   }
 
   // One that has only just exited may have left a child that the listing missed.
@@ -127,9 +139,11 @@ pub fn Run.is_group_clear(self, group: Int) -> Bool {
 
 // Watches briefly for a marked process that's just been born. This is much quicker off the mark
 // than a survey, so it can catch one that forks and exits over and over.
-pub fn Run.next_newborn(self) -> Identity? {
+pub fn Run.next_newborn(self) -> Sighting? {
   // What it returns is reported as a straggler, so it can't be a stranger.
-  claim if result is some(process) { targets.marking(process, @marker) returned :marked }
+  claim if result is some(seen) {
+    targets.marking(seen.process, @marker, _) returned :marked(_)
+  }
 
   :ok(first_pids) = Processes.list() else return none
   var known = Set.of(first_pids)
@@ -140,8 +154,9 @@ pub fn Run.next_newborn(self) -> Identity? {
       known.add(pid)
       :running(status) = Processes.status(pid) else continue
       process = Identity { pid, start_time: status.start_time }
-      if not @earlier.has(process) and targets.marking(process, @marker) == :marked {
-        return process
+      if @earlier.has(process) { continue }
+      if targets.marking(process, @marker, @label_names) is :marked(labels) {
+        return Sighting { process, labels }
       }
     }
   }
@@ -157,7 +172,7 @@ fn spared_descendants(newcomers: [Newcomer]) -> List<Spared> {
     for child in children.swap_remove(parent) else [] {
       pid = child.process.pid
       parents.push(pid)
-      if child.marking == :marked { continue }
+      if child.marking is :marked(_) { continue }
       spared.push(Spared { pid, marking: child.marking, command_line: command_line(pid) })
     }
   }

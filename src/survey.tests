@@ -4,6 +4,8 @@ with Processes = FakeMachine {}
 
 fn begin() -> Run { Run.begin(our_marker()) else panic("the fake can be listed") }
 
+fn marked(survey: Survey?) -> List<Identity>? { (try survey).marked.map(seen => seen.process) }
+
 test "finds the marked processes and no others, oldest first" {
   run = begin()
   parent = Processes.spawn(Script {}, 900)
@@ -12,7 +14,7 @@ test "finds the marked processes and no others, oldest first" {
     _ = Processes.spawn(Script { environment })
   }
 
-  expect run.survey()?.marked == [parent, child]
+  expect marked(run.survey()) == [parent, child]
 }
 
 test "a parent comes before its child, even if the listing has it later" {
@@ -20,7 +22,7 @@ test "a parent comes before its child, even if the listing has it later" {
   parent = Processes.spawn(Script {}, 900)
   child = Processes.spawn(Script {}, 5)
   Processes.list.answer_next(:ok([5, 900]))
-  expect run.survey()?.marked == [parent, child]
+  expect marked(run.survey()) == [parent, child]
 }
 
 test "a process from before the run is left out, but one that reuses its number isn't" {
@@ -31,7 +33,7 @@ test "a process from before the run is left out, but one that reuses its number 
 
   Processes.end(earlier)
   later = Processes.spawn(Script {}, earlier.pid)
-  expect run.survey()?.marked == [later]
+  expect marked(run.survey()) == [later]
 }
 
 test "a process from before the run isn't a newborn, even if a listing missed it" {
@@ -41,14 +43,21 @@ test "a process from before the run isn't a newborn, even if a listing missed it
   expect run.next_newborn() is none
 }
 
+test "a newborn has its labels" {
+  run = Run.begin(our_marker(), ["HOME"]) else panic("the fake can be listed")
+  _ = Processes.spawn(Script {})
+  Processes.list.answer_next(:ok([]))
+  expect run.next_newborn()?.labels == [Label { name: "HOME", value: "/root".bytes }]
+}
+
 test "unmarked descendants are listed at any depth, and strangers aren't" {
   run = begin()
   child = Processes.spawn(Script { environment: :wiped, parent: sweeper_pid })
-  marked = Processes.spawn(Script { parent: child.pid })
-  hider = Processes.spawn(Script { environment: :unreadable, parent: marked.pid })
+  ours = Processes.spawn(Script { parent: child.pid })
+  hider = Processes.spawn(Script { environment: :unreadable, parent: ours.pid })
   _ = Processes.spawn(Script { environment: :wiped })
   survey = run.survey() else panic("the fake can be listed")
-  expect survey.marked == [marked]
+  expect marked(survey) == [ours]
   expect survey.spared.map(spared => (spared.pid, spared.marking))
     == [(child.pid, :unmarked), (hider.pid, :unreadable)]
 }

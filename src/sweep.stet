@@ -1,8 +1,9 @@
 // Stops a run's stragglers: asks them to exit, kills the stubborn ones, and looks again.
 import tasks
 import unix { SignalKind }
+import ./labels { Label }
 import ./processes { Identity, Processes }
-import ./survey { Run, Survey, command_line }
+import ./survey { Run, Sighting, Survey, command_line }
 import ./targets { Delivery }
 
 // After this many grace periods, stragglers are being replaced as fast as they leave, so later ones
@@ -23,6 +24,7 @@ pub type Pressure = untouched | asked | killed
 pub data Straggler {
   process: Identity,
   command_line: Text,
+  labels: List<Label> = [],
   pressure: Pressure = :untouched,
   last_delivery: Delivery? = none,
   // This stays false until the process is known to be gone.
@@ -41,7 +43,7 @@ pub data Outcome {
 // gave up, that survey found none, left no descendant undecided, and every straggler has ended.
 pub spec fn Outcome.is_complete(self) -> Bool {
   survey = @last_survey else return not @is_settled
-  survey.marked.all(process => @stragglers.any(straggler => straggler.process == process))
+  survey.marked.all(seen => @stragglers.any(straggler => straggler.process == seen.process))
     and (not @is_settled
       or (survey.marked.is_empty()
         and survey.spared.all(spared => spared.marking != :undecided)
@@ -127,11 +129,11 @@ pub fn Sweep.stop_stragglers(edit self) -> Outcome {
     if @is_settled() or is_out_of_time { return @outcome(survey) }
 
     var asked = if survey is some(found) { @ask_or_kill(found.marked) } else { [] }
-    if asked.is_empty() and @has_turnover and @run.next_newborn() is some(process) {
+    if asked.is_empty() and @has_turnover and @run.next_newborn() is some(newborn) {
       prove @follows_from(old self)
-      @record(process)
+      @record(newborn)
       prove @follows_from(old self)
-      asked = @ask_or_kill([process])
+      asked = @ask_or_kill([newborn])
     }
 
     prove @follows_from(old self)
@@ -169,7 +171,7 @@ fn Sweep.look(edit self) -> Survey? {
   claim @follows_from(old self)
   claim last Run.survey returned taken and result == taken
   claim if result is some(found) {
-    every process in found.marked { @stragglers.has(process) }
+    every seen in found.marked { @stragglers.has(seen.process) }
   }
 
   claim if @quiet_looks > 0 {
@@ -180,11 +182,11 @@ fn Sweep.look(edit self) -> Survey? {
 
   survey = @run.survey()
   if survey is some(found) {
-    for at, process in found.marked {
+    for at, seen in found.marked {
       invariant @follows_from(old self)
-      invariant every done in found.marked[..at] { @stragglers.has(done) }
+      invariant every done in found.marked[..at] { @stragglers.has(done.process) }
 
-      @record(process)
+      @record(seen)
     }
   }
 
@@ -206,12 +208,17 @@ fn Sweep.note_endings(edit self) {
   }
 }
 
-fn Sweep.record(edit self, process: Identity) {
+fn Sweep.record(edit self, seen: Sighting) {
   claim @follows_from(old self)
-  claim @stragglers.has(process)
+  claim @stragglers.has(seen.process)
 
+  process = seen.process
   if @stragglers.has(process) { return }
-  @stragglers[process] = Straggler { process, command_line: command_line(process.pid) }
+  @stragglers[process] = Straggler {
+    process,
+    command_line: command_line(process.pid),
+    labels: seen.labels,
+  }
 }
 
 fn Sweep.is_quiet(self, survey: Survey?) -> Bool {
@@ -221,12 +228,13 @@ fn Sweep.is_quiet(self, survey: Survey?) -> Bool {
 }
 
 // Asks the processes that still have a grace period coming, and returns them. Kills the others.
-fn Sweep.ask_or_kill(edit self, marked: [Identity]) -> List<Identity> {
+fn Sweep.ask_or_kill(edit self, marked: [Sighting]) -> List<Identity> {
   claim before targets.signal_if_marked(_, _, marker) { marker == (old self).run.marker }
   claim @follows_from(old self)
 
   var asked = List<Identity>()
-  for process in marked {
+  for seen in marked {
+    process = seen.process
     if @grace_periods >= max_grace_periods or @straggler(process).pressure != :untouched {
       @kill(process)
     } else if @send(process, :term, :asked) {

@@ -63,6 +63,15 @@ test "a straggler that's caught in the middle of an exec is still asked first" {
   expect fates(sweep_after([Script {}])) == [(:asked, true)]
 }
 
+test "a straggler keeps the labels that it was first found with" {
+  run = Run.begin(our_marker(), ["HOME"]) else panic("the fake can be listed")
+  _ = Processes.spawn(Script { temper: each(Temper.cannot_be_killed, :wipes_its_environment) })
+  Processes.environment.answer_next(:ok("SWEEP_RUN_aa=1\0HOME=/first\0".bytes))
+  var sweep = Sweep.new(run, 3s)
+  expect sweep.stop_stragglers().stragglers[0].labels
+    == [Label { name: "HOME", value: "/first".bytes }]
+}
+
 type BlankMs = Int where 0 <= it <= 8000
 
 test "a descendant is judged by its marker, however long it takes to exec or exit" (

@@ -1,25 +1,46 @@
 // Decides which processes may be signaled. Every signal of a sweep goes through here.
 import unix { SignalKind }
+import ./labels { Label, LabelName }
 import ./marker { Marker }
 import ./processes { Identity, Processes }
 
 // A process is `undecided` while it shows no environment and no command line either. That's so in
 // the middle of an exec or an exit, which takes as long as freeing its memory does.
-pub type Marking = marked | unmarked | unreadable | undecided
+pub type Marking = marked(List<Label>) | unmarked | unreadable | undecided
 
 pub type Delivery = sent | ended | refused | unconfirmed
 
-pub fn marking(process: Identity, marker: Marker) -> Marking {
+// The labels come from the same read as the marker, since the process may exec at any time.
+pub fn marking(process: Identity, marker: Marker, label_names: [LabelName] = []) -> Marking {
   claim Processes.environment(process.pid) called
-  claim (result == :marked)
+  claim (result is :marked(_))
     == (last Processes.environment(process.pid) returned :ok(entries) and marker.is_in(entries))
 
+  // Each label was asked for, and was in that environment. The number still belonged to this
+  // process after the read.
+  claim before Processes.status(_) { Processes.environment called }
+  claim Processes.environment.calls.size == 1
+  claim if result is :marked(found) and not found.is_empty() {
+    last Processes.environment(process.pid) returned :ok(entries)
+      and every label in found { label_names.has(label.name) and label.is_from(entries) }
+      and last Processes.status(process.pid) returned :running(status)
+      and status.start_time == process.start_time
+  }
+
   match Processes.environment(process.pid) {
-    :ok(entries) if marker.is_in(entries) => :marked
+    :ok(entries) if marker.is_in(entries) => :marked(own_labels(process, entries, label_names))
     :ok(entries) if not entries.is_empty() or has_program(process) => :unmarked
     :unreadable if has_program(process) => :unreadable
     else => :undecided
   }
+}
+
+// The number could have been reused just before the environment was read.
+fn own_labels(process: Identity, environment: [u8], names: [LabelName]) -> List<Label> {
+  found = labels.pick(environment, names)
+  if found.is_empty() { return [] }
+  :running(status) = Processes.status(process.pid) else return []
+  if status.start_time == process.start_time { found } else { [] }
 }
 
 fn has_program(process: Identity) -> Bool {
@@ -52,7 +73,7 @@ pub fn signal_if_marked(process: Identity, kind: SignalKind, marker: Marker) -> 
     else => return :unconfirmed
   }
 
-  if marking(process, marker) != :marked { return :unconfirmed }
+  if marking(process, marker) is not :marked(_) { return :unconfirmed }
   match Processes.signal(process, kind) {
     :sent => :sent
     :ended => :ended

@@ -1,4 +1,5 @@
 import ./fake_machine { Environment, FakeMachine, Script, our_marker }
+import ./processes { Status }
 
 with Processes = FakeMachine {}
 
@@ -30,4 +31,11 @@ test "a read that's late doesn't mean that a process hides its environment" {
   process = Processes.spawn(Script {})
   Processes.environment.answer_next(:timed_out)
   expect marking(process, our_marker()) == :undecided
+}
+
+test "a process doesn't get the labels of one that has taken its number" {
+  process = Processes.spawn(Script {})
+  expect marking(process, our_marker(), ["HOME"]) is :marked([_])
+  Processes.status.answer_next(each(:running(Status { start_time: 9 }), :ended, :hidden))
+  expect marking(process, our_marker(), ["HOME"]) is :marked([])
 }

@@ -70,6 +70,8 @@ def a_command_that_cannot_start():
         (["--grace", "soon", "true"], 125, "--grace"),
         (["--grace=-1s", "true"], 125, "--grace"),
         (["--fail-on", "leaks", "true"], 125, "--fail-on"),
+        (["--label", "", "true"], 125, "--label"),
+        (["--label", "A=b", "true"], 125, "--label"),
         (["--nonsense", "true"], 125, "unknown option"),
     ]:
         result = sweep(*arguments)
