@@ -29,6 +29,7 @@ claim never uses Exec.signal except [Suite.signal, Witness.collect, WitnessProce
 // Runs a test suite, then stops the background processes that it left behind.
 data Options {
   grace: Duration = 3s,     // how long a process gets to exit before it's killed
+  settle: Duration = 0s,    // how long to wait for processes to exit by themselves
   fail_on: FailOn?,         // exit with 123 if a suite that passed left these behind
   labels: List<LabelName>,  // show each straggler's value of this variable
   program: cli.Setting,
@@ -37,6 +38,7 @@ data Options {
 
 Options is cli.Cli {
   grace as "-g --grace TIME",
+  settle as "--settle TIME",
   fail_on as "--fail-on",
   labels as "--label NAME",
   program as "COMMAND",
@@ -107,7 +109,10 @@ fn run_and_sweep(options: Options, run_marker: Marker, signals: SignalQueue) -> 
     return io.report(e.exit_code, "sweep: {program}: {system.unquoted_line(e.message)}")
   }
 
-  interruption = with Witness = edit witness_process { suite.wait(signals, options.grace) }
+  interruption = with Witness = edit witness_process {
+    suite.wait(signals, options.grace, run, options.settle)
+  }
+
   witness_process.stop()
   var sweep = Sweep.new(run, options.grace)
 

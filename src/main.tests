@@ -212,3 +212,74 @@ test "the sweep begins when all that an interruption covers has ended, or after 
     }
   }
 }
+
+test "with --settle, the sweep begins when no marked process is left, or the time is over" (
+  workers: Few<Step>,
+  bystanders: Few<Environment>,
+) {
+  sim.set_max_delay(0ms)
+  born_at = Clock.monotonic() + 500ms
+  ended_at = Clock.monotonic() + 1s
+
+  var lasts = 0s, step_ends = List<(Int, MonotonicTime)>()
+  for step in workers {
+    from = if lasts == 0s { born_at } else { ended_at + lasts }
+    lasts += Duration.from_ms(step.ms)
+    index = schedule(fake_machine.Script { parent: sweeper_pid }, from, ended_at + lasts)
+    if step.is_in_exec { Processes.all[index].blank_until = ended_at + min(lasts, 1s) }
+    step_ends.push((index, ended_at + lasts))
+  }
+
+  for environment in bystanders {
+    index = schedule(fake_machine.Script { environment }, born_at, born_at + 1h)
+    if Processes.all[index].is_marked() { lasts = 1h }
+  }
+
+  // A new kernel thread looks as if it were in an exec for good, but it's no descendant.
+  kernel_thread =
+    schedule(fake_machine.Script { environment: :wiped, parent: 2 }, born_at, born_at + 1h)
+  Processes.all[kernel_thread].blank_until = born_at + 1h
+
+  expect run_suite(Script { code: 4, steps: [:sleep(1s)] }, flags: ["--settle=1s"]) == 4
+  due = ended_at + min(lasts, 1s)
+  expect due <= Clock.monotonic() <= due + 150ms
+  expect Processes.all.all(process => process.signals.all(sent => sent.1 >= ended_at + 1s))
+  expect Processes.all.all(process => not (process.is_marked() and process.is_running()))
+  for (index, end) in step_ends {
+    if end <= due {
+      expect not printed().any(line => line.contains("pid {100 + index} "))
+    }
+  }
+}
+
+test "an interruption ends the settling, and only one to the group starts a wait for that" {
+  sim.set_max_delay(0ms)
+  signal = each(SignalKind.int, :term, :hup, :quit)
+  goes_to_group = each(false, true)
+  due = Clock.monotonic() + if goes_to_group { 5s } else { 2s }
+  Signals.after(2s, signal)
+  register_witness(2s, if goes_to_group { [signal] } else { [] })
+  born_at = Clock.monotonic() + 500ms
+  _ = schedule(fake_machine.Script { group: sweeper_group }, born_at, born_at + 1h)
+
+  expect run_suite(Script { steps: [:sleep(1s)] }, flags: ["--settle=1m"]) == 0
+  expect printed()[0] == "sweep: interrupted by SIG{signal.name.upper_ascii()}"
+  expect Signals.exit_signal is none
+  expect Processes.all[0].signals is [(:term, asked_at), ..] and due <= asked_at <= due + 100ms
+}
+
+test "other signals don't end the settling" {
+  Processes.ignored_at_start = [:int]
+  Signals.after(2s, each(SignalKind.int, :usr1, :usr2, :alrm))
+  due = Clock.monotonic() + 4s
+  expect run_suite(Script { steps: [:sleep(1s)] }, [:exits], ["--settle=3s"]) == 0
+  expect printed()[0] == "sweep: 1 straggler found, none survived" and Exec.signals.is_empty()
+  expect Processes.all[0].signals is [(:term, asked_at), ..] and asked_at >= due
+}
+
+test "an interrupted suite's processes get no time to settle" {
+  start = Clock.monotonic()
+  Signals.after(1s, :term)
+  expect run_suite(Script { steps: [:sleep(1h)] }, [:exits], ["--settle=1m"]) == 143
+  expect Clock.monotonic() - start < 2s
+}

@@ -7,6 +7,8 @@ import unix { SignalKind }
 import ./marker { Marker }
 import ./processes { Identity, Pid, Processes, Status }
 import ./relay { Arrival, Decision, Relay }
+import ./settling { Settling }
+import ./survey { Run }
 import ./witness { Witness, relayed_signals }
 
 // The signals for `Suite.wait` to receive.
@@ -66,8 +68,18 @@ fn withheld_variables() -> List<exec.EnvVar> {
 // Waits for the suite to end. If a signal interrupts the wait, the suite gets that signal and
 // `grace` to shut down by itself, and may still be running when this returns.
 //
+// If it ends uninterrupted, this goes on to wait up to `settle` for the rest of `run`'s processes.
+//
 // Call this as soon as the suite has started.
-pub fn Suite.wait(self, signals: SignalQueue, grace: Duration) -> Interruption? {
+pub fn Suite.wait(
+  self,
+  signals: SignalQueue,
+  grace: Duration,
+  run: Run,
+  settle: Duration,
+) -> Interruption? {
+  claim never uses Processes.signal
+
   // Only an interruption cuts the wait short, and a signal that was ignored at the start isn't one.
   claim if result is some(interruption) {
     Processes.was_ignored_at_start(interruption.signal) returned false
@@ -82,7 +94,18 @@ pub fn Suite.wait(self, signals: SignalQueue, grace: Duration) -> Interruption? 
       and decision.went_to_group == interruption.went_to_group
   }
 
-  decision = try @relay_until_interrupted(signals)
+  var relay = Relay.new()
+  @hold_startup_signals(edit relay, signals)
+  var interrupted = @relay_until_interrupted(edit relay, signals)
+
+  // Now that the suite has ended, each of these calls just deals with the signals that have come.
+  var settling = Settling.new(settle)
+  while interrupted is none and not settling.is_over() {
+    settling.poll(run)
+    interrupted = @relay_until_interrupted(edit relay, signals)
+  }
+
+  decision = try interrupted
   grace_ends = Clock.monotonic() + grace
   while Clock.monotonic() < grace_ends and not @has_ended() {
     _ = @next_signal(signals, grace_ends - Clock.monotonic())
@@ -102,13 +125,11 @@ pub fn Suite.process(self) -> Identity? {
 
 // Sees that each signal reaches the suite once, up to the first interruption, and returns that.
 // Returns none if the suite ends without one.
-fn Suite.relay_until_interrupted(self, signals: SignalQueue) -> Decision? {
+fn Suite.relay_until_interrupted(self, edit relay: Relay, signals: SignalQueue) -> Decision? {
   claim before Suite.signal(_, sent) {
     last Relay.decide returned some(decision) and decision.passes_on and decision.signal == sent
   }
 
-  var relay = Relay.new()
-  @hold_startup_signals(edit relay, signals)
   loop {
     first = @next_signal(signals, time_to_decide(relay))
     has_ended = @has_ended()

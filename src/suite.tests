@@ -61,10 +61,11 @@ fn run_in_full(script: Script, sendings: [Sending], lag: Duration) -> (Interrupt
 
   Exec.register("tests", script)
   sockets.receive_signals(watched_signals, signals => {
+    our_run = Run.begin(our_marker()) else panic("the fake can be listed")
     suite = Suite.start("tests", [], our_marker(), signals)
     process = fake_machine.Script { group: sweeper_group, handled_signals: all_signals }
     _ = Processes.spawn(process, Exec.pid(suite.child))
-    interruption = with Witness = edit fake_witness { suite.wait(signals, 3s) }
+    interruption = with Witness = edit fake_witness { suite.wait(signals, 3s, our_run, 0s) }
     (interruption, suite.finish())
   })
 }

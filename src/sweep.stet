@@ -14,9 +14,9 @@ const max_grace_periods = 2
 const patience = 5s
 
 // One look isn't enough, because a process can fork or exec while it's being looked at.
-const quiet_looks_needed = 4
+pub const quiet_looks_needed = 4
 
-const poll_interval = 10ms
+pub const poll_interval = 10ms
 
 // The strongest signal that has reached a straggler.
 pub type Pressure = untouched | asked | killed
@@ -103,7 +103,7 @@ pub fn Sweep.wait_for_group(self, deadline: MonotonicTime) {
   }
 }
 
-fn has_passed(deadline: MonotonicTime) -> Bool {
+pub fn has_passed(deadline: MonotonicTime) -> Bool {
   claim last Clock.monotonic returned now and result == (now >= deadline)
 
   Clock.monotonic() >= deadline

@@ -72,6 +72,8 @@ def a_command_that_cannot_start():
         (["--fail-on", "leaks", "true"], 125, "--fail-on"),
         (["--label", "", "true"], 125, "--label"),
         (["--label", "A=b", "true"], 125, "--label"),
+        (["--settle", "soon", "true"], 125, "--settle"),
+        (["--settle=-1s", "true"], 125, "--settle"),
         (["--nonsense", "true"], 125, "unknown option"),
     ]:
         result = sweep(*arguments)

@@ -1,0 +1,40 @@
+// Gives a run's processes time to exit by themselves, after the suite has ended.
+import tasks
+import ./processes { Identity, Processes }
+import ./survey { Run }
+import ./sweep { has_passed, poll_interval, quiet_looks_needed }
+import ./targets
+
+pub type Settling {
+  deadline: MonotonicTime,
+  // What the last survey found. While one of these is left, there's no need for another.
+  awaited: List<Identity> = [],
+  quiet_looks: Int = 0,
+}
+
+pub fn Settling.new(time: Duration) -> Settling { Settling { deadline: Clock.monotonic() + time } }
+
+pub fn Settling.is_over(self) -> Bool {
+  @quiet_looks >= quiet_looks_needed or has_passed(@deadline)
+}
+
+// Takes one look, and then pauses.
+pub fn Settling.poll(edit self, run: Run) {
+  @quiet_looks = if @looks_quiet(run) { @quiet_looks + 1 } else { 0 }
+  _ = tasks.sleep(poll_interval)
+}
+
+fn Settling.looks_quiet(edit self, run: Run) -> Bool {
+  claim not result or (last Run.survey returned some(found) and found.is_clear())
+
+  while @awaited.last() is some(process) {
+    if targets.marking(process, run.marker) is :marked(_) { return false }
+    _ = @awaited.pop()
+  }
+
+  survey = run.survey() else return false
+  @awaited = survey.marked.map(seen => seen.process)
+
+  // A process that keeps forking and exiting can dodge every survey, but not its parent.
+  survey.is_clear() and not Processes.reap_orphans()
+}
