@@ -1,6 +1,7 @@
 import cli
 import exec { Exec }
 import io
+import json
 import sockets { SignalQueue, Signals }
 import system
 import tasks
@@ -9,7 +10,8 @@ import ./labels { LabelName }
 import ./linux { Linux }
 import ./marker { Marker }
 import ./processes { Identity, Processes }
-import ./report
+import ./report { Record }
+import ./report_file
 import ./suite { Ending, Suite, watched_signals }
 import ./survey { Run }
 import ./sweep { Sweep }
@@ -32,6 +34,7 @@ data Options {
   settle: Duration = 0s,    // how long to wait for processes to exit by themselves
   fail_on: FailOn?,         // exit with 123 if a suite that passed left these behind
   labels: List<LabelName>,  // show each straggler's value of this variable
+  report: cli.File?,        // also write the report there, as JSON
   program: cli.Setting,
   arguments: cli.Rest,
 }
@@ -41,6 +44,7 @@ Options is cli.Cli {
   settle as "--settle TIME",
   fail_on as "--fail-on",
   labels as "--label NAME",
+  report as "--report FILE",
   program as "COMMAND",
   arguments as "ARGUMENT"
 }
@@ -83,12 +87,34 @@ fn run_and_sweep(options: Options, run_marker: Marker, signals: SignalQueue) -> 
   claim before Run.begin(_, _) { Suite.start never called }
   claim before report.lines(outcome, _) { outcome.is_complete() }
 
-  // The code is the suite's, unless that's 0 and the run has failed. If the suite never started, or
-  // never ended, it's one of our own.
+  // The code is the suite's, unless that's 0 and the run has failed or its file couldn't be
+  // written. If the suite never started, or never ended, it's one of our own.
   claim every Suite.finish(_) returned ending {
     code = if ending is some(known) { known.exit_code() } else { 125 }
-    result == if code == 0 and verdict.has_failed returned true { 123 } else { code }
+    result
+      == if code != 0 {
+        code
+      } else if verdict.has_failed returned true {
+        123
+      } else if save_report returned some(_) {
+        125
+      } else {
+        0
+      }
   }
+
+  // The file is written for just the suites that started. It's made from what's printed, and has
+  // the status that's returned.
+  claim (save_report called) == (options.report is not none and Suite.start returned _)
+  claim before save_report(_, saved) { last report.record returned made and identical(made, saved) }
+  claim before report.lines(outcome, has_failed) {
+    verdict.has_failed returned has_failed
+      and every report.record(recorded, failed, _, _) returned _ {
+        recorded == outcome and failed == has_failed
+      }
+  }
+
+  claim every save_report(_, saved) returned error { error is not none or saved.status == result }
 
   // Only --fail-on fails a run, and with it, one that admits a survivor never passes.
   claim every verdict.has_failed(_, _, _) returned has_failed {
@@ -130,16 +156,35 @@ fn run_and_sweep(options: Options, run_marker: Marker, signals: SignalQueue) -> 
   outcome = sweep.stop_stragglers()
   has_failed = verdict.has_failed(options.fail_on, outcome, suite_process)
 
-  // Nothing is printed any sooner, so that a closed or full pipe can't get in the sweep's way.
-  if interruption is some(cause) { say("interrupted by SIG{cause.signal.name.upper_ascii()}") }
+  write_error = if options.report is some(file) {
+    save_report(file.path(), report.record(outcome, has_failed, ending, interruption?.signal))
+  } else {
+    none
+  }
+
+  // Nothing is printed any sooner, so that a closed or full pipe can't hold up the sweep or the
+  // file.
+  if interruption is some(cause) { say("interrupted by {report.signal_name(cause.signal)}") }
   for line in report.lines(outcome, has_failed) { say(line) }
+  if write_error is some(e) {
+    say("the report couldn't be written: {report_file.explain(e)}")
+  }
+
   if ending is some(known) {
     pass_along_sigint(known)
   } else {
     Log.line("sweep: the suite itself SURVIVED")
   }
 
-  verdict.status(ending, has_failed)
+  status = verdict.status(ending, has_failed)
+  if status == 0 and write_error is not none { own_failure } else { status }
+}
+
+fn save_report(path: Path, record: Record) -> io.Error? {
+  claim (result is none) == (report_file.write returned _)
+
+  report_file.write(path, "{json.encode(record)}\n") catch e { return e }
+  none
 }
 
 fn say(line: Str) { io.print_error("sweep: {line}") }
@@ -160,6 +205,13 @@ fn main() -> u8 {
   options = cli.read<Options>("sweep") catch e {
     _ = cli.report(e)
     return own_failure
+  }
+
+  if options.report is some(file) {
+    report_file.prepare(file.path()) catch e {
+      say("the report can't be created: {report_file.explain(e)}")
+      return own_failure
+    }
   }
 
   linux = Linux.open() else return io.report(

@@ -1,18 +1,41 @@
-// Words the outcome of a sweep.
+// Words the outcome of a sweep, for people and for programs.
+import json { Json }
 import printf
+import unix { SignalKind }
 import ./labels { Label }
+import ./suite { Ending }
 import ./survey { Survey }
 import ./sweep { Outcome, Straggler }
+import ./verdict
 
-table Fate       | has_survived: Bool | text: Str {
-  left           | false              | "exited by itself"
-  exited         | false              | "exited when asked"
-  killed         | false              | "killed"
-  outlived_kill  | true               | "SURVIVED, even after SIGKILL"
-  out_of_reach   | true               | "SURVIVED, as we may not signal it"
-  unconfirmed    | true               | "SURVIVED, as its marker could no longer be confirmed"
-  found_too_late | true               | "SURVIVED, as it was found too late"
+table Fate       | word: FateWord | text: Str {
+  left           | :exited        | "exited by itself"
+  exited         | :asked         | "exited when asked"
+  killed         | :killed        | "killed"
+  outlived_kill  | :survived      | "SURVIVED, even after SIGKILL"
+  out_of_reach   | :survived      | "SURVIVED, as we may not signal it"
+  unconfirmed    | :survived      | "SURVIVED, as its marker could no longer be confirmed"
+  found_too_late | :survived      | "SURVIVED, as it was found too late"
 }
+
+// What --report writes.
+pub data Record {
+  suite_status: u8?,
+  status: u8,
+  interrupted: Text?,
+  failed: Bool,
+  gave_up: Bool,
+  stragglers: List<StragglerRecord>,
+  left_running: List<ProcessRecord>,
+  uninspected: Int,
+  note: Text,
+}
+
+pub data StragglerRecord { pid: Int, command: Text, labels: Map<Text, Text>, fate: FateWord }
+pub data ProcessRecord { pid: Int, command: Text }
+pub type FateWord = exited | asked | killed | survived
+
+pub Record is Json { writes_null = true }
 
 const caveat = "a process that wiped or overwrote its environment, or hides it, can slip past"
 
@@ -20,7 +43,7 @@ const caveat = "a process that wiped or overwrote its environment, or hides it, 
 const shown_bytes = 200
 
 fn fate(straggler: Straggler) -> Fate {
-  claim result.has_survived == not straggler.has_ended
+  claim (result.word == :survived) == not straggler.has_ended
 
   if straggler.has_ended {
     return match straggler.pressure {
@@ -109,6 +132,52 @@ fn untargeted(survey: Survey) -> List<Text> {
 
   lines
 }
+
+pub fn record(
+  outcome: Outcome,
+  has_failed: Bool,
+  ending: Ending?,
+  interruption: SignalKind?,
+) -> Record {
+  claim result.failed == has_failed and result.status == verdict.status(ending, has_failed)
+  claim result.suite_status == ending.map(known => known.exit_code())
+  claim result.gave_up == (not outcome.is_settled or outcome.last_survey is none)
+  claim result.stragglers.size == outcome.stragglers.size
+  claim every index, straggler in outcome.stragglers {
+    result.stragglers[index].pid == straggler.process.pid
+      and (result.stragglers[index].fate == :survived) == not straggler.has_ended
+  }
+
+  // With no survey there's nothing to list, and `gave_up` says so.
+  survey = outcome.last_survey else Survey {}
+  Record {
+    suite_status: ending.map(known => known.exit_code()),
+    status: verdict.status(ending, has_failed),
+    interrupted: interruption.map(signal => signal_name(signal)),
+    failed: has_failed,
+    gave_up: outcome.has_warning(),
+    stragglers: outcome.stragglers.map(straggler => straggler_record(straggler)),
+    left_running: survey.spared.map(spared => ProcessRecord {
+      pid: spared.pid,
+      command: shown_command(spared.command_line),
+    }),
+    uninspected: survey.hidden_count,
+    note: caveat,
+  }
+}
+
+fn straggler_record(straggler: Straggler) -> StragglerRecord {
+  var labels = Map<Text, Text>()
+  for label in straggler.labels { labels[label.name] = shown_value(label) }
+  StragglerRecord {
+    pid: straggler.process.pid,
+    command: shown_command(straggler.command_line),
+    labels,
+    fate: fate(straggler).word,
+  }
+}
+
+pub fn signal_name(signal: SignalKind) -> Text { "SIG{signal.name.upper_ascii()}" }
 
 fn shown_command(command_line: Str) -> Text {
   if command_line.is_empty() { "(unknown command)" } else { shown(command_line) }

@@ -90,3 +90,42 @@ test "labels are cut and cleaned as command lines are, but an empty one stays em
     has_ended: true,
   }) == "  pid 11 killed: sleep 8 [A\u{fffd}=a\u{fffd}\u{fffd}] [B=] [C={"x".repeat(200)}...]"
 }
+
+test "the record, the printed lines and the verdict agree" (outcome: Outcome, ending: Ending?) {
+  has_failed = verdict.has_failed(:survivors, outcome, none)
+  printed = lines(outcome, has_failed)
+  saved = json.decode<Record>(json.encode(record(outcome, has_failed, ending, none)))
+
+  expect saved.failed == printed.any(line => line.starts_with("FAILED: "))
+  expect saved.gave_up == printed.any(line => line.starts_with("WARNING: "))
+  expect (saved.uninspected > 0)
+    == printed.any(line => line.starts_with("{saved.uninspected.with_commas()} new "))
+  listed = printed.filter(line => line.starts_with("  pid "))
+  expect listed.size == saved.stragglers.size + saved.left_running.size
+  for index, one in saved.stragglers {
+    words = match one.fate {
+      :exited => "exited by itself"
+      :asked => "exited when asked"
+      :killed => "killed"
+      :survived => "SURVIVED"
+    }
+
+    expect listed[index].starts_with("  pid {one.pid} {words}")
+      and listed[index].contains(": {one.command}")
+  }
+
+  for index, one in saved.left_running {
+    line = listed[saved.stragglers.size + index]
+    expect line.starts_with("  pid {one.pid} ") and line.ends_with(": {one.command}")
+  }
+
+  has_survivor = saved.stragglers.any(one => one.fate == :survived)
+  expect saved.failed == (has_survivor or saved.gave_up or not saved.left_running.is_empty())
+  expect (saved.status == 0) == (saved.suite_status == 0 and not saved.failed)
+}
+
+test "a suite that survived has no status" {
+  outcome = Outcome { stragglers: [], is_settled: false, last_survey: none }
+  expect json.encode(record(outcome, false, none, :term))
+    .starts_with(`{"suite_status":null,"status":125,"interrupted":"SIGTERM",`)
+}
