@@ -9,7 +9,7 @@ pub type Settling {
   deadline: MonotonicTime,
   // What the last survey found. While one of these is left, there's no need for another.
   awaited: List<Identity> = [],
-  quiet_looks: Int = 0,
+  pub readonly quiet_looks: Int = 0,
 }
 
 pub fn Settling.new(time: Duration) -> Settling { Settling { deadline: Clock.monotonic() + time } }
@@ -20,6 +20,8 @@ pub fn Settling.is_over(self) -> Bool {
 
 // Takes one look, and then pauses.
 pub fn Settling.poll(edit self, run: Run) {
+  claim @quiet_looks <= 0 or (last Run.survey returned some(found) and found.is_clear())
+
   @quiet_looks = if @looks_quiet(run) { @quiet_looks + 1 } else { 0 }
   _ = tasks.sleep(poll_interval)
 }

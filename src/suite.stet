@@ -9,6 +9,7 @@ import ./processes { Identity, Pid, Processes, Status }
 import ./relay { Arrival, Decision, Relay }
 import ./settling { Settling }
 import ./survey { Run }
+import ./sweep
 import ./witness { Witness, relayed_signals }
 
 // The signals for `Suite.wait` to receive.
@@ -94,6 +95,12 @@ pub fn Suite.wait(
       and decision.went_to_group == interruption.went_to_group
   }
 
+  // Otherwise it ends only when the time to settle is over, or after a survey that was clear.
+  claim before Settling.new(time) { time == settle }
+  claim result is not none
+    or sweep.has_passed returned true
+    or (last Run.survey returned some(found) and found.is_clear())
+
   var relay = Relay.new()
   @hold_startup_signals(edit relay, signals)
   var interrupted = @relay_until_interrupted(edit relay, signals)
@@ -101,6 +108,10 @@ pub fn Suite.wait(
   // Now that the suite has ended, each of these calls just deals with the signals that have come.
   var settling = Settling.new(settle)
   while interrupted is none and not settling.is_over() {
+    invariant is_why_relaying_stopped(interrupted)
+    invariant settling.quiet_looks <= 0
+      or (last Run.survey returned some(found) and found.is_clear())
+
     settling.poll(run)
     interrupted = @relay_until_interrupted(edit relay, signals)
   }
@@ -126,6 +137,7 @@ pub fn Suite.process(self) -> Identity? {
 // Sees that each signal reaches the suite once, up to the first interruption, and returns that.
 // Returns none if the suite ends without one.
 fn Suite.relay_until_interrupted(self, edit relay: Relay, signals: SignalQueue) -> Decision? {
+  claim is_why_relaying_stopped(result)
   claim before Suite.signal(_, sent) {
     last Relay.decide returned some(decision) and decision.passes_on and decision.signal == sent
   }
@@ -151,6 +163,15 @@ fn Suite.relay_until_interrupted(self, edit relay: Relay, signals: SignalQueue) 
 
     // The interruption may be what ended the suite, and it still matters who else got it.
     if has_ended { _ = tasks.sleep(time_to_decide(relay)) }
+  }
+}
+
+spec fn is_why_relaying_stopped(interrupted: Decision?) -> Bool {
+  if interrupted is some(decision) {
+    last Relay.decide returned interrupted
+      and Processes.was_ignored_at_start(decision.signal) returned false
+  } else {
+    Suite.has_ended returned true
   }
 }
 

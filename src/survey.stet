@@ -56,10 +56,10 @@ pub fn Run.survey(self) -> Survey? {
   // Each process that's listed is looked at, and each new one has its environment checked.
   claim (result is not none) == (Processes.list returned :ok(_))
   claim after Processes.list() returned :ok(pids) {
-    every pid in pids { Processes.status(pid) called }
+    every pid in pids { first_status(pid) called }
   }
 
-  claim after Processes.status(pid) returned :running(status) {
+  claim after first_status(pid) returned :running(status) {
     process = Identity { pid, start_time: status.start_time }
     @earlier.has(process) or targets.marking(process, @marker, _) called
   }
@@ -70,12 +70,15 @@ pub fn Run.survey(self) -> Survey? {
       or (result is some(survey) and survey.marked.any(seen => seen.process == process))
   }
 
+  // Only the run's own labels are looked for.
+  claim before targets.marking(_, _, names) { names == @label_names }
+
   :ok(pids) = Processes.list() else return none
   var newcomers = List<Newcomer>(), hidden_count = 0
   for pid in pids {
     invariant has_each_marked(newcomers)
 
-    match Processes.status(pid) {
+    match first_status(pid) {
       :running(status) => {
         process = Identity { pid, start_time: status.start_time }
         if @earlier.has(process) { continue }
@@ -113,10 +116,10 @@ pub fn Run.is_group_clear(self, group: Int) -> Bool {
   // Each process that's listed was looked at, and no new one in the group was marked or undecided.
   claim not result or Processes.list returned :ok(_)
   claim after Processes.list() returned :ok(pids) {
-    not result or every pid in pids { Processes.status(pid) called }
+    not result or every pid in pids { first_status(pid) called }
   }
 
-  claim after Processes.status(pid) returned :running(status) {
+  claim after first_status(pid) returned :running(status) {
     process = Identity { pid, start_time: status.start_time }
     status.group != group or @earlier.has(process) or targets.marking(process, @marker, _) called
   }
@@ -127,7 +130,7 @@ pub fn Run.is_group_clear(self, group: Int) -> Bool {
 
   :ok(pids) = Processes.list() else return false
   for pid in pids {
-    :running(status) = Processes.status(pid) else continue
+    :running(status) = first_status(pid) else continue
     process = Identity { pid, start_time: status.start_time }
     if status.group != group or @earlier.has(process) { continue }
     if targets.marking(process, @marker) is :marked(_) | :undecided { return false }
@@ -135,6 +138,13 @@ pub fn Run.is_group_clear(self, group: Int) -> Bool {
 
   // One that has only just exited may have left a child that the listing missed.
   Processes.has_exited_orphan(group) is :ok(false)
+}
+
+// This has a name so that claims can tell it from the second read, which confirms labels.
+fn first_status(pid: Pid) -> Processes.status {
+  claim last Processes.status(pid) returned answer and result == answer
+
+  Processes.status(pid)
 }
 
 // Watches briefly for a marked process that's just been born. This is much quicker off the mark

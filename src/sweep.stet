@@ -211,6 +211,8 @@ fn Sweep.note_endings(edit self) {
 fn Sweep.record(edit self, seen: Sighting) {
   claim @follows_from(old self)
   claim @stragglers.has(seen.process)
+  claim @stragglers.get(seen.process)?.labels
+    == ((old @stragglers).get(seen.process)?.labels else seen.labels)
 
   process = seen.process
   if @stragglers.has(process) { return }
