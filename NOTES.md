@@ -3,6 +3,10 @@
 ## Open questions about the spec
 - **Should an interruption to the group during `--settle` start the sweep at once?** It ends that
   wait, but rule 10 still holds, so marked processes in the group then get their grace period.
+- **Does the witness's copy count as "noticed within 50 ms" if it's in the answer that closes those
+  50 ms, and that answer is late?** It does, as it always has, and the generated sequences excuse it.
+  They found two copies that were noticed 52 ms apart that way. Such a copy may have come in time,
+  so passing the signal on could deliver one interruption twice, against rule 8.
 
 ## Rules that must always hold
 1. Nothing is swept unless its environment has this run's exact marker. A neighboring run's

@@ -53,6 +53,7 @@ also suits `timeout`, `pkill sweep`, and a tool that signals all of a job's proc
 succession. Its limits are:
 - A signal to the sweeper alone, within 50 ms of the same signal to the group, counts as that one.
   The times are those at which the sweeper notices each, which on a busy machine can be late.
+  When the 50 ms are up it asks the witness once more, and that answer counts, however late it is.
 - A signal to the sweeper and the witness, but not the suite, looks like one to the group, and isn't
   passed on. `pidof sweep` and `killall /path/to/sweep` go by the program's file, and find both. An
   interrupted run is still swept.

@@ -49,7 +49,7 @@ pub fn Suite.start(
     settings: withheld_variables(),
   }
 
-  early_signals = pending_signals(signals)
+  early_signals = pending_signals(signals).keys()
   match exec.start(exec.any_program(program, arguments), options) {
     :started(child) => Suite { child, early_signals }
     :failed(:missing | :not_folder) => fail StartError.not_found
@@ -146,17 +146,22 @@ fn Suite.relay_until_interrupted(self, edit relay: Relay, signals: SignalQueue) 
     first = @next_signal(signals, time_to_decide(relay))
     has_ended = @has_ended()
 
-    // A whole pass has one time, so that a delay in it can't set two copies of a signal apart.
     now = Clock.monotonic()
     if first is some(signal) { @hold(edit relay, signal, now) }
-    if (not has_ended or holds_interruption(relay)) and Witness.collect() is :ok(witnessed) {
-      for signal in witnessed { relay.note_witnessed(signal, now) }
+    asked_at = Clock.monotonic()
+    needs_witness = not has_ended or holds_interruption(relay)
+    witnessed = if needs_witness and Witness.collect() is :ok(had) { had } else { [] }
+    for signal in witnessed { relay.note_witnessed(signal, now) }
+
+    // Two copies in one pass have one time, so that a delay in it can't set them apart. Any other
+    // signal has its own, or it could be taken for one that the witness had well before.
+    for signal, noticed_at in pending_signals(signals) {
+      @hold(edit relay, signal, if witnessed.has(signal) { now } else { noticed_at })
     }
 
-    for signal in pending_signals(signals) { @hold(edit relay, signal, now) }
     if has_ended and not holds_interruption(relay) { return none }
 
-    while relay.decide(now) is some(decision) {
+    while relay.decide(asked_at) is some(decision) {
       if decision.passes_on and not has_ended { @signal(decision.signal) }
       if is_interruption(decision.signal) { return decision }
     }
@@ -187,7 +192,7 @@ fn Suite.hold_startup_signals(self, edit relay: Relay, signals: SignalQueue) {
 
   // These may have come just before the suite's birth, or just after. It can only have had one and
   // lived if it handles that signal already.
-  for signal in pending_signals(signals) {
+  for signal, _ in pending_signals(signals) {
     group_includes_suite = @status_in_our_group() is some(status) and status.handles(signal)
     relay.hold(Arrival { signal, time, group_includes_suite })
   }
@@ -207,15 +212,16 @@ fn holds_interruption(relay: Relay) -> Bool {
   relay.held_signals().any(signal => is_interruption(signal))
 }
 
-// Takes what's in the queue, and returns the signals that are meant for the suite.
-fn pending_signals(signals: SignalQueue) -> List<SignalKind> {
+// Takes what's in the queue, and returns the signals that are meant for the suite, each with the
+// time that it was noticed.
+fn pending_signals(signals: SignalQueue) -> Map<SignalKind, MonotonicTime> {
   // The queue has each signal at most once, and a flood could refill it forever.
   claim SignalQueue.next.calls.size <= watched_signals.size
 
-  var pending = List<SignalKind>()
+  var pending = Map<SignalKind, MonotonicTime>()
   for _ in watched_signals {
     signal = signals.next(0s) else break
-    if signal != :chld { pending.push_unique(signal) }
+    if signal != :chld and not pending.has(signal) { pending[signal] = Clock.monotonic() }
   }
 
   pending

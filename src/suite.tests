@@ -10,7 +10,52 @@ with Exec, Scripts = FakeExec.new(),
   Net = FakeStreams.new(),
   Signals = FakeSignals.new(),
   Env = FakeEnv.new(),
-  Processes = FakeMachine {}
+  Processes = FakeMachine {},
+  Notices = NoticeLog {}
+
+// The sweeper was handed one copy of a signal at `time`. Of the witness's, it can only tell that it
+// came `since` the witness was last asked.
+data Notice { signal: SignalKind, is_own: Bool, since: MonotonicTime, time: MonotonicTime }
+
+port Notices {
+  add(signal: SignalKind, is_own: Bool, since: MonotonicTime)
+}
+
+shared type NoticeLog { all: List<Notice> = [] }
+
+NoticeLog is Notices {
+  fn add(edit self, signal: SignalKind, is_own: Bool, since: MonotonicTime) {
+    @all.push(Notice { signal, is_own, since, time: Clock.monotonic() })
+  }
+}
+
+type NoticedSignals {}
+
+NoticedSignals is Signals {
+  fn received(self, level: Int, ms: Int) -> Signals.received {
+    answer = Signals.received(level, ms)
+    if answer is :ok(signal) { Notices.add(signal, true, Clock.monotonic()) }
+    answer
+  }
+
+  forward catch, open_queue, release, exit_with_signal
+}
+
+type NoticedWitness { last_asked: MonotonicTime }
+
+NoticedWitness is Witness {
+  fn collect(edit self) -> Witness.collect {
+    since = replace(edit @last_asked, Clock.monotonic())
+    answer = Witness.collect()
+    if answer is :ok(had) {
+      for signal in had { Notices.add(signal, false, since) }
+    }
+
+    answer
+  }
+
+  forward wait
+}
 
 // It gets each of `coming` at its time, and takes `lag` to report it.
 type FakeWitness {
@@ -65,7 +110,12 @@ fn run_in_full(script: Script, sendings: [Sending], lag: Duration) -> (Interrupt
     suite = Suite.start("tests", [], our_marker(), signals)
     process = fake_machine.Script { group: sweeper_group, handled_signals: all_signals }
     _ = Processes.spawn(process, Exec.pid(suite.child))
-    interruption = with Witness = edit fake_witness { suite.wait(signals, 3s, our_run, 0s) }
+    interruption = with Witness = edit fake_witness, Signals = NoticedSignals {} {
+      with Witness = NoticedWitness { last_asked: Clock.monotonic() } {
+        suite.wait(signals, 3s, our_run, 0s)
+      }
+    }
+
     (interruption, suite.finish())
   })
 }
@@ -151,6 +201,22 @@ test "copies that are 55 ms apart are told apart in the midst of other signals" 
   expect run(Script { steps: [:sleep(2s)] }, sendings) == (:int, :killed(2))
 }
 
+test "a signal that comes while the witness is being asked isn't dated back to the question" {
+  sendings: List<Sending> = [
+    (1s, :usr1, :group),
+    (1040ms, :usr2, :group),
+    (1070ms, :usr1, :sweeper),
+  ]
+  _ = run(Script { steps: [:sleep(2s)], ignores_signals: true }, sendings, lag: 35ms)
+  expect Exec.signals == [:usr1]
+}
+
+test "a copy that came in time, but was noticed late, doesn't reach the suite twice" {
+  sendings: List<Sending> = [(1s, :term, :sweeper), (1010ms, :term, :witness)]
+  expect run(Script { steps: [:sleep(2s)] }, sendings, lag: 80ms).0 == :term
+  expect Exec.signal never called
+}
+
 test "a witness that's slow to answer is waited for" {
   expect run(Script { steps: [:sleep(3s)] }, [(1s, :int, :group)], lag: 500ms)
     is (some(:int), some(:exited(0)))
@@ -182,6 +248,25 @@ test "the witness says whether an interruption went to the group, whenever the s
   expect Exec.has_ended.calls.size < 10
 }
 
+// A signal to the sweeper alone, and how many of its kind the sweeper had been sent before it.
+data Missed { signal: SignalKind, earlier_copies: Int }
+
+// A signal has no time stamp, so to a sweeper that's held up, two copies can look closer.
+fn Missed.was_noticed_with_witnesses_copy(self) -> Bool {
+  notices = Notices.all.filter(notice => notice.signal == @signal)
+  own = copy notices.filter(notice => notice.is_own).get(@earlier_copies) else return false
+  notices.any(
+    other => not other.is_own and other.time >= own.time - 50ms and other.since < own.time + 50ms
+  )
+}
+
+// Whether `sent` is `missed`, in order, less only some that looked like signals to the group.
+fn accounts_for(sent: [SignalKind], missed: [Missed]) -> Bool {
+  first = missed.first() else return sent.is_empty()
+  (sent.first() == first.signal and accounts_for(sent[1..], missed[1..]))
+    or (first.was_noticed_with_witnesses_copy() and accounts_for(sent, missed[1..]))
+}
+
 type Relayed = Int where 0 <= it < 7
 type Pause = Int where 0 <= it <= 200
 
@@ -190,26 +275,50 @@ test "up to the first interruption, the suite is sent just the signals that it m
   ignored: List<Relayed>,
   is_sweeper_slow: Bool,
 ) {
-  // A signal has no time stamp, so to a sweeper that's busy with others, two copies can look
-  // closer.
+  check_sequence(draws, ignored, is_sweeper_slow)
+}
+
+test "sequences in which a slow sweeper dated a signal too early, or decided it too late" {
+  (draws, ignored): (List<(Pause, Relayed, Target)>, List<Relayed>) = each(
+    ([(0, 0, :witness), (1, 1, :witness), (0, 0, :sweeper), (0, 1, :sweeper)], [0]),
+    ([(0, 1, :witness), (0, 0, :sweeper), (0, 1, :witness), (1, 0, :witness)], []),
+    ([(0, 0, :group), (0, 1, :sweeper), (0, 0, :group), (3, 1, :group)], [0]),
+  )
+
+  check_sequence(draws, ignored, true)
+}
+
+// The sweeper is held up as the 50 ms end, so it notices the two SIGTERMs 52 ms apart.
+test "a sequence in which the answer that closes the 50 ms is late" {
+  check_sequence([(0, 0, :sweeper), (0, 0, :sweeper), (2, 1, :sweeper), (0, 1, :group)], [0], true)
+}
+
+fn check_sequence(draws: [(Pause, Relayed, Target)], ignored: [Relayed], is_sweeper_slow: Bool) {
   if not is_sweeper_slow { sim.set_max_delay(0ms) }
-  repeat_gap = if is_sweeper_slow { 100ms } else { 55ms }
   Processes.ignored_at_start = ignored.map(index => relayed_signals[index])
   var sendings = List<Sending>(), time = 1s, last_times = Map<SignalKind, Duration>()
-  var missed = List<SignalKind>(), interruption: SignalKind? = none, lifetime = 2s
+  var missed = List<Missed>(), interruption: SignalKind? = none, lifetime = 2s
   for (pause, index, target) in draws {
     // Closer repeats count as one signal, which another test covers.
     signal = relayed_signals[index]
-    time = max(time + Duration.from_ms(pause + 1), (last_times.get(signal) else 0s) + repeat_gap)
+    time = max(time + Duration.from_ms(pause + 1), (last_times.get(signal) else 0s) + 55ms)
     last_times[signal] = time
     sendings.push((time, signal, target))
     if interruption is not none or target == :witness { continue }
     lifetime = time + 1s
-    if target == :sweeper { missed.push(signal) }
+    if target == :sweeper {
+      copies = sendings.count(sending => sending.1 == signal and sending.2 != :witness)
+      missed.push(Missed { signal, earlier_copies: copies - 1 })
+    }
+
     if signal is not (:usr1 | :usr2 | :alrm) and not ignored.has(index) { interruption = signal }
   }
 
   script = Script { steps: [:sleep(lifetime)], ignores_signals: true }
   expect run(script, sendings).0 == interruption
-  expect Exec.signals == missed
+  if is_sweeper_slow {
+    expect accounts_for(Exec.signals, missed)
+  } else {
+    expect Exec.signals == missed.map(one => one.signal)
+  }
 }
