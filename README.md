@@ -11,7 +11,15 @@ That exits with 3, and prints this on standard error:
     sweep:   pid 4711 exited when asked: sleep 600
     sweep: note: a process that wiped or overwrote its environment, or hides it, can slip past
 
-The usage is `sweep [--grace TIME] COMMAND [ARGUMENT...]`. The grace period is 3s by default.
+The usage is `sweep [OPTION...] COMMAND [ARGUMENT...]`. A bad value gives 125, and starts no suite.
+
+| Option | What it does |
+|-|-|
+| `--grace TIME` | Sets the grace period, which is 3s by default |
+| `--settle TIME` | Lets processes exit by themselves before the sweep |
+| `--fail-on survivors` or `stragglers` | Lets a leak fail the run |
+| `--label NAME` | Shows each straggler's value of that variable |
+| `--report FILE` | Also writes the report as JSON |
 
 ## What it does
 1. It runs the command with one more variable, `SWEEP_RUN_<random id>=1`. That's the marker. If your
@@ -33,9 +41,49 @@ Runs can be nested. An inner run sweeps only its own processes, and the outer ru
 as nginx does, or that hides it, as ssh-agent does from all but root. These are never signaled. Those
 that are descendants of the suite are listed as `LEFT RUNNING`.
 
-**The exit status is the suite's,** even if something survived. If a signal killed the suite, it's
-128 plus the signal's number, but for SIGINT the sweeper dies of that signal too. Its own codes are
-127 if the command wasn't found, 126 if it couldn't be run, and 125 for any other failure.
+**The exit status is the suite's,** even if something survived, unless `--fail-on` or `--report`
+replaces a 0. If a signal killed the suite, it's 128 plus the signal's number, but for SIGINT the
+sweeper dies of that signal too. Its own codes are 127 if the command wasn't found, 126 if it
+couldn't be run, 123 for a leak, and 125 for any other failure.
+
+## Options
+**`--settle TIME`** waits, after a suite that ends uninterrupted, until no marked process is left or
+TIME is over. That covers detached processes, and those that start meanwhile. Nothing is signaled in
+the wait, and what exits in it isn't listed. An interruption ends the wait, is reported and leaves
+the status alone. If it went to the whole group, the group's marked processes still get their grace
+period, as in step 2. Other signals don't end the wait. By default there's none.
+
+**`--fail-on survivors`** fails the run if a straggler `SURVIVED`, a descendant is `LEFT RUNNING` or
+the report has a `WARNING`. Processes that "couldn't be inspected" don't count.
+**`--fail-on stragglers`** also fails it for any straggler that was signaled, except an interrupted
+suite's own process. A failed run prints `sweep: FAILED: the suite left processes behind` just before
+the closing note, and a status of 0 becomes 123.
+
+**`--label NAME`** shows a variable as it was when each straggler was first found, and can be
+repeated. A missing variable is left out. Values are cut to 200 bytes and cleaned, as commands are.
+
+    sweep:   pid 4711 killed: sleep 600 [TEST=test_login] [SHARD=2]
+
+/proc shows the environment that a program was started with. So a process that a runner only forked,
+with no exec, doesn't show a variable that the runner set while it ran.
+
+**`--report FILE`** writes one JSON object after the sweep, with commands and values as printed:
+
+| Field | Value |
+|-|-|
+| `suite_status` | The suite's code, 128 plus its signal, or null if it survived |
+| `status` | The sweeper's, counted likewise |
+| `interrupted` | Null, or a name such as "SIGTERM" |
+| `failed`, `gave_up` | Whether there's a `FAILED` line, and a `WARNING` |
+| `stragglers` | In the printed order, each with `pid`, `command`, `labels` and `fate` |
+| `left_running` | Each with `pid` and `command` |
+| `uninspected` | How many processes couldn't be inspected |
+| `note` | The closing note |
+
+A `fate` is "exited" (by itself), "asked", "killed" or "survived". An old FILE is removed before the
+suite starts, and the new one appears whole or not at all. If FILE can't be created, or is anything
+but a regular file, such as a link, the sweeper exits with 125 and starts no suite. If writing fails
+at the end, it says so, and a status of 0 becomes 125.
 
 ## Signals
 One SIGINT, SIGTERM, SIGHUP, SIGQUIT, SIGUSR1, SIGUSR2 or SIGALRM reaches the suite's own process
@@ -99,9 +147,31 @@ The proofs go by what the system answers. None says that /proc is read or parsed
   their wording, the summary's count and printing them are only tested.
 
 **The exit code**
-- The code that's computed is the one that the system gave for the suite, or 128 plus its signal. If
+- The code that's computed is the one that the system gave for the suite, or 128 plus its signal.
+  Only a 0 is replaced: by 123 if the run failed, or else by 125 if the file couldn't be written. If
   the suite never started or wasn't seen to end, it's 125, 126 or 127. Exiting with it is only
   tested.
+- A run fails only with `--fail-on`, and exactly by the rules above. With it, the code is never 0 if
+  the sweep ended with a survivor, a descendant left running or a cause for a warning. Recording
+  which stragglers were signaled, and telling which is the suite's own process, are only tested.
+
+**The file**
+- With `--report`, writing the file is tried if, and only if, the suite started. It's made from the
+  same findings and verdict as the printed report. If it's written, its `status` is the exit code
+  that's computed.
+- It has each straggler in order, as "survived" exactly when that's classed as a survivor. Its other
+  contents, its JSON and that it appears whole are only tested.
+
+**Labels**
+- Each label that's read has a name that was asked for, and is one whole entry of the environment in
+  which that process's marker was found. The process still had its start time after that read. A
+  later sighting doesn't replace a straggler's labels. That none is missed, their order, and carrying
+  them from the option to the report are only tested.
+
+**Settling**
+- No process that was found in /proc is signaled during the wait. Unless it's interrupted, it ends
+  only at a deadline, or after a survey that found nothing marked and no descendant that may be.
+  That the deadline is TIME away, and that the wait lasts no longer than it must, are only tested.
 
 **Passing signals on**
 - The relay decides each signal that it holds at most once. It withholds one exactly when the suite
