@@ -111,9 +111,11 @@ succession. Its limits are:
 - A second interruption is ignored, and starts no wait for the group. So if a job runner signals the
   sweeper and later its group, a teardown behind a shell can be cut short.
 
-The witness also tells whether an interruption went to the group, with the same limits. So without a
-witness, only the suite's own process is waited for. **The sweeper can't know of signals that the
-suite sends by itself.** In `sweep timeout 600 sh -c ...`, `timeout` signals a group of its own and
+The witness stays through `--settle`, since it also tells whether an interruption went to the group,
+with the same limits. So without a witness, only the suite's own process is waited for.
+
+**The sweeper can't know of signals that the suite sends by itself.**
+In `sweep timeout 600 sh -c ...`, `timeout` signals a group of its own and
 exits with the shell, and the sweep may then cut a teardown short. Write `timeout 600 sweep ...`.
 
 **Other fatal signals, such as SIGABRT, SIGXCPU and SIGKILL, end the sweeper with no sweep and no

@@ -42,7 +42,7 @@ data Options {
 Options is cli.Cli {
   grace as "-g --grace TIME",
   settle as "--settle TIME",
-  fail_on as "--fail-on",
+  fail_on as "--fail-on WHAT",
   labels as "--label NAME",
   report as "--report FILE",
   program as "COMMAND",
