@@ -1,12 +1,12 @@
 # Notes
 
 ## Open questions about the spec
-- **Should an interruption to the group during `--settle` start the sweep at once?** It ends that
-  wait, but rule 10 still holds, so marked processes in the group then get their grace period.
-- **Does the witness's copy count as "noticed within 50 ms" if it's in the answer that closes those
-  50 ms, and that answer is late?** It does, as it always has, and the generated sequences excuse it.
-  They found two copies that were noticed 52 ms apart that way. Such a copy may have come in time,
-  so passing the signal on could deliver one interruption twice, against rule 8.
+- **Can `--keep` keep an interrupted suite's own process?** It can't. In
+  `sweep --keep cached sh -c 'cached & make test'` the suite matches too, but it's no helper, and
+  rules 6 to 8 need it to be signaled and to end. So it's treated as it is without the option.
+- **Does "isn't waited for" cover the wait after an interruption to the group?** It's taken to, so
+  rule 10 now leaves out kept processes. Otherwise a daemon in the group would use up that grace
+  period. If a kept process does shut down at the signal, the sweep may begin before it's done.
 
 ## Rules that must always hold
 1. Nothing is swept unless its environment has this run's exact marker. A neighboring run's
@@ -24,10 +24,12 @@
    `--report` file can't be written.
 7. The sweep always ends, and so does an interrupted run, even if something can't be killed.
 8. One interruption reaches the suite's own process once: never twice, and never not at all.
-   README.md gives the limits, where one way of sending a signal can't be told from another.
+   README.md gives the limits, where one way of sending a signal can't be told from another. The
+   witness's answer that closes the 50 ms counts, however late it is.
 9. The sweeper leaves nothing of its own running.
 10. After an interruption to the whole group, the sweep signals nothing while a marked process in
-    that group is still running within its grace period. README.md gives the limits.
+    that group, other than a kept one, is still running within its grace period. That goes for an
+    interruption during `--settle` too. README.md gives the limits.
 11. A signal that was ignored at the start never makes the sweeper stop the suite.
 12. With `--fail-on`, a run whose report admits a survivor never exits 0.
 13. The `--report` file, the printed report and the exit status agree. The file appears whole or not
@@ -35,6 +37,10 @@
 14. A label comes from that straggler's own environment, and no variable is shown unless `--label`
     named it.
 15. None of the suite's processes is signaled during the `--settle` wait.
+16. A helper that `--keep` matches outlives the sweep, and the report names it. It isn't signaled or
+    waited for, and fails no `--fail-on`.
+17. A process that matches no `--keep` is treated as it is without the option. So is one that has no
+    marker, or is already a straggler.
 
 ## Other rules
 - A process that's handed the marker during the run is a target, even if it isn't a descendant. One
@@ -73,6 +79,14 @@
 - The report is printed only after the sweep. It shows the first 200 bytes of each command line, with
   control characters replaced.
 - A straggler that "exited by itself" wasn't signaled, so it doesn't fail `--fail-on stragglers`.
+- `--keep` compares bytes, before a command line is trimmed or cleaned for the report. No space
+  follows the last argument.
+- With `--keep`, a marked process whose command line can't be read, as in an exec, is waited for and
+  isn't signaled. If the sweep runs out of time first, it's `LEFT RUNNING` as one that may be marked,
+  even if it isn't a descendant. A program that just has no arguments matches nothing.
+- An orphan that has exited shows no command line. So orphans that keep exiting hold up the waits and
+  the sweep, for rule 3, even if `--keep` would have matched them.
+- The kept processes are those of the sweep's last look. If /proc couldn't be listed, none is named.
 - If an environment has a variable twice, the label is the first. A straggler has no labels if its
   identity couldn't be confirmed just after its environment was read.
 - A label's name is printed with control characters replaced. In the file it's as it was given.
