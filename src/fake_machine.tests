@@ -1,7 +1,7 @@
 // A machine whose processes follow simple scripts, in simulated time.
 import unix { SignalKind }
 import ./marker { Marker }
-import ./processes { Identity, Pid, Processes, Status }
+import ./processes { CommandLine, Identity, Pid, Processes, Status }
 
 pub const sweeper_pid = 50
 pub const sweeper_group = 40
@@ -150,7 +150,7 @@ pub FakeMachine is Processes {
   // Every process mentions the marker in its arguments, which must make no difference.
   fn command_line(self, pid: Pid) -> Processes.command_line {
     is_blank = @holder(pid) is some(process) and process.is_blank()
-    :ok(if is_blank { "" } else { "helper SWEEP_RUN_aa=1" })
+    :ok(CommandLine { arguments: if is_blank { [] } else { "helper\0SWEEP_RUN_aa=1\0".bytes } })
   }
 
   // This goes by the number alone, as kill(2) does, so that a missing check would show.

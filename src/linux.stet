@@ -5,7 +5,7 @@ import io
 import system
 import tasks
 import unix { Process, ProcessControl, SignalKind }
-import ./processes { Identity, Pid, Processes, Status, has_signal }
+import ./processes { CommandLine, Identity, Pid, Processes, Status, has_signal }
 
 // Together these are within the port's time limit.
 const time_to_read = 1s
@@ -75,7 +75,7 @@ pub Linux is Processes {
   fn command_line(edit self, pid: Pid) -> Processes.command_line {
     arguments =
       @unless_stuck(pid, () => read_from_any_thread(pid, "cmdline")) else return :unreadable
-    :ok(arguments.replace("\0", " ").trim().utf8_lossy())
+    :ok(CommandLine { arguments })
   }
 
   fn signal(self, process: Identity, kind: SignalKind) -> Processes.signal {

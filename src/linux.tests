@@ -61,7 +61,9 @@ test "lists the processes, and reads their environments and commands" {
   expect Processes.environment(70) == :ok(copy "A=b\0".bytes)
   expect Processes.environment(80) is :ok([])
   expect Processes.environment(90) == :unreadable
-  expect Processes.command_line(80) == :ok("sleep 60")
+  expect Processes.command_line(80) is :ok(line)
+    and line.arguments == "sleep\060\0".bytes
+    and line.text() == "sleep 60"
 }
 
 test "a process that can't be read hasn't necessarily ended" {

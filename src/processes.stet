@@ -21,6 +21,13 @@ pub fn Status.handles(self, signal: SignalKind) -> Bool { has_signal(@handled_si
 
 pub fn has_signal(bits: u64, signal: SignalKind) -> Bool { (bits >> (signal.number - 1)) & 1 == 1 }
 
+// The arguments, as /proc gives them. Each ends with a NUL, unless the process has overwritten
+// that.
+pub data CommandLine { arguments: List<u8> }
+
+// The command as a person would read it.
+pub fn CommandLine.text(self) -> Text { @arguments.replace("\0", " ").trim().utf8_lossy() }
+
 // Reads have a time limit, because one can block on a process that is stuck in the kernel.
 pub port Processes {
   own_pid() -> Int
@@ -39,7 +46,7 @@ pub port Processes {
   environment(pid: Pid) within 2s -> ok(List<u8>) | unreadable
 
   // A process can say what it likes here, so this never makes one a target.
-  command_line(pid: Pid) within 2s -> ok(Text) | unreadable
+  command_line(pid: Pid) within 2s -> ok(CommandLine) | unreadable
 
   // Signals that very process, and never a later one that has its number.
   signal(process: Identity, kind: SignalKind) -> sent | ended | refused

@@ -192,5 +192,5 @@ fn spared_descendants(newcomers: [Newcomer]) -> List<Spared> {
 
 // Returns an empty text if it can't be read.
 pub fn command_line(pid: Pid) -> Text {
-  if Processes.command_line(pid) is :ok(line) { line } else { "" }
+  if Processes.command_line(pid) is :ok(line) { line.text() } else { "" }
 }

@@ -44,7 +44,7 @@ fn own_labels(process: Identity, environment: [u8], names: [LabelName]) -> List<
 }
 
 fn has_program(process: Identity) -> Bool {
-  Processes.command_line(process.pid) is :ok(line) and not line.is_empty()
+  Processes.command_line(process.pid) is :ok(line) and not line.text().is_empty()
 }
 
 // Sends the signal only if this is still the same process, and it still carries the marker.
