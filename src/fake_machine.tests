@@ -17,6 +17,13 @@ pub table Environment | entries: Str {
   unreadable          | ""
 }
 
+// A helper mentions the marker in its arguments, which must make no difference.
+pub table Command | arguments: Str {
+  helper          | "helper\0SWEEP_RUN_aa=1\0"
+  daemon          | "cached\0--port\09000\0"
+  nameless        | ""
+}
+
 // What a process does about SIGTERM. Unless it's said otherwise, SIGKILL ends it.
 pub type Temper =
   | exits
@@ -26,12 +33,14 @@ pub type Temper =
   | cannot_be_signaled
   | wipes_its_environment
   | hides_itself
+  | turns_into_a_daemon
   | leaves_a_child
   | is_replaced_forever
   | leaves_its_number_to_a_stranger
 
 pub data Script {
   environment: Environment = :ours,
+  command: Command = :helper,
   temper: Temper = :exits,
   is_paused: Bool = false,
   parent: Int = 1,
@@ -64,6 +73,7 @@ pub fn FakeProcess.signal_kinds(self) -> List<SignalKind> { @signals.map(signal 
 pub shared type FakeMachine {
   pub all: List<FakeProcess> = [],
   pub can_list: Bool = true,
+  pub shows_command_lines: Bool = true,
   pub ignored_at_start: List<SignalKind> = [],
   // The process group, if any, in which orphans keep coming and going between two looks.
   pub fleeting_orphans_group: Int? = none,
@@ -96,6 +106,7 @@ fn FakeMachine.react(edit self, process: Identity, kind: SignalKind) {
     (:term, :exits) => @all[index].ends_at = Clock.monotonic()
     (:term, :cleans_up_for_a_second) => @all[index].ends_at = Clock.monotonic() + 1s
     (:term, :wipes_its_environment) => @all[index].script.environment = :wiped
+    (:term, :turns_into_a_daemon) => @all[index].script.command = :daemon
     (:term, :hides_itself) => @all[index].is_hidden = true
     else => {
       @end(process)
@@ -147,10 +158,11 @@ pub FakeMachine is Processes {
     :ok(copy process.script.environment.entries.bytes)
   }
 
-  // Every process mentions the marker in its arguments, which must make no difference.
   fn command_line(self, pid: Pid) -> Processes.command_line {
-    is_blank = @holder(pid) is some(process) and process.is_blank()
-    :ok(CommandLine { arguments: if is_blank { [] } else { "helper\0SWEEP_RUN_aa=1\0".bytes } })
+    if not @shows_command_lines { return :unreadable }
+    process = @holder(pid) else return :unreadable
+    arguments = if process.is_blank() { "" } else { process.script.command.arguments }
+    :ok(CommandLine { arguments: arguments.bytes })
   }
 
   // This goes by the number alone, as kill(2) does, so that a missing check would show.

@@ -33,16 +33,18 @@ data Options {
   grace: Duration = 3s,     // how long a process gets to exit before it's killed
   settle: Duration = 0s,    // how long to wait for processes to exit by themselves
   fail_on: FailOn?,         // exit with 123 if a suite that passed left these behind
+  keep: List<cli.AnyText>,  // leave a process running if its command line contains this
   labels: List<LabelName>,  // show each straggler's value of this variable
   report: cli.File?,        // also write the report there, as JSON
   program: cli.Setting,
   arguments: cli.Rest,
-}
+} where keep.all(option => not option.text().is_empty()), "--keep: can't be empty"
 
 Options is cli.Cli {
   grace as "-g --grace TIME",
   settle as "--settle TIME",
   fail_on as "--fail-on WHAT",
+  keep as "--keep TEXT",
   labels as "--label NAME",
   report as "--report FILE",
   program as "COMMAND",
@@ -84,7 +86,7 @@ fn run_and_sweep(options: Options, run_marker: Marker, signals: SignalQueue) -> 
   }
 
   // Nor does it pass over a marked process that was there at the end.
-  claim before Run.begin(_, _) { Suite.start never called }
+  claim before Run.begin(_, _, _) { Suite.start never called }
   claim before report.lines(outcome, _) { outcome.is_complete() }
 
   // The code is the suite's, unless that's 0 and the run has failed or its file couldn't be
@@ -128,7 +130,7 @@ fn run_and_sweep(options: Options, run_marker: Marker, signals: SignalQueue) -> 
   claim Suite.finish called or 125 <= result <= 127
 
   var witness_process = WitnessProcess.start()
-  run = Run.begin(run_marker, options.labels)
+  run = Run.begin(run_marker, options.labels, options.keep.map(option => option.text()))
     else return io.report(own_failure, "sweep: /proc can't be listed")
   program = options.program.text()
   suite = Suite.start(program, options.arguments.texts(), run_marker, signals) catch e {

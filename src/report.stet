@@ -4,7 +4,7 @@ import printf
 import unix { SignalKind }
 import ./labels { Label }
 import ./suite { Ending }
-import ./survey { Survey }
+import ./survey { Kept, Survey }
 import ./sweep { Outcome, Straggler }
 import ./verdict
 
@@ -26,6 +26,7 @@ pub data Record {
   failed: Bool,
   gave_up: Bool,
   stragglers: List<StragglerRecord>,
+  kept: List<ProcessRecord>,
   left_running: List<ProcessRecord>,
   uninspected: Int,
   note: Text,
@@ -78,7 +79,7 @@ pub fn lines(outcome: Outcome, has_failed: Bool) -> List<Text> {
 
   match outcome.last_survey {
     none => lines.push("WARNING: /proc couldn't be listed")
-    some(survey) => lines.append(untargeted(survey))
+    some(survey) => lines.append(kept_lines(survey.kept) + untargeted(survey))
   }
 
   if not outcome.is_settled {
@@ -104,6 +105,16 @@ fn summary(stragglers: [Straggler]) -> Text {
   survivors = stragglers.count(straggler => not straggler.has_ended)
   found = "{stragglers.size.with_noun("straggler", "stragglers")} found"
   if survivors == 0 { "{found}, none survived" } else { "{found}, {survivors} SURVIVED" }
+}
+
+fn kept_lines(kept: [Kept]) -> List<Text> {
+  if kept.is_empty() { return [] }
+  heading = "{kept.size.with_noun("process", "processes")} kept"
+  [heading] + kept.map(helper => kept_line(helper))
+}
+
+fn kept_line(helper: Kept) -> Text {
+  "  pid {helper.process.pid} kept: {shown_command(helper.command_line)}"
 }
 
 fn untargeted(survey: Survey) -> List<Text> {
@@ -157,6 +168,10 @@ pub fn record(
     failed: has_failed,
     gave_up: outcome.has_warning(),
     stragglers: outcome.stragglers.map(straggler => straggler_record(straggler)),
+    kept: survey.kept.map(helper => ProcessRecord {
+      pid: helper.process.pid,
+      command: shown_command(helper.command_line),
+    }),
     left_running: survey.spared.map(spared => ProcessRecord {
       pid: spared.pid,
       command: shown_command(spared.command_line),

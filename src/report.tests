@@ -61,6 +61,27 @@ test "names the descendants that weren't targets" {
     ]
 }
 
+test "names the kept processes just after the stragglers" {
+  kept: List<Kept> = [
+    Kept { process: Identity { pid: 13, start_time: 0 }, command_line: "cached --port 9000" },
+    Kept { process: Identity { pid: 12, start_time: 1 }, command_line: "a\n{"x".repeat(200)}" },
+  ]
+
+  spared: List<Spared> = [Spared { pid: 14, marking: :unmarked, command_line: "cached" }]
+  stragglers: List<Straggler> = [Straggler { ..straggler(11, "sleep 8"), has_ended: true }]
+  outcome = Outcome { stragglers, is_settled: true, last_survey: Survey { kept, spared } }
+  expect lines(outcome, false) == [
+    "1 straggler found, none survived",
+    "  pid 11 exited by itself: sleep 8",
+    "2 processes kept",
+    "  pid 13 kept: cached --port 9000",
+    "  pid 12 kept: a\u{fffd}{"x".repeat(198)}...",
+    "1 other descendant LEFT RUNNING",
+    "  pid 14 has no marker: cached",
+    note,
+  ]
+}
+
 test "every report admits its survivors and its blind spot" (outcome: Outcome, has_failed: Bool) {
   report = lines(outcome, has_failed)
   for index, each_one in outcome.stragglers {
@@ -101,7 +122,7 @@ test "the record, the printed lines and the verdict agree" (outcome: Outcome, en
   expect (saved.uninspected > 0)
     == printed.any(line => line.starts_with("{saved.uninspected.with_commas()} new "))
   listed = printed.filter(line => line.starts_with("  pid "))
-  expect listed.size == saved.stragglers.size + saved.left_running.size
+  expect listed.size == saved.stragglers.size + saved.kept.size + saved.left_running.size
   for index, one in saved.stragglers {
     words = match one.fate {
       :exited => "exited by itself"
@@ -114,9 +135,10 @@ test "the record, the printed lines and the verdict agree" (outcome: Outcome, en
       and listed[index].contains(": {one.command}")
   }
 
-  for index, one in saved.left_running {
+  for index, one in saved.kept + saved.left_running {
     line = listed[saved.stragglers.size + index]
     expect line.starts_with("  pid {one.pid} ") and line.ends_with(": {one.command}")
+    expect line.starts_with("  pid {one.pid} kept: ") == (index < saved.kept.size)
   }
 
   has_survivor = saved.stragglers.any(one => one.fate == :survived)

@@ -1,4 +1,5 @@
 // Looks through the machine's processes for the ones that belong to a run.
+import ./keep { Keeping }
 import ./labels { Label, LabelName }
 import ./marker { Marker }
 import ./processes { Identity, Pid, Processes }
@@ -11,21 +12,25 @@ const newborn_listings = 20
 pub type Run {
   pub readonly marker: Marker,
   label_names: List<LabelName>,
+  keep_texts: List<Text>,
   earlier: Set<Identity>,
   earlier_hidden: Set<Pid>,
 }
 
 pub data Survey {
-  // Parents come before their children, so that a script is stopped before it can see a command
-  // die and go on to its next one.
+  // The marked processes that aren't kept. Parents come before their children, so that a script is
+  // stopped before it can see a command die and go on to its next one.
   marked: List<Sighting> = [],
-  // The suite's descendants that aren't targets, or aren't yet known to be.
+  // Those that are kept, oldest first.
+  kept: List<Kept> = [],
+  // The suite's other descendants, and any marked process that can't yet be put in either list.
   spared: List<Spared> = [],
   // How many new processes the system wouldn't describe.
   hidden_count: Int = 0,
 }
 
 pub data Sighting { process: Identity, labels: List<Label> }
+pub data Kept { process: Identity, command_line: Text }
 pub data Spared { pid: Pid, marking: NotMarked, command_line: Text }
 pub type NotMarked = Marking where it is not :marked(_)
 
@@ -37,9 +42,13 @@ pub fn Survey.is_clear(self) -> Bool {
 data Newcomer { process: Identity, parent: Int, marking: Marking }
 
 // Call this before the suite starts. Returns none if the processes can't be listed.
-pub fn Run.begin(take marker: Marker, take label_names: List<LabelName> = []) -> Run? {
+pub fn Run.begin(
+  take marker: Marker,
+  take label_names: List<LabelName> = [],
+  take keep_texts: List<Text> = [],
+) -> Run? {
   :ok(pids) = Processes.list() else return none
-  var run = Run { marker, label_names, earlier: Set(), earlier_hidden: Set() }
+  var run = Run { marker, label_names, keep_texts, earlier: Set(), earlier_hidden: Set() }
   for pid in pids {
     match Processes.status(pid) {
       :running(status) => run.earlier.add(Identity { pid, start_time: status.start_time })
@@ -51,8 +60,8 @@ pub fn Run.begin(take marker: Marker, take label_names: List<LabelName> = []) ->
   run
 }
 
-// Returns none if the processes can't be listed.
-pub fn Run.survey(self) -> Survey? {
+// Returns none if the processes can't be listed. Those in `never_kept` go by their marker alone.
+pub fn Run.survey(self, never_kept: Set<Identity> = Set()) -> Survey? {
   // Each process that's listed is looked at, and each new one has its environment checked.
   claim (result is not none) == (Processes.list returned :ok(_))
   claim after Processes.list() returned :ok(pids) {
@@ -91,17 +100,24 @@ pub fn Run.survey(self) -> Survey? {
   }
 
   newcomers.sort_by(newcomer => (newcomer.process.start_time, newcomer.process.pid))
-  Survey {
-    marked: newcomers.filter_map(newcomer => sighting(newcomer.process, newcomer.marking)),
-    spared: spared_descendants(newcomers),
-    hidden_count,
+  var survey = Survey { spared: spared_descendants(newcomers), hidden_count }
+  for newcomer in newcomers {
+    :marked(labels) = newcomer.marking else continue
+    process = newcomer.process
+    keeping: Keeping = if never_kept.has(process) { :not_kept } else { @keeping(process) }
+    match keeping {
+      :not_kept => survey.marked.push(Sighting { process, labels })
+      :kept(command) => survey.kept.push(Kept { process, command_line: command })
+      :unknown =>
+        survey.spared.push(Spared { pid: process.pid, marking: :undecided, command_line: "" })
+    }
   }
+
+  survey
 }
 
-fn sighting(process: Identity, marking: Marking) -> Sighting? {
-  :marked(labels) = marking else return none
-  Sighting { process, labels }
-}
+// Whether a marked process is kept, going by its command line as it is now.
+pub fn Run.keeping(self, process: Identity) -> Keeping { keep.decide(process.pid, @keep_texts) }
 
 spec fn has_each_marked(newcomers: [Newcomer]) -> Bool {
   every targets.marking(process, _, _) returned marking {
@@ -165,7 +181,8 @@ pub fn Run.next_newborn(self) -> Sighting? {
       :running(status) = Processes.status(pid) else continue
       process = Identity { pid, start_time: status.start_time }
       if @earlier.has(process) { continue }
-      if targets.marking(process, @marker, @label_names) is :marked(labels) {
+      if targets.marking(process, @marker, @label_names) is :marked(labels)
+          and @keeping(process) is :not_kept {
         return Sighting { process, labels }
       }
     }

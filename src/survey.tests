@@ -76,3 +76,17 @@ test "a listing that fails isn't taken for an empty one" {
   Processes.list.answer_next(each(:unreadable, :timed_out))
   expect run.survey() is none
 }
+
+test "kept processes come oldest first, and their children go by their own command lines" {
+  run = Run.begin(our_marker(), [], ["cached"]) else panic("the fake can be listed")
+  daemon = Processes.spawn(Script { command: :daemon, parent: sweeper_pid }, 900)
+  forked = Processes.spawn(Script { command: :daemon, parent: 900 }, 5)
+  worker = Processes.spawn(Script { parent: 900 }, 6)
+  _ = Processes.spawn(Script { command: :daemon, environment: :wiped, parent: 900 }, 7)
+  Processes.list.answer_next(:ok([5, 6, 7, 900]))
+  survey = run.survey() else panic("the fake can be listed")
+  expect survey.kept.map(helper => helper.process) == [daemon, forked]
+  expect marked(survey) == [worker]
+  expect survey.spared
+    == [Spared { pid: 7, marking: :unmarked, command_line: "cached --port 9000" }]
+}

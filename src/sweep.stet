@@ -64,6 +64,8 @@ pub type Sweep {
   run: Run,
   grace: Duration,
   stragglers: Map<Identity, Straggler> = Map(),
+  // A straggler stays one, whatever its command line becomes.
+  never_kept: Set<Identity> = Set(),
   grace_periods: Int = 0,
   quiet_looks: Int = 0,
   // Whether an orphan exited between the last two looks.
@@ -180,7 +182,7 @@ fn Sweep.look(edit self) -> Survey? {
       and every _, straggler in @stragglers { straggler.has_ended }
   }
 
-  survey = @run.survey()
+  survey = @run.survey(@never_kept)
   if survey is some(found) {
     for at, seen in found.marked {
       invariant @follows_from(old self)
@@ -216,6 +218,7 @@ fn Sweep.record(edit self, seen: Sighting) {
 
   process = seen.process
   if @stragglers.has(process) { return }
+  @never_kept.add(process)
   @stragglers[process] = Straggler {
     process,
     command_line: command_line(process.pid),

@@ -7,8 +7,8 @@ import ./processes { Pid }
 with Processes = FakeMachine {}
 
 // Sweeps after a suite that left these processes behind.
-fn sweep_after(scripts: [Script], grace: Duration = 3s) -> Outcome {
-  run = Run.begin(our_marker()) else panic("the fake can be listed")
+fn sweep_after(scripts: [Script], grace: Duration = 3s, keep_texts: [Text] = []) -> Outcome {
+  run = Run.begin(our_marker(), [], keep_texts) else panic("the fake can be listed")
   for script in scripts { _ = Processes.spawn(script) }
   var sweep = Sweep.new(run, grace)
   sweep.stop_stragglers()
@@ -16,6 +16,11 @@ fn sweep_after(scripts: [Script], grace: Duration = 3s) -> Outcome {
 
 fn fates(outcome: Outcome) -> List<(Pressure, Bool)> {
   outcome.stragglers.map(straggler => (straggler.pressure, straggler.has_ended))
+}
+
+fn kept(outcome: Outcome) -> List<Identity> {
+  survey = outcome.last_survey else panic("the fake can be listed")
+  survey.kept.map(helper => helper.process)
 }
 
 test "the sweep takes no longer than its stragglers do" {
@@ -192,12 +197,61 @@ test "a process that dodges the survey is caught as it's born" {
   expect Processes.all[0].signals.is_empty() and Processes.all[1].signals == [(:term, start)]
 }
 
+test "a straggler stays one, even if its command line comes to match" {
+  outcome = sweep_after([Script { temper: :turns_into_a_daemon }], keep_texts: ["cached"])
+  expect fates(outcome) == [(:killed, true)] and kept(outcome) == []
+}
+
+test "a later sweep goes by each command line as it is then, except for a straggler's" {
+  var sweep =
+    Sweep.new(Run.begin(our_marker(), [], ["cached"]) else panic("the fake can be listed"), 3s)
+  _ = Processes.spawn(Script { temper: :cannot_be_killed })
+  daemons =
+    List.filled_by(4, _ => Processes.spawn(Script { command: :daemon, parent: sweeper_pid }))
+  expect kept(sweep.stop_stragglers()) == daemons
+
+  Processes.all[0].script.command = :daemon
+  Processes.all[1].script.command = :helper
+  Processes.all[2].script.environment = :wiped
+  Processes.end(daemons[2])
+  outcome = sweep.stop_stragglers()
+  expect fates(outcome) == [(:killed, false), (:asked, true)] and kept(outcome) == [daemons[3]]
+  expect outcome.last_survey?.spared is some([spared]) and spared.pid == daemons[1].pid
+}
+
+test "a kept process isn't caught as it's born" {
+  Processes.reap_orphans.answer_next(true)
+  for _ in 0..3 { Processes.list.answer_next(:ok([])) }
+  outcome = sweep_after([Script { command: :daemon }], keep_texts: ["cached"])
+  expect outcome.stragglers == [] and kept(outcome).size == 1
+  expect Processes.signal never called
+}
+
+test "a marked process whose command line can never be read is left alone, and admitted" {
+  Processes.shows_command_lines = false
+  outcome = sweep_after([Script { parent: each(1, sweeper_pid) }], keep_texts: ["cached"])
+  expect not outcome.is_settled and outcome.last_survey?.spared is some([_])
+  expect Processes.signal never called
+}
+
+test "when reads are late or fail, a kept helper still isn't signaled" {
+  run = Run.begin(our_marker(), [], ["cached"]) else panic("the fake can be listed")
+  _ = Processes.spawn(Script { command: :daemon, parent: sweeper_pid })
+  var sweep = Sweep.new(run, 30ms)
+  expect simulate(() => sweep.stop_stragglers()).stragglers == []
+  expect Processes.all[0].signals.is_empty()
+}
+
 type Scripts = List<Script> where it.size <= 5
 
-test "the rules hold for any mix of processes" (scripts: Scripts, has_long_grace: Bool) {
+test "the rules hold for any mix of processes" (
+  scripts: Scripts,
+  has_long_grace: Bool,
+  keeps_daemons: Bool,
+) {
   start = Clock.monotonic()
   grace = if has_long_grace { 6s } else { 3s }
-  outcome = sweep_after(scripts, grace)
+  outcome = sweep_after(scripts, grace, if keeps_daemons { ["cached"] } else { [] })
   expect Clock.monotonic() - start < 2 * grace + 6s
 
   is_endless = scripts.any(script => script.temper == :is_replaced_forever)
@@ -205,7 +259,9 @@ test "the rules hold for any mix of processes" (scripts: Scripts, has_long_grace
   for index, process in copy Processes.all {
     was_ours = process.is_marked()
       or (index < scripts.size and scripts[index].environment is :ours | :nested)
-    if not was_ours {
+    is_kept = keeps_daemons and was_ours and scripts.get(index)?.command == :daemon
+    expect kept(outcome).has(process.identity) == is_kept
+    if is_kept or not was_ours {
       expect process.signals.is_empty() and not reported.has(process.identity)
       continue
     }

@@ -34,9 +34,12 @@ def reported(*arguments, interruption=None):
         labels = "".join(f" [{name}={value}]" for name, value in one["labels"].items())
         line = f"  pid {one['pid']} {FATES[one['fate']]}: {one['command']}{labels}"
         assert lines[index + 1] == line, (lines[index + 1], line)
+    for index, one in enumerate(report["kept"], len(report["stragglers"]) + 2):
+        assert lines[index] == f"  pid {one['pid']} kept: {one['command']}", lines
+        assert sorted(one) == ["command", "pid"], one
     for one in report["left_running"]:
         assert f"  pid {one['pid']} has no marker: {one['command']}" in lines, lines
-    listed = report["stragglers"] + report["left_running"]
+    listed = report["stragglers"] + report["kept"] + report["left_running"]
     assert sum(line.startswith("  pid ") for line in lines) == len(listed), lines
     assert report["failed"] == (lines[-2] == "FAILED: the suite left processes behind"), lines
     assert report["gave_up"] == any(line.startswith("WARNING") for line in lines), lines
@@ -73,6 +76,33 @@ def all_four_options_work_together():
     assert stragglers(report) == [
         ("asked", "sleep 58", {"TEST": 'say "hi"\ufffd\\'}), ("killed", "sleep 59", {}),
     ], report
+
+
+@case
+def kept_processes_are_listed_once_each_and_oldest_first():
+    Path("suite.sh").write_text("""
+        export TEST=login
+        setsid sleep 21 2> /dev/null &
+        sleep 0.1
+        sleep 22 2> /dev/null &
+        sleep 9 &
+        env -i /bin/sleep 54 2> /dev/null &
+        sleep 0.4
+    """)
+    options = [f"--keep={text}" for text in ["p 22", "sleep 21", "/bin/sleep", "21"]]
+    report = reported(*options, "--label", "TEST", "--fail-on", "survivors", "sh", "suite.sh")
+    for one in report["kept"] + report["left_running"]:
+        os.kill(one["pid"], signal.SIGKILL)
+    assert summary(report) == [0, 123, None, True, False], report
+    assert stragglers(report) == [("asked", "sleep 9", {"TEST": "login"})], report
+    assert [one["command"] for one in report["kept"]] == ["sleep 21", "sleep 22"], report
+    assert [one["command"] for one in report["left_running"]] == ["/bin/sleep 54"], report
+
+
+@case
+def it_has_a_list_of_kept_processes_even_without_the_option():
+    report = reported("sh", "-c", "exit 3")
+    assert report["status"] == 3 and report["kept"] == [], report
 
 
 @case

@@ -1,0 +1,30 @@
+// Decides whether a marked process is one that the user asked to keep.
+import system
+import ./processes { CommandLine, Pid, Processes }
+
+// A kept process comes with its command. One that's `unknown` may be a kept helper in the middle of
+// an exec, so it can't be signaled yet.
+pub type Keeping = kept(Text) | not_kept | unknown
+
+// A chain of wrappers, as in `setsid nohup cached`, can be in an exec at several reads in a row.
+const blank_reads_needed = 10
+
+pub fn decide(pid: Pid, texts: [Text]) -> Keeping {
+  if texts.is_empty() { return :not_kept }
+  for _ in 0..blank_reads_needed {
+    :ok(line) = Processes.command_line(pid) else return :unknown
+    if matches(line, texts) { return :kept(line.text()) }
+    if not line.arguments.is_empty() { return :not_kept }
+
+    // An exec or an exit blanks the environment too. Otherwise the program just has no arguments.
+    :ok(entries) = Processes.environment(pid) else return :unknown
+    if entries.is_empty() { return :unknown }
+  }
+
+  :not_kept
+}
+
+fn matches(line: CommandLine, texts: [Text]) -> Bool {
+  spaced = (line.arguments.strip_suffix("\0") else line.arguments).replace("\0", " ")
+  texts.any(text => spaced.contains(system.raw_name_bytes(text)))
+}

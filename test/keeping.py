@@ -1,0 +1,62 @@
+#!/usr/bin/env python3
+"""With --keep, a helper outlives the sweep, and the report names it."""
+from pathlib import Path
+
+from harness import HELPER, PROGRAM, case, expect_alive_then_kill, expect_fate, is_locked, sweep
+
+
+@case
+def only_the_command_line_counts_and_it_is_matched_literally():
+    options = "--keep Plain --keep plain* --keep p.ain --fail-on stragglers".split()
+    result = sweep(*options, "--keep", "plain a ", "sh", "-c", f"ROLE=Plain {HELPER} plain a")
+    assert result.returncode == 123 and "plain a\nsweep: FAILED" in result.stderr, result
+    expect_fate(result.stderr, "a", "exited when asked")
+
+
+@case
+def an_empty_text_starts_no_suite():
+    result = sweep("--keep", "cached", "--keep", "", "sh", "-c", "echo ran")
+    assert result.returncode == 125 and not result.stdout and "--keep" in result.stderr, result
+
+
+@case
+def a_text_can_be_any_bytes_at_the_end_of_a_megabyte():
+    arguments = ["x" * 100_000] * 10 + ["--role", b"\xff\n "]
+    script = f'{HELPER} plain a "$@"'
+    report = sweep("--keep", b"--role \xff\n ", "sh", "-c", script, "sh", *arguments).stderr
+    expect_alive_then_kill("a")
+    expect_fate(report, "a", "kept")
+    assert "...\nsweep: note: " in report, report
+
+
+@case
+def a_kept_helpers_child_is_swept():
+    Path("daemon.sh").write_text("""
+        exec > /dev/null 2>&1 9> a; flock 9; echo $$ >&9; mkfifo never
+        sleep 9 9>&-
+        read line <> never
+    """)
+    script = "setsid sh daemon.sh --role cache & until [ -e never ]; do sleep 0.01; done; sleep 0.4"
+    result = sweep("--keep", "role cache", "--fail-on", "survivors", "sh", "-c", script)
+    expect_alive_then_kill("a")
+    assert result.returncode == 0, result
+    assert "exited when asked: sleep 9\nsweep: 1 process kept\n" in result.stderr, result
+
+
+@case
+def a_helper_that_is_slow_to_start_its_program_or_has_no_main_thread_is_kept():
+    script = f"{HELPER} headless a; {HELPER} bulky-starter b"
+    options = ["--keep", "headless", "--keep", "bulky-starter", "--keep", "sleep 60"]
+    report = sweep(*options, "sh", "-c", script).stderr
+    expect_alive_then_kill("a", "b")
+    expect_fate(report, "a", "kept")
+    expect_fate(report, "b", "kept")
+
+
+@case
+def an_outer_run_goes_by_its_own_options():
+    report = sweep(PROGRAM, "--keep", "plain a", "sh", "-c", f"{HELPER} plain a").stderr
+    assert not is_locked("a")
+    inner, outer, _ = report.split("slip past")
+    expect_fate(inner, "a", "kept")
+    expect_fate(outer, "a", "exited when asked")
