@@ -3,7 +3,9 @@ import sim
 import sockets { FakeSignals }
 import system { FakeEnv, FakeLog }
 import unix { FakeStderr, Stderr }
-import ./fake_machine { Environment, FakeMachine, Temper, our_marker, sweeper_group, sweeper_pid }
+import ./fake_machine {
+  Command, Environment, FakeMachine, Temper, our_marker, sweeper_group, sweeper_pid,
+}
 
 with Exec, Scripts = FakeExec.new(),
   Net = FakeStreams.new(),
@@ -161,7 +163,7 @@ type Few<T> = List<T> where it.size <= 3
 data Step { ms: Ms, is_in_exec: Bool }
 
 // A process that runs until it's stopped.
-data Bystander { environment: Environment, is_in_group: Bool }
+data Bystander { environment: Environment, is_in_group: Bool, is_kept: Bool }
 
 test "the sweep begins when all that an interruption covers has ended, or after one grace period" (
   goes_to_group: Bool,
@@ -191,21 +193,29 @@ test "the sweep begins when all that an interruption covers has ended, or after 
 
   for bystander in bystanders {
     group = if bystander.is_in_group { sweeper_group } else { 7 }
-    script = fake_machine.Script { environment: bystander.environment, group }
+    command: Command = if bystander.is_kept { :daemon } else { :helper }
+    script = fake_machine.Script { environment: bystander.environment, command, group }
     index = schedule(script, born_at, born_at + 1h)
-    if bystander.is_in_group and Processes.all[index].is_marked() { group_lasts = 1h }
+    if bystander.is_in_group and Processes.all[index].is_marked() and not bystander.is_kept {
+      group_lasts = 1h
+    }
   }
 
   suite_lasts = if suite_ms is some(ms) { Duration.from_ms(ms) } else { 1h }
   script = Script { code: 4, steps: [:sleep(1s + suite_lasts)], ignores_signals: true }
-  expect run_suite(script, flags: ["--grace=1s"]) == if suite_ms is none { 137 } else { 4 }
+  var flags: List<Text> = ["--grace=1s"]
+  if bystanders.any(bystander => bystander.is_kept) { flags.push("--keep=cached") }
+  expect run_suite(script, flags: flags) == if suite_ms is none { 137 } else { 4 }
   expect printed()[0] == "sweep: interrupted by SIG{signal.name.upper_ascii()}"
 
   covered = if goes_to_group { max(suite_lasts, group_lasts) } else { suite_lasts }
   due = interrupted_at + min(covered, 1s)
   expect Processes.all.all(process => process.signals.all(sent => sent.1 >= due))
   expect Processes.all[0].signals is [(:term, asked_at), ..] and asked_at <= due + 100ms
-  expect Processes.all.all(process => not (process.is_marked() and process.is_running()))
+  for process in Processes.all.filter(process => process.is_marked()) {
+    expect process.is_running() == (process.script.command == :daemon)
+  }
+
   for (index, end) in step_ends {
     if end <= due {
       expect not printed().any(line => line.contains("pid {100 + index} "))
@@ -250,6 +260,31 @@ test "with --settle, the sweep begins when no marked process is left, or the tim
       expect not printed().any(line => line.contains("pid {100 + index} "))
     }
   }
+}
+
+test "the settling ends once a process turns into a kept one, which then fails nothing" {
+  sim.set_max_delay(0ms)
+  born_at = Clock.monotonic() + 500ms
+  exec_delay = each(600ms, 2s)
+  due = Clock.monotonic() + max(exec_delay, 1s)
+  _ = schedule(fake_machine.Script { parent: sweeper_pid }, born_at, born_at + 1h)
+  flags: List<Text> = ["--settle=1m", "--fail-on=stragglers", "--keep", "--port 9000"]
+  (status, _) = tasks.all(
+    () => run_suite(Script { steps: [:sleep(1s)] }, flags: flags),
+    () => {
+      _ = tasks.sleep(exec_delay)
+      Processes.all[0].script.command = :daemon
+    },
+  )
+
+  expect status == 0 and due <= Clock.monotonic() <= due + 150ms
+  expect Processes.signal never called
+  expect printed() == [
+    "sweep: no marked stragglers found",
+    "sweep: 1 process kept",
+    "sweep:   pid 100 kept: cached --port 9000",
+    note,
+  ]
 }
 
 test "an interruption ends the settling, and only one to the group starts a wait for that" {

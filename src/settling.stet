@@ -30,7 +30,10 @@ fn Settling.looks_quiet(edit self, run: Run) -> Bool {
   claim not result or (last Run.survey returned some(found) and found.is_clear())
 
   while @awaited.last() is some(process) {
-    if targets.marking(process, run.marker) is :marked(_) { return false }
+    if targets.marking(process, run.marker) is :marked(_) and run.keeping(process) is :not_kept {
+      return false
+    }
+
     _ = @awaited.pop()
   }
 

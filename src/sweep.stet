@@ -89,7 +89,7 @@ pub spec fn Sweep.follows_from(self, earlier: Sweep) -> Bool {
 
 pub fn Sweep.new(take run: Run, grace: Duration) -> Sweep { Sweep { run, grace } }
 
-// Waits until no marked process is left in this program's process group, or until `deadline`.
+// Waits until the only marked processes in this program's group are kept ones, or until `deadline`.
 pub fn Sweep.wait_for_group(self, deadline: MonotonicTime) {
   claim never uses Processes.signal
   claim before Run.is_group_clear(_, group) { Processes.own_group returned group }

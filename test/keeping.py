@@ -1,8 +1,42 @@
 #!/usr/bin/env python3
 """With --keep, a helper outlives the sweep, and the report names it."""
+import os
+import signal
 from pathlib import Path
 
-from harness import HELPER, PROGRAM, case, expect_alive_then_kill, expect_fate, is_locked, sweep
+from harness import (
+    HELPER, PROGRAM, case, expect_alive_then_kill, expect_fate, is_locked, start_sweep, sweep,
+    wait_for_file,
+)
+
+
+@case
+def a_kept_helper_is_not_waited_for_and_fails_nothing():
+    options = ["--keep", "plain a", "--fail-on", "stragglers", "--settle", "5m"]
+    result = sweep(*options, "sh", "-c", f"{HELPER} plain a; echo passed")
+    expect_alive_then_kill("a")
+    assert result.returncode == 0 and result.stdout == "passed\n", result
+    assert "no marked stragglers found\nsweep: 1 process kept\nsweep:   pid " in result.stderr, result
+
+
+@case
+def an_interrupted_run_keeps_it_too_and_does_not_wait_for_it_in_the_group():
+    for send in [os.kill, os.killpg]:
+        name = send.__name__
+        Path("suite.sh").write_text(f"""
+            exec 9> {name}; flock 9
+            trap '' TERM; sleep 60 2> /dev/null &
+            trap - TERM; echo $! >&9; exec 9>&-
+            {HELPER} plain {name}.leak; : > {name}.ready; exec sleep 50
+        """)
+        run = start_sweep("--keep", "sleep 60", "-g", "5m", "sh", "suite.sh", start_new_session=True)
+        wait_for_file(f"{name}.ready")
+        send(run.pid, signal.SIGTERM)
+        report = run.communicate()[1]
+        expect_alive_then_kill(name)
+        assert run.returncode == 143, report
+        expect_fate(report, name, "kept: sleep 60")
+        expect_fate(report, f"{name}.leak", "exited when asked")
 
 
 @case
