@@ -150,7 +150,9 @@ fn run_and_sweep(options: Options, run_marker: Marker, signals: SignalQueue) -> 
   // A suite that has outlasted its grace period is first asked to exit along with its stragglers.
   var suite_process: Identity? = none
   if not suite.has_ended() {
+    // It's no helper, though its command line may well name one.
     suite_process = suite.process()
+    if suite_process is some(process) { sweep.never_keep(process) }
     _ = sweep.stop_stragglers()
   }
 

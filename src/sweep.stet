@@ -64,7 +64,7 @@ pub type Sweep {
   run: Run,
   grace: Duration,
   stragglers: Map<Identity, Straggler> = Map(),
-  // A straggler stays one, whatever its command line becomes.
+  // This has each straggler, which stays one whatever its command line becomes.
   never_kept: Set<Identity> = Set(),
   grace_periods: Int = 0,
   quiet_looks: Int = 0,
@@ -88,6 +88,9 @@ pub spec fn Sweep.follows_from(self, earlier: Sweep) -> Bool {
 }
 
 pub fn Sweep.new(take run: Run, grace: Duration) -> Sweep { Sweep { run, grace } }
+
+// Has this process go by its marker alone, as a straggler does.
+pub fn Sweep.never_keep(edit self, process: Identity) { @never_kept.add(process) }
 
 // Waits until the only marked processes in this program's group are kept ones, or until `deadline`.
 pub fn Sweep.wait_for_group(self, deadline: MonotonicTime) {

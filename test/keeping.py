@@ -40,6 +40,19 @@ def an_interrupted_run_keeps_it_too_and_does_not_wait_for_it_in_the_group():
 
 
 @case
+def an_interrupted_suite_that_matches_is_still_asked_to_exit():
+    signal.signal(signal.SIGINT, signal.SIG_DFL)
+    script = f"{HELPER} plain a; trap '' INT; trap 'exit 4' TERM; mkfifo p; : > ready; read a <> p"
+    run = start_sweep("--keep", "plain a", "--grace", "700ms", "sh", "-c", script)
+    wait_for_file("ready")
+    run.send_signal(signal.SIGINT)
+    report = run.communicate()[1]
+    expect_alive_then_kill("a")
+    assert run.returncode == 4 and "exited when asked: sh -c" in report, report
+    assert "1 process kept" in report, report
+
+
+@case
 def only_the_command_line_counts_and_it_is_matched_literally():
     options = "--keep Plain --keep plain* --keep p.ain --fail-on stragglers".split()
     result = sweep(*options, "--keep", "plain a ", "sh", "-c", f"ROLE=Plain {HELPER} plain a")
