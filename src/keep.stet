@@ -10,6 +10,26 @@ pub type Keeping = kept(Text) | not_kept | unknown
 const blank_reads_needed = 10
 
 pub fn decide(pid: Pid, texts: [Text]) -> Keeping {
+  // Without --keep, nothing changes.
+  claim if texts.is_empty() { result is :not_kept and Processes.command_line never called }
+
+  claim (result is :kept(_))
+    == (last Processes.command_line(pid) returned :ok(line) and matches(line, texts))
+
+  // A helper is never given up because a read failed, or once it has been seen to match.
+  claim if result is :not_kept and not texts.is_empty() {
+    last Processes.command_line(pid) returned :ok(_)
+  }
+
+  claim every Processes.command_line(_) returned answer {
+    result is :kept(_) or not (answer is :ok(line) and matches(line, texts))
+  }
+
+  // Nor is any other spared, if it shows a command line.
+  claim if result is :unknown {
+    not (last Processes.command_line(pid) returned :ok(line) and not line.arguments.is_empty())
+  }
+
   if texts.is_empty() { return :not_kept }
   for _ in 0..blank_reads_needed {
     :ok(line) = Processes.command_line(pid) else return :unknown

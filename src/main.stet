@@ -56,6 +56,12 @@ fn run_and_sweep(options: Options, run_marker: Marker, signals: SignalQueue) -> 
   claim before Suite.start(_, _, given, _) { given == run_marker }
   claim before targets.signal_if_marked(_, _, sought) { sought == run_marker }
 
+  // Apart from the suite's own, no process is signaled unless it was found not to be kept.
+  claim before targets.signal_if_marked(process, _, _) {
+    Run.keeping(_, process) returned :not_kept
+      or (last Suite.process returned some(own) and own == process)
+  }
+
   // A suite that has started is swept up after and reported on, however it ends.
   claim after Suite.start returned _ { report.lines called and Suite.finish called }
   claim before Sweep.stop_stragglers(_) { Suite.wait returned _ and WitnessProcess.stop called }

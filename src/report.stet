@@ -68,6 +68,12 @@ pub fn lines(outcome: Outcome, has_failed: Bool) -> List<Text> {
     result.get(index + 1) == straggler_line(straggler)
   }
 
+  claim if outcome.last_survey is some(survey) {
+    every index, helper in survey.kept {
+      result.get(outcome.stragglers.size + 2 + index) == kept_line(helper)
+    }
+  }
+
   claim outcome.is_settled or result.has("WARNING: the sweep gave up, and more may be running")
   claim result.last() == "note: {caveat}"
   claim if has_failed {
@@ -157,6 +163,11 @@ pub fn record(
   claim every index, straggler in outcome.stragglers {
     result.stragglers[index].pid == straggler.process.pid
       and (result.stragglers[index].fate == :survived) == not straggler.has_ended
+  }
+
+  claim if outcome.last_survey is some(survey) {
+    result.kept.size == survey.kept.size
+      and every index, helper in survey.kept { result.kept[index].pid == helper.process.pid }
   }
 
   // With no survey there's nothing to list, and `gave_up` says so.

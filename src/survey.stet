@@ -75,8 +75,31 @@ pub fn Run.survey(self, never_kept: Set<Identity> = Set()) -> Survey? {
 
   // None that has the marker is left out.
   claim every targets.marking(process, _, _) returned marking {
+    marking is not :marked(_) or (result is some(survey) and survey.accounts_for(process))
+  }
+
+  // Without --keep they're all to be swept, and with it, so is each that's found not to be kept.
+  claim every targets.marking(process, _, _) returned marking {
     marking is not :marked(_)
-      or (result is some(survey) and survey.marked.any(seen => seen.process == process))
+      or not @keep_texts.is_empty()
+      or (result is some(survey) and survey.sweeps(process))
+  }
+
+  claim every Run.keeping(_, process) returned keeping {
+    keeping is not :not_kept or (result is some(survey) and survey.sweeps(process))
+  }
+
+  // Each is swept or kept as its own command line says, unless it's in `never_kept`.
+  claim if result is some(survey) {
+    every seen in survey.marked {
+      never_kept.has(seen.process) or Run.keeping(_, seen.process) returned :not_kept
+    }
+  }
+
+  claim if result is some(survey) {
+    every helper in survey.kept {
+      not never_kept.has(helper.process) and Run.keeping(_, helper.process) returned :kept(_)
+    }
   }
 
   // Only the run's own labels are looked for.
@@ -101,7 +124,15 @@ pub fn Run.survey(self, never_kept: Set<Identity> = Set()) -> Survey? {
 
   newcomers.sort_by(newcomer => (newcomer.process.start_time, newcomer.process.pid))
   var survey = Survey { spared: spared_descendants(newcomers), hidden_count }
-  for newcomer in newcomers {
+  for at, newcomer in newcomers {
+    invariant every done in newcomers[..at] {
+      done.marking is not :marked(_) or survey.accounts_for(done.process)
+    }
+
+    invariant every done in newcomers[..at] {
+      done.marking is not :marked(_) or not @keep_texts.is_empty() or survey.sweeps(done.process)
+    }
+
     :marked(labels) = newcomer.marking else continue
     process = newcomer.process
     keeping: Keeping = if never_kept.has(process) { :not_kept } else { @keeping(process) }
@@ -117,7 +148,21 @@ pub fn Run.survey(self, never_kept: Set<Identity> = Set()) -> Survey? {
 }
 
 // Whether a marked process is kept, going by its command line as it is now.
-pub fn Run.keeping(self, process: Identity) -> Keeping { keep.decide(process.pid, @keep_texts) }
+pub fn Run.keeping(self, process: Identity) -> Keeping {
+  claim last keep.decide(process.pid, @keep_texts) returned decided and result == decided
+
+  keep.decide(process.pid, @keep_texts)
+}
+
+spec fn Survey.sweeps(self, process: Identity) -> Bool {
+  @marked.any(seen => seen.process == process)
+}
+
+spec fn Survey.accounts_for(self, process: Identity) -> Bool {
+  @sweeps(process)
+    or @kept.any(helper => helper.process == process)
+    or @spared.any(spared => spared.pid == process.pid and spared.marking == :undecided)
+}
 
 spec fn has_each_marked(newcomers: [Newcomer]) -> Bool {
   every targets.marking(process, _, _) returned marking {
@@ -129,7 +174,8 @@ spec fn has_each_marked(newcomers: [Newcomer]) -> Bool {
 
 // Whether one look finds no sign of a marked process in this process group, other than a kept one.
 pub fn Run.is_group_clear(self, group: Int) -> Bool {
-  // Each process that's listed was looked at, and no new one in the group was marked or undecided.
+  // Each process that's listed was looked at. No new one in the group was undecided, or marked and
+  // not kept.
   claim not result or Processes.list returned :ok(_)
   claim after Processes.list() returned :ok(pids) {
     not result or every pid in pids { first_status(pid) called }
@@ -140,8 +186,10 @@ pub fn Run.is_group_clear(self, group: Int) -> Bool {
     status.group != group or @earlier.has(process) or targets.marking(process, @marker, _) called
   }
 
-  claim every targets.marking(_, _, _) returned marking {
-    not result or marking is :unmarked | :unreadable
+  claim after targets.marking(process, _, _) returned marking {
+    not result
+      or marking is :unmarked | :unreadable
+      or (marking is :marked(_) and Run.keeping(_, process) returned :kept(_))
   }
 
   :ok(pids) = Processes.list() else return false
@@ -170,10 +218,12 @@ fn first_status(pid: Pid) -> Processes.status {
 // Watches briefly for a marked process that's just been born. This is much quicker off the mark
 // than a survey, so it can catch one that forks and exits over and over.
 pub fn Run.next_newborn(self) -> Sighting? {
-  // What it returns is reported as a straggler, so it can't be a stranger.
+  // What it returns is reported as a straggler, so it can't be a stranger or a kept helper.
   claim if result is some(seen) {
     targets.marking(seen.process, @marker, _) returned :marked(_)
   }
+
+  claim if result is some(seen) { Run.keeping(_, seen.process) returned :not_kept }
 
   :ok(first_pids) = Processes.list() else return none
   var known = Set.of(first_pids)

@@ -39,8 +39,9 @@ pub data Outcome {
   last_survey: Survey?,
 }
 
-// Each marked process of the last survey is listed. And unless the outcome admits that the sweep
-// gave up, that survey found none, left no descendant undecided, and every straggler has ended.
+// Each marked process of the last survey that isn't kept is listed. And unless the outcome admits
+// that the sweep gave up, that survey found none, left nothing undecided, and every straggler has
+// ended.
 pub spec fn Outcome.is_complete(self) -> Bool {
   survey = @last_survey else return not @is_settled
   survey.marked.all(seen => @stragglers.any(straggler => straggler.process == seen.process))
@@ -72,9 +73,14 @@ pub type Sweep {
   has_turnover: Bool = false,
 }
   claim every process, straggler in @stragglers { straggler.process == process }
+  claim every process, _ in @stragglers { @never_kept.has(process) }
 
 pub spec fn Sweep.lists_as_ended(self, process: Identity) -> Bool {
   @stragglers.get(process) is some(straggler) and straggler.has_ended
+}
+
+pub spec fn Sweep.may_signal(self, process: Identity) -> Bool {
+  @never_kept.has(process) or Run.keeping(_, process) returned :not_kept
 }
 
 // What each step of a sweep keeps to. It's still the same run, no straggler has been forgotten, and
@@ -122,11 +128,17 @@ pub fn Sweep.stop_stragglers(edit self) -> Outcome {
   claim result.stragglers == @stragglers.values()
   claim result.is_complete()
   claim last Run.survey returned taken and result.last_survey?.marked == taken?.marked
+  claim last Run.survey returned taken and result.last_survey?.kept == taken?.kept
+
+  // Nothing is signaled that could be a kept helper.
+  claim before targets.signal_if_marked(process, _, _) { (old self).may_signal(process) }
+  claim every process in @never_kept { (old self).may_signal(process) }
 
   @quiet_looks = 0
   var deadline = Clock.monotonic() + patience
   loop {
     invariant @follows_from(old self)
+    invariant every process in @never_kept { (old self).may_signal(process) }
 
     // However long a look takes, what it finds is acted on if it began in time.
     is_out_of_time = Clock.monotonic() >= deadline
@@ -156,6 +168,7 @@ fn Sweep.is_settled(self) -> Bool { @quiet_looks >= quiet_looks_needed }
 fn Sweep.outcome(self, take survey: Survey?) -> Outcome {
   claim result.stragglers == @stragglers.values() and result.is_settled == @is_settled()
   claim result.last_survey?.marked == survey?.marked
+  claim result.last_survey?.kept == survey?.kept
   claim if survey is some(given) and given.is_clear() {
     result.last_survey is some(kept) and kept.is_clear()
   }
@@ -179,6 +192,12 @@ fn Sweep.look(edit self) -> Survey? {
     every seen in found.marked { @stragglers.has(seen.process) }
   }
 
+  // A kept helper doesn't become a straggler, nor a straggler a kept helper.
+  claim every process in @never_kept { (old self).may_signal(process) }
+  claim if result is some(found) {
+    every helper in found.kept { not (old @stragglers).has(helper.process) }
+  }
+
   claim if @quiet_looks > 0 {
     result is some(found)
       and found.is_clear()
@@ -189,6 +208,7 @@ fn Sweep.look(edit self) -> Survey? {
   if survey is some(found) {
     for at, seen in found.marked {
       invariant @follows_from(old self)
+      invariant every process in @never_kept { (old self).may_signal(process) }
       invariant every done in found.marked[..at] { @stragglers.has(done.process) }
 
       @record(seen)
@@ -216,6 +236,7 @@ fn Sweep.note_endings(edit self) {
 fn Sweep.record(edit self, seen: Sighting) {
   claim @follows_from(old self)
   claim @stragglers.has(seen.process)
+  claim every other in @never_kept { other == seen.process or (old @never_kept).has(other) }
   claim @stragglers.get(seen.process)?.labels
     == ((old @stragglers).get(seen.process)?.labels else seen.labels)
 
@@ -238,6 +259,11 @@ fn Sweep.is_quiet(self, survey: Survey?) -> Bool {
 // Asks the processes that still have a grace period coming, and returns them. Kills the others.
 fn Sweep.ask_or_kill(edit self, marked: [Sighting]) -> List<Identity> {
   claim before targets.signal_if_marked(_, _, marker) { marker == (old self).run.marker }
+  claim before targets.signal_if_marked(process, _, _) {
+    marked.any(seen => seen.process == process)
+  }
+
+  claim every process in result { marked.any(seen => seen.process == process) }
   claim @follows_from(old self)
 
   var asked = List<Identity>()
@@ -259,6 +285,7 @@ fn Sweep.ask_or_kill(edit self, marked: [Sighting]) -> List<Identity> {
 // left alone, since it may be their cleanup.
 fn Sweep.give_grace(edit self, asked: [Identity]) {
   claim before targets.signal_if_marked(_, _, marker) { marker == (old self).run.marker }
+  claim before targets.signal_if_marked(process, _, _) { asked.has(process) }
   claim @follows_from(old self)
 
   @grace_periods += 1
@@ -274,7 +301,11 @@ fn Sweep.give_grace(edit self, asked: [Identity]) {
   for process in asked { @kill(process) }
 }
 
-fn Sweep.kill(edit self, process: Identity) { _ = @send(process, :kill, :killed) }
+fn Sweep.kill(edit self, process: Identity) {
+  claim @follows_from(old self)
+
+  _ = @send(process, :kill, :killed)
+}
 
 // Returns whether the signal was sent.
 fn Sweep.send(edit self, process: Identity, kind: SignalKind, pressure: Pressure) -> Bool {
