@@ -18,6 +18,7 @@ The usage is `sweep [OPTION...] COMMAND [ARGUMENT...]`. A bad value gives 125, a
 | `--grace TIME` | Sets the grace period, which is 3s by default |
 | `--settle TIME` | Lets processes exit by themselves before the sweep |
 | `--fail-on survivors` or `stragglers` | Lets a leak fail the run |
+| `--keep TEXT` | Leaves a process running if its command line contains TEXT |
 | `--label NAME` | Shows each straggler's value of that variable |
 | `--report FILE` | Also writes the report as JSON |
 
@@ -27,9 +28,11 @@ The usage is `sweep [OPTION...] COMMAND [ARGUMENT...]`. A bad value gives 125, a
 2. On SIGINT, SIGTERM, SIGHUP or SIGQUIT, the suite gets that signal and a grace period to shut down.
    If it went to the sweeper's process group, or was typed at the terminal, that one grace period
    also covers every marked process in the group, even one that starts meanwhile. Nothing is swept
-   until they and the suite have all ended, or the time is up. Detached helpers aren't waited for.
+   until they and the suite have all ended, or the time is up. Detached helpers aren't waited for,
+   and nor are kept ones.
 3. Then, or when the suite ends, it looks through /proc for new processes that have exactly that
-   entry in their environment. They get SIGTERM (and SIGCONT), a grace period, and then SIGKILL.
+   entry in their environment. Unless they're kept, they get SIGTERM (and SIGCONT), a grace period,
+   and then SIGKILL.
 4. It looks again until nothing more turns up, and no descendant is still starting a program or
    exiting. Newcomers get a second grace period, and any after those are killed on sight. If five
    seconds of that don't settle things, it gives up and says so.
@@ -59,6 +62,26 @@ the report has a `WARNING`. Processes that "couldn't be inspected" don't count.
 suite's own process. A failed run prints `sweep: FAILED: the suite left processes behind` just before
 the closing note, and a status of 0 becomes 123.
 
+**`--keep TEXT`** keeps a marked process whose command line contains TEXT, and can be repeated.
+That's the whole line, with a space between arguments. Case matters, there are no wildcards, and
+TEXT may start with a dash but can't be empty. A kept process isn't signaled or waited for, even by
+`--settle`, and fails no `--fail-on`. Those still running at the end are listed, oldest first:
+
+    sweep: no marked stragglers found
+    sweep: 1 process kept
+    sweep:   pid 4711 kept: cached --port 9000
+
+- Each process goes by its own command line at the time, and a straggler stays one. If a wrapper is
+  slow to start the daemon, give it time with `--settle`.
+- A daemon's child is swept unless it matches too. If the daemon keeps replacing it, the sweep gives
+  up with a `WARNING`, so give the child a `--keep` of its own.
+- A subshell of `sh -c 'cached & ...'` has that whole script as its command line, so it matches
+  `cached`. The suite's own process is never kept.
+- A descendant with no marker is `LEFT RUNNING`, whatever its command. An outer run goes by its own
+  options.
+- A helper that hasn't detached still gets a Ctrl-C, and one that holds the suite's output keeps a
+  pipe open. So start it as in `setsid cached > log 2>&1 &`.
+
 **`--label NAME`** shows a variable as it was when each straggler was first found, and can be
 repeated. A missing variable is left out. Values are cut to 200 bytes and cleaned, as commands are.
 
@@ -76,6 +99,7 @@ with no exec, doesn't show a variable that the runner set while it ran.
 | `interrupted` | Null, or a name such as "SIGTERM" |
 | `failed`, `gave_up` | Whether there's a `FAILED` line, and a `WARNING` |
 | `stragglers` | In the printed order, each with `pid`, `command`, `labels` and `fate` |
+| `kept` | In the printed order, each with `pid` and `command` |
 | `left_running` | Each with `pid` and `command` |
 | `uninspected` | How many processes couldn't be inspected |
 | `note` | The closing note |
@@ -138,10 +162,11 @@ The proofs go by what the system answers. None says that /proc is read or parsed
 - Every suite that starts is followed by a sweep and a report, unless the sweeper panics, hangs or
   is killed first. The last sweep comes after the suite has ended, or couldn't be killed.
 - A survey of /proc looks at each process that's listed, checks the environment of each new one that
-  it can identify, and keeps each that it finds marked.
-- Each marked process of the last survey has a line in the report, and a straggler that has been
-  listed is never dropped. Unless the report warns that the sweep gave up, that survey found none,
-  listed no descendant as "may be marked", and every straggler has ended. Telling which descendants
+  it can identify, and classes each that it finds marked as one to sweep, one to keep or one that
+  "may be marked". Without `--keep`, they're all to be swept.
+- Each process that the last survey found to sweep has a line in the report, and a straggler that has
+  been listed is never dropped. Unless the report warns that the sweep gave up, that survey found
+  none, listed nothing as "may be marked", and every straggler has ended. Telling which descendants
   those are is only tested.
 - A straggler is classed as stopped only if it was checked and its number was free, or its stat was
   parsed as a zombie's or another process's. Any other is classed as a survivor.
@@ -164,6 +189,16 @@ The proofs go by what the system answers. None says that /proc is read or parsed
 - It has each straggler in order, as "survived" exactly when that's classed as a survivor. Its other
   contents, its JSON and that it appears whole are only tested.
 
+**Keeping**
+- With `--keep`, the sweep signals no process, apart from the suite's own, unless its command line
+  has been read and didn't match. It may have changed since.
+- A survey keeps a process only if its command line matched, and never one that was a straggler
+  already. One that shows a command line that doesn't match is to be swept.
+- Each kept process of the last survey has its line just after the stragglers, and its entry in the
+  file, in the same order.
+- What counts as a match, carrying the texts from the option, that the oldest comes first and that
+  the suite's own process is never kept are only tested.
+
 **Labels**
 - Each label that's read has a name that was asked for, and is one whole entry of the environment in
   which that process's marker was found. The process still had its start time after that read. A
@@ -172,7 +207,7 @@ The proofs go by what the system answers. None says that /proc is read or parsed
 
 **Settling**
 - No process that was found in /proc is signaled during the wait. Unless it's interrupted, it ends
-  only at a deadline, or after a survey that found nothing marked and no descendant that may be.
+  only at a deadline, or after a survey that found nothing to sweep and nothing that "may be marked".
   That the deadline is TIME away, and that the wait lasts no longer than it must, are only tested.
 
 **Passing signals on**
@@ -190,8 +225,9 @@ The proofs go by what the system answers. None says that /proc is read or parsed
   50 ms earlier. After one, the sweep signals nothing until the group has been waited for, and no
   other run has that wait.
 - That wait ends only at the deadline that it's given, or after a look in which no new process of
-  the group was found to be marked, or in an exec or an exit. That the deadline is one grace period
-  away, that the looks miss nothing, and that the wait lasts no longer than it must are only tested.
+  the group was found to be marked and not kept, or in an exec or an exit. That the deadline is one
+  grace period away, that the looks miss nothing, and that the wait lasts no longer than it must are
+  only tested.
 
 ## What's only tested
 - Reading and parsing /proc, and sending a signal through a pidfd, which closes the gap between the
