@@ -38,7 +38,7 @@ data Options {
   report: cli.File?,        // also write the report there, as JSON
   program: cli.Setting,
   arguments: cli.Rest,
-} where keep.all(option => not option.text().is_empty()), "--keep: can't be empty"
+}
 
 Options is cli.Cli {
   grace as "-g --grace TIME",
@@ -214,6 +214,12 @@ fn main() -> u8 {
 
   options = cli.read<Options>("sweep") catch e {
     _ = cli.report(e)
+    return own_failure
+  }
+
+  // As a `where` on Options, this would stop `stet needs` from tracing the file to --report.
+  if options.keep.any(option => option.text().is_empty()) {
+    _ = cli.report(cli.invalid("sweep", "--keep: can't be empty"))
     return own_failure
   }
 

@@ -62,7 +62,9 @@ def only_the_command_line_counts_and_it_is_matched_literally():
 
 @case
 def an_empty_text_starts_no_suite():
-    result = sweep("--keep", "cached", "--keep", "", "sh", "-c", "echo ran")
+    Path("r.json").write_text("old")
+    result = sweep("--report", "r.json", "--keep", "cached", "--keep", "", "sh", "-c", "echo ran")
+    assert Path("r.json").read_text() == "old"
     assert result.returncode == 125 and not result.stdout and "--keep" in result.stderr, result
 
 
