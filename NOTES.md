@@ -68,6 +68,8 @@
   exited, or their grace period is over.
 - A descendant that's in the middle of an exec or an exit shows no environment, so the sweep waits
   for it. If it runs out of time first, the report says that the process may be marked.
+- The sweep ends after four quiet looks in a row. Once its five seconds are up, it gives up at the
+  first look that isn't quiet. So on a busy machine it can take longer, but a clean run doesn't warn.
 - A process that's stuck in the kernel holds up each read of it for a second, and then counts as
   unreadable. It can still hang the sweep if no thread can be started, or if it gets stuck within
   10 ms of its birth or just as it's signaled.

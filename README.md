@@ -35,7 +35,8 @@ The usage is `sweep [OPTION...] COMMAND [ARGUMENT...]`. A bad value gives 125, a
    and then SIGKILL.
 4. It looks again until nothing more turns up, and no descendant is still starting a program or
    exiting. Newcomers get a second grace period, and any after those are killed on sight. If five
-   seconds of that don't settle things, it gives up and says so.
+   seconds of that don't settle things, it gives up and says so, unless its looks are just slow and
+   are finding nothing.
 5. It names each straggler, with `SURVIVED` beside any that's still running.
 
 Runs can be nested. An inner run sweeps only its own processes, and the outer run covers them too.

@@ -143,7 +143,9 @@ pub fn Sweep.stop_stragglers(edit self) -> Outcome {
     // However long a look takes, what it finds is acted on if it began in time.
     is_out_of_time = Clock.monotonic() >= deadline
     survey = @look()
-    if @is_settled() or is_out_of_time { return @outcome(survey) }
+
+    // On a busy machine the quiet looks alone can use up the time, so those may go on.
+    if @is_settled() or (is_out_of_time and @quiet_looks == 0) { return @outcome(survey) }
 
     var asked = if survey is some(found) { @ask_or_kill(found.marked) } else { [] }
     if asked.is_empty() and @has_turnover and @run.next_newborn() is some(newborn) {

@@ -143,6 +143,26 @@ test "what a look finds is acted on, even if the look used up all the time" {
   expect fates(outcome) == List.filled(6, (Pressure.asked, true))
 }
 
+test "the sweep doesn't give up just because its looks are slow" {
+  run = Run.begin(our_marker(), [], ["cached"]) else panic("the fake can be listed")
+  bystander = each(Script { environment: :neighbors }, Script { command: :daemon })
+  for _ in 0..each(2, 3, 6) { _ = Processes.spawn(bystander) }
+  if each(false, true) { _ = Processes.spawn(Script { temper: :ignores_it }) }
+  var sweep = Sweep.new(run, 3s)
+  outcome = with Processes = SlowMachine {} { sweep.stop_stragglers() }
+  expect outcome.is_settled and outcome.stragglers.all(straggler => straggler.has_ended)
+}
+
+test "once its time is up, the sweep gives up at the first look that isn't quiet" {
+  var sweep = Sweep.new(Run.begin(our_marker()) else panic("the fake can be listed"), 3s)
+  for _ in 0..6 { _ = Processes.spawn(Script { environment: :neighbors }) }
+  quiet_looks = each(1..4)
+  for _ in 0..quiet_looks { Processes.reap_orphans.answer_next(false) }
+  Processes.fleeting_orphans_group = 7
+  outcome = with Processes = SlowMachine {} { sweep.stop_stragglers() }
+  expect not outcome.is_settled and Processes.reap_orphans.calls.size == quiet_looks + 1
+}
+
 type Disturbance = straggler | orphan | failed_listing
 
 test "the sweep doesn't give up over something that passes, whichever look it comes in" {
