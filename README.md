@@ -169,6 +169,8 @@ The proofs go by what the system answers. None says that /proc is read or parsed
   been listed is never dropped. Unless the report warns that the sweep gave up, that survey found
   none, listed nothing as "may be marked", and every straggler has ended. Telling which descendants
   those are is only tested.
+- The sweep doesn't give up for lack of time alone. If it gives up, its last look failed, or found a
+  process to sweep, one that "may be marked", a straggler that hadn't ended or an orphan that had.
 - A straggler is classed as stopped only if it was checked and its number was free, or its stat was
   parsed as a zombie's or another process's. Any other is classed as a survivor.
 - The report ends with the note on what can slip past. The proofs stop at the report's lines, so

@@ -68,7 +68,7 @@ pub type Sweep {
   // This has each straggler, which stays one whatever its command line becomes.
   never_kept: Set<Identity> = Set(),
   grace_periods: Int = 0,
-  quiet_looks: Int = 0,
+  quiet_looks: Size = 0,
   // Whether an orphan exited between the last two looks.
   has_turnover: Bool = false,
 }
@@ -91,6 +91,14 @@ pub spec fn Sweep.follows_from(self, earlier: Sweep) -> Bool {
     and every process, straggler in @stragglers {
       not straggler.has_ended or earlier.lists_as_ended(process) or has_ended(process) returned true
     }
+}
+
+// The look that took this survey left nothing to stop or wait for, and no orphan had exited.
+pub spec fn Sweep.was_quiet(self, survey: Survey?) -> Bool {
+  survey is some(found)
+    and found.is_clear()
+    and not @has_turnover
+    and every _, straggler in @stragglers { straggler.has_ended }
 }
 
 pub fn Sweep.new(take run: Run, grace: Duration) -> Sweep { Sweep { run, grace } }
@@ -129,6 +137,9 @@ pub fn Sweep.stop_stragglers(edit self) -> Outcome {
   claim result.is_complete()
   claim last Run.survey returned taken and result.last_survey?.marked == taken?.marked
   claim last Run.survey returned taken and result.last_survey?.kept == taken?.kept
+
+  // It never gives up for lack of time alone. Its last look found something, or failed.
+  claim result.is_settled or (last Run.survey returned taken and not @was_quiet(taken))
 
   // Nothing is signaled that could be a kept helper.
   claim before targets.signal_if_marked(process, _, _) { (old self).may_signal(process) }
@@ -205,6 +216,8 @@ fn Sweep.look(edit self) -> Survey? {
       and found.is_clear()
       and every _, straggler in @stragglers { straggler.has_ended }
   }
+
+  claim @quiet_looks > 0 or not @was_quiet(result)
 
   survey = @run.survey(@never_kept)
   if survey is some(found) {
