@@ -1,4 +1,5 @@
 """Helpers for the scripts that run the built program. Each case runs in a folder of its own."""
+import contextlib
 import fcntl
 import os
 import shlex
@@ -26,6 +27,25 @@ def sweep(*arguments, **options):
     return subprocess.run(
         [PROGRAM, *arguments], capture_output=True, errors="replace", timeout=100, **options
     )
+
+
+def sweep_bulky(script, names, *options):
+    """Returns the report of a run whose helpers are slow to exec or exit.
+
+    On a starved machine that can outlast the sweep's five seconds. Then the sweep must have waited
+    that long and named each helper that's left, and the run is made again in a new folder.
+    """
+    for _ in range(5):
+        report = sweep(*options, "sh", "-c", f"{script}; : > ended").stderr
+        if "gave up" not in report:
+            return report
+        assert time.time() - os.path.getmtime("ended") >= 5, report
+        for name in filter(is_locked, names):
+            assert f"pid {pid_of(name)} " in report, report
+            with contextlib.suppress(ProcessLookupError):
+                os.kill(pid_of(name), signal.SIGKILL)
+        os.chdir(tempfile.mkdtemp(dir="."))
+    raise AssertionError(report)
 
 
 def start_sweep(*arguments, **options):

@@ -6,7 +6,7 @@ from pathlib import Path
 
 from harness import (
     HELPER, PROGRAM, case, expect_alive_then_kill, expect_fate, is_locked, start_sweep, sweep,
-    wait_for_file,
+    sweep_bulky, wait_for_file,
 )
 
 
@@ -96,7 +96,7 @@ def a_kept_helpers_child_is_swept():
 def a_helper_that_is_slow_to_start_its_program_or_has_no_main_thread_is_kept():
     script = f"{HELPER} headless a; {HELPER} bulky-starter b"
     options = ["--keep", "headless", "--keep", "bulky-starter", "--keep", "sleep 60"]
-    report = sweep(*options, "sh", "-c", script).stderr
+    report = sweep_bulky(script, ["a", "b"], *options)
     expect_alive_then_kill("a", "b")
     expect_fate(report, "a", "kept")
     expect_fate(report, "b", "kept")

@@ -6,7 +6,7 @@ from pathlib import Path
 
 from harness import (
     HELPER, PROGRAM, case, expect_alive_then_kill, expect_fate, is_locked, start_sweep, sweep,
-    wait_for_file,
+    sweep_bulky, wait_for_file,
 )
 
 
@@ -57,14 +57,14 @@ def a_process_spawned_during_the_sweep_is_found():
 
 @case
 def a_helper_that_is_slow_to_start_its_program_is_stopped():
-    report = sweep("sh", "-c", f"{HELPER} bulky-starter a").stderr
+    report = sweep_bulky(f"{HELPER} bulky-starter a", ["a"])
     assert not is_locked("a"), report
     expect_fate(report, "a", "exited when asked")
 
 
 @case
 def a_helper_that_is_slow_to_exit_is_waited_for():
-    report = sweep("sh", "-c", f"{HELPER} bulky a; kill $(cat a)").stderr
+    report = sweep_bulky(f"{HELPER} bulky a; kill $(cat a)", ["a"])
     assert not is_locked("a") and "LEFT RUNNING" not in report and "gave up" not in report, report
 
 
