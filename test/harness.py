@@ -23,9 +23,9 @@ def case(check):
     os.chdir(top)
 
 
-def sweep(*arguments, **options):
+def sweep(*arguments, timeout=100, **options):
     return subprocess.run(
-        [PROGRAM, *arguments], capture_output=True, errors="replace", timeout=100, **options
+        [PROGRAM, *arguments], capture_output=True, errors="replace", timeout=timeout, **options
     )
 
 

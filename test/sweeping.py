@@ -78,8 +78,9 @@ def a_helper_that_keeps_changing_its_number_is_stopped_or_admitted():
 
 @case
 def a_thousand_stragglers_are_all_named():
-    script = "exec 9> a; flock 9; trap '' TERM; for i in $(seq 1000); do sleep 60 & done"
-    report = sweep("-g", "100ms", "sh", "-c", script).stderr
+    # They have to outlast the run, which can take over a minute on a starved machine.
+    script = "exec 9> a; flock 9; trap '' TERM; for i in $(seq 1000); do sleep 240 & done"
+    report = sweep("-g", "100ms", "sh", "-c", script, timeout=200).stderr
     assert not is_locked("a") and report.count(" killed: ") == 1000, report[:1000]
 
 
