@@ -149,6 +149,10 @@ report.**
 ## What's proved
 The proofs go by what the system answers. None says that /proc is read or parsed correctly.
 
+A *look* is one pass over /proc. A process that's starting a program or exiting shows no environment,
+so a look should list it as one that "may be marked". Telling it from a process that has no marker is
+only tested, and can go wrong (REVIEWS.md, bug 2).
+
 **Who is signaled**
 - An environment matches if, and only if, one whole entry of it is the marker. The sweep goes by the
   same marker that the suite is started with. That it's unique, and lands in the suite's
@@ -162,17 +166,16 @@ The proofs go by what the system answers. None says that /proc is read or parsed
 **What's reported**
 - Every suite that starts is followed by a sweep and a report, unless the sweeper panics, hangs or
   is killed first. The last sweep comes after the suite has ended, or couldn't be killed.
-- A survey of /proc looks at each process that's listed, checks the environment of each new one that
-  it can identify, and classes each that it finds marked as one to sweep, one to keep or one that
-  "may be marked". Without `--keep`, they're all to be swept.
-- Each process that the last survey found to sweep has a line in the report, and a straggler that has
-  been listed is never dropped. Unless the report warns that the sweep gave up, that survey found
-  none, listed nothing as "may be marked", and every straggler has ended. Telling which descendants
-  those are is only tested.
+- A look checks the environment of each new process that it can identify. Each that it finds marked
+  is to be swept, is kept or "may be marked". Without `--keep`, they're all to be swept.
+- Each process that the last look found to sweep has a line in the report, and a straggler that has
+  been listed is never dropped.
+- Unless the report warns that the sweep gave up, every straggler has ended, and the last look found
+  nothing to sweep and nothing that "may be marked".
 - The sweep doesn't give up for lack of time alone. If it gives up, its last look failed, or found a
   process to sweep, one that "may be marked", a straggler that hadn't ended or an orphan that had.
-- A straggler is classed as stopped only if it was checked and its number was free, or its stat was
-  parsed as a zombie's or another process's. Any other is classed as a survivor.
+- A straggler counts as stopped only if it was checked, and its number was free, a zombie's or
+  another process's. Any other counts as a survivor.
 - The report ends with the note on what can slip past. The proofs stop at the report's lines, so
   their wording, the summary's count and printing them are only tested.
 
@@ -182,8 +185,9 @@ The proofs go by what the system answers. None says that /proc is read or parsed
   the suite never started or wasn't seen to end, it's 125, 126 or 127. Exiting with it is only
   tested.
 - A run fails only with `--fail-on`, and exactly by the rules above. With it, the code is never 0 if
-  the sweep ended with a survivor, a descendant left running or a cause for a warning. Recording
-  which stragglers were signaled, and telling which is the suite's own process, are only tested.
+  the sweep ended with a survivor, a descendant listed as `LEFT RUNNING` or a cause for a warning.
+  That the level you chose is the one that's used, recording which stragglers were signaled, and
+  telling which is the suite's own process are only tested.
 
 **The file**
 - With `--report`, writing the file is tried if, and only if, the suite started. It's made from the
@@ -195,10 +199,13 @@ The proofs go by what the system answers. None says that /proc is read or parsed
 **Keeping**
 - With `--keep`, the sweep signals no process, apart from the suite's own, unless its command line
   has been read and didn't match. It may have changed since.
-- A survey keeps a process only if its command line matched, and never one that was a straggler
+- A look keeps a process only if its command line matched, and never one that was a straggler
   already. One that shows a command line that doesn't match is to be swept.
-- Each kept process of the last survey has its line just after the stragglers, and its entry in the
+- Each process that the last look kept has its line just after the stragglers, and its entry in the
   file, in the same order.
+- It isn't proved that a helper that matches is always named as kept, isn't waited for and fails no
+  `--fail-on`. Those are only tested, and each can fail for a helper that often forks or starts a
+  program (REVIEWS.md).
 - What counts as a match, carrying the texts from the option, that the oldest comes first and that
   the suite's own process is never kept are only tested.
 
@@ -210,27 +217,25 @@ The proofs go by what the system answers. None says that /proc is read or parsed
 
 **Settling**
 - No process that was found in /proc is signaled during the wait. Unless it's interrupted, it ends
-  only at a deadline, or after a survey that found nothing to sweep and nothing that "may be marked".
+  only at a deadline, or after a look that found nothing to sweep and nothing that "may be marked".
   That the deadline is TIME away, and that the wait lasts no longer than it must, are only tested.
 
 **Passing signals on**
-- The relay decides each signal that it holds at most once. It withholds one exactly when the suite
-  was seen in the sweeper's group, and the witness's latest copy was no more than 50 ms earlier. It
-  passes none on before 50 ms, and always decides if it's asked after that.
-- Up to the first interruption, the suite is sent a signal only if the relay's last decision was to
-  pass that one on. Feeding the relay, asking it on time and acting on each decision once are only
-  tested.
+- Whether to pass a signal on is decided at most once. It's withheld exactly when the suite was seen
+  in the sweeper's group, and the witness last got that signal after the sweeper did, or up to 50 ms
+  before. None is passed on within 50 ms, and the first check after that decides it.
+- Up to the first interruption, the suite is sent a signal only if the last decision was to pass that
+  one on. Noting each signal, checking on time and acting on each decision once are only tested.
 
 **Interruptions**
 - The suite is waited for until it's seen to have ended, unless a signal interrupts that. One that
   was found to have been ignored at the start never does. Finding which were is only tested.
-- An interruption counts as one to the group exactly when the witness's latest copy was no more than
-  50 ms earlier. After one, the sweep signals nothing until the group has been waited for, and no
-  other run has that wait.
+- An interruption counts as one to the group exactly when the witness last got that signal after the
+  sweeper did, or up to 50 ms before. After one, the sweep signals nothing until the group has been
+  waited for, and no other run has that wait.
 - That wait ends only at the deadline that it's given, or after a look in which no new process of
-  the group was found to be marked and not kept, or in an exec or an exit. That the deadline is one
-  grace period away, that the looks miss nothing, and that the wait lasts no longer than it must are
-  only tested.
+  the group was found that's to be swept or "may be marked". That the deadline is one grace period
+  away, that the looks miss nothing, and that the wait lasts no longer than it must are only tested.
 
 ## What's only tested
 - Reading and parsing /proc, and sending a signal through a pidfd, which closes the gap between the
