@@ -3,6 +3,7 @@
 import os
 import re
 import subprocess
+import sys
 from pathlib import Path
 
 from harness import HELPER, PROGRAM, case, sweep
@@ -58,6 +59,29 @@ def a_daemon_that_the_suite_stops_leaves_no_zombie():
     script = f"{HELPER} plain a; kill $(cat a); while kill -0 $(cat a); do sleep 0.01; done; exit 5"
     result = sweep("sh", "-c", script)
     assert result.returncode == 5 and "no marked stragglers" in result.stderr, result
+
+
+@case
+def nor_do_daemons_that_it_stops_a_moment_apart():
+    Path("teardown.py").write_text("""if True:
+        import os, signal, subprocess, sys, time
+        start = "for i in 1 2 3; do setsid sleep 60 > /dev/null & echo $!; done"
+        for round in range(60):
+            pids = [int(pid) for pid in subprocess.check_output(start, shell=True).split()]
+            time.sleep(0.02)
+            for pid in pids:
+                os.kill(pid, signal.SIGTERM)
+                until = time.perf_counter() + round % 10 * 0.0001
+                while time.perf_counter() < until:
+                    pass
+            until = time.monotonic() + 10
+            while any(os.path.exists(f"/proc/{pid}") for pid in pids):
+                if time.monotonic() > until:
+                    sys.exit("a stopped daemon is still there")
+                time.sleep(0.005)
+    """)
+    result = sweep("--fail-on", "stragglers", sys.executable, "teardown.py")
+    assert result.returncode == 0 and "no marked stragglers" in result.stderr, result
 
 
 @case
