@@ -77,6 +77,12 @@ pub shared type FakeMachine {
   pub ignored_at_start: List<SignalKind> = [],
   // The process group, if any, in which orphans keep coming and going between two looks.
   pub fleeting_orphans_group: Int? = none,
+  // When each orphan that's yet to be reaped exits, in order.
+  pub orphan_exits: List<MonotonicTime> = [],
+  // If this is set, reaping runs out of time after one orphan.
+  pub is_slow_to_reap: Bool = false,
+  // How long each orphan that has been reaped was a zombie for.
+  pub zombie_times: List<Duration> = [],
   // How many more times a process forks and exits just after its environment is read. Its parent
   // isn't the sweeper, so that leaves no orphan to reap.
   pub hops_left: Int = 0,
@@ -174,7 +180,16 @@ pub FakeMachine is Processes {
     :sent
   }
 
-  fn reap_orphans(self) -> Bool { @fleeting_orphans_group is not none }
+  fn reap_orphans(edit self) -> Bool {
+    var found_any = @fleeting_orphans_group is not none
+    while @orphan_exits.first() is some(exit) and exit <= Clock.monotonic() {
+      @zombie_times.push(Clock.monotonic() - @orphan_exits.remove(0))
+      found_any = true
+      if @is_slow_to_reap { break }
+    }
+
+    found_any
+  }
 
   fn has_exited_orphan(self, group: Int) -> Processes.has_exited_orphan {
     :ok(@fleeting_orphans_group == group)

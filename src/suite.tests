@@ -248,6 +248,33 @@ test "the witness says whether an interruption went to the group, whenever the s
   expect Exec.has_ended.calls.size < 10
 }
 
+type Event = orphan_exits | signal(Relayed, Target)
+type ShortMs = Int where 0 <= it <= 30
+type Events = List<(ShortMs, Event)> where it.size <= 8
+
+test "an orphan is reaped soon after it exits, whatever else is going on" (
+  events: Events,
+  lag_ms: ShortMs,
+  is_slow_to_reap: Bool,
+  begins_with_suite: Bool,
+) {
+  Processes.is_slow_to_reap = is_slow_to_reap
+  var sendings = List<Sending>(), time = if begins_with_suite { 0s } else { 1s }
+  for (pause_ms, event) in events {
+    time += Duration.from_ms(pause_ms)
+    match event {
+      :signal(index, target) => sendings.push((time, relayed_signals[index], target))
+      :orphan_exits => {
+        Processes.orphan_exits.push(Clock.monotonic() + time)
+        sendings.push((time, :chld, :sweeper))
+      }
+    }
+  }
+
+  _ = run(Script { steps: [:sleep(1h)], ignores_signals: true }, sendings, Duration.from_ms(lag_ms))
+  expect Processes.orphan_exits == [] and Processes.zombie_times.all(waited => waited < 1s)
+}
+
 // A signal to the sweeper alone, and how many of its kind the sweeper had been sent before it.
 data Missed { signal: SignalKind, earlier_copies: Int }
 
