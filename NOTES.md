@@ -41,6 +41,7 @@
     waited for, and fails no `--fail-on`.
 17. A process that matches no `--keep` is treated as it is without the option. So is one that has no
     marker, or is already a straggler.
+18. A suite that waits for its own stopped daemons to go always sees them go.
 
 ## Other rules
 - A process that's handed the marker during the run is a target, even if it isn't a descendant. One

@@ -227,12 +227,16 @@ fn pending_signals(signals: SignalQueue) -> Map<SignalKind, MonotonicTime> {
   pending
 }
 
-// Returns none if the suite ends, the witness has news or `wait` passes, before a signal comes.
+// Returns none if the suite ends, the witness has news or `wait` passes, before a signal comes. It
+// may return sooner while orphans are exiting.
 fn Suite.next_signal(self, signals: SignalQueue, wait: Duration) -> SignalKind? {
+  // An orphan's SIGCHLD may have left the queue already, and reaping can run out of time. So it's
+  // only safe to wait for long just after finding that there's nothing to reap.
+  limit = if Processes.reap_orphans() { min(wait, sweep.poll_interval) } else { wait }
   (_, _, signal) = tasks.race(
     () => Witness.wait(),
     () => Exec.wait_without_reaping(@child),
-    () => signals.next(wait),
+    () => signals.next(limit),
   )
 
   // A test that stops a daemon may wait for its number to vanish, and a zombie's wouldn't.
