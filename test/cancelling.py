@@ -11,7 +11,9 @@ import termios
 import time
 from pathlib import Path
 
-from harness import HELPER, PROGRAM, case, is_locked, start_sweep, wait_for_file
+from harness import (
+    HELPER, PROGRAM, case, expect_alive_then_kill, is_locked, start_sweep, wait_for_file,
+)
 
 RUNNER = shlex.join([sys.executable, str(Path(__file__).resolve().with_name("runner.py"))])
 LISTENER = [sys.executable, str(Path(__file__).resolve().with_name("listener.py"))]
@@ -68,6 +70,42 @@ def a_teardown_still_has_its_detached_helper_which_is_not_waited_for():
     report = ["interrupted by SIGHUP", ONE_STOPPED, "exited when asked"]
     expect(result, 129, ["database is still up", "teardown finished"], report)
     assert not is_locked("database")
+
+
+@case
+def so_does_a_kept_runner_and_a_kept_helper_that_has_detached_is_not_waited_for():
+    Path("suite.sh").write_text(f"{HELPER} plain cache; DATABASE=1 {RUNNER} 60 TERM; echo done")
+    options = ["--keep=runner.py", "--keep=sleep 1", "--keep=plain cache"]
+    result = cancel("group", ["TERM"], *options, "sh", "suite.sh")
+    expect_alive_then_kill("cache")
+    report = ["interrupted by SIGTERM", ONE_STOPPED, "exited when asked", "1 process kept", "kept"]
+    expect(result, 143, ["database is still up", "teardown finished"], report)
+
+
+@case
+def a_kept_runner_has_its_grace_period_during_the_settling_and_is_kept_if_it_outlasts_that():
+    Path("gradlew").write_text("""if True:
+        import fcntl, os, signal, sys, time
+        signal.pthread_sigmask(signal.SIG_BLOCK, [signal.SIGTERM])
+        lock = open("runner", "w")
+        fcntl.flock(lock, fcntl.LOCK_EX)
+        print(os.getpid(), file=lock, flush=True)
+        while os.path.exists(f"/proc/{sys.argv[1]}"):
+            time.sleep(0.01)
+        open("ready", "w")
+        signal.sigtimedwait([signal.SIGTERM], 60)
+        time.sleep(1)
+        if os.path.exists(f"/proc/{open('database').read()}"):
+            print("database is still up", flush=True)
+        time.sleep(60)
+    """)
+    runner = f"{shlex.quote(sys.executable)} gradlew $$ > log 2>&1"
+    Path("suite.sh").write_text(f"{HELPER} plain database; {runner} &")
+    result = cancel("group", ["TERM"], "--keep=gradle", "--settle=5m", "sh", "suite.sh", grace="5s")
+    expect_alive_then_kill("runner")
+    report = ["interrupted by SIGTERM", ONE_STOPPED, "exited when asked", "1 process kept", "kept"]
+    expect(result, 0, [], report)
+    assert Path("log").read_text() == "database is still up\n"
 
 
 @case
