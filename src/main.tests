@@ -169,6 +169,7 @@ test "the sweep begins when all that an interruption covers has ended, or after 
   goes_to_group: Bool,
   suite_ms: Ms?,
   teardown: Few<Step>,
+  is_teardown_kept: Bool,
   bystanders: Few<Bystander>,
 ) {
   sim.set_max_delay(0ms)
@@ -186,7 +187,9 @@ test "the sweep begins when all that an interruption covers has ended, or after 
     from = if group_lasts == 0s { born_at } else { interrupted_at + group_lasts }
     group_lasts += Duration.from_ms(step.ms)
     to = interrupted_at + group_lasts
-    index = schedule(fake_machine.Script { parent: sweeper_pid, group: sweeper_group }, from, to)
+    command: Command = if is_teardown_kept { :daemon } else { :helper }
+    script = fake_machine.Script { command, parent: sweeper_pid, group: sweeper_group }
+    index = schedule(script, from, to)
     if step.is_in_exec { Processes.all[index].blank_until = to }
     step_ends.push((index, to))
   }
@@ -196,15 +199,16 @@ test "the sweep begins when all that an interruption covers has ended, or after 
     command: Command = if bystander.is_kept { :daemon } else { :helper }
     script = fake_machine.Script { environment: bystander.environment, command, group }
     index = schedule(script, born_at, born_at + 1h)
-    if bystander.is_in_group and Processes.all[index].is_marked() and not bystander.is_kept {
-      group_lasts = 1h
-    }
+    if bystander.is_in_group and Processes.all[index].is_marked() { group_lasts = 1h }
   }
 
   suite_lasts = if suite_ms is some(ms) { Duration.from_ms(ms) } else { 1h }
   script = Script { code: 4, steps: [:sleep(1s + suite_lasts)], ignores_signals: true }
   var flags: List<Text> = ["--grace=1s"]
-  if bystanders.any(bystander => bystander.is_kept) { flags.push("--keep=cached") }
+  if is_teardown_kept or bystanders.any(bystander => bystander.is_kept) {
+    flags.push("--keep=cached")
+  }
+
   expect run_suite(script, flags: flags) == if suite_ms is none { 137 } else { 4 }
   expect printed()[0] == "sweep: interrupted by SIG{signal.name.upper_ascii()}"
 
@@ -213,7 +217,13 @@ test "the sweep begins when all that an interruption covers has ended, or after 
   expect Processes.all.all(process => process.signals.all(sent => sent.1 >= due))
   expect Processes.all[0].signals is [(:term, asked_at), ..] and asked_at <= due + 100ms
   for process in Processes.all.filter(process => process.is_marked()) {
-    expect process.is_running() == (process.script.command == :daemon)
+    if process.script.command == :daemon {
+      expect process.signals.is_empty()
+      expect not process.is_running()
+        or printed().has("sweep:   pid {process.identity.pid} kept: cached --port 9000")
+    } else {
+      expect not process.is_running()
+    }
   }
 
   for (index, end) in step_ends {
@@ -295,9 +305,17 @@ test "an interruption ends the settling, and only one to the group starts a wait
   Signals.after(2s, signal)
   register_witness(2s, if goes_to_group { [signal] } else { [] })
   born_at = Clock.monotonic() + 500ms
-  _ = schedule(fake_machine.Script { group: sweeper_group }, born_at, born_at + 1h)
+  is_member_kept = each(false, true)
+  group = if is_member_kept { 7 } else { sweeper_group }
+  _ = schedule(fake_machine.Script { group }, born_at, born_at + 1h)
+  var flags: List<Text> = ["--settle=1m"]
+  if is_member_kept {
+    flags.push("--keep=cached")
+    script = fake_machine.Script { command: :daemon, group: sweeper_group }
+    _ = schedule(script, born_at, born_at + 1h)
+  }
 
-  expect run_suite(Script { steps: [:sleep(1s)] }, flags: ["--settle=1m"]) == 0
+  expect run_suite(Script { steps: [:sleep(1s)] }, flags: flags) == 0
   expect printed()[0] == "sweep: interrupted by SIG{signal.name.upper_ascii()}"
   expect Signals.exit_signal is none
   expect Processes.all[0].signals is [(:term, asked_at), ..] and due <= asked_at <= due + 100ms

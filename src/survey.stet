@@ -174,8 +174,7 @@ spec fn has_each_marked(newcomers: [Newcomer]) -> Bool {
 
 // Whether one look finds no sign of a marked process in this process group, other than a kept one.
 pub fn Run.is_group_clear(self, group: Int) -> Bool {
-  // Each process that's listed was looked at. No new one in the group was undecided, or marked and
-  // not kept.
+  // Each process that's listed was looked at. No new one in the group was marked or undecided.
   claim not result or Processes.list returned :ok(_)
   claim after Processes.list() returned :ok(pids) {
     not result or every pid in pids { first_status(pid) called }
@@ -186,10 +185,8 @@ pub fn Run.is_group_clear(self, group: Int) -> Bool {
     status.group != group or @earlier.has(process) or targets.marking(process, @marker, _) called
   }
 
-  claim after targets.marking(process, _, _) returned marking {
-    not result
-      or marking is :unmarked | :unreadable
-      or (marking is :marked(_) and Run.keeping(_, process) returned :kept(_))
+  claim after targets.marking(_, _, _) returned marking {
+    not result or marking is :unmarked | :unreadable
   }
 
   :ok(pids) = Processes.list() else return false
