@@ -1,12 +1,7 @@
 # Notes
 
 ## Open questions about the spec
-- **Can `--keep` keep an interrupted suite's own process?** It can't. In
-  `sweep --keep cached sh -c 'cached & make test'` the suite matches too, but it's no helper, and
-  rules 6 to 8 need it to be signaled and to end. So it's treated as it is without the option.
-- **Does "isn't waited for" cover the wait after an interruption to the group?** It's taken to, so
-  rule 10 now leaves out kept processes. Otherwise a daemon in the group would use up that grace
-  period. If a kept process does shut down at the signal, the sweep may begin before it's done.
+None.
 
 ## Rules that must always hold
 1. Nothing is swept unless its environment has this run's exact marker. A neighboring run's
@@ -28,7 +23,7 @@
    witness's answer that closes the 50 ms counts, however late it is.
 9. The sweeper leaves nothing of its own running.
 10. After an interruption to the whole group, the sweep signals nothing while a marked process in
-    that group, other than a kept one, is still running within its grace period. That goes for an
+    that group, kept or not, is still running within its grace period. That goes for an
     interruption during `--settle` too. README.md gives the limits.
 11. A signal that was ignored at the start never makes the sweeper stop the suite.
 12. With `--fail-on`, a run whose report admits a survivor never exits 0.
@@ -37,8 +32,8 @@
 14. A label comes from that straggler's own environment, and no variable is shown unless `--label`
     named it.
 15. None of the suite's processes is signaled during the `--settle` wait.
-16. A helper that `--keep` matches outlives the sweep, and the report names it. It isn't signaled or
-    waited for, and fails no `--fail-on`.
+16. A helper that `--keep` matches outlives the sweep, and the report names it. It isn't signaled,
+    fails no `--fail-on`, and is waited for only by rule 10. The suite's own process is never kept.
 17. A process that matches no `--keep` is treated as it is without the option. So is one that has no
     marker, or is already a straggler.
 18. A suite that waits for its own stopped daemons to go always sees them go.

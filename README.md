@@ -27,9 +27,9 @@ The usage is `sweep [OPTION...] COMMAND [ARGUMENT...]`. A bad value gives 125, a
    test runner filters the environment, as tox and Bazel do, have it pass on `SWEEP_RUN_*`.
 2. On SIGINT, SIGTERM, SIGHUP or SIGQUIT, the suite gets that signal and a grace period to shut down.
    If it went to the sweeper's process group, or was typed at the terminal, that one grace period
-   also covers every marked process in the group, even one that starts meanwhile. Nothing is swept
-   until they and the suite have all ended, or the time is up. Detached helpers aren't waited for,
-   and nor are kept ones.
+   also covers every marked process in the group, even one that's kept or starts meanwhile. Nothing
+   is swept until they and the suite have all ended, or the time is up. Detached helpers aren't
+   waited for.
 3. Then, or when the suite ends, it looks through /proc for new processes that have exactly that
    entry in their environment. Unless they're kept, they get SIGTERM (and SIGCONT), a grace period,
    and then SIGKILL.
@@ -65,8 +65,8 @@ the closing note, and a status of 0 becomes 123.
 
 **`--keep TEXT`** keeps a marked process whose command line contains TEXT, and can be repeated.
 That's the whole line, with a space between arguments. Case matters, there are no wildcards, and
-TEXT may start with a dash but can't be empty. A kept process isn't signaled or waited for, even by
-`--settle`, and fails no `--fail-on`. Those still running at the end are listed, oldest first:
+TEXT may start with a dash but can't be empty. A kept process isn't signaled, doesn't hold up
+`--settle` and fails no `--fail-on`. Those still running at the end are listed, oldest first:
 
     sweep: no marked stragglers found
     sweep: 1 process kept
@@ -80,8 +80,9 @@ TEXT may start with a dash but can't be empty. A kept process isn't signaled or 
   `cached`. The suite's own process is never kept.
 - A descendant with no marker is `LEFT RUNNING`, whatever its command. An outer run goes by its own
   options.
-- A helper that hasn't detached still gets a Ctrl-C, and one that holds the suite's output keeps a
-  pipe open. So start it as in `setsid cached > log 2>&1 &`.
+- A helper that hasn't detached still gets a Ctrl-C, and is then waited for as in step 2. If it
+  outlasts the grace period, it's kept. One that holds the suite's output keeps a pipe open. So
+  start it as in `setsid cached > log 2>&1 &`.
 
 **`--label NAME`** shows a variable as it was when each straggler was first found, and can be
 repeated. A missing variable is left out. Values are cut to 200 bytes and cleaned, as commands are.
@@ -234,8 +235,9 @@ only tested, and can go wrong (REVIEWS.md, bug 2).
   sweeper did, or up to 50 ms before. After one, the sweep signals nothing until the group has been
   waited for, and no other run has that wait.
 - That wait ends only at the deadline that it's given, or after a look in which no new process of
-  the group was found that's to be swept or "may be marked". That the deadline is one grace period
-  away, that the looks miss nothing, and that the wait lasts no longer than it must are only tested.
+  the group was found that's marked, kept or not, or "may be marked". That the deadline is one grace
+  period away, that the looks miss nothing, and that the wait lasts no longer than it must are only
+  tested.
 
 ## What's only tested
 - Reading and parsing /proc, and sending a signal through a pidfd, which closes the gap between the

@@ -172,7 +172,7 @@ spec fn has_each_marked(newcomers: [Newcomer]) -> Bool {
   }
 }
 
-// Whether one look finds no sign of a marked process in this process group, other than a kept one.
+// Whether one look finds no sign of a marked process in this process group, kept or not.
 pub fn Run.is_group_clear(self, group: Int) -> Bool {
   // Each process that's listed was looked at. No new one in the group was marked or undecided.
   claim not result or Processes.list returned :ok(_)
@@ -194,11 +194,7 @@ pub fn Run.is_group_clear(self, group: Int) -> Bool {
     :running(status) = first_status(pid) else continue
     process = Identity { pid, start_time: status.start_time }
     if status.group != group or @earlier.has(process) { continue }
-    match targets.marking(process, @marker) {
-      :marked(_) => if @keeping(process) is not :kept(_) { return false }
-      :undecided => return false
-      :unmarked | :unreadable => {}
-    }
+    if targets.marking(process, @marker) is :marked(_) | :undecided { return false }
   }
 
   // One that has only just exited may have left a child that the listing missed.

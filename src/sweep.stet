@@ -106,7 +106,7 @@ pub fn Sweep.new(take run: Run, grace: Duration) -> Sweep { Sweep { run, grace }
 // Has this process go by its marker alone, as a straggler does.
 pub fn Sweep.never_keep(edit self, process: Identity) { @never_kept.add(process) }
 
-// Waits until the only marked processes in this program's group are kept ones, or until `deadline`.
+// Waits until no marked process is left in this program's group, or until `deadline`.
 pub fn Sweep.wait_for_group(self, deadline: MonotonicTime) {
   claim never uses Processes.signal
   claim before Run.is_group_clear(_, group) { Processes.own_group returned group }

@@ -2,6 +2,7 @@
 """With --keep, a helper outlives the sweep, and the report names it."""
 import os
 import signal
+import time
 from pathlib import Path
 
 from harness import (
@@ -20,8 +21,8 @@ def a_kept_helper_is_not_waited_for_and_fails_nothing():
 
 
 @case
-def an_interrupted_run_keeps_it_too_and_does_not_wait_for_it_in_the_group():
-    for send in [os.kill, os.killpg]:
+def an_interrupted_run_keeps_it_too_and_waits_for_it_only_if_its_group_was_signaled():
+    for send, grace in [(os.kill, 300), (os.killpg, 2)]:
         name = send.__name__
         Path("suite.sh").write_text(f"""
             exec 9> {name}; flock 9
@@ -29,12 +30,15 @@ def an_interrupted_run_keeps_it_too_and_does_not_wait_for_it_in_the_group():
             trap - TERM; echo $! >&9; exec 9>&-
             {HELPER} plain {name}.leak; : > {name}.ready; exec sleep 50
         """)
-        run = start_sweep("--keep", "sleep 60", "-g", "5m", "sh", "suite.sh", start_new_session=True)
+        options = ["--keep", "sleep 60", "-g", f"{grace}s"]
+        run = start_sweep(*options, "sh", "suite.sh", start_new_session=True)
         wait_for_file(f"{name}.ready")
+        sent_at = time.monotonic()
         send(run.pid, signal.SIGTERM)
         report = run.communicate()[1]
         expect_alive_then_kill(name)
         assert run.returncode == 143, report
+        assert (time.monotonic() - sent_at >= grace) == (send == os.killpg), report
         expect_fate(report, name, "kept: sleep 60")
         expect_fate(report, f"{name}.leak", "exited when asked")
 
