@@ -47,6 +47,10 @@ def reported(*arguments, interruption=None):
     return report
 
 
+def limit_file_size():
+    resource.setrlimit(resource.RLIMIT_FSIZE, (50, 50))
+
+
 def summary(report):
     return [report[key] for key in ["suite_status", "status", "interrupted", "failed", "gave_up"]]
 
@@ -176,11 +180,37 @@ def a_suite_that_did_not_start_has_no_file():
 
 @case
 def a_failure_to_write_replaces_only_a_status_of_0():
-    def limit_file_size():
-        resource.setrlimit(resource.RLIMIT_FSIZE, (50, 50))
-
     for script, status in [("true", 125), ("exit 4", 4), ("sleep 60 &", 123)]:
         options = "--report r.json --fail-on stragglers"
         result = sweep(*options.split(), "sh", "-c", script, preexec_fn=limit_file_size)
         assert result.returncode == status and "couldn't be written" in result.stderr, result
         assert not os.listdir()
+
+
+@case
+def runs_that_share_it_all_pass_and_leave_one_whole_report():
+    for round in range(40):
+        # Some end together, and some start as others end.
+        runs = []
+        for _ in range(2 + round % 3):
+            runs.append(start_sweep("--report", "r.json", "sleep", ".1"))
+            time.sleep(0.01 * max(round - 20, 0))
+        printed = [run.communicate()[1] for run in runs]
+        assert all(run.returncode == 0 for run in runs), printed
+        assert os.listdir() == ["r.json"] and saved()["status"] == 0
+
+
+@case
+def a_run_that_cannot_write_leaves_another_runs_report_but_nothing_else():
+    for script, left in [(": > ready", ["r.json"]), ("echo no > r.json; : > ready", [])]:
+        run = start_sweep(
+            "--report", "r.json", "sh", "-c", f"{script}; read line", stdin=subprocess.PIPE,
+            preexec_fn=limit_file_size,
+        )
+        wait_for_file("ready")
+        os.remove("ready")
+        if left:
+            assert sweep("--report", "r.json", "sh", "-c", "exit 4").returncode == 4
+        printed = run.communicate("\n")[1]
+        assert run.returncode == 125 and os.listdir() == left, printed
+        assert not left or saved()["status"] == 4
