@@ -28,7 +28,8 @@ None.
 11. A signal that was ignored at the start never makes the sweeper stop the suite.
 12. With `--fail-on`, a run whose report admits a survivor never exits 0.
 13. The `--report` file, the printed report and the exit status agree. The file appears whole or not
-    at all, and never for a suite that didn't start.
+    at all, and never for a suite that didn't start. Runs that share it don't fail each other, and
+    leave one run's whole report and no draft.
 14. A label comes from that straggler's own environment, and no variable is shown unless `--label`
     named it.
 15. None of the suite's processes is signaled during the `--settle` wait.
@@ -92,3 +93,5 @@ None.
 - An old `--report` file is removed even if the suite then can't start, but not if an option is bad.
 - If the suite itself makes a regular file at FILE, the report replaces it. Anything else there is
   left alone, and counts as a failure to write. That failure is printed after the closing note.
+- A run that can't write FILE leaves another run's report there, but removes any other regular file.
+  If FILE has the whole report, and only the sync of its folder failed, it counts as written.

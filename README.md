@@ -111,6 +111,9 @@ suite starts, and the new one appears whole or not at all. If FILE can't be crea
 but a regular file, such as a link, the sweeper exits with 125 and starts no suite. If writing fails
 at the end, it says so, and a status of 0 becomes 125.
 
+Runs can share FILE. None waits for another or fails because of it, and the last to write wins. Each
+still removes FILE as it starts, so read it once they've all ended.
+
 ## Signals
 One SIGINT, SIGTERM, SIGHUP, SIGQUIT, SIGUSR1, SIGUSR2 or SIGALRM reaches the suite's own process
 once, whether it's sent to the sweeper alone, sent to its process group or typed at the terminal.
@@ -195,7 +198,7 @@ only tested, and can go wrong (REVIEWS.md, bug 2).
   same findings and verdict as the printed report. If it's written, its `status` is the exit code
   that's computed.
 - It has each straggler in order, as "survived" exactly when that's classed as a survivor. Its other
-  contents, its JSON and that it appears whole are only tested.
+  contents, its JSON, that it appears whole and that runs can share it are only tested.
 
 **Keeping**
 - With `--keep`, the sweep signals no process, apart from the suite's own, unless its command line

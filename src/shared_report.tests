@@ -43,6 +43,6 @@ test "three runs at once all pass, and leave just one of their reports" with sce
     })
 
     expect [1, 2, 3].any(code => read_file("r.json") == report_of(u8(code)))
-    expect run_command("").stdout == "r.json\n"
+    expect run_command("").stdout == "data r.json\n"  // A scene starts with data/.
   })
 }
