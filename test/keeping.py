@@ -1,7 +1,11 @@
 #!/usr/bin/env python3
 """With --keep, a helper outlives the sweep, and the report names it."""
+import contextlib
+import json
 import os
+import shlex
 import signal
+import sys
 import time
 from pathlib import Path
 
@@ -9,6 +13,30 @@ from harness import (
     HELPER, PROGRAM, case, expect_alive_then_kill, expect_fate, is_locked, start_sweep, sweep,
     sweep_bulky, wait_for_file,
 )
+
+BUSY = "i=0; while [ $i -lt 6000 ]; do i=$((i+1)); sleep 0.01; done"
+KEEP_BUSY = ["--keep", "cached", "--keep", "sleep 0.01"]
+
+
+def outcomes(daemon, copies, *options, then="sleep .3"):
+    """Yields the reports of two seconds of runs that start copies of a daemon, as `sh cached.sh 0`.
+
+    Each also says how many of the copies it kept, as `daemons_kept`.
+    """
+    Path("cached.sh").write_text(daemon)
+    start = "setsid sh cached.sh 0 > /dev/null 2>&1 & echo $!;"
+    until = time.monotonic() + 2
+    while time.monotonic() < until:
+        suite = ["sh", "-c", start * copies + then]
+        result = sweep("--report=r.json", "--fail-on=stragglers", *options, *suite)
+        daemons = [int(pid) for pid in result.stdout.split()]
+        report = json.loads(Path("r.json").read_text())
+        for pid in daemons:
+            for kill in [os.kill, os.killpg]:  # On a starved machine it may have no group yet.
+                with contextlib.suppress(ProcessLookupError):
+                    kill(pid, signal.SIGKILL)
+        daemons_kept = sum(one["pid"] in daemons for one in report["kept"])
+        yield dict(report, daemons_kept=daemons_kept)
 
 
 @case
@@ -94,6 +122,43 @@ def a_kept_helpers_child_is_swept():
     expect_alive_then_kill("a")
     assert result.returncode == 0, result
     assert "exited when asked: sleep 9\nsweep: 1 process kept\n" in result.stderr, result
+
+
+@case
+def busy_daemons_whose_processes_all_match_fail_nothing():
+    # These workers' children linger as they exit, while Linux removes their watches.
+    Path("cached.py").write_text("""if True:
+        import ctypes, os, time
+        libc, until = ctypes.CDLL(None), time.monotonic() + 60
+        for _ in range(3):
+            os.fork()
+        while time.monotonic() < until:
+            if os.fork() == 0:
+                libc.inotify_add_watch(libc.inotify_init(), b".", 1)
+                os._exit(0)
+            os.wait()
+    """)
+    for daemon in [BUSY, f"exec {shlex.quote(sys.executable)} cached.py"]:
+        for settle in ["0s", "5m"]:
+            for report in outcomes(daemon, 3, *KEEP_BUSY, "--settle", settle):
+                assert report["status"] == 0 and report["daemons_kept"] == 3, report
+
+
+@case
+def a_busy_daemons_other_child_is_still_swept():
+    then = "until [ -e started ]; do sleep 0.02; done; rm started; sleep .3"
+    for report in outcomes(f"sleep 60 & : > started; {BUSY}", 1, *KEEP_BUSY, then=then):
+        assert [one["command"] for one in report["stragglers"]] == ["sleep 60"], report
+        assert report["status"] == 123 and report["daemons_kept"] == 1, report
+        assert not report["gave_up"] and not report["left_running"], report
+
+
+@case
+def a_busy_daemon_does_not_hide_a_straggler_that_keeps_changing_its_number():
+    for report in outcomes(BUSY, 3, *KEEP_BUSY, "-g100ms", then=f"{HELPER} hopper a"):
+        has_survived = is_locked("a")
+        os.remove("a")  # This tells it to stop.
+        assert report["status"] == 123 and (report["gave_up"] or not has_survived), report
 
 
 @case
