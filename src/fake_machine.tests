@@ -56,6 +56,8 @@ pub data FakeProcess {
   is_hidden: Bool = false,
   // Until then it's in an exec or an exit, and shows neither an environment nor a command line.
   blank_until: MonotonicTime? = none,
+  // From then on it's exiting, and is blank too.
+  exits_from: MonotonicTime? = none,
   signals: List<(SignalKind, MonotonicTime)> = [],
 }
 
@@ -64,7 +66,10 @@ pub fn FakeProcess.is_running(self) -> Bool {
   @script.is_paused or not (@ends_at is some(end) and end <= Clock.monotonic())
 }
 
-fn FakeProcess.is_blank(self) -> Bool { @blank_until is some(end) and Clock.monotonic() < end }
+fn FakeProcess.is_blank(self) -> Bool {
+  now = Clock.monotonic()
+  (@blank_until is some(end) and now < end) or (@exits_from is some(start) and now >= start)
+}
 
 pub fn FakeProcess.is_marked(self) -> Bool { @script.environment is :ours | :nested }
 pub fn FakeProcess.signal_kinds(self) -> List<SignalKind> { @signals.map(signal => signal.0) }

@@ -297,6 +297,54 @@ test "the settling ends once a process turns into a kept one, which then fails n
   ]
 }
 
+type BriefMs = Int where 0 <= it <= 60
+
+// A kept daemon that starts one matching child after another. These are the parts of each one's
+// life.
+data BusyDaemon { exec_ms: BriefMs, run_ms: BriefMs, exit_ms: BriefMs }
+
+test "busy kept daemons hold nothing up, and just their other children are swept" (
+  daemons: Few<BusyDaemon>,
+  other_children: Few<Ms>,
+  settles: Bool,
+) {
+  sim.set_max_delay(0ms)
+  born_at = Clock.monotonic() + 500ms
+  ended_at = Clock.monotonic() + 1s
+  kept = fake_machine.Script { command: :daemon, parent: sweeper_pid }
+  parent = Processes.all[schedule(kept, born_at, born_at + 1h)].identity.pid
+
+  // Each of these matches no text, and is in an exec for that long after the suite has ended.
+  others = other_children.map(exec_ms => {
+    index = schedule(fake_machine.Script { parent }, born_at, born_at + 1h)
+    Processes.all[index].blank_until = ended_at + Duration.from_ms(exec_ms)
+    index
+  })
+
+  for daemon in daemons {
+    life = Duration.from_ms(max(daemon.exec_ms + daemon.run_ms + daemon.exit_ms, 20))
+    for round in 0..2000 / life.ms() {
+      from = ended_at + life * round
+      index = schedule(fake_machine.Script { ..kept, parent }, from, from + life)
+      Processes.all[index].blank_until = from + Duration.from_ms(daemon.exec_ms)
+      Processes.all[index].exits_from = from + life - Duration.from_ms(daemon.exit_ms)
+    }
+  }
+
+  var flags: List<Text> = ["--keep=cached", "--fail-on=stragglers"]
+  if settles and others.is_empty() { flags.push("--settle=1m") }
+  expect run_suite(Script { steps: [:sleep(1s)] }, flags: flags)
+    == if others.is_empty() { 0 } else { 123 }
+
+  // The daemons are still busy.
+  expect Clock.monotonic() < ended_at + 1700ms
+  expect printed().has("sweep:   pid {parent} kept: cached --port 9000")
+  expect not printed().any(line => line.contains("WARNING") or line.contains("LEFT RUNNING"))
+  for index, process in copy Processes.all {
+    expect process.signal_kinds().has(:term) == others.has(index)
+  }
+}
+
 test "an interruption ends the settling, and only one to the group starts a wait for that" {
   sim.set_max_delay(0ms)
   signal = each(SignalKind.int, :term, :hup, :quit)
