@@ -1,7 +1,9 @@
 # Notes
 
 ## Open questions about the spec
-None.
+- **Can rule 19 hold below a kept helper that adopts orphans?** Not always. A straggler that forks
+  away every millisecond there looks just like the helper's own brief children, which mustn't fail
+  the run. It's caught in most runs, and README.md gives the limit.
 
 ## Rules that must always hold
 1. Nothing is swept unless its environment has this run's exact marker. A neighboring run's
@@ -38,6 +40,8 @@ None.
 17. A process that matches no `--keep` is treated as it is without the option. So is one that has no
     marker, or is already a straggler.
 18. A suite that waits for its own stopped daemons to go always sees them go.
+19. Keeping a busy helper never lets a real straggler go unswept and unreported. README.md gives the
+    limit, for processes that are too brief to be seen.
 
 ## Other rules
 - A process that's handed the marker during the run is a target, even if it isn't a descendant. One
@@ -65,6 +69,9 @@ None.
   exited, or their grace period is over.
 - A descendant that's in the middle of an exec or an exit shows no environment, so the sweep waits
   for it. If it runs out of time first, the report says that the process may be marked.
+- A look that finds nothing to stop waits up to half a second for those, and doesn't count one that
+  has ended by then. It looks for that one's successor instead, up to twice. An interruption during
+  `--settle` is noticed only after that.
 - The sweep ends after four quiet looks in a row. Once its five seconds are up, it gives up at the
   first look that isn't quiet. So on a busy machine it can take longer, but a clean run doesn't warn.
 - A process that's stuck in the kernel holds up each read of it for a second, and then counts as

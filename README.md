@@ -75,7 +75,12 @@ TEXT may start with a dash but can't be empty. A kept process isn't signaled, do
 - Each process goes by its own command line at the time, and a straggler stays one. If a wrapper is
   slow to start the daemon, give it time with `--settle`.
 - A daemon's child is swept unless it matches too. If the daemon keeps replacing it, the sweep gives
-  up with a `WARNING`, so give the child a `--keep` of its own.
+  up with a `WARNING`, so give the child a `--keep` of its own. A daemon whose processes all match
+  can be as busy as it likes.
+- **But a daemon that keeps leaving orphans may still get the `WARNING`,** even if they match.
+  Orphans that keep exiting can't be told from a straggler that keeps forking away.
+- A process that lives for only a millisecond or so, and that a kept helper reaps, can be missed. So
+  can a straggler that keeps forking away below a kept helper that adopts orphans, as `tini -s` does.
 - A subshell of `sh -c 'cached & ...'` has that whole script as its command line, so it matches
   `cached`. The suite's own process is never kept.
 - A descendant with no marker is `LEFT RUNNING`, whatever its command. An outer run goes by its own

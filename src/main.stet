@@ -87,7 +87,7 @@ fn run_and_sweep(options: Options, run_marker: Marker, signals: SignalQueue) -> 
   // The report calls a straggler stopped only if it was seen to be gone.
   claim before report.lines(outcome, _) {
     every straggler in outcome.stragglers {
-      not straggler.has_ended or sweep.has_ended(straggler.process) returned true
+      not straggler.has_ended or targets.has_ended(straggler.process) returned true
     }
   }
 

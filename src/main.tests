@@ -297,11 +297,25 @@ test "the settling ends once a process turns into a kept one, which then fails n
   ]
 }
 
-type BriefMs = Int where 0 <= it <= 60
+type BriefMs = Int where 0 <= it <= 30
 
-// A kept daemon that starts one matching child after another. These are the parts of each one's
-// life.
+// A daemon that starts one child after another. These are the parts of each one's life.
 data BusyDaemon { exec_ms: BriefMs, run_ms: BriefMs, exit_ms: BriefMs }
+
+fn BusyDaemon.schedule_children(
+  self,
+  child: fake_machine.Script,
+  start: MonotonicTime,
+  lasts: Duration,
+) {
+  life = Duration.from_ms(max(@exec_ms + @run_ms + @exit_ms, 20))
+  for round in 0..lasts.ms() / life.ms() {
+    from = start + life * round
+    index = schedule(child, from, from + life)
+    Processes.all[index].blank_until = from + Duration.from_ms(@exec_ms)
+    Processes.all[index].exits_from = from + life - Duration.from_ms(@exit_ms)
+  }
+}
 
 test "busy kept daemons hold nothing up, and just their other children are swept" (
   daemons: Few<BusyDaemon>,
@@ -322,13 +336,7 @@ test "busy kept daemons hold nothing up, and just their other children are swept
   })
 
   for daemon in daemons {
-    life = Duration.from_ms(max(daemon.exec_ms + daemon.run_ms + daemon.exit_ms, 20))
-    for round in 0..2000 / life.ms() {
-      from = ended_at + life * round
-      index = schedule(fake_machine.Script { ..kept, parent }, from, from + life)
-      Processes.all[index].blank_until = from + Duration.from_ms(daemon.exec_ms)
-      Processes.all[index].exits_from = from + life - Duration.from_ms(daemon.exit_ms)
-    }
+    daemon.schedule_children(fake_machine.Script { ..kept, parent }, ended_at, 2500ms)
   }
 
   var flags: List<Text> = ["--keep=cached", "--fail-on=stragglers"]
@@ -337,12 +345,30 @@ test "busy kept daemons hold nothing up, and just their other children are swept
     == if others.is_empty() { 0 } else { 123 }
 
   // The daemons are still busy.
-  expect Clock.monotonic() < ended_at + 1700ms
+  expect Clock.monotonic() < ended_at + 2200ms
   expect printed().has("sweep:   pid {parent} kept: cached --port 9000")
   expect not printed().any(line => line.contains("WARNING") or line.contains("LEFT RUNNING"))
+  expect others.all(index => not Processes.all[index].is_running())
   for index, process in copy Processes.all {
-    expect process.signal_kinds().has(:term) == others.has(index)
+    expect process.signals.is_empty() != others.has(index)
   }
+}
+
+test "a kept daemon's unmatched children are swept, wherever in their lives the looks fall" (
+  daemon: BusyDaemon,
+  head_start_ms: BriefMs,
+) {
+  sim.set_max_delay(0ms)
+  born_at = Clock.monotonic() + 500ms
+  kept = fake_machine.Script { command: :daemon, parent: sweeper_pid }
+  parent = Processes.all[schedule(kept, born_at, born_at + 1h)].identity.pid
+
+  // A child that never shows its program can't be told from one that matches.
+  visible = BusyDaemon { ..daemon, run_ms: max(daemon.run_ms, 2) }
+  start = Clock.monotonic() + 1s - Duration.from_ms(head_start_ms)
+  visible.schedule_children(fake_machine.Script { parent }, start, 1s)
+  flags: List<Text> = ["--keep=cached", "--fail-on=stragglers"]
+  expect run_suite(Script { steps: [:sleep(1s)] }, flags: flags) == 123
 }
 
 test "an interruption ends the settling, and only one to the group starts a wait for that" {

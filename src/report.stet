@@ -138,7 +138,7 @@ fn untargeted(survey: Survey) -> List<Text> {
       else => "may be marked, but was starting, exiting or stuck"
     }
 
-    lines.push("  pid {spared.pid} {reason}: {shown_command(spared.command_line)}")
+    lines.push("  pid {spared.process.pid} {reason}: {shown_command(spared.command_line)}")
   }
 
   if survey.hidden_count > 0 {
@@ -184,7 +184,7 @@ pub fn record(
       command: shown_command(helper.command_line),
     }),
     left_running: survey.spared.map(spared => ProcessRecord {
-      pid: spared.pid,
+      pid: spared.process.pid,
       command: shown_command(spared.command_line),
     }),
     uninspected: survey.hidden_count,

@@ -45,9 +45,17 @@ test "names each straggler, and what became of it" {
 
 test "names the descendants that weren't targets" {
   spared: List<Spared> = [
-    Spared { pid: 11, marking: :unmarked, command_line: "nginx: master" },
-    Spared { pid: 12, marking: :unreadable, command_line: "ssh-agent" },
-    Spared { pid: 13, marking: :undecided, command_line: "" },
+    Spared {
+      process: Identity { pid: 11, start_time: 0 },
+      marking: :unmarked,
+      command_line: "nginx: master",
+    },
+    Spared {
+      process: Identity { pid: 12, start_time: 0 },
+      marking: :unreadable,
+      command_line: "ssh-agent",
+    },
+    Spared { process: Identity { pid: 13, start_time: 0 }, marking: :undecided, command_line: "" },
   ]
 
   expect lines(Outcome { stragglers: [], is_settled: true, last_survey: Survey { spared } }, false)
@@ -67,7 +75,13 @@ test "names the kept processes just after the stragglers" {
     Kept { process: Identity { pid: 12, start_time: 1 }, command_line: "a\n{"x".repeat(200)}" },
   ]
 
-  spared: List<Spared> = [Spared { pid: 14, marking: :unmarked, command_line: "cached" }]
+  spared: List<Spared> = [
+    Spared {
+      process: Identity { pid: 14, start_time: 0 },
+      marking: :unmarked,
+      command_line: "cached",
+    },
+  ]
   stragglers: List<Straggler> = [Straggler { ..straggler(11, "sleep 8"), has_ended: true }]
   outcome = Outcome { stragglers, is_settled: true, last_survey: Survey { kept, spared } }
   expect lines(outcome, false) == [

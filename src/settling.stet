@@ -37,7 +37,7 @@ fn Settling.looks_quiet(edit self, run: Run) -> Bool {
     _ = @awaited.pop()
   }
 
-  survey = run.survey() else return false
+  survey = run.survey(max_wait: @deadline - Clock.monotonic()) else return false
   @awaited = survey.marked.map(seen => seen.process)
 
   // A process that keeps forking and exiting can dodge every survey, but not its parent.

@@ -1,4 +1,5 @@
 // Looks through the machine's processes for the ones that belong to a run.
+import tasks
 import ./keep { Keeping }
 import ./labels { Label, LabelName }
 import ./marker { Marker }
@@ -6,6 +7,15 @@ import ./processes { Identity, Pid, Processes }
 import ./targets { Marking }
 
 const newborn_listings = 20
+
+// How long a pass waits for the processes that it finds in an exec or an exit.
+const time_to_decide = 500ms
+
+// This is short, so that a program that soon exits is still seen.
+const recheck_interval = 1ms
+
+// A busy helper's children can get away from every pass, so a survey has to stop somewhere.
+const max_passes = 3
 
 // `earlier` has the processes that were there before the suite started, including the sweeper. None
 // of them can be the suite's, so their environments are never read.
@@ -27,11 +37,13 @@ pub data Survey {
   spared: List<Spared> = [],
   // How many new processes the system wouldn't describe.
   hidden_count: Int = 0,
+  // Whether a process that may have been a straggler ended before that could be told.
+  has_missed_one: Bool = false,
 }
 
 pub data Sighting { process: Identity, labels: List<Label> }
 pub data Kept { process: Identity, command_line: Text }
-pub data Spared { pid: Pid, marking: NotMarked, command_line: Text }
+pub data Spared { process: Identity, marking: NotMarked, command_line: Text }
 pub type NotMarked = Marking where it is not :marked(_)
 
 // Whether there's nothing to stop, and no descendant that may yet turn out to be a straggler.
@@ -61,11 +73,45 @@ pub fn Run.begin(
 }
 
 // Returns none if the processes can't be listed. Those in `never_kept` go by their marker alone.
-pub fn Run.survey(self, never_kept: Set<Identity> = Set()) -> Survey? {
+pub fn Run.survey(
+  self,
+  never_kept: Set<Identity> = Set(),
+  max_wait: Duration = forever,
+) -> Survey? {
+  // It's the last pass, and no earlier one found anything to stop or wait for.
+  claim last Run.pass returned taken and result == taken
+  claim every Run.pass(_, _, _, _) returned taken {
+    taken == result or (taken is some(found) and found.is_clear())
+  }
+
+  deadline = Clock.monotonic() + max_wait
+  var passed_over = Set<Pid>()
+  var survey = try @pass(never_kept, edit passed_over, deadline)
+
+  // A process that was missed may have a successor, which a quick pass can catch early in its life.
+  for _ in 1..max_passes {
+    if not survey.has_missed_one or not survey.is_clear() { break }
+    survey = try @pass(never_kept, edit passed_over, deadline)
+  }
+
+  survey
+}
+
+// Goes through the processes once. It skips those in `passed_over`, and adds the ones that have
+// ended or are from before the run.
+//
+// A busy helper may have a different child in an exec or an exit at every moment. So unless there's
+// something to stop, this waits to see what becomes of the ones that it found, up to `deadline`.
+fn Run.pass(
+  self,
+  never_kept: Set<Identity>,
+  edit passed_over: Set<Pid>,
+  deadline: MonotonicTime,
+) -> Survey? {
   // Each process that's listed is looked at, and each new one has its environment checked.
   claim (result is not none) == (Processes.list returned :ok(_))
   claim after Processes.list() returned :ok(pids) {
-    every pid in pids { first_status(pid) called }
+    every pid in pids { (old passed_over).has(pid) or first_status(pid) called }
   }
 
   claim after first_status(pid) returned :running(status) {
@@ -106,24 +152,32 @@ pub fn Run.survey(self, never_kept: Set<Identity> = Set()) -> Survey? {
   claim before targets.marking(_, _, names) { names == @label_names }
 
   :ok(pids) = Processes.list() else return none
-  var newcomers = List<Newcomer>(), hidden_count = 0
+  var newcomers = List<Newcomer>(), hidden_count = 0, has_missed_one = false
   for pid in pids {
     invariant has_each_marked(newcomers)
 
+    if passed_over.has(pid) { continue }
     match first_status(pid) {
       :running(status) => {
         process = Identity { pid, start_time: status.start_time }
-        if @earlier.has(process) { continue }
-        marking = targets.marking(process, @marker, @label_names)
-        newcomers.push(Newcomer { process, parent: status.parent, marking })
+        if @earlier.has(process) {
+          passed_over.add(pid)
+        } else {
+          marking = targets.marking(process, @marker, @label_names)
+          newcomers.push(Newcomer { process, parent: status.parent, marking })
+        }
       }
-      :ended => {}
+      :ended => {
+        // A kept helper may have reaped it, and then it leaves no other trace.
+        has_missed_one = not @keep_texts.is_empty()
+        passed_over.add(pid)
+      }
       else => if not @earlier_hidden.has(pid) { hidden_count += 1 }
     }
   }
 
   newcomers.sort_by(newcomer => (newcomer.process.start_time, newcomer.process.pid))
-  var survey = Survey { spared: spared_descendants(newcomers), hidden_count }
+  var survey = Survey { spared: spared_descendants(newcomers), hidden_count, has_missed_one }
   for at, newcomer in newcomers {
     invariant every done in newcomers[..at] {
       done.marking is not :marked(_) or survey.accounts_for(done.process)
@@ -134,17 +188,45 @@ pub fn Run.survey(self, never_kept: Set<Identity> = Set()) -> Survey? {
     }
 
     :marked(labels) = newcomer.marking else continue
-    process = newcomer.process
-    keeping: Keeping = if never_kept.has(process) { :not_kept } else { @keeping(process) }
-    match keeping {
-      :not_kept => survey.marked.push(Sighting { process, labels })
-      :kept(command) => survey.kept.push(Kept { process, command_line: command })
-      :unknown =>
-        survey.spared.push(Spared { pid: process.pid, marking: :undecided, command_line: "" })
-    }
+    @add_marked(edit survey, Sighting { process: newcomer.process, labels }, never_kept)
   }
 
+  wait_ends = min(Clock.monotonic() + time_to_decide, deadline)
+  while survey.marked.is_empty() and not survey.is_clear() and Clock.monotonic() < wait_ends {
+    _ = tasks.sleep(recheck_interval)
+    @recheck_undecided(edit survey, never_kept)
+  }
+
+  survey.kept.sort_by(helper => (helper.process.start_time, helper.process.pid))
   survey
+}
+
+fn Run.add_marked(self, edit survey: Survey, take seen: Sighting, never_kept: Set<Identity>) {
+  process = seen.process
+  keeping: Keeping = if never_kept.has(process) { :not_kept } else { @keeping(process) }
+  match keeping {
+    :not_kept => survey.marked.push(seen)
+    :kept(command) => survey.kept.push(Kept { process, command_line: command })
+    :unknown => survey.spared.push(Spared { process, marking: :undecided, command_line: "" })
+  }
+}
+
+fn Run.recheck_undecided(self, edit survey: Survey, never_kept: Set<Identity>) {
+  for spared in replace(edit survey.spared, []) {
+    process = spared.process
+    if spared.marking != :undecided {
+      survey.spared.push(spared)
+    } else if targets.has_ended(process) {
+      survey.has_missed_one = true
+    } else {
+      marking = targets.marking(process, @marker, @label_names)
+      if marking is :marked(labels) {
+        @add_marked(edit survey, Sighting { process, labels }, never_kept)
+      } else {
+        survey.spared.push(Spared { process, marking, command_line: command_line(process.pid) })
+      }
+    }
+  }
 }
 
 // Whether a marked process is kept, going by its command line as it is now.
@@ -161,7 +243,7 @@ spec fn Survey.sweeps(self, process: Identity) -> Bool {
 spec fn Survey.accounts_for(self, process: Identity) -> Bool {
   @sweeps(process)
     or @kept.any(helper => helper.process == process)
-    or @spared.any(spared => spared.pid == process.pid and spared.marking == :undecided)
+    or @spared.any(spared => spared.process == process and spared.marking == :undecided)
 }
 
 spec fn has_each_marked(newcomers: [Newcomer]) -> Bool {
@@ -244,10 +326,14 @@ fn spared_descendants(newcomers: [Newcomer]) -> List<Spared> {
   var parents: List<Int> = [Processes.own_pid()], spared = List<Spared>()
   while parents.pop() is some(parent) {
     for child in children.swap_remove(parent) else [] {
-      pid = child.process.pid
-      parents.push(pid)
+      process = child.process
+      parents.push(process.pid)
       if child.marking is :marked(_) { continue }
-      spared.push(Spared { pid, marking: child.marking, command_line: command_line(pid) })
+      spared.push(Spared {
+        process,
+        marking: child.marking,
+        command_line: command_line(process.pid),
+      })
     }
   }
 

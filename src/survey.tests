@@ -58,7 +58,7 @@ test "unmarked descendants are listed at any depth, and strangers aren't" {
   _ = Processes.spawn(Script { environment: :wiped })
   survey = run.survey() else panic("the fake can be listed")
   expect marked(survey) == [ours]
-  expect survey.spared.map(spared => (spared.pid, spared.marking))
+  expect survey.spared.map(spared => (spared.process.pid, spared.marking))
     == [(child.pid, :unmarked), (hider.pid, :unreadable)]
 }
 
@@ -82,11 +82,11 @@ test "kept processes come oldest first, and their children go by their own comma
   daemon = Processes.spawn(Script { command: :daemon, parent: sweeper_pid }, 900)
   forked = Processes.spawn(Script { command: :daemon, parent: 900 }, 5)
   worker = Processes.spawn(Script { parent: 900 }, 6)
-  _ = Processes.spawn(Script { command: :daemon, environment: :wiped, parent: 900 }, 7)
+  wiped = Processes.spawn(Script { command: :daemon, environment: :wiped, parent: 900 }, 7)
   Processes.list.answer_next(:ok([5, 6, 7, 900]))
   survey = run.survey() else panic("the fake can be listed")
   expect survey.kept.map(helper => helper.process) == [daemon, forked]
   expect marked(survey) == [worker]
   expect survey.spared
-    == [Spared { pid: 7, marking: :unmarked, command_line: "cached --port 9000" }]
+    == [Spared { process: wiped, marking: :unmarked, command_line: "cached --port 9000" }]
 }

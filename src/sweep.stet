@@ -4,7 +4,7 @@ import unix { SignalKind }
 import ./labels { Label }
 import ./processes { Identity, Processes }
 import ./survey { Run, Sighting, Survey, command_line }
-import ./targets { Delivery }
+import ./targets { Delivery, has_ended }
 
 // After this many grace periods, stragglers are being replaced as fast as they leave, so later ones
 // are killed on sight.
@@ -192,7 +192,9 @@ fn Sweep.outcome(self, take survey: Survey?) -> Outcome {
   // A straggler that has dropped its marker is already listed, as a survivor.
   survivors = stragglers.filter(straggler => not straggler.has_ended)
   listed = Set.of(survivors.map(survivor => survivor.process.pid))
-  if edit last_survey is some(found) { found.spared.retain(spared => not listed.has(spared.pid)) }
+  if edit last_survey is some(found) {
+    found.spared.retain(spared => not listed.has(spared.process.pid))
+  }
 
   Outcome { stragglers, is_settled: @is_settled(), last_survey }
 }
@@ -335,18 +337,4 @@ fn Sweep.send(edit self, process: Identity, kind: SignalKind, pressure: Pressure
 
 fn Sweep.straggler(self, process: Identity) -> edit Straggler {
   @stragglers.get(process) else panic("each marked process is listed when it's found")
-}
-
-// A process that can't be inspected counts as running.
-fn has_ended(process: Identity) -> Bool {
-  claim result
-    == (Processes.status(process.pid) returned :ended
-      or (last Processes.status(process.pid) returned :running(status)
-        and status.start_time != process.start_time))
-
-  match Processes.status(process.pid) {
-    :running(status) => status.start_time != process.start_time
-    :ended => true
-    else => false
-  }
 }

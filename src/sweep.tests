@@ -97,7 +97,8 @@ test "a descendant is judged by its marker, however long it takes to exec or exi
 
   process = copy Processes.all[1]
   is_listed = outcome.stragglers.any(straggler => straggler.process.pid == pid)
-    or outcome.last_survey is some(survey) and survey.spared.any(spared => spared.pid == pid)
+    or outcome.last_survey is some(survey)
+      and survey.spared.any(spared => spared.process.pid == pid)
   if process.is_running() { expect is_listed }
   if not process.is_marked() { expect process.signals.is_empty() }
   if blank_ms < 4500 { expect outcome.is_settled }
@@ -236,7 +237,7 @@ test "a later sweep goes by each command line as it is then, except for a stragg
   Processes.end(daemons[2])
   outcome = sweep.stop_stragglers()
   expect fates(outcome) == [(:killed, false), (:asked, true)] and kept(outcome) == [daemons[3]]
-  expect outcome.last_survey?.spared is some([spared]) and spared.pid == daemons[1].pid
+  expect outcome.last_survey?.spared is some([spared]) and spared.process.pid == daemons[1].pid
 }
 
 test "a kept process isn't caught as it's born" {
@@ -316,7 +317,7 @@ test "when reads are late or fail, no stranger is signaled and a survivor is adm
   } else if outcome.is_settled {
     // Its marker could never be read, so it's no target. It still can't be passed over.
     expect outcome.last_survey is some(survey)
-      and (survey.spared.any(spared => spared.pid == ours.pid) or survey.hidden_count > 0)
+      and (survey.spared.any(spared => spared.process.pid == ours.pid) or survey.hidden_count > 0)
   }
 }
 

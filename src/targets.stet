@@ -80,3 +80,17 @@ pub fn signal_if_marked(process: Identity, kind: SignalKind, marker: Marker) -> 
     :refused => :refused
   }
 }
+
+// A process that can't be inspected counts as running.
+pub fn has_ended(process: Identity) -> Bool {
+  claim result
+    == (Processes.status(process.pid) returned :ended
+      or (last Processes.status(process.pid) returned :running(status)
+        and status.start_time != process.start_time))
+
+  match Processes.status(process.pid) {
+    :running(status) => status.start_time != process.start_time
+    :ended => true
+    else => false
+  }
+}

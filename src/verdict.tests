@@ -21,7 +21,12 @@ expect failing(Outcome { ..clean(), last_survey: Survey { hidden_count: 2 } }) =
 expect failing(with_straggler(:untouched, true)) == []
 
 test "a survivor, a descendant that's left running and a warning each fail the run" {
-  spared = Spared { pid: 12, marking: :unmarked, command_line: "nginx" }
+  spared = Spared {
+    process: Identity { pid: 12, start_time: 0 },
+    marking: :unmarked,
+    command_line: "nginx",
+  }
+
   outcome = each(
     with_straggler(:untouched, false),
     with_straggler(:killed, false),
