@@ -15,20 +15,21 @@ from harness import (
 )
 
 BUSY = "i=0; while [ $i -lt 6000 ]; do i=$((i+1)); sleep 0.01; done"
+EXECING = "[ $1 -lt 60000 ] && exec sh cached.sh $(($1+1))"
 KEEP_BUSY = ["--keep", "cached", "--keep", "sleep 0.01"]
 
 
-def outcomes(daemon, copies, *options, then="sleep .3"):
+def outcomes(daemon, copies, *options, then="sleep .3", prefix="", env=None):
     """Yields the reports of two seconds of runs that start copies of a daemon, as `sh cached.sh 0`.
 
     Each also says how many of the copies it kept, as `daemons_kept`.
     """
     Path("cached.sh").write_text(daemon)
-    start = "setsid sh cached.sh 0 > /dev/null 2>&1 & echo $!;"
+    start = f"{prefix} setsid sh cached.sh 0 > /dev/null 2>&1 & echo $!;"
     until = time.monotonic() + 2
     while time.monotonic() < until:
         suite = ["sh", "-c", start * copies + then]
-        result = sweep("--report=r.json", "--fail-on=stragglers", *options, *suite)
+        result = sweep("--report=r.json", "--fail-on=stragglers", *options, *suite, env=env)
         daemons = [int(pid) for pid in result.stdout.split()]
         report = json.loads(Path("r.json").read_text())
         for pid in daemons:
@@ -159,6 +160,22 @@ def a_busy_daemon_does_not_hide_a_straggler_that_keeps_changing_its_number():
         has_survived = is_locked("a")
         os.remove("a")  # This tells it to stop.
         assert report["status"] == 123 and (report["gave_up"] or not has_survived), report
+
+
+@case
+def a_helper_that_keeps_starting_a_program_is_kept():
+    # An environment this large takes several reads, and the marker comes at its end.
+    for size in [0, 100_000]:
+        env = dict(os.environ, **{f"BULK{n}": "x" * size for n in range(10)})
+        for report in outcomes(EXECING, 3, "--keep", "cached", then="sleep .1", env=env):
+            assert report["status"] == 0 and report["daemons_kept"] == 3, report
+
+
+@case
+def but_with_no_marker_it_is_left_running():
+    for report in outcomes(EXECING, 3, "--keep", "cached", prefix="env -i"):
+        assert report["status"] == 123 and len(report["left_running"]) == 3, report
+        assert not report["gave_up"] and not report["stragglers"], report
 
 
 @case
