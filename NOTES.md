@@ -69,6 +69,8 @@
   exited, or their grace period is over.
 - A descendant that's in the middle of an exec or an exit shows no environment, so the sweep waits
   for it. If it runs out of time first, the report says that the process may be marked.
+- An environment counts as empty only if the process's stat says so. Where an emulator leaves that
+  out, a descendant with no variables at all is listed as one that may be marked.
 - A look that finds nothing to stop waits up to half a second for those, and doesn't count one that
   has ended by then. It looks for that one's successor instead, up to twice. An interruption during
   `--settle` is noticed only after that.

@@ -160,7 +160,7 @@ The proofs go by what the system answers. None says that /proc is read or parsed
 
 A *look* is one pass over /proc. A process that's starting a program or exiting shows no environment,
 so a look should list it as one that "may be marked". Telling it from a process that has no marker is
-only tested, and can go wrong (REVIEWS.md, bug 2).
+only tested, with each read of /proc at any stage of an exec.
 
 **Who is signaled**
 - An environment matches if, and only if, one whole entry of it is the marker. The sweep goes by the

@@ -154,10 +154,10 @@ pub FakeMachine is Processes {
   }
 
   fn environment(edit self, pid: Pid) -> Processes.environment {
-    process = @holder(pid) else return :unreadable
+    process = @holder(pid) else return :blank
     if process.script.environment == :unreadable { return :unreadable }
     if process.is_blank() {
-      return if process.ends_at is none { :ok([]) } else { :unreadable }
+      return if process.ends_at is none { :blank } else { :unreadable }
     }
 
     if @hops_left > 0 {
@@ -171,9 +171,9 @@ pub FakeMachine is Processes {
 
   fn command_line(self, pid: Pid) -> Processes.command_line {
     if not @shows_command_lines { return :unreadable }
-    process = @holder(pid) else return :unreadable
-    arguments = if process.is_blank() { "" } else { process.script.command.arguments }
-    :ok(CommandLine { arguments: arguments.bytes })
+    process = @holder(pid) else return :blank
+    if process.is_blank() { return :blank }
+    :ok(CommandLine { arguments: process.script.command.arguments.bytes })
   }
 
   // This goes by the number alone, as kill(2) does, so that a missing check would show.

@@ -6,9 +6,6 @@ import ./processes { CommandLine, Pid, Processes }
 // an exec, so it can't be signaled yet.
 pub type Keeping = kept(Text) | not_kept | unknown
 
-// A chain of wrappers, as in `setsid nohup cached`, can be in an exec at several reads in a row.
-const blank_reads_needed = 10
-
 pub fn decide(pid: Pid, texts: [Text]) -> Keeping {
   // Without --keep, nothing changes.
   claim if texts.is_empty() { result is :not_kept and Processes.command_line never called }
@@ -26,22 +23,11 @@ pub fn decide(pid: Pid, texts: [Text]) -> Keeping {
   }
 
   // Nor is any other spared, if it shows a command line.
-  claim if result is :unknown {
-    not (last Processes.command_line(pid) returned :ok(line) and not line.arguments.is_empty())
-  }
+  claim if result is :unknown { (Processes.command_line(pid) never returned :ok(_)) }
 
   if texts.is_empty() { return :not_kept }
-  for _ in 0..blank_reads_needed {
-    :ok(line) = Processes.command_line(pid) else return :unknown
-    if matches(line, texts) { return :kept(line.text()) }
-    if not line.arguments.is_empty() { return :not_kept }
-
-    // An exec or an exit blanks the environment too. Otherwise the program just has no arguments.
-    :ok(entries) = Processes.environment(pid) else return :unknown
-    if entries.is_empty() { return :unknown }
-  }
-
-  :not_kept
+  :ok(line) = Processes.command_line(pid) else return :unknown
+  if matches(line, texts) { :kept(line.text()) } else { :not_kept }
 }
 
 fn matches(line: CommandLine, texts: [Text]) -> Bool {

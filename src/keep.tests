@@ -49,15 +49,6 @@ test "a command line that can't be read settles nothing" {
   expect decide(pid, ["cached"]) == :unknown
 }
 
-test "a helper that's caught in one exec after another is still kept" {
-  pid = Processes.spawn(Script { command: :daemon }).pid
-  for _ in 0..each(1..5) {
-    Processes.command_line.answer_next(:ok(CommandLine { arguments: [] }))
-  }
-
-  expect decide(pid, ["cached"]) == :kept("cached --port 9000")
-}
-
 test "a program with no arguments matches nothing" {
   expect decide(Processes.spawn(Script { command: :nameless }).pid, ["cached"]) == :not_kept
 }

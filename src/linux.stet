@@ -16,6 +16,14 @@ const max_newborn_age = 10ms
 // Orphans can exit faster than they're reaped, and go on doing so.
 const time_to_reap = 1s
 
+const page_size = 4096
+
+// The parts of a process's memory that /proc shows, and the fields of its stat that bound them.
+table Area    | file: Str | start_field: u8 | end_field: u8 {
+  arguments   | "cmdline" | 48              | 49
+  environment | "environ" | 50              | 51
+}
+
 pub type Linux {
   group: Int,
   ignored_signals: u64 = 0,
@@ -60,7 +68,7 @@ pub Linux is Processes {
       == (parse_stat returned some(:ended) or Process.is_alive(pid) returned false)
 
     // A read fails in several ways if the process ends meanwhile, so its error settles nothing.
-    stat = @unless_stuck(pid, () => read_if_possible("/proc/{pid}/stat")) else {
+    some(some(stat)) = @unless_stuck(pid, () => read_if_possible("/proc/{pid}/stat")) else {
       return if Process.is_alive(pid) { :hidden } else { :ended }
     }
 
@@ -68,14 +76,15 @@ pub Linux is Processes {
   }
 
   fn environment(edit self, pid: Pid) -> Processes.environment {
-    entries = @unless_stuck(pid, () => read_from_any_thread(pid, "environ")) else return :unreadable
-    :ok(entries)
+    @unless_stuck(pid, () => read_from_any_thread(pid, :environment)) else :unreadable
   }
 
   fn command_line(edit self, pid: Pid) -> Processes.command_line {
-    arguments =
-      @unless_stuck(pid, () => read_from_any_thread(pid, "cmdline")) else return :unreadable
-    :ok(CommandLine { arguments })
+    match @unless_stuck(pid, () => read_from_any_thread(pid, :arguments)) {
+      some(:ok(arguments)) => :ok(CommandLine { arguments })
+      some(:blank) => :blank
+      else => :unreadable
+    }
   }
 
   fn signal(self, process: Identity, kind: SignalKind) -> Processes.signal {
@@ -113,9 +122,9 @@ pub Linux is Processes {
 
 // A read of a process that's stuck in the kernel, as on a dead mount, blocks whatever the time
 // limit. So another thread makes it, and can be left behind.
-fn Linux.unless_stuck(edit self, pid: Pid, read: concurrent fn() -> List<u8>?) -> List<u8>? {
+fn Linux.unless_stuck<R: Owned>(edit self, pid: Pid, read: concurrent fn() -> R) -> R? {
   if not @is_out_of_threads and not @is_newborn(pid) {
-    if on_another_thread(time_to_read, read) is some(answer) { return answer }
+    if on_another_thread(time_to_read, read) is some(answer) { return some(answer) }
 
     // Our own stat never blocks. If that's late too, the stragglers may have used up the limit on
     // processes, and a read that could block is then the only way to find them.
@@ -124,7 +133,7 @@ fn Linux.unless_stuck(edit self, pid: Pid, read: concurrent fn() -> List<u8>?) -
     @is_out_of_threads = true
   }
 
-  read()
+  some(read())
 }
 
 // A newborn has hardly had time to get stuck. And if it's one that keeps forking and exiting, it
@@ -141,19 +150,39 @@ fn on_another_thread<R: Owned>(limit: Duration, read: concurrent fn() -> R) -> R
 }
 
 // Once a process's main thread has exited, its memory can only be read through the other threads.
-fn read_from_any_thread(pid: Pid, file: Str) -> List<u8>? {
-  own = read_if_possible("/proc/{pid}/{file}")
-  if own is some(bytes) and not bytes.is_empty() { return own }
+fn read_from_any_thread(pid: Pid, area: Area) -> Processes.environment {
+  var answer = read_whole("/proc/{pid}", area)
+  if answer is :ok(_) { return answer }
 
-  threads = io.list_names("/proc/{pid}/task") catch _ { return own }
+  threads = io.list_names("/proc/{pid}/task") catch _ { return answer }
   for thread in threads {
-    if read_if_possible("/proc/{pid}/task/{thread}/{file}") is some(bytes)
-        and not bytes.is_empty() {
-      return bytes
+    match read_whole("/proc/{pid}/task/{thread}", area) {
+      :ok(bytes) => return :ok(bytes)
+      :blank => answer = :blank
+      else => {}
     }
   }
 
-  own
+  answer
+}
+
+// An exec or an exit ends a read without an error, at its start or after some later page. So one
+// that ends there is only whole if the stat gives that size.
+fn read_whole(thread: Path, area: Area) -> Processes.environment {
+  bytes = io.read("{thread}/{area.file}") catch e {
+    return if e.reason == :denied { :unreadable } else { :blank }
+  }
+
+  may_be_cut_short = bytes.size % page_size == 0 and bytes.size != page_size
+  if may_be_cut_short and area_size(thread, area) != bytes.size { :blank } else { :ok(bytes) }
+}
+
+// Returns none unless a program is fully loaded. An exec sets the start of its code last.
+fn area_size(thread: Path, area: Area) -> Int? {
+  stat = try read_if_possible("{thread}/stat")
+  fields = try stat_fields(stat)
+  if stat_number(fields, 26) == 0 { return none }
+  (try stat_number(fields, area.end_field)).checked_sub(try stat_number(fields, area.start_field))
 }
 
 fn read_if_possible(path: Path) -> List<u8>? {

@@ -59,11 +59,25 @@ with Fs, Disk, FileInfo, FileControl = fake_proc(),
 test "lists the processes, and reads their environments and commands" {
   expect Processes.list() is :ok([70, 80])
   expect Processes.environment(70) == :ok(copy "A=b\0".bytes)
-  expect Processes.environment(80) is :ok([])
-  expect Processes.environment(90) == :unreadable
+  expect Processes.environment(80) == :blank and Processes.environment(90) == :blank
   expect Processes.command_line(80) is :ok(line)
     and line.arguments == "sleep\060\0".bytes
     and line.text() == "sleep 60"
+}
+
+test "an empty environment or command line counts only if the stat says that it's empty" {
+  Fs.files["/proc/80/cmdline"] = []
+  Fs.files["/proc/80/stat"] = "80 (sleep) S{" 9".repeat(49)}\n".into_bytes()
+  expect Processes.environment(80) is :ok([])
+  expect Processes.command_line(80) == :ok(CommandLine { arguments: [] })
+}
+
+test "an environment is hidden only if every thread's is denied" {
+  Fs.denied = ["/proc/70/environ", "/proc/70/task/70/environ"]
+  Fs.files["/proc/70/task/71/environ"] = []
+  expect Processes.environment(70) == :blank
+  Fs.denied.push("/proc/70/task/71/environ")
+  expect Processes.environment(70) == :unreadable
 }
 
 test "a process that can't be read hasn't necessarily ended" {

@@ -42,11 +42,13 @@ pub port Processes {
   // system won't describe it.
   status(pid: Pid) within 2s -> running(Status) | ended | hidden
 
-  // Returns entries that each end with a NUL.
-  environment(pid: Pid) within 2s -> ok(List<u8>) | unreadable
+  // Returns all of one program's entries, which each end with a NUL. It's `blank` if the process
+  // is in an exec or an exit, or has ended.
+  environment(pid: Pid) within 2s -> ok(List<u8>) | blank | unreadable
 
-  // A process can say what it likes here, so this never makes one a target.
-  command_line(pid: Pid) within 2s -> ok(CommandLine) | unreadable
+  // This is whole or `blank` too. A process can say what it likes here, so this never makes one a
+  // target.
+  command_line(pid: Pid) within 2s -> ok(CommandLine) | blank | unreadable
 
   // Signals that very process, and never a later one that has its number.
   signal(process: Identity, kind: SignalKind) -> sent | ended | refused

@@ -90,3 +90,10 @@ test "kept processes come oldest first, and their children go by their own comma
   expect survey.spared
     == [Spared { process: wiped, marking: :unmarked, command_line: "cached --port 9000" }]
 }
+
+test "a helper that's caught in one exec after another is still kept" {
+  run = Run.begin(our_marker(), [], ["cached"]) else panic("the fake can be listed")
+  process = Processes.spawn(Script { command: :daemon })
+  for _ in 0..each(1, 2, 3, 4, 30) { Processes.command_line.answer_next(:blank) }
+  expect run.survey() == Survey { kept: [Kept { process, command_line: "cached --port 9000" }] }
+}

@@ -64,7 +64,7 @@ test "a straggler that can't be stopped is a survivor" {
 }
 
 test "a straggler that's caught in the middle of an exec is still asked first" {
-  for _ in 0..each(1, 2) { Processes.environment.answer_next(:ok([])) }
+  for _ in 0..each(1, 2) { Processes.environment.answer_next(:blank) }
   expect fates(sweep_after([Script {}])) == [(:asked, true)]
 }
 

@@ -4,8 +4,8 @@ import ./labels { Label, LabelName }
 import ./marker { Marker }
 import ./processes { Identity, Processes }
 
-// A process is `undecided` while it shows no environment and no command line either. That's so in
-// the middle of an exec or an exit, which takes as long as freeing its memory does.
+// A process is `undecided` in the middle of an exec or an exit, which takes as long as freeing its
+// memory does.
 pub type Marking = marked(List<Label>) | unmarked | unreadable | undecided
 
 pub type Delivery = sent | ended | refused | unconfirmed
@@ -15,6 +15,9 @@ pub fn marking(process: Identity, marker: Marker, label_names: [LabelName] = [])
   claim Processes.environment(process.pid) called
   claim (result is :marked(_))
     == (last Processes.environment(process.pid) returned :ok(entries) and marker.is_in(entries))
+
+  // It takes a whole environment to show that there's no marker.
+  claim if result is :unmarked { Processes.environment(process.pid) returned :ok(_) }
 
   // Each label was asked for, and was in that environment. The number still belonged to this
   // process after the read.
@@ -29,7 +32,7 @@ pub fn marking(process: Identity, marker: Marker, label_names: [LabelName] = [])
 
   match Processes.environment(process.pid) {
     :ok(entries) if marker.is_in(entries) => :marked(own_labels(process, entries, label_names))
-    :ok(entries) if not entries.is_empty() or has_program(process) => :unmarked
+    :ok(_) => :unmarked
     :unreadable if has_program(process) => :unreadable
     else => :undecided
   }
