@@ -97,3 +97,10 @@ test "a helper that's caught in one exec after another is still kept" {
   for _ in 0..each(1, 2, 3, 4, 30) { Processes.command_line.answer_next(:blank) }
   expect run.survey() == Survey { kept: [Kept { process, command_line: "cached --port 9000" }] }
 }
+
+test "an unmarked descendant that's in an exec just as its name is read is still named" {
+  run = begin()
+  _ = Processes.spawn(Script { environment: :wiped, parent: sweeper_pid })
+  for _ in 0..each(1..6) { Processes.command_line.answer_next(:blank) }
+  expect run.survey()?.spared is some([spared]) and spared.command_line == "helper SWEEP_RUN_aa=1"
+}

@@ -189,6 +189,11 @@ test "a straggler whose command line can't be read is still stopped and listed" 
   expect fates(sweep_after([Script {}])) == [(:asked, true)]
 }
 
+test "a straggler that's in an exec just as its name is read is still named" {
+  for _ in 0..each(1..6) { Processes.command_line.answer_next(:blank) }
+  expect sweep_after([Script {}]).stragglers[0].command_line == "helper SWEEP_RUN_aa=1"
+}
+
 test "a straggler that the request didn't reach is asked again, and not killed" {
   Processes.signal.answer_next(each(:ended, :refused))
   expect fates(sweep_after([Script { temper: :cleans_up_for_a_second }])) == [(:asked, true)]
