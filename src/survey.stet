@@ -8,6 +8,9 @@ import ./targets { Marking }
 
 const newborn_listings = 20
 
+// A chain of wrappers, as in `setsid nohup cached`, can be in an exec at several reads in a row.
+const name_reads = 10
+
 // How long a pass waits for the processes that it finds in an exec or an exit.
 const time_to_decide = 500ms
 
@@ -223,7 +226,7 @@ fn Run.recheck_undecided(self, edit survey: Survey, never_kept: Set<Identity>) {
       if marking is :marked(labels) {
         @add_marked(edit survey, Sighting { process, labels }, never_kept)
       } else {
-        survey.spared.push(Spared { process, marking, command_line: command_line(process.pid) })
+        survey.spared.push(spare(process, marking))
       }
     }
   }
@@ -326,21 +329,30 @@ fn spared_descendants(newcomers: [Newcomer]) -> List<Spared> {
   var parents: List<Int> = [Processes.own_pid()], spared = List<Spared>()
   while parents.pop() is some(parent) {
     for child in children.swap_remove(parent) else [] {
-      process = child.process
-      parents.push(process.pid)
+      parents.push(child.process.pid)
       if child.marking is :marked(_) { continue }
-      spared.push(Spared {
-        process,
-        marking: child.marking,
-        command_line: command_line(process.pid),
-      })
+      spared.push(spare(child.process, child.marking))
     }
   }
 
   spared
 }
 
-// Returns an empty text if it can't be read.
-pub fn command_line(pid: Pid) -> Text {
-  if Processes.command_line(pid) is :ok(line) { line.text() } else { "" }
+fn spare(process: Identity, take marking: NotMarked) -> Spared {
+  // One that's undecided may be blank for a long while, and will be looked at again.
+  reads = if marking == :undecided { 1 } else { name_reads }
+  Spared { process, marking, command_line: command_line(process.pid, reads) }
+}
+
+// Returns an empty text if it can't be read, or is blank at each of `reads`.
+pub fn command_line(pid: Pid, reads: Int = name_reads) -> Text {
+  for _ in 0..reads {
+    match Processes.command_line(pid) {
+      :ok(line) => return line.text()
+      :blank => {}
+      else => break
+    }
+  }
+
+  ""
 }
