@@ -11,7 +11,7 @@ const newborn_listings = 20
 // A chain of wrappers, as in `setsid nohup cached`, can be in an exec at several reads in a row.
 const name_reads = 10
 
-// How long a pass waits for the processes that it finds in an exec or an exit.
+// How long to wait, after a pass, for the processes that it found in an exec or an exit.
 const time_to_decide = 500ms
 
 // This is short, so that a program that soon exits is still seen.
@@ -76,41 +76,51 @@ pub fn Run.begin(
 }
 
 // Returns none if the processes can't be listed. Those in `never_kept` go by their marker alone.
+// `max_wait` limits the wait for undecided processes.
 pub fn Run.survey(
   self,
   never_kept: Set<Identity> = Set(),
   max_wait: Duration = forever,
 ) -> Survey? {
-  // It's the last pass, and no earlier one found anything to stop or wait for.
-  claim last Run.pass returned taken and result == taken
-  claim every Run.pass(_, _, _, _) returned taken {
-    taken == result or (taken is some(found) and found.is_clear())
+  // All that the last pass found is followed up.
+  claim last Run.pass returned taken and (result is none) == (taken is none)
+  claim if result is some(survey) {
+    last Run.pass returned some(found) and survey.follows_up(found)
   }
+
+  // Whichever pass or wait finds a process to sweep, it's to be swept.
+  claim every targets.marking(process, _, _) returned marking {
+    marking is not :marked(_)
+      or not @keep_texts.is_empty()
+      or (result is some(survey) and survey.sweeps(process))
+  }
+
+  claim every Run.keeping(_, process) returned keeping {
+    keeping is not :not_kept or (result is some(survey) and survey.sweeps(process))
+  }
+
+  claim if result is some(survey) { survey.adds_by_command_lines(Survey {}, never_kept) }
+
+  // Only the run's own labels are looked for.
+  claim before targets.marking(_, _, names) { names == @label_names }
 
   deadline = Clock.monotonic() + max_wait
-  var passed_over = Set<Pid>()
-  var survey = try @pass(never_kept, edit passed_over, deadline)
+  var passed_over = Set<Pid>(), passes = 0
+  loop {
+    invariant @sweeps_all_found(Survey {})
 
-  // A process that was missed may have a successor, which a quick pass can catch early in its life.
-  for _ in 1..max_passes {
-    if not survey.has_missed_one or not survey.is_clear() { break }
-    survey = try @pass(never_kept, edit passed_over, deadline)
+    var survey = try @pass(never_kept, edit passed_over)
+    passes += 1
+    @wait_for_undecided(edit survey, never_kept, min(Clock.monotonic() + time_to_decide, deadline))
+
+    // A process that was missed may have a successor, which a quick pass can catch in time.
+    if not survey.has_missed_one or not survey.is_clear() or passes >= max_passes { return survey }
   }
-
-  survey
 }
 
 // Goes through the processes once. It skips those in `passed_over`, and adds the ones that have
 // ended or are from before the run.
-//
-// A busy helper may have a different child in an exec or an exit at every moment. So unless there's
-// something to stop, this waits to see what becomes of the ones that it found, up to `deadline`.
-fn Run.pass(
-  self,
-  never_kept: Set<Identity>,
-  edit passed_over: Set<Pid>,
-  deadline: MonotonicTime,
-) -> Survey? {
+fn Run.pass(self, never_kept: Set<Identity>, edit passed_over: Set<Pid>) -> Survey? {
   // Each process that's listed is looked at, and each new one has its environment checked.
   claim (result is not none) == (Processes.list returned :ok(_))
   claim after Processes.list() returned :ok(pids) {
@@ -138,26 +148,25 @@ fn Run.pass(
     keeping is not :not_kept or (result is some(survey) and survey.sweeps(process))
   }
 
-  // Each is swept or kept as its own command line says, unless it's in `never_kept`.
-  claim if result is some(survey) {
-    every seen in survey.marked {
-      never_kept.has(seen.process) or Run.keeping(_, seen.process) returned :not_kept
-    }
-  }
+  claim if result is some(survey) { survey.adds_by_command_lines(Survey {}, never_kept) }
 
-  claim if result is some(survey) {
-    every helper in survey.kept {
-      not never_kept.has(helper.process) and Run.keeping(_, helper.process) returned :kept(_)
-    }
+  // No other process is skipped by a later pass.
+  claim every pid in passed_over {
+    (old passed_over).has(pid)
+      or first_status(pid) returned :ended
+      or any first_status(given) returned answer {
+        given == pid
+          and answer is :running(status)
+          and @earlier.has(Identity { pid, start_time: status.start_time })
+      }
   }
-
-  // Only the run's own labels are looked for.
-  claim before targets.marking(_, _, names) { names == @label_names }
 
   :ok(pids) = Processes.list() else return none
   var newcomers = List<Newcomer>(), hidden_count = 0, has_missed_one = false
-  for pid in pids {
+  for at, pid in pids {
     invariant has_each_marked(newcomers)
+    invariant every done in pids[..at] { (old passed_over).has(done) or first_status(done) called }
+    invariant every done in passed_over { (old passed_over).has(done) or first_status(done) called }
 
     if passed_over.has(pid) { continue }
     match first_status(pid) {
@@ -194,13 +203,6 @@ fn Run.pass(
     @add_marked(edit survey, Sighting { process: newcomer.process, labels }, never_kept)
   }
 
-  wait_ends = min(Clock.monotonic() + time_to_decide, deadline)
-  while survey.marked.is_empty() and not survey.is_clear() and Clock.monotonic() < wait_ends {
-    _ = tasks.sleep(recheck_interval)
-    @recheck_undecided(edit survey, never_kept)
-  }
-
-  survey.kept.sort_by(helper => (helper.process.start_time, helper.process.pid))
   survey
 }
 
@@ -214,8 +216,41 @@ fn Run.add_marked(self, edit survey: Survey, take seen: Sighting, never_kept: Se
   }
 }
 
+// A busy helper may have a different child in an exec or an exit at every moment. So unless there's
+// something to stop, this sees what becomes of the ones that were found.
+fn Run.wait_for_undecided(
+  self,
+  edit survey: Survey,
+  never_kept: Set<Identity>,
+  deadline: MonotonicTime,
+) {
+  claim survey.follows_up(old survey)
+  claim @sweeps_all_found(survey)
+  claim survey.adds_by_command_lines(old survey, never_kept)
+
+  while survey.marked.is_empty() and not survey.is_clear() and Clock.monotonic() < deadline {
+    invariant survey.follows_up(old survey)
+    invariant @sweeps_all_found(survey)
+    invariant survey.adds_by_command_lines(old survey, never_kept)
+
+    _ = tasks.sleep(recheck_interval)
+    @recheck_undecided(edit survey, never_kept)
+  }
+
+  survey.kept.sort_by(helper => (helper.process.start_time, helper.process.pid))
+}
+
 fn Run.recheck_undecided(self, edit survey: Survey, never_kept: Set<Identity>) {
-  for spared in replace(edit survey.spared, []) {
+  claim survey.follows_up(old survey)
+  claim @sweeps_all_found(survey)
+  claim survey.adds_by_command_lines(old survey, never_kept)
+
+  earlier_spared = replace(edit survey.spared, [])
+  for at, spared in earlier_spared {
+    invariant survey.follows_up(Survey { ..old survey, spared: earlier_spared[..at] })
+    invariant @sweeps_all_found(survey)
+    invariant survey.adds_by_command_lines(old survey, never_kept)
+
     process = spared.process
     if spared.marking != :undecided {
       survey.spared.push(spared)
@@ -243,10 +278,53 @@ spec fn Survey.sweeps(self, process: Identity) -> Bool {
   @marked.any(seen => seen.process == process)
 }
 
+spec fn Survey.keeps(self, process: Identity) -> Bool {
+  @kept.any(helper => helper.process == process)
+}
+
 spec fn Survey.accounts_for(self, process: Identity) -> Bool {
   @sweeps(process)
-    or @kept.any(helper => helper.process == process)
+    or @keeps(process)
     or @spared.any(spared => spared.process == process and spared.marking == :undecided)
+}
+
+// Each process that's new since `earlier` is swept or kept as its own command line says, unless
+// it's in `never_kept`.
+spec fn Survey.adds_by_command_lines(self, earlier: Survey, never_kept: Set<Identity>) -> Bool {
+  (every seen in @marked {
+    earlier.sweeps(seen.process)
+      or never_kept.has(seen.process)
+      or Run.keeping(_, seen.process) returned :not_kept
+  })
+    and (every helper in @kept {
+      earlier.keeps(helper.process)
+        or (not never_kept.has(helper.process) and Run.keeping(_, helper.process) returned :kept(_))
+    })
+}
+
+// Each process that's been found not to be kept is to be swept. Without --keep, that's each one
+// that's been found marked.
+spec fn Run.sweeps_all_found(self, survey: Survey) -> Bool {
+  (every targets.marking(process, _, _) returned marking {
+    marking is not :marked(_) or not @keep_texts.is_empty() or survey.sweeps(process)
+  })
+    and (every Run.keeping(_, process) returned keeping {
+      keeping is not :not_kept or survey.sweeps(process)
+    })
+}
+
+// No process has dropped out, unless it was seen to have ended. And an undecided one isn't cleared
+// until its environment has been read again.
+spec fn Survey.follows_up(self, earlier: Survey) -> Bool {
+  (every seen in earlier.marked { @sweeps(seen.process) })
+    and (every helper in earlier.kept { @keeps(helper.process) })
+    and every spared in earlier.spared {
+      @accounts_for(spared.process)
+        or targets.has_ended(spared.process) returned true
+        or (@spared.any(other => other.process == spared.process)
+          and (spared.marking != :undecided
+            or targets.marking(spared.process, _, _) returned :unmarked | :unreadable))
+    }
 }
 
 spec fn has_each_marked(newcomers: [Newcomer]) -> Bool {

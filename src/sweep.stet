@@ -75,6 +75,12 @@ pub type Sweep {
   claim every process, straggler in @stragglers { straggler.process == process }
   claim every process, _ in @stragglers { @never_kept.has(process) }
 
+// The type's claims, for loops to keep.
+spec fn Sweep.is_consistent(self) -> Bool {
+  (every process, straggler in @stragglers { straggler.process == process })
+    and every process, _ in @stragglers { @never_kept.has(process) }
+}
+
 pub spec fn Sweep.lists_as_ended(self, process: Identity) -> Bool {
   @stragglers.get(process) is some(straggler) and straggler.has_ended
 }
@@ -149,6 +155,7 @@ pub fn Sweep.stop_stragglers(edit self) -> Outcome {
   var deadline = Clock.monotonic() + patience
   loop {
     invariant @follows_from(old self)
+    invariant @is_consistent()
     invariant every process in @never_kept { (old self).may_signal(process) }
 
     // However long a look takes, what it finds is acted on if it began in time.
@@ -226,6 +233,7 @@ fn Sweep.look(edit self) -> Survey? {
     for at, seen in found.marked {
       invariant @follows_from(old self)
       invariant every process in @never_kept { (old self).may_signal(process) }
+      invariant @is_consistent()
       invariant every done in found.marked[..at] { @stragglers.has(done.process) }
 
       @record(seen)
@@ -285,6 +293,8 @@ fn Sweep.ask_or_kill(edit self, marked: [Sighting]) -> List<Identity> {
 
   var asked = List<Identity>()
   for seen in marked {
+    invariant @is_consistent()
+
     process = seen.process
     if @grace_periods >= max_grace_periods or @straggler(process).pressure != :untouched {
       @kill(process)
@@ -315,7 +325,11 @@ fn Sweep.give_grace(edit self, asked: [Identity]) {
     }
   }
 
-  for process in asked { @kill(process) }
+  for process in asked {
+    invariant @is_consistent()
+
+    @kill(process)
+  }
 }
 
 fn Sweep.kill(edit self, process: Identity) {
