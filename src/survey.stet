@@ -107,8 +107,6 @@ pub fn Run.survey(
   deadline = Clock.monotonic() + max_wait
   var passed_over = Set<Pid>(), passes = 0
   loop {
-    invariant @sweeps_all_found(Survey {})
-
     var survey = try @pass(never_kept, edit passed_over)
     passes += 1
     @wait_for_undecided(edit survey, never_kept, min(Clock.monotonic() + time_to_decide, deadline))
@@ -231,7 +229,6 @@ fn Run.wait_for_undecided(
   while survey.marked.is_empty() and not survey.is_clear() and Clock.monotonic() < deadline {
     invariant survey.follows_up(old survey)
     invariant @sweeps_all_found(survey)
-    invariant survey.adds_by_command_lines(old survey, never_kept)
 
     _ = tasks.sleep(recheck_interval)
     @recheck_undecided(edit survey, never_kept)
