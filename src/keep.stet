@@ -23,7 +23,7 @@ pub fn decide(pid: Pid, texts: [Text]) -> Keeping {
   }
 
   // Nor is any other spared, if it shows a command line.
-  claim if result is :unknown { (Processes.command_line(pid) never returned :ok(_)) }
+  claim if result is :unknown { Processes.command_line(pid) never returned :ok(_) }
 
   if texts.is_empty() { return :not_kept }
   :ok(line) = Processes.command_line(pid) else return :unknown

@@ -151,12 +151,13 @@ fn on_another_thread<R: Owned>(limit: Duration, read: concurrent fn() -> R) -> R
 
 // Once a process's main thread has exited, its memory can only be read through the other threads.
 fn read_from_any_thread(pid: Pid, area: Area) -> Processes.environment {
-  var answer = read_whole("/proc/{pid}", area)
+  var answer = read_whole("/proc/{pid}/{area.file}", "/proc/{pid}/stat", area)
   if answer is :ok(_) { return answer }
 
   threads = io.list_names("/proc/{pid}/task") catch _ { return answer }
   for thread in threads {
-    match read_whole("/proc/{pid}/task/{thread}", area) {
+    file: Path = "/proc/{pid}/task/{thread}/{area.file}"
+    match read_whole(file, "/proc/{pid}/task/{thread}/stat", area) {
       :ok(bytes) => return :ok(bytes)
       :blank => answer = :blank
       else => {}
@@ -168,18 +169,18 @@ fn read_from_any_thread(pid: Pid, area: Area) -> Processes.environment {
 
 // An exec or an exit ends a read without an error, at its start or after some later page. So one
 // that ends there is only whole if the stat gives that size.
-fn read_whole(thread: Path, area: Area) -> Processes.environment {
-  bytes = io.read("{thread}/{area.file}") catch e {
+fn read_whole(file: Path, stat_file: Path, area: Area) -> Processes.environment {
+  bytes = io.read(file) catch e {
     return if e.reason == :denied { :unreadable } else { :blank }
   }
 
   may_be_cut_short = bytes.size % page_size == 0 and bytes.size != page_size
-  if may_be_cut_short and area_size(thread, area) != bytes.size { :blank } else { :ok(bytes) }
+  if may_be_cut_short and area_size(stat_file, area) != bytes.size { :blank } else { :ok(bytes) }
 }
 
 // Returns none unless a program is fully loaded. An exec sets the start of its code last.
-fn area_size(thread: Path, area: Area) -> Int? {
-  stat = try read_if_possible("{thread}/stat")
+fn area_size(stat_file: Path, area: Area) -> Int? {
+  stat = try read_if_possible(stat_file)
   fields = try stat_fields(stat)
   if stat_number(fields, 26) == 0 { return none }
   (try stat_number(fields, area.end_field)).checked_sub(try stat_number(fields, area.start_field))
