@@ -80,7 +80,8 @@ TEXT may start with a dash but can't be empty. A kept process isn't signaled, do
 - **But a daemon that keeps leaving orphans may still get the `WARNING`,** even if they match.
   Orphans that keep exiting can't be told from a straggler that keeps forking away.
 - A process that lives for only a millisecond or so, and that a kept helper reaps, can be missed. So
-  can a straggler that keeps forking away below a kept helper that adopts orphans, as `tini -s` does.
+  can a straggler that keeps forking away below a kept helper that adopts orphans, such as a
+  supervisor.
 - A subshell of `sh -c 'cached & ...'` has that whole script as its command line, so it matches
   `cached`. The suite's own process is never kept.
 - A descendant with no marker is `LEFT RUNNING`, whatever its command. An outer run goes by its own
@@ -158,9 +159,10 @@ report.**
 ## What's proved
 The proofs go by what the system answers. None says that /proc is read or parsed correctly.
 
-A *look* is one pass over /proc. A process that's starting a program or exiting shows no environment,
-so a look should list it as one that "may be marked". Telling it from a process that has no marker is
-only tested, with each read of /proc at any stage of an exec.
+A *look* is a pass over /proc, and up to two quick ones more if a process ended before it could be
+read. A process that's starting a program or exiting shows no environment, so a look should wait a
+little for it, and then list it as one that "may be marked". Telling it from a process that has no
+marker is only tested, with each read of /proc at any stage of an exec.
 
 **Who is signaled**
 - An environment matches if, and only if, one whole entry of it is the marker. The sweep goes by the
@@ -175,8 +177,11 @@ only tested, with each read of /proc at any stage of an exec.
 **What's reported**
 - Every suite that starts is followed by a sweep and a report, unless the sweeper panics, hangs or
   is killed first. The last sweep comes after the suite has ended, or couldn't be killed.
-- A look checks the environment of each new process that it can identify. Each that it finds marked
-  is to be swept, is kept or "may be marked". Without `--keep`, they're all to be swept.
+- A pass checks the environment of each new process that it can identify, unless an earlier pass saw
+  that number's process to be old or gone. Each that it finds marked is to be swept, is kept or "may
+  be marked". Without `--keep`, all that a look finds marked are to be swept.
+- Each process that a look's last pass listed stays listed, unless it's then seen to have ended. One
+  that "may be marked" is called unmarked or hidden only after another read of its environment.
 - Each process that the last look found to sweep has a line in the report, and a straggler that has
   been listed is never dropped.
 - Unless the report warns that the sweep gave up, every straggler has ended, and the last look found
@@ -213,8 +218,8 @@ only tested, with each read of /proc at any stage of an exec.
 - Each process that the last look kept has its line just after the stragglers, and its entry in the
   file, in the same order.
 - It isn't proved that a helper that matches is always named as kept, isn't waited for and fails no
-  `--fail-on`. Those are only tested, and each can fail for a helper that often forks or starts a
-  program (REVIEWS.md).
+  `--fail-on`, or that a busy one hides no straggler. Those are only tested, on generated and real
+  helpers that keep forking or starting a program, and have the limits that `--keep` lists.
 - What counts as a match, carrying the texts from the option, that the oldest comes first and that
   the suite's own process is never kept are only tested.
 
@@ -258,6 +263,7 @@ only tested, with each read of /proc at any stage of an exec.
   and generated sequences test the timing on simulated ones.
 - That a cancelled job's teardown finishes, and that a run with an ignored signal goes on. Generated
   jobs test when the sweep begins, and a script cancels real ones.
+- That a daemon that the suite stops is soon reaped, whatever signals come with it.
 - That the exit status holds under a flood of any of the seven signals, and that the witness is gone
   by the end.
 - The `LEFT RUNNING` list, the default grace period and `--grace`, the rest of what an interruption

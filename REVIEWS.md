@@ -1,4 +1,5 @@
 # Reviews
+Bugs 1 to 5 below have since been fixed.
 
 ## 2027-01-07, of 765f113
 I tried the built program on real processes:
