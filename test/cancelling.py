@@ -86,6 +86,7 @@ def so_does_a_kept_runner_and_a_kept_helper_that_has_detached_is_not_waited_for(
 def a_kept_runner_has_its_grace_period_during_the_settling_and_is_kept_if_it_outlasts_that():
     Path("gradlew").write_text("""if True:
         import fcntl, os, signal, sys, time
+        signal.signal(signal.SIGHUP, signal.SIG_IGN)  # The terminal hangs up as the sweeper exits.
         signal.pthread_sigmask(signal.SIG_BLOCK, [signal.SIGTERM])
         lock = open("runner", "w")
         fcntl.flock(lock, fcntl.LOCK_EX)
