@@ -16,7 +16,8 @@ signal.pthread_sigmask(signal.SIG_BLOCK, watched)
 if "own-group" in sys.argv:
     os.setpgid(0, 0)
 logs = [open(name, "w") for name in ["suite", "worker"]]
-is_worker = os.fork() == 0
+worker = os.fork()
+is_worker = worker == 0
 
 # Each delivery writes a byte here. Python's sigtimedwait can return garbage after a pause.
 reader, writer = os.pipe2(os.O_NONBLOCK)
@@ -37,6 +38,7 @@ while polls_left > 0 and time.monotonic() < end:
         for number in os.read(reader, 100):
             print(signal.Signals(number).name[3:], file=logs[is_worker], flush=True)
 
+# A shell that starts this by exec can leave it another child, which may well exit first.
 if not is_worker:
-    os.wait()
+    os.waitpid(worker, 0)
 sys.exit(5)
