@@ -1,57 +1,32 @@
 #!/usr/bin/env python3
 """A cancelled job finishes its teardown, and one that ignores the signal runs on."""
-import fcntl
-import os
 import re
 import shlex
 import signal
 import subprocess
 import sys
-import termios
 import time
 from pathlib import Path
 
 from harness import (
-    HELPER, PROGRAM, case, expect_alive_then_kill, is_locked, start_sweep, wait_for_file,
+    HELPER, LISTENER, PROGRAM, RUNNER, Job, case, expect_alive_then_kill, is_locked, wait_for_file,
 )
 
-RUNNER = shlex.join([sys.executable, str(Path(__file__).resolve().with_name("runner.py"))])
-LISTENER = [sys.executable, str(Path(__file__).resolve().with_name("listener.py"))]
 CLEAN = "no marked stragglers found"
 ONE_STOPPED = "1 straggler found, none survived"
 
-# A script that's started in the background, or under nohup, inherits these as ignored.
-for inherited in [signal.SIGINT, signal.SIGHUP, signal.SIGQUIT]:
-    signal.signal(inherited, signal.SIG_DFL)
 
-
-def cancel(whom, names, *arguments, grace="60s", ignored=None):
+def cancel(send, names, *arguments, grace="60s", ignored=None):
     """Sends the signals to a run, and returns its status, its output and the gist of its report.
 
     The run has to end well within the default `grace`, so a needless wait fails.
     """
-    def prepare():
-        fcntl.ioctl(0, termios.TIOCSCTTY, 0)
-        if ignored:
-            signal.signal(signal.Signals["SIG" + ignored], signal.SIG_IGN)
-
-    keyboard, terminal = os.openpty()
-    run = start_sweep(
-        "-g", grace, *arguments, stdin=terminal, stdout=subprocess.PIPE, start_new_session=True,
-        preexec_fn=prepare,
-    )
-    wait_for_file("ready")
-    os.remove("ready")
+    job = Job("-g", grace, *arguments, has_terminal=True, ignored=ignored, stdout=subprocess.PIPE)
     for name in names:
         time.sleep(0.3)
-        if whom == "typed":
-            os.write(keyboard, {"INT": b"\x03", "QUIT": b"\x1c"}[name])
-        else:
-            send = {"group": os.killpg, "sweeper": os.kill}[whom]
-            send(run.pid, signal.Signals["SIG" + name])
-    output, report = run.communicate(timeout=30)
-    gist = re.findall(r"^sweep: (?!note)(?: +pid \d+ )?([^:\n]+)", report, re.M)
-    return run.returncode, output.splitlines(), gist
+        send(job, name)
+    gist = re.findall(r"^sweep: (?!note)(?: +pid \d+ )?([^:\n]+)", job.finish(timeout=30), re.M)
+    return job.status, job.output.splitlines(), gist
 
 
 def expect(result, *expected):
@@ -60,13 +35,14 @@ def expect(result, *expected):
 
 @case
 def a_runner_behind_a_shell_finishes_its_teardown():
-    result = cancel("group", ["TERM"], "sh", "-c", f"{RUNNER} 60 TERM; echo done")
+    result = cancel(Job.to_group, ["TERM"], "sh", "-c", f"{RUNNER} 60 TERM; echo done")
     expect(result, 143, ["teardown finished"], ["interrupted by SIGTERM", CLEAN])
 
 
 @case
 def a_teardown_still_has_its_detached_helper_which_is_not_waited_for():
-    result = cancel("group", ["HUP"], "sh", "-c", f"DATABASE=1 {RUNNER} 60 HUP TERM; echo done")
+    script = f"DATABASE=1 {RUNNER} 60 HUP TERM; echo done"
+    result = cancel(Job.to_group, ["HUP"], "sh", "-c", script)
     report = ["interrupted by SIGHUP", ONE_STOPPED, "exited when asked"]
     expect(result, 129, ["database is still up", "teardown finished"], report)
     assert not is_locked("database")
@@ -76,7 +52,7 @@ def a_teardown_still_has_its_detached_helper_which_is_not_waited_for():
 def so_does_a_kept_runner_and_a_kept_helper_that_has_detached_is_not_waited_for():
     Path("suite.sh").write_text(f"{HELPER} plain cache; DATABASE=1 {RUNNER} 60 TERM; echo done")
     options = ["--keep=runner.py", "--keep=sleep 1", "--keep=plain cache"]
-    result = cancel("group", ["TERM"], *options, "sh", "suite.sh")
+    result = cancel(Job.to_group, ["TERM"], *options, "sh", "suite.sh")
     expect_alive_then_kill("cache")
     report = ["interrupted by SIGTERM", ONE_STOPPED, "exited when asked", "1 process kept", "kept"]
     expect(result, 143, ["database is still up", "teardown finished"], report)
@@ -102,7 +78,8 @@ def a_kept_runner_has_its_grace_period_during_the_settling_and_is_kept_if_it_out
     """)
     runner = f"{shlex.quote(sys.executable)} gradlew $$ > log 2>&1"
     Path("suite.sh").write_text(f"{HELPER} plain database; {runner} &")
-    result = cancel("group", ["TERM"], "--keep=gradle", "--settle=5m", "sh", "suite.sh", grace="5s")
+    options = ["--keep=gradle", "--settle=5m"]
+    result = cancel(Job.to_group, ["TERM"], *options, "sh", "suite.sh", grace="5s")
     expect_alive_then_kill("runner")
     report = ["interrupted by SIGTERM", ONE_STOPPED, "exited when asked", "1 process kept", "kept"]
     expect(result, 0, [], report)
@@ -111,7 +88,7 @@ def a_kept_runner_has_its_grace_period_during_the_settling_and_is_kept_if_it_out
 
 @case
 def ctrl_c_lets_a_runner_in_the_background_finish_its_teardown():
-    result = cancel("typed", ["INT"], "sh", "-c", f"{RUNNER} 60 INT TERM & wait")
+    result = cancel(Job.typed, ["INT"], "sh", "-c", f"{RUNNER} 60 INT TERM & wait")
     expect(result, -signal.SIGINT, ["teardown finished"], ["interrupted by SIGINT", CLEAN])
 
 
@@ -127,13 +104,13 @@ def a_member_of_the_group_that_outlasts_the_grace_period_is_asked_and_then_kille
             print("asked", "in time" if time.monotonic() - first > 1 else "too soon", flush=True)
     """)
     script = f"{shlex.quote(sys.executable)} deaf.py; echo done"
-    result = cancel("group", ["TERM"], "sh", "-c", script, grace="1500ms")
+    result = cancel(Job.to_group, ["TERM"], "sh", "-c", script, grace="1500ms")
     expect(result, 143, ["asked in time"], ["interrupted by SIGTERM", ONE_STOPPED, "killed"])
 
 
 @case
 def the_group_is_not_waited_for_after_a_signal_to_the_sweeper_alone():
-    result = cancel("sweeper", ["TERM"], "sh", "-c", f"{RUNNER} 60 TERM; echo done")
+    result = cancel(Job.to_sweeper, ["TERM"], "sh", "-c", f"{RUNNER} 60 TERM; echo done")
     report = ["interrupted by SIGTERM", ONE_STOPPED, "exited when asked"]
     expect(result, 143, ["teardown finished"], report)
 
@@ -141,14 +118,14 @@ def the_group_is_not_waited_for_after_a_signal_to_the_sweeper_alone():
 @case
 def the_group_is_not_waited_for_if_only_a_second_interruption_went_to_it():
     script = "trap 'kill -HUP 0' TERM; (trap '' HUP; : > ready; exec sleep 60) & wait"
-    result = cancel("sweeper", ["TERM"], "sh", "-c", script)
+    result = cancel(Job.to_sweeper, ["TERM"], "sh", "-c", script)
     expect(result, 129, [], ["interrupted by SIGTERM", ONE_STOPPED, "exited when asked"])
 
 
 @case
 def the_group_is_not_waited_for_in_a_run_that_is_not_interrupted():
     script = "(trap '' USR1; : > ready; exec sleep 60) & wait"
-    result = cancel("group", ["USR1"], "sh", "-c", script)
+    result = cancel(Job.to_group, ["USR1"], "sh", "-c", script)
     expect(result, 128 + signal.SIGUSR1, [], [ONE_STOPPED, "exited when asked"])
 
 
@@ -156,10 +133,10 @@ def the_group_is_not_waited_for_in_a_run_that_is_not_interrupted():
 def a_teardown_finishes_under_timeout_in_a_nested_run_and_if_the_suite_has_left_the_group():
     finished, report = ["teardown finished"], ["interrupted by SIGTERM", CLEAN]
     shell = ["sh", "-c", f"{RUNNER} 60 TERM; echo done"]
-    expect(cancel("group", ["TERM"], PROGRAM, "-g", "60s", *shell), 143, finished, report * 2)
+    expect(cancel(Job.to_group, ["TERM"], PROGRAM, "-g", "60s", *shell), 143, finished, report * 2)
 
     script = f"{RUNNER} 60 TERM & exec setsid sleep 60"
-    expect(cancel("group", ["TERM"], "sh", "-c", script), 143, finished, report)
+    expect(cancel(Job.to_group, ["TERM"], "sh", "-c", script), 143, finished, report)
 
     # This signals its child, and only then its group.
     command = ["timeout", "60", PROGRAM, "-g", "60s", *shell]
@@ -176,7 +153,7 @@ def a_teardown_that_is_handed_from_one_process_to_the_next_finishes():
         if [ "$1" = 0 ]; then echo teardown finished; else sh step.sh $(($1 - 1)) & fi
     """)
     script = "trap 'sh step.sh 500 & exit 3' TERM; sleep 60 & : > ready; wait"
-    result = cancel("group", ["TERM"], "sh", "-c", script)
+    result = cancel(Job.to_group, ["TERM"], "sh", "-c", script)
     expect(result, 3, ["teardown finished"], ["interrupted by SIGTERM", CLEAN])
 
 
@@ -187,21 +164,25 @@ def a_teardown_can_wait_for_its_shell_and_its_daemon_to_vanish():
         trap 'vanish $PPID; kill $(cat a); vanish $(cat a); echo teardown finished; exit' TERM
         sleep 60 & : > ready; wait
     """)
-    result = cancel("group", ["TERM"], "sh", "-c", f"{HELPER} plain a; sh runner.sh; echo done")
+    script = f"{HELPER} plain a; sh runner.sh; echo done"
+    result = cancel(Job.to_group, ["TERM"], "sh", "-c", script)
     expect(result, 143, ["teardown finished"], ["interrupted by SIGTERM", CLEAN])
 
 
 @case
 def a_detached_helper_that_keeps_leaving_orphans_is_not_waited_for():
     churn = ": > ready; for i in $(seq 6000); do (true &); sleep 0.005; done; sleep 60"
-    status, _, report = cancel("group", ["TERM"], "sh", "-c", 'setsid sh -c "$0" & wait', churn)
+    script = 'setsid sh -c "$0" & wait'
+    status, _, report = cancel(Job.to_group, ["TERM"], "sh", "-c", script, churn)
     assert status == 143 and "none survived" in report[1], report
 
 
 @case
 def a_run_that_began_with_a_signal_ignored_goes_on():
-    for whom, name in [("group", "INT"), ("typed", "INT"), ("typed", "QUIT"), ("sweeper", "TERM")]:
-        result = cancel(whom, [name], *shlex.split(RUNNER), "1", grace="200ms", ignored=name)
+    for send, name in [
+        (Job.to_group, "INT"), (Job.typed, "INT"), (Job.typed, "QUIT"), (Job.to_sweeper, "TERM"),
+    ]:
+        result = cancel(send, [name], *shlex.split(RUNNER), "1", grace="200ms", ignored=name)
         expect(result, 0, ["tests finished", "teardown finished"], [CLEAN])
 
 
@@ -209,12 +190,13 @@ def a_run_that_began_with_a_signal_ignored_goes_on():
 def an_ignored_signal_reaches_a_suite_that_listens_for_it_once():
     script = '(until [ -s suite ]; do sleep 0.01; done; : > done) & exec "$@"'
     command = ["sh", "-c", script, "listener", *LISTENER]
-    result = cancel("sweeper", ["INT"], *command, grace="200ms", ignored="INT")
+    result = cancel(Job.to_sweeper, ["INT"], *command, grace="200ms", ignored="INT")
     expect(result, 5, [], [CLEAN])
     assert Path("suite").read_text() == "INT\n" and Path("worker").read_text() == ""
 
 
 @case
 def a_signal_that_was_not_ignored_still_interrupts():
-    result = cancel("group", ["QUIT", "TERM"], *shlex.split(RUNNER), "60", "TERM", ignored="QUIT")
+    command = [*shlex.split(RUNNER), "60", "TERM"]
+    result = cancel(Job.to_group, ["QUIT", "TERM"], *command, ignored="QUIT")
     expect(result, 1, ["teardown finished"], ["interrupted by SIGTERM", CLEAN])

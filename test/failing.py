@@ -1,8 +1,6 @@
 #!/usr/bin/env python3
 """With --fail-on, a leak fails a run that would have passed."""
-import signal
-
-from harness import HELPER, case, expect_alive_then_kill, start_sweep, sweep, wait_for_file
+from harness import HELPER, Job, case, expect_alive_then_kill, sweep
 
 FAILED = "sweep: FAILED: the suite left processes behind"
 
@@ -26,15 +24,14 @@ def a_descendant_that_is_left_running_fails_both_levels():
 
 @case
 def an_interrupted_suite_is_no_leak_but_its_helper_is():
-    signal.signal(signal.SIGINT, signal.SIG_DFL)
     for helper, status in [(":", 0), (f"{HELPER} plain a", 123)]:
         script = f"""
             {helper}; trap '' INT; trap 'exit 0' TERM
-            mkfifo never{status}; : > ready{status}; read line <> never{status}
+            mkfifo never{status}; : > ready; read line <> never{status}
         """
-        run = start_sweep("--fail-on", "stragglers", "--grace", "700ms", "sh", "-c", script)
-        wait_for_file(f"ready{status}")
-        run.send_signal(signal.SIGINT)
-        report = run.communicate()[1]
-        assert run.returncode == status and "exited when asked: sh -c" in report, report
+        options = ["--fail-on", "stragglers", "--grace", "700ms"]
+        job = Job(*options, "sh", "-c", script, has_session=False)
+        job.to_sweeper("INT")
+        report = job.finish()
+        assert job.status == status and "exited when asked: sh -c" in report, report
         assert (FAILED in report) == (status == 123), report

@@ -1,66 +1,53 @@
 #!/usr/bin/env python3
 """An interrupted run is still swept."""
-import fcntl
 import os
 import signal
 import sys
-import termios
 import time
 from pathlib import Path
 
-from harness import HELPER, case, expect_fate, is_locked, start_sweep, wait_for_file
-
-# A script that's started in the background, or under nohup, inherits these as ignored.
-for inherited in [signal.SIGINT, signal.SIGHUP, signal.SIGQUIT]:
-    signal.signal(inherited, signal.SIG_DFL)
-
-
-def interrupt(number, *arguments):
-    """Signals the sweeper once the suite has made the file `ready`."""
-    run = start_sweep(*arguments)
-    wait_for_file("ready")
-    os.remove("ready")
-    run.send_signal(number)
-    return run
+from harness import (
+    HELPER, INTERRUPTIONS, USER_SIGNALS, Job, case, expect_fate, is_locked, signal_number,
+    start_sweep, wait_for_file,
+)
 
 
 @case
 def each_signal_reaches_the_suite_and_starts_the_sweep():
-    for number, status in [
-        (signal.SIGINT, -signal.SIGINT),
-        (signal.SIGTERM, 143),
-        (signal.SIGHUP, 129),
-        (signal.SIGQUIT, 131),
-    ]:
-        script = f"ulimit -c 0; {HELPER} plain {number.name}; : > ready; exec sleep 60"
-        run = interrupt(number, "sh", "-c", script)
-        report = run.communicate()[1]
-        assert run.returncode == status and f"interrupted by {number.name}" in report, report
-        assert not is_locked(number.name)
+    for name, status in [("INT", -signal.SIGINT), ("TERM", 143), ("HUP", 129), ("QUIT", 131)]:
+        script = f"ulimit -c 0; {HELPER} plain {name}; : > ready; exec sleep 60"
+        job = Job("sh", "-c", script, has_session=False)
+        job.to_sweeper(name)
+        report = job.finish()
+        assert job.status == status and f"interrupted by SIG{name}" in report, report
+        assert not is_locked(name)
 
 
 @case
 def a_user_signal_does_not_end_the_sweeper():
-    run = interrupt(signal.SIGUSR1, "sh", "-c", f"{HELPER} plain a; : > ready; exec sleep 60")
-    report = run.communicate()[1]
-    assert run.returncode == 128 + signal.SIGUSR1 and not is_locked("a"), report
+    job = Job("sh", "-c", f"{HELPER} plain a; : > ready; exec sleep 60", has_session=False)
+    job.to_sweeper("USR1")
+    report = job.finish()
+    assert job.status == 128 + signal.SIGUSR1 and not is_locked("a"), report
 
 
 @case
 def a_script_that_waits_for_a_command_still_runs_its_trap():
     script = "trap 'exit 9' TERM; sh -c ': > ready; exec sleep 60'"
-    run = interrupt(signal.SIGTERM, "-g", "1s", "sh", "-c", script)
-    report = run.communicate()[1]
-    assert run.returncode == 9 and "exited when asked: sleep 60" in report, report
+    job = Job("-g", "1s", "sh", "-c", script, has_session=False)
+    job.to_sweeper("TERM")
+    report = job.finish()
+    assert job.status == 9 and "exited when asked: sleep 60" in report, report
 
 
 @case
 def a_deaf_suite_is_killed_even_with_no_marker():
     for prefix in [[], ["env", "-i"]]:
         script = "trap '' TERM; : > ready; exec sleep 60"
-        run = interrupt(signal.SIGTERM, "-g", "100ms", *prefix, "sh", "-c", script)
-        report = run.communicate()[1]
-        assert run.returncode == 137 and "SURVIVED" not in report, report
+        job = Job("-g", "100ms", *prefix, "sh", "-c", script, has_session=False)
+        job.to_sweeper("TERM")
+        report = job.finish()
+        assert job.status == 137 and "SURVIVED" not in report, report
 
 
 @case
@@ -68,21 +55,23 @@ def a_deaf_suite_with_no_marker_does_not_leave_its_last_helper():
     """A runner that sets its title loses its own marker, but still gives it to what it starts."""
     runner = 'trap : TERM; : > ready; for i in $(seq 3000); do env "$@" flock a sleep 60; done'
     script = 'exec env -i sh -c "$0" runner $(env | grep ^SWEEP_RUN_) 2> /dev/null'
-    run = interrupt(signal.SIGTERM, "-g", "100ms", "sh", "-c", script, runner)
-    report = run.communicate()[1]
-    assert run.returncode == 137 and not is_locked("a"), report[-1000:]
+    job = Job("-g", "100ms", "sh", "-c", script, runner, has_session=False)
+    job.to_sweeper("TERM")
+    report = job.finish()
+    assert job.status == 137 and not is_locked("a"), report[-1000:]
     assert "none survived" in report and "gave up" not in report, report[-1000:]
 
 
 @case
 def repeated_signals_do_not_cut_the_sweep_short():
     script = f"{HELPER} stubborn a; : > ready; exec sleep 60"
-    run = interrupt(signal.SIGTERM, "-g", "1s", "sh", "-c", script)
-    while run.poll() is None:
-        run.send_signal(signal.SIGINT)
+    job = Job("-g", "1s", "sh", "-c", script, has_session=False)
+    job.to_sweeper("TERM")
+    while job.run.poll() is None:
+        job.to_sweeper("INT")
         time.sleep(0.1)
     assert not is_locked("a")
-    expect_fate(run.communicate()[1], "a", "killed")
+    expect_fate(job.finish(), "a", "killed")
 
 
 @case
@@ -96,21 +85,18 @@ def the_exit_status_survives_a_flood_of_signals():
         signal.signal(signal.SIGINT, signal.SIG_DFL)
         os.kill(os.getpid(), signal.SIGINT)
     """
-    for name in ["INT", "TERM", "HUP", "QUIT", "USR1", "USR2", "ALRM"]:
-        number = signal.Signals["SIG" + name]
-        for send, status in [(os.kill, 4), (os.killpg, 4), (os.kill, -signal.SIGINT)]:
-            run = start_sweep(
-                "-g", "30s", sys.executable, "-c", suite, str(number.value), str(status),
-                start_new_session=True,
-            )
-            wait_for_file("ready")
-            os.remove("ready")
+    for name in INTERRUPTIONS + USER_SIGNALS:
+        number = str(signal_number(name).value)
+        for send, status in [
+            (Job.to_sweeper, 4), (Job.to_group, 4), (Job.to_sweeper, -signal.SIGINT),
+        ]:
+            job = Job("-g", "30s", sys.executable, "-c", suite, number, str(status))
             deadline = time.monotonic() + 60
-            while run.poll() is None:
+            while job.run.poll() is None:
                 assert time.monotonic() < deadline, f"a flood of {name} kept the run from ending"
-                send(run.pid, number)
-            report = run.communicate()[1]
-            assert run.returncode == status and "slip past" in report, (name, run.returncode, report)
+                send(job, name)
+            report = job.finish()
+            assert job.status == status and "slip past" in report, (name, job.status, report)
 
 
 @case
@@ -126,19 +112,16 @@ def a_suite_can_read_the_terminal_and_gets_ctrl_c_once():
         import signal, sys, time
         signal.signal(signal.SIGINT, lambda *_: print("SIGINT", file=log, flush=True))
         log = open("log", "w")
-        print(input(), file=log, flush=True)
         open("ready", "w")
+        print(input(), file=log, flush=True)
+        open("has_read", "w")
         while log.tell() < 10: time.sleep(0.01)
         time.sleep(0.5)
     """
-    keyboard, terminal = os.openpty()
-    run = start_sweep(
-        "-g", "30s", sys.executable, "-c", suite, stdin=terminal, start_new_session=True,
-        preexec_fn=lambda: fcntl.ioctl(0, termios.TIOCSCTTY, 0),
-    )
-    os.write(keyboard, b"hello\n")
-    wait_for_file("ready")
-    os.write(keyboard, b"\x03")
-    report = run.communicate()[1]
-    assert run.returncode == 0 and "interrupted by SIGINT" in report, report
+    job = Job("-g", "30s", sys.executable, "-c", suite, has_terminal=True)
+    os.write(job.keyboard, b"hello\n")
+    wait_for_file("has_read")
+    job.typed("INT")
+    report = job.finish()
+    assert job.status == 0 and "interrupted by SIGINT" in report, report
     assert Path("log").read_text() == "hello\nSIGINT\n"

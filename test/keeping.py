@@ -10,8 +10,7 @@ import time
 from pathlib import Path
 
 from harness import (
-    HELPER, PROGRAM, case, expect_alive_then_kill, expect_fate, is_locked, start_sweep, sweep,
-    sweep_bulky, wait_for_file,
+    HELPER, PROGRAM, Job, case, expect_alive_then_kill, expect_fate, is_locked, sweep, sweep_bulky,
 )
 
 BUSY = "i=0; while [ $i -lt 6000 ]; do i=$((i+1)); sleep 0.01; done"
@@ -51,37 +50,33 @@ def a_kept_helper_is_not_waited_for_and_fails_nothing():
 
 @case
 def an_interrupted_run_keeps_it_too_and_waits_for_it_only_if_its_group_was_signaled():
-    for send, grace in [(os.kill, 300), (os.killpg, 2)]:
+    for send, grace in [(Job.to_sweeper, 300), (Job.to_group, 2)]:
         name = send.__name__
         Path("suite.sh").write_text(f"""
             exec 9> {name}; flock 9
             trap '' TERM; sleep 60 2> /dev/null &
             trap - TERM; echo $! >&9; exec 9>&-
-            {HELPER} plain {name}.leak; : > {name}.ready; exec sleep 50
+            {HELPER} plain {name}.leak; : > ready; exec sleep 50
         """)
-        options = ["--keep", "sleep 60", "-g", f"{grace}s"]
-        run = start_sweep(*options, "sh", "suite.sh", start_new_session=True)
-        wait_for_file(f"{name}.ready")
+        job = Job("--keep", "sleep 60", "-g", f"{grace}s", "sh", "suite.sh")
         sent_at = time.monotonic()
-        send(run.pid, signal.SIGTERM)
-        report = run.communicate()[1]
+        send(job, "TERM")
+        report = job.finish()
         expect_alive_then_kill(name)
-        assert run.returncode == 143, report
-        assert (time.monotonic() - sent_at >= grace) == (send == os.killpg), report
+        assert job.status == 143, report
+        assert (time.monotonic() - sent_at >= grace) == (send == Job.to_group), report
         expect_fate(report, name, "kept: sleep 60")
         expect_fate(report, f"{name}.leak", "exited when asked")
 
 
 @case
 def an_interrupted_suite_that_matches_is_still_asked_to_exit():
-    signal.signal(signal.SIGINT, signal.SIG_DFL)
     script = f"{HELPER} plain a; trap '' INT; trap 'exit 4' TERM; mkfifo p; : > ready; read a <> p"
-    run = start_sweep("--keep", "plain a", "--grace", "700ms", "sh", "-c", script)
-    wait_for_file("ready")
-    run.send_signal(signal.SIGINT)
-    report = run.communicate()[1]
+    job = Job("--keep", "plain a", "--grace", "700ms", "sh", "-c", script, has_session=False)
+    job.to_sweeper("INT")
+    report = job.finish()
     expect_alive_then_kill("a")
-    assert run.returncode == 4 and "exited when asked: sh -c" in report, report
+    assert job.status == 4 and "exited when asked: sh -c" in report, report
     assert "1 process kept" in report, report
 
 

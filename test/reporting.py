@@ -8,9 +8,8 @@ import subprocess
 import time
 from pathlib import Path
 
-from harness import HELPER, PROGRAM, case, start_sweep, sweep, wait_for_file
+from harness import HELPER, PROGRAM, Job, case, start_sweep, sweep
 
-signal.signal(signal.SIGINT, signal.SIG_DFL)
 FATES = {"exited": "exited by itself", "asked": "exited when asked", "killed": "killed"}
 
 
@@ -20,11 +19,14 @@ def saved():
 
 def reported(*arguments, interruption=None):
     """Returns a run's file, once it has been checked against what the run printed and returned."""
-    run = start_sweep("--report", "r.json", *arguments, encoding="utf-8")
+    arguments = ["--report", "r.json", *arguments]
     if interruption:
-        wait_for_file("ready")
+        job = Job(*arguments, has_session=False, encoding="utf-8")
         time.sleep(0.6)
-        run.send_signal(interruption)
+        job.to_sweeper(interruption)
+        run = job.run
+    else:
+        run = start_sweep(*arguments, encoding="utf-8")
     lines = [line.removeprefix("sweep: ") for line in run.communicate()[1].split("\n")[:-1]]
     report = saved()
     assert report["status"] == (run.returncode if run.returncode >= 0 else 128 - run.returncode)
@@ -118,7 +120,7 @@ def a_leak_changes_the_status_but_not_the_suites():
 @case
 def an_interruption_of_the_settling_is_recorded():
     script = "setsid sleep 20 & : > ready"
-    report = reported("--settle", "30s", "sh", "-c", script, interruption=signal.SIGTERM)
+    report = reported("--settle", "30s", "sh", "-c", script, interruption="TERM")
     assert summary(report) == [0, 0, "SIGTERM", False, False], report
     assert stragglers(report) == [("asked", "sleep 20", {})], report
 
@@ -127,14 +129,14 @@ def an_interruption_of_the_settling_is_recorded():
 def an_interrupted_suite_is_listed_but_fails_nothing():
     Path("suite.sh").write_text("trap '' INT; trap 'exit 0' TERM; mkfifo p; : > ready; read a <> p")
     options = "--fail-on stragglers --settle 30s --grace 700ms"
-    report = reported(*options.split(), "sh", "suite.sh", interruption=signal.SIGINT)
+    report = reported(*options.split(), "sh", "suite.sh", interruption="INT")
     assert summary(report) == [0, 0, "SIGINT", False, False], report
     assert stragglers(report) == [("asked", "sh suite.sh", {})], report
 
 
 @case
 def a_sweeper_that_dies_of_ctrl_c_writes_it_first():
-    report = reported("sh", "-c", ": > ready; exec sleep 60", interruption=signal.SIGINT)
+    report = reported("sh", "-c", ": > ready; exec sleep 60", interruption="INT")
     assert summary(report) == [130, 130, "SIGINT", False, False], report
 
 
@@ -203,14 +205,12 @@ def runs_that_share_it_all_pass_and_leave_one_whole_report():
 @case
 def a_run_that_cannot_write_leaves_another_runs_report_but_nothing_else():
     for script, left in [(": > ready", ["r.json"]), ("echo no > r.json; : > ready", [])]:
-        run = start_sweep(
-            "--report", "r.json", "sh", "-c", f"{script}; read line", stdin=subprocess.PIPE,
-            preexec_fn=limit_file_size,
+        job = Job(
+            "--report", "r.json", "sh", "-c", f"{script}; read line", has_session=False,
+            stdin=subprocess.PIPE, preexec_fn=limit_file_size,
         )
-        wait_for_file("ready")
-        os.remove("ready")
         if left:
             assert sweep("--report", "r.json", "sh", "-c", "exit 4").returncode == 4
-        printed = run.communicate("\n")[1]
-        assert run.returncode == 125 and os.listdir() == left, printed
+        printed = job.finish("\n")
+        assert job.status == 125 and os.listdir() == left, printed
         assert not left or saved()["status"] == 4

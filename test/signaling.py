@@ -1,6 +1,5 @@
 #!/usr/bin/env python3
 """One signal reaches the suite's own process exactly once, however it's sent."""
-import fcntl
 import itertools
 import multiprocessing
 import os
@@ -10,40 +9,23 @@ import statistics
 import subprocess
 import sys
 import tempfile
-import termios
 import threading
 import time
 from pathlib import Path
 
-from harness import PROGRAM, case, start_sweep, sweep, wait_for_file
-
-LISTENER = [sys.executable, str(Path(__file__).resolve().with_name("listener.py"))]
-INTERRUPTIONS = ["INT", "TERM", "HUP", "QUIT"]
-USER_SIGNALS = ["USR1", "USR2", "ALRM"]
-KEYS = {"INT": b"\x03", "QUIT": b"\x1c"}
-
-# A script that's started in the background, or under nohup, inherits these as ignored.
-for inherited in [signal.SIGINT, signal.SIGHUP, signal.SIGQUIT]:
-    signal.signal(inherited, signal.SIG_DFL)
+from harness import (
+    INTERRUPTIONS, KEYS, LISTENER, PROGRAM, USER_SIGNALS, Job, case, signal_number, start_sweep,
+    sweep,
+)
 
 
-class Job:
-    """A sweeper in a session of its own, whose suite is ready for signals."""
+class ListeningJob(Job):
+    """A job with a long grace period, whose suite is listener.py unless another is given."""
 
-    def __init__(self, command=LISTENER, has_terminal=False, is_nested=False, **options):
-        if has_terminal:
-            self.keyboard, options["stdin"] = os.openpty()
-            options["preexec_fn"] = lambda: fcntl.ioctl(0, termios.TIOCSCTTY, 0)
+    def __init__(self, command=LISTENER, is_nested=False, **options):
         inner = [PROGRAM, "-g", "30s"] if is_nested else []
-        self.run = start_sweep("-g", "30s", *inner, *command, start_new_session=True, **options)
-        wait_for_file("ready")
+        super().__init__("-g", "30s", *inner, *command, **options)
         time.sleep(0.1)
-
-    def to_sweeper(self, name):
-        os.kill(self.run.pid, signal.Signals["SIG" + name])
-
-    def to_group(self, name):
-        os.killpg(self.run.pid, signal.Signals["SIG" + name])
 
     def by_name(self, name):
         """Signals what pkill or pkill -f would find in this job, given the sweeper's name."""
@@ -51,10 +33,7 @@ class Job:
         for pid in self.members():
             first_word = Path(f"/proc/{pid}/cmdline").read_text().split("\0")[0]
             if program in first_word or program in Path(f"/proc/{pid}/comm").read_text():
-                os.kill(pid, signal.Signals["SIG" + name])
-
-    def typed(self, name):
-        os.write(self.keyboard, KEYS[name])
+                os.kill(pid, signal_number(name))
 
     def members(self):
         """Returns the processes of the job's session."""
@@ -85,17 +64,17 @@ class Job:
                 return
             time.sleep(0.005)
 
-    def finish(self):
+    def final_logs(self):
         """Ends the listener, and returns its logs."""
         Path("done").touch()
-        self.report = self.run.communicate()[1]
-        assert self.run.returncode == 5, self.report
+        self.finish()
+        assert self.status == 5, self.report
         assert self.members() == [], "the sweeper left something running"
         return self.logs()
 
     def expect_received(self, suite, worker):
         self.wait_for(suite, worker)
-        assert self.finish() == (suite, worker), (self.logs(), self.report)
+        assert self.final_logs() == (suite, worker), (self.logs(), self.report)
 
 
 @case
@@ -109,22 +88,22 @@ def a_cancelled_job_finishes_its_teardown():
             time.sleep(1)
             print("teardown finished", flush=True)
     """
-    job = Job([sys.executable, "-c", suite], stdout=subprocess.PIPE)
+    job = ListeningJob([sys.executable, "-c", suite], stdout=subprocess.PIPE)
     job.to_group("INT")
-    output, report = job.run.communicate()
-    assert output == "teardown finished\n" and job.run.returncode == -signal.SIGINT, report
+    report = job.finish()
+    assert job.output == "teardown finished\n" and job.status == -signal.SIGINT, report
 
 
 @case
 def a_signal_to_the_sweeper_alone_reaches_a_suite_in_the_foreground():
-    job = Job(has_terminal=True)
+    job = ListeningJob(has_terminal=True)
     job.to_sweeper("INT")
     job.expect_received("INT", "")
 
 
 @case
 def a_signal_is_passed_on_promptly():
-    job = Job()
+    job = ListeningJob()
     delays = []
     for count in range(1, 10):
         start = time.monotonic()
@@ -139,7 +118,7 @@ def a_signal_is_passed_on_promptly():
 
 @case
 def a_signal_that_a_stalled_sweeper_passes_on_late_still_arrives_once():
-    job = Job()
+    job = ListeningJob()
     job.to_sweeper("STOP")
     job.to_sweeper("TERM")
     wake = threading.Timer(1, job.to_sweeper, ["CONT"])
@@ -169,7 +148,7 @@ def a_suite_that_signals_its_group_at_once_gets_it_once():
 
 @case
 def each_of_several_signals_arrives_once():
-    job = Job()
+    job = ListeningJob()
     suite, worker = [], []
     steps = [[(send, "USR1")] for send in [Job.to_group] + [Job.to_sweeper] * 2 + [Job.to_group] * 2]
     steps += [[(Job.to_group, "USR2"), (Job.to_sweeper, "ALRM")], [(Job.to_sweeper, "TERM")]]
@@ -187,7 +166,7 @@ def each_of_several_signals_arrives_once():
 
 @case
 def a_signal_to_each_process_in_turn_arrives_once():
-    job = Job()
+    job = ListeningJob()
     for pid in sorted(job.members(), key=lambda pid: pid != job.run.pid):
         os.kill(pid, signal.SIGTERM)
     job.expect_received("TERM", "TERM")
@@ -195,7 +174,7 @@ def a_signal_to_each_process_in_turn_arrives_once():
 
 @case
 def a_signal_that_missed_the_sweeper_does_not_hide_a_later_one():
-    job = Job()
+    job = ListeningJob()
     os.kill(job.witness(), signal.SIGTERM)
     time.sleep(0.5)
     job.to_sweeper("TERM")
@@ -204,7 +183,7 @@ def a_signal_that_missed_the_sweeper_does_not_hide_a_later_one():
 
 @case
 def a_signal_arrives_once_even_if_the_sweeper_or_its_witness_is_paused():
-    job = Job()
+    job = ListeningJob()
     for name, paused in [("USR1", job.run.pid), ("USR2", job.witness())]:
         os.kill(paused, signal.SIGSTOP)
         time.sleep(0.1)
@@ -221,7 +200,7 @@ def a_signal_arrives_once_even_if_the_sweeper_or_its_witness_is_paused():
 
 @case
 def signals_are_still_passed_on_if_the_witness_is_killed():
-    job = Job()
+    job = ListeningJob()
     os.kill(job.witness(), signal.SIGKILL)
     job.to_sweeper("TERM")
     job.expect_received("TERM", "")
@@ -229,7 +208,7 @@ def signals_are_still_passed_on_if_the_witness_is_killed():
 
 @case
 def a_background_job_that_listens_for_sigint_gets_it_once():
-    job = Job(preexec_fn=lambda: signal.signal(signal.SIGINT, signal.SIG_IGN))
+    job = ListeningJob(ignored="INT")
     job.to_group("INT")
     job.expect_received("INT", "INT")
     assert "interrupted" not in job.report, job.report
@@ -237,17 +216,17 @@ def a_background_job_that_listens_for_sigint_gets_it_once():
 
 @case
 def a_hangup_is_ignored_under_nohup():
-    job = Job(preexec_fn=lambda: signal.signal(signal.SIGHUP, signal.SIG_IGN))
+    job = ListeningJob(ignored="HUP")
     job.to_sweeper("HUP")
-    assert job.finish() == ("", "") and "interrupted" not in job.report
+    assert job.final_logs() == ("", "") and "interrupted" not in job.report
 
 
 @case
 def the_witness_dies_with_a_sweeper_that_is_killed():
-    job = Job(["sh", "-c", ": > ready; exec sleep 60"])
+    job = ListeningJob(["sh", "-c", ": > ready; exec sleep 60"])
     witness = os.pidfd_open(job.witness())
     job.to_sweeper("KILL")
-    job.run.communicate()
+    job.finish()
     assert select.select([witness], [], [], 30)[0]
 
 
@@ -270,11 +249,12 @@ def a_suite_that_cannot_start_leaves_no_witness():
 def find_fault(top, name, send, has_terminal, is_nested, has_own_group):
     """Sends one signal, and returns what went wrong, if anything did."""
     os.chdir(tempfile.mkdtemp(dir=top))
-    job = Job(LISTENER + ["own-group"] * has_own_group, has_terminal, is_nested)
+    command = LISTENER + ["own-group"] * has_own_group
+    job = ListeningJob(command, is_nested, has_terminal=has_terminal)
     send(job, name)
     reaches_worker = send in [Job.to_group, Job.typed] and not has_own_group
     job.wait_for(name, name * reaches_worker)
-    received = job.finish()
+    received = job.final_logs()
     report = [f"sweep: interrupted by SIG{name}"] * (name in INTERRUPTIONS)
     report += ["sweep: no marked stragglers found"]
     lines = [line for line in job.report.splitlines() if "slip past" not in line]
@@ -288,10 +268,11 @@ def every_signal_arrives_once_by_every_route():
     trials = [
         (os.getcwd(), name, send, has_terminal, is_nested, has_own_group)
         for name in INTERRUPTIONS + USER_SIGNALS
-        for send in [Job.to_sweeper, Job.to_group, Job.by_name, Job.typed]
+        for send in [Job.to_sweeper, Job.to_group, ListeningJob.by_name, Job.typed]
         for has_terminal, is_nested, has_own_group in itertools.product([False, True], repeat=3)
         if send != Job.typed or (has_terminal and name in KEYS)
-        if send != Job.by_name or not is_nested  # That would be two signals, one to each sweeper.
+        # By name, a nested run would get two signals, one to each sweeper.
+        if send != ListeningJob.by_name or not is_nested
     ]
     with multiprocessing.get_context("fork").Pool(12) as pool:
         faults = [fault for fault in pool.starmap(find_fault, trials) if fault]
