@@ -49,7 +49,7 @@ def a_teardown_still_has_its_detached_helper_which_is_not_waited_for():
 
 
 @case
-def so_does_a_kept_runner_and_a_kept_helper_that_has_detached_is_not_waited_for():
+def a_kept_runner_finishes_its_teardown_and_a_detached_kept_helper_is_not_waited_for():
     Path("suite.sh").write_text(f"{HELPER} plain cache; DATABASE=1 {RUNNER} 60 TERM; echo done")
     options = ["--keep=runner.py", "--keep=sleep 1", "--keep=plain cache"]
     result = cancel(Job.to_group, ["TERM"], *options, "sh", "suite.sh")

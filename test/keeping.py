@@ -49,7 +49,7 @@ def a_kept_helper_is_not_waited_for_and_fails_nothing():
 
 
 @case
-def an_interrupted_run_keeps_it_too_and_waits_for_it_only_if_its_group_was_signaled():
+def an_interrupted_run_keeps_a_helper_and_waits_for_it_only_if_its_group_was_signaled():
     for send, grace in [(Job.to_sweeper, 300), (Job.to_group, 2)]:
         name = send.__name__
         Path("suite.sh").write_text(f"""
@@ -167,7 +167,7 @@ def a_helper_that_keeps_starting_a_program_is_kept():
 
 
 @case
-def but_with_no_marker_it_is_left_running():
+def an_unmarked_helper_that_keeps_starting_a_program_is_left_running_though_it_matches():
     for report in outcomes(EXECING, 3, "--keep", "cached", prefix="env -i"):
         assert report["status"] == 123 and len(report["left_running"]) == 3, report
         assert not report["gave_up"] and not report["stragglers"], report

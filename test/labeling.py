@@ -8,7 +8,7 @@ os.environ.pop("TEST", None)
 
 
 @case
-def names_match_exactly_and_appear_once_each():
+def label_names_match_exactly_and_appear_once_each():
     script = f"SHARD= MY_TEST=no TEST_2=no TEST='test_login a=1' {HELPER} plain a; echo passed"
     options = "--fail-on stragglers --label TEST --label TEST_NOT_SET --label SHARD --label TEST"
     result = sweep(*options.split(), "sh", "-c", script)

@@ -62,7 +62,7 @@ def stragglers(report):
 
 
 @case
-def all_four_options_work_together():
+def the_file_records_a_run_with_fail_on_label_and_settle():
     Path("r.json").write_text("{}")
     script = """
         test -e r.json && exit 9
@@ -106,7 +106,7 @@ def kept_processes_are_listed_once_each_and_oldest_first():
 
 
 @case
-def it_has_a_list_of_kept_processes_even_without_the_option():
+def the_file_has_a_list_of_kept_processes_even_without_the_keep_option():
     report = reported("sh", "-c", "exit 3")
     assert report["status"] == 3 and report["kept"] == [], report
 
@@ -135,7 +135,7 @@ def an_interrupted_suite_is_listed_but_fails_nothing():
 
 
 @case
-def a_sweeper_that_dies_of_ctrl_c_writes_it_first():
+def a_sweeper_that_dies_of_ctrl_c_writes_the_file_first():
     report = reported("sh", "-c", ": > ready; exec sleep 60", interruption="INT")
     assert summary(report) == [130, 130, "SIGINT", False, False], report
 
@@ -153,7 +153,7 @@ def any_bytes_come_out_as_they_are_printed():
 
 
 @case
-def it_is_written_even_if_standard_error_is_closed():
+def the_file_is_written_even_if_standard_error_is_closed():
     subprocess.run(["sh", "-c", '"$0" --report r.json true 2>&-', PROGRAM], check=True)
     assert saved()["status"] == 0
     run = start_sweep("--report", "r.json", "sh", "-c", f"{HELPER} plain a; exit 4")
@@ -190,7 +190,7 @@ def a_failure_to_write_replaces_only_a_status_of_0():
 
 
 @case
-def runs_that_share_it_all_pass_and_leave_one_whole_report():
+def runs_that_share_the_file_all_pass_and_leave_one_whole_report():
     for round in range(40):
         # Some end together, and some start as others end.
         runs = []

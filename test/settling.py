@@ -44,7 +44,7 @@ def a_helper_that_keeps_changing_its_number_is_waited_for():
 
 
 @case
-def an_interruption_ends_the_wait_and_leaves_the_status_alone():
+def an_interruption_ends_the_settling_and_leaves_the_status_alone():
     for name in INTERRUPTIONS:
         for send in [Job.to_sweeper, Job.to_group]:
             helper = f"{name}-{send.__name__}"
@@ -56,7 +56,7 @@ def an_interruption_ends_the_wait_and_leaves_the_status_alone():
 
 
 @case
-def a_flood_of_other_signals_does_not_end_it():
+def a_flood_of_signals_that_are_not_interruptions_does_not_end_the_settling():
     job = settling_job(f"{HELPER} plain a", ignored="INT")
     end = time.monotonic() + 1
     while time.monotonic() < end:

@@ -62,7 +62,7 @@ def a_daemon_that_the_suite_stops_leaves_no_zombie():
 
 
 @case
-def nor_do_daemons_that_it_stops_a_moment_apart():
+def daemons_that_the_suite_stops_a_moment_apart_leave_no_zombies():
     Path("teardown.py").write_text("""if True:
         import os, signal, subprocess, sys, time
         start = "for i in 1 2 3; do setsid sleep 60 > /dev/null & echo $!; done"
@@ -85,7 +85,7 @@ def nor_do_daemons_that_it_stops_a_moment_apart():
 
 
 @case
-def a_command_that_cannot_start():
+def a_bad_command_or_option_has_its_own_status_and_message():
     Path("notes").write_text("words")
     for arguments, code, message in [
         (["no-such-suite"], 127, "command not found"),
