@@ -1,12 +1,19 @@
-// A machine whose processes follow simple scripts, in simulated time.
+// A machine whose processes behave as their profiles say, in simulated time.
 import unix { SignalKind }
+import ./labels { LabelName }
 import ./marker { Marker }
 import ./processes { CommandLine, Identity, Pid, Processes, Status }
+import ./survey { Run }
 
 pub const sweeper_pid = 50
 pub const sweeper_group = 40
 
 pub fn our_marker() -> Marker { Marker.new([0xaa]) }
+
+// Only the processes that are spawned after this can belong to the run.
+pub fn begin_run(label_names: [LabelName] = [], keep_texts: [Text] = []) -> Run {
+  Run.begin(our_marker(), label_names, keep_texts) else panic("the fake can be listed")
+}
 
 pub table Environment | entries: Str {
   ours                | "HOME=/root\0SWEEP_RUN_aa=1\0"
@@ -38,7 +45,7 @@ pub type Temper =
   | is_replaced_forever
   | leaves_its_number_to_a_stranger
 
-pub data Script {
+pub data Profile {
   environment: Environment = :ours,
   command: Command = :helper,
   temper: Temper = :exits,
@@ -50,7 +57,7 @@ pub data Script {
 
 pub data FakeProcess {
   identity: Identity,
-  script: Script,
+  profile: Profile,
   starts_at: MonotonicTime? = none,
   ends_at: MonotonicTime? = none,
   is_hidden: Bool = false,
@@ -63,7 +70,7 @@ pub data FakeProcess {
 
 pub fn FakeProcess.is_running(self) -> Bool {
   if @starts_at is some(start) and Clock.monotonic() < start { return false }
-  @script.is_paused or not (@ends_at is some(end) and end <= Clock.monotonic())
+  @profile.is_paused or not (@ends_at is some(end) and end <= Clock.monotonic())
 }
 
 fn FakeProcess.is_blank(self) -> Bool {
@@ -71,7 +78,7 @@ fn FakeProcess.is_blank(self) -> Bool {
   (@blank_until is some(end) and now < end) or (@exits_from is some(start) and now >= start)
 }
 
-pub fn FakeProcess.is_marked(self) -> Bool { @script.environment is :ours | :nested }
+pub fn FakeProcess.is_marked(self) -> Bool { @profile.environment is :ours | :nested }
 pub fn FakeProcess.signal_kinds(self) -> List<SignalKind> { @signals.map(signal => signal.0) }
 
 // `all` has every process that ever ran, in order. A process's start time is its position there.
@@ -93,15 +100,15 @@ pub shared type FakeMachine {
   pub hops_left: Int = 0,
 }
 
-pub fn FakeMachine.spawn(edit self, script: Script, pid: Pid? = none) -> Identity {
+pub fn FakeMachine.spawn(edit self, profile: Profile, pid: Pid? = none) -> Identity {
   identity = Identity { pid: pid else (100 + @all.size), start_time: @all.size }
-  @all.push(FakeProcess { identity, script })
+  @all.push(FakeProcess { identity, profile })
   identity
 }
 
 pub fn FakeMachine.end(edit self, process: Identity) {
   @all[process.start_time].ends_at = Clock.monotonic()
-  @all[process.start_time].script.is_paused = false
+  @all[process.start_time].profile.is_paused = false
 }
 
 fn FakeMachine.holder(self, pid: Pid) -> FakeProcess? {
@@ -110,22 +117,22 @@ fn FakeMachine.holder(self, pid: Pid) -> FakeProcess? {
 
 fn FakeMachine.react(edit self, process: Identity, kind: SignalKind) {
   index = process.start_time
-  script = copy @all[index].script
-  match (kind, script.temper) {
-    (:cont, _) => @all[index].script.is_paused = false
+  profile = copy @all[index].profile
+  match (kind, profile.temper) {
+    (:cont, _) => @all[index].profile.is_paused = false
     (_, :cannot_be_killed) | (:term, :ignores_it) => {}
     (:term, :exits) => @all[index].ends_at = Clock.monotonic()
     (:term, :cleans_up_for_a_second) => @all[index].ends_at = Clock.monotonic() + 1s
-    (:term, :wipes_its_environment) => @all[index].script.environment = :wiped
-    (:term, :turns_into_a_daemon) => @all[index].script.command = :daemon
+    (:term, :wipes_its_environment) => @all[index].profile.environment = :wiped
+    (:term, :turns_into_a_daemon) => @all[index].profile.command = :daemon
     (:term, :hides_itself) => @all[index].is_hidden = true
     else => {
       @end(process)
-      match script.temper {
-        :leaves_a_child => _ = @spawn(Script { temper: :cleans_up_for_a_second })
-        :is_replaced_forever => _ = @spawn(script)
+      match profile.temper {
+        :leaves_a_child => _ = @spawn(Profile { temper: :cleans_up_for_a_second })
+        :is_replaced_forever => _ = @spawn(profile)
         :leaves_its_number_to_a_stranger =>
-          _ = @spawn(Script { environment: :neighbors }, process.pid)
+          _ = @spawn(Profile { environment: :neighbors }, process.pid)
         else => {}
       }
     }
@@ -147,15 +154,15 @@ pub FakeMachine is Processes {
     if process.is_hidden { return :hidden }
     :running(Status {
       start_time: process.identity.start_time,
-      parent: process.script.parent,
-      group: process.script.group,
-      handled_signals: process.script.handled_signals,
+      parent: process.profile.parent,
+      group: process.profile.group,
+      handled_signals: process.profile.handled_signals,
     })
   }
 
   fn environment(edit self, pid: Pid) -> Processes.environment {
     process = @holder(pid) else return :blank
-    if process.script.environment == :unreadable { return :unreadable }
+    if process.profile.environment == :unreadable { return :unreadable }
     if process.is_blank() {
       return if process.ends_at is none { :blank } else { :unreadable }
     }
@@ -163,23 +170,23 @@ pub FakeMachine is Processes {
     if @hops_left > 0 {
       @hops_left -= 1
       @end(process.identity)
-      _ = @spawn(process.script)
+      _ = @spawn(process.profile)
     }
 
-    :ok(copy process.script.environment.entries.bytes)
+    :ok(copy process.profile.environment.entries.bytes)
   }
 
   fn command_line(self, pid: Pid) -> Processes.command_line {
     if not @shows_command_lines { return :unreadable }
     process = @holder(pid) else return :blank
     if process.is_blank() { return :blank }
-    :ok(CommandLine { arguments: process.script.command.arguments.bytes })
+    :ok(CommandLine { arguments: process.profile.command.arguments.bytes })
   }
 
   // This goes by the number alone, as kill(2) does, so that a missing check would show.
   fn signal(edit self, process: Identity, kind: SignalKind) -> Processes.signal {
     receiver = @holder(process.pid) else return :ended
-    if receiver.script.temper == :cannot_be_signaled { return :refused }
+    if receiver.profile.temper == :cannot_be_signaled { return :refused }
     @all[receiver.identity.start_time].signals.push((kind, Clock.monotonic()))
     @react(receiver.identity, kind)
     :sent

@@ -1,4 +1,4 @@
-import ./fake_machine { FakeMachine, Script }
+import ./fake_machine { FakeMachine, Profile }
 
 with Processes = FakeMachine {}
 
@@ -36,12 +36,12 @@ test "a line matches if its arguments, joined by spaces, contain any text" (
 }
 
 test "without --keep, nothing is read" {
-  expect decide(Processes.spawn(Script { command: :daemon }).pid, []) == :not_kept
+  expect decide(Processes.spawn(Profile { command: :daemon }).pid, []) == :not_kept
   expect Processes.command_line never called
 }
 
 test "a command line that can't be read settles nothing" {
-  pid = Processes.spawn(Script { command: :daemon }).pid
+  pid = Processes.spawn(Profile { command: :daemon }).pid
   Processes.command_line.answer_next(each(:unreadable, :timed_out))
   expect decide(pid, ["cached"]) == :unknown
 
@@ -50,5 +50,5 @@ test "a command line that can't be read settles nothing" {
 }
 
 test "a program with no arguments matches nothing" {
-  expect decide(Processes.spawn(Script { command: :nameless }).pid, ["cached"]) == :not_kept
+  expect decide(Processes.spawn(Profile { command: :nameless }).pid, ["cached"]) == :not_kept
 }

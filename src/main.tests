@@ -4,7 +4,7 @@ import sockets { FakeSignals }
 import system { FakeEnv, FakeLog }
 import unix { FakeStderr, Stderr }
 import ./fake_machine {
-  Command, Environment, FakeMachine, Temper, our_marker, sweeper_group, sweeper_pid,
+  Command, Environment, FakeMachine, Profile, Temper, our_marker, sweeper_group, sweeper_pid,
 }
 
 with Exec, Scripts = FakeExec.new(),
@@ -35,7 +35,7 @@ fn run_suite(script: Script, helpers: [Temper] = [], flags: [Text] = []) -> u8 {
 
 fn start_helpers(helpers: [Temper]) {
   _ = tasks.sleep(500ms)
-  for temper in helpers { _ = Processes.spawn(fake_machine.Script { temper }) }
+  for temper in helpers { _ = Processes.spawn(Profile { temper }) }
 }
 
 fn printed() -> List<Text> { Stderr.bytes.utf8_lossy().lines().map(line => copy line) }
@@ -149,8 +149,8 @@ fn register_witness(delay: Duration, signals: [SignalKind]) {
 }
 
 // Has a process start and end at these times, unless it's stopped first.
-fn schedule(script: fake_machine.Script, from: MonotonicTime, to: MonotonicTime) -> Int {
-  index = Processes.spawn(script).start_time
+fn schedule(profile: Profile, from: MonotonicTime, to: MonotonicTime) -> Int {
+  index = Processes.spawn(profile).start_time
   Processes.all[index].starts_at = from
   Processes.all[index].ends_at = to
   index
@@ -180,7 +180,7 @@ test "the sweep begins when all that an interruption covers has ended, or after 
   register_witness(1s, if goes_to_group { [signal] } else { [] })
 
   // This one has detached, and shows when the sweep begins.
-  _ = schedule(fake_machine.Script {}, born_at, born_at + 1h)
+  _ = schedule(Profile {}, born_at, born_at + 1h)
 
   var group_lasts = 0s, step_ends = List<(Int, MonotonicTime)>()
   for step in teardown {
@@ -188,8 +188,8 @@ test "the sweep begins when all that an interruption covers has ended, or after 
     group_lasts += Duration.from_ms(step.ms)
     to = interrupted_at + group_lasts
     command: Command = if is_teardown_kept { :daemon } else { :helper }
-    script = fake_machine.Script { command, parent: sweeper_pid, group: sweeper_group }
-    index = schedule(script, from, to)
+    profile = Profile { command, parent: sweeper_pid, group: sweeper_group }
+    index = schedule(profile, from, to)
     if step.is_in_exec { Processes.all[index].blank_until = to }
     step_ends.push((index, to))
   }
@@ -197,8 +197,8 @@ test "the sweep begins when all that an interruption covers has ended, or after 
   for bystander in bystanders {
     group = if bystander.is_in_group { sweeper_group } else { 7 }
     command: Command = if bystander.is_kept { :daemon } else { :helper }
-    script = fake_machine.Script { environment: bystander.environment, command, group }
-    index = schedule(script, born_at, born_at + 1h)
+    profile = Profile { environment: bystander.environment, command, group }
+    index = schedule(profile, born_at, born_at + 1h)
     if bystander.is_in_group and Processes.all[index].is_marked() { group_lasts = 1h }
   }
 
@@ -217,7 +217,7 @@ test "the sweep begins when all that an interruption covers has ended, or after 
   expect Processes.all.all(process => process.signals.all(sent => sent.1 >= due))
   expect Processes.all[0].signals is [(:term, asked_at), ..] and asked_at <= due + 100ms
   for process in Processes.all.filter(process => process.is_marked()) {
-    if process.script.command == :daemon {
+    if process.profile.command == :daemon {
       expect process.signals.is_empty()
       expect not process.is_running()
         or printed().has("sweep:   pid {process.identity.pid} kept: cached --port 9000")
@@ -245,19 +245,18 @@ test "with --settle, the sweep begins when no marked process is left, or the tim
   for step in workers {
     from = if lasts == 0s { born_at } else { ended_at + lasts }
     lasts += Duration.from_ms(step.ms)
-    index = schedule(fake_machine.Script { parent: sweeper_pid }, from, ended_at + lasts)
+    index = schedule(Profile { parent: sweeper_pid }, from, ended_at + lasts)
     if step.is_in_exec { Processes.all[index].blank_until = ended_at + min(lasts, 1s) }
     step_ends.push((index, ended_at + lasts))
   }
 
   for environment in bystanders {
-    index = schedule(fake_machine.Script { environment }, born_at, born_at + 1h)
+    index = schedule(Profile { environment }, born_at, born_at + 1h)
     if Processes.all[index].is_marked() { lasts = 1h }
   }
 
   // A new kernel thread looks as if it were in an exec for good, but it's no descendant.
-  kernel_thread =
-    schedule(fake_machine.Script { environment: :wiped, parent: 2 }, born_at, born_at + 1h)
+  kernel_thread = schedule(Profile { environment: :wiped, parent: 2 }, born_at, born_at + 1h)
   Processes.all[kernel_thread].blank_until = born_at + 1h
 
   expect run_suite(Script { code: 4, steps: [:sleep(1s)] }, flags: ["--settle=1s"]) == 4
@@ -277,13 +276,13 @@ test "the settling ends once a process turns into a kept one, which then fails n
   born_at = Clock.monotonic() + 500ms
   exec_delay = each(600ms, 2s)
   due = Clock.monotonic() + max(exec_delay, 1s)
-  _ = schedule(fake_machine.Script { parent: sweeper_pid }, born_at, born_at + 1h)
+  _ = schedule(Profile { parent: sweeper_pid }, born_at, born_at + 1h)
   flags: List<Text> = ["--settle=1m", "--fail-on=stragglers", "--keep", "--port 9000"]
   (status, _) = tasks.all(
     () => run_suite(Script { steps: [:sleep(1s)] }, flags: flags),
     () => {
       _ = tasks.sleep(exec_delay)
-      Processes.all[0].script.command = :daemon
+      Processes.all[0].profile.command = :daemon
     },
   )
 
@@ -302,12 +301,7 @@ type BriefMs = Int where 0 <= it <= 30
 // A daemon that starts one child after another. These are the parts of each one's life.
 data BusyDaemon { exec_ms: BriefMs, run_ms: BriefMs, exit_ms: BriefMs }
 
-fn BusyDaemon.schedule_children(
-  self,
-  child: fake_machine.Script,
-  start: MonotonicTime,
-  lasts: Duration,
-) {
+fn BusyDaemon.schedule_children(self, child: Profile, start: MonotonicTime, lasts: Duration) {
   life = Duration.from_ms(max(@exec_ms + @run_ms + @exit_ms, 20))
   for round in 0..lasts.ms() / life.ms() {
     from = start + life * round
@@ -325,18 +319,18 @@ test "busy kept daemons hold nothing up, and just their other children are swept
   sim.set_max_delay(0ms)
   born_at = Clock.monotonic() + 500ms
   ended_at = Clock.monotonic() + 1s
-  kept = fake_machine.Script { command: :daemon, parent: sweeper_pid }
+  kept = Profile { command: :daemon, parent: sweeper_pid }
   parent = Processes.all[schedule(kept, born_at, born_at + 1h)].identity.pid
 
   // Each of these matches no text, and is in an exec for that long after the suite has ended.
   others = other_children.map(exec_ms => {
-    index = schedule(fake_machine.Script { parent }, born_at, born_at + 1h)
+    index = schedule(Profile { parent }, born_at, born_at + 1h)
     Processes.all[index].blank_until = ended_at + Duration.from_ms(exec_ms)
     index
   })
 
   for daemon in daemons {
-    daemon.schedule_children(fake_machine.Script { ..kept, parent }, ended_at, 2500ms)
+    daemon.schedule_children(Profile { ..kept, parent }, ended_at, 2500ms)
   }
 
   var flags: List<Text> = ["--keep=cached", "--fail-on=stragglers"]
@@ -360,13 +354,13 @@ test "a kept daemon's unmatched children are swept, wherever in their lives the 
 ) {
   sim.set_max_delay(0ms)
   born_at = Clock.monotonic() + 500ms
-  kept = fake_machine.Script { command: :daemon, parent: sweeper_pid }
+  kept = Profile { command: :daemon, parent: sweeper_pid }
   parent = Processes.all[schedule(kept, born_at, born_at + 1h)].identity.pid
 
   // A child that never shows its program can't be told from one that matches.
   visible = BusyDaemon { ..daemon, run_ms: max(daemon.run_ms, 2) }
   start = Clock.monotonic() + 1s - Duration.from_ms(head_start_ms)
-  visible.schedule_children(fake_machine.Script { parent }, start, 1s)
+  visible.schedule_children(Profile { parent }, start, 1s)
   flags: List<Text> = ["--keep=cached", "--fail-on=stragglers"]
   expect run_suite(Script { steps: [:sleep(1s)] }, flags: flags) == 123
 }
@@ -381,12 +375,12 @@ test "an interruption ends the settling, and only one to the group starts a wait
   born_at = Clock.monotonic() + 500ms
   is_member_kept = each(false, true)
   group = if is_member_kept { 7 } else { sweeper_group }
-  _ = schedule(fake_machine.Script { group }, born_at, born_at + 1h)
+  _ = schedule(Profile { group }, born_at, born_at + 1h)
   var flags: List<Text> = ["--settle=1m"]
   if is_member_kept {
     flags.push("--keep=cached")
-    script = fake_machine.Script { command: :daemon, group: sweeper_group }
-    _ = schedule(script, born_at, born_at + 1h)
+    profile = Profile { command: :daemon, group: sweeper_group }
+    _ = schedule(profile, born_at, born_at + 1h)
   }
 
   expect run_suite(Script { steps: [:sleep(1s)] }, flags: flags) == 0

@@ -1,106 +1,106 @@
-import ./fake_machine { Environment, FakeMachine, Script, our_marker, sweeper_pid }
+import ./fake_machine { Environment, FakeMachine, Profile, begin_run, sweeper_pid }
 
 with Processes = FakeMachine {}
-
-fn begin() -> Run { Run.begin(our_marker()) else panic("the fake can be listed") }
 
 fn marked(survey: Survey?) -> List<Identity>? { (try survey).marked.map(seen => seen.process) }
 
 test "finds the marked processes and no others, oldest first" {
-  run = begin()
-  parent = Processes.spawn(Script {}, 900)
-  child = Processes.spawn(Script { environment: :nested }, 5)
+  run = begin_run()
+  parent = Processes.spawn(Profile {}, 900)
+  child = Processes.spawn(Profile { environment: :nested }, 5)
   for environment in [Environment.neighbors, :mentions, :wiped, :unreadable] {
-    _ = Processes.spawn(Script { environment })
+    _ = Processes.spawn(Profile { environment })
   }
 
   expect marked(run.survey()) == [parent, child]
 }
 
 test "a parent comes before its child, even if the listing has it later" {
-  run = begin()
-  parent = Processes.spawn(Script {}, 900)
-  child = Processes.spawn(Script {}, 5)
+  run = begin_run()
+  parent = Processes.spawn(Profile {}, 900)
+  child = Processes.spawn(Profile {}, 5)
   Processes.list.answer_next(:ok([5, 900]))
   expect marked(run.survey()) == [parent, child]
 }
 
 test "a process from before the run is left out, but one that reuses its number isn't" {
-  earlier = Processes.spawn(Script {})
-  run = begin()
+  earlier = Processes.spawn(Profile {})
+  run = begin_run()
   expect run.survey() == Survey {}
   expect Processes.environment never called
 
   Processes.end(earlier)
-  later = Processes.spawn(Script {}, earlier.pid)
+  later = Processes.spawn(Profile {}, earlier.pid)
   expect marked(run.survey()) == [later]
 }
 
 test "a process from before the run isn't a newborn, even if a listing missed it" {
-  _ = Processes.spawn(Script {})
-  run = begin()
+  _ = Processes.spawn(Profile {})
+  run = begin_run()
   Processes.list.answer_next(:ok([]))
   expect run.next_newborn() is none
 }
 
 test "a newborn has its labels" {
-  run = Run.begin(our_marker(), ["HOME"]) else panic("the fake can be listed")
-  _ = Processes.spawn(Script {})
+  run = begin_run(["HOME"])
+  _ = Processes.spawn(Profile {})
   Processes.list.answer_next(:ok([]))
   expect run.next_newborn()?.labels == [Label { name: "HOME", value: "/root".bytes }]
 }
 
 test "unmarked descendants are listed at any depth, and strangers aren't" {
-  run = begin()
-  child = Processes.spawn(Script { environment: :wiped, parent: sweeper_pid })
-  ours = Processes.spawn(Script { parent: child.pid })
-  hider = Processes.spawn(Script { environment: :unreadable, parent: ours.pid })
-  _ = Processes.spawn(Script { environment: :wiped })
-  survey = run.survey() else panic("the fake can be listed")
+  run = begin_run()
+  child = Processes.spawn(Profile { environment: :wiped, parent: sweeper_pid })
+  ours = Processes.spawn(Profile { parent: child.pid })
+  hider = Processes.spawn(Profile { environment: :unreadable, parent: ours.pid })
+  _ = Processes.spawn(Profile { environment: :wiped })
+  survey = run.survey()
   expect marked(survey) == [ours]
-  expect survey.spared.map(spared => (spared.process.pid, spared.marking))
-    == [(child.pid, :unmarked), (hider.pid, :unreadable)]
+  expect survey?.spared is some([first, second])
+    and (first.process, first.marking) == (child, :unmarked)
+    and (second.process, second.marking) == (hider, :unreadable)
 }
 
 test "only new hidden processes are counted" {
-  _ = Processes.spawn(Script {})
+  _ = Processes.spawn(Profile {})
   Processes.status.answer_next(:hidden)
-  run = begin()
-  _ = Processes.spawn(Script {})
+  run = begin_run()
+  _ = Processes.spawn(Profile {})
   for _ in 0..2 { Processes.status.answer_next(:hidden) }
   expect run.survey() == Survey { hidden_count: 1 }
 }
 
 test "a listing that fails isn't taken for an empty one" {
-  run = begin()
+  run = begin_run()
   Processes.list.answer_next(each(:unreadable, :timed_out))
   expect run.survey() is none
 }
 
 test "kept processes come oldest first, and their children go by their own command lines" {
-  run = Run.begin(our_marker(), [], ["cached"]) else panic("the fake can be listed")
-  daemon = Processes.spawn(Script { command: :daemon, parent: sweeper_pid }, 900)
-  forked = Processes.spawn(Script { command: :daemon, parent: 900 }, 5)
-  worker = Processes.spawn(Script { parent: 900 }, 6)
-  wiped = Processes.spawn(Script { command: :daemon, environment: :wiped, parent: 900 }, 7)
+  run = begin_run(keep_texts: ["cached"])
+  daemon = Processes.spawn(Profile { command: :daemon, parent: sweeper_pid }, 900)
+  forked = Processes.spawn(Profile { command: :daemon, parent: 900 }, 5)
+  worker = Processes.spawn(Profile { parent: 900 }, 6)
+  wiped = Processes.spawn(Profile { command: :daemon, environment: :wiped, parent: 900 }, 7)
   Processes.list.answer_next(:ok([5, 6, 7, 900]))
-  survey = run.survey() else panic("the fake can be listed")
-  expect survey.kept.map(helper => helper.process) == [daemon, forked]
+  survey = run.survey()
+  expect survey?.kept is some([first, second])
+    and (first.process, second.process) == (daemon, forked)
   expect marked(survey) == [worker]
-  expect survey.spared
+  expect survey?.spared
     == [Spared { process: wiped, marking: :unmarked, command_line: "cached --port 9000" }]
 }
 
 test "a helper that's caught in one exec after another is still kept" {
-  run = Run.begin(our_marker(), [], ["cached"]) else panic("the fake can be listed")
-  process = Processes.spawn(Script { command: :daemon })
+  run = begin_run(keep_texts: ["cached"])
+  process = Processes.spawn(Profile { command: :daemon })
   for _ in 0..each(1, 2, 3, 4, 30) { Processes.command_line.answer_next(:blank) }
   expect run.survey() == Survey { kept: [Kept { process, command_line: "cached --port 9000" }] }
 }
 
 test "an unmarked descendant that's in an exec just as its name is read is still named" {
-  run = begin()
-  _ = Processes.spawn(Script { environment: :wiped, parent: sweeper_pid })
+  run = begin_run()
+  _ = Processes.spawn(Profile { environment: :wiped, parent: sweeper_pid })
   for _ in 0..each(1..6) { Processes.command_line.answer_next(:blank) }
   expect run.survey()?.spared is some([spared]) and spared.command_line == "helper SWEEP_RUN_aa=1"
 }
