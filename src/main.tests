@@ -6,6 +6,7 @@ import unix { FakeStderr, Stderr }
 import ./fake_machine {
   Command, Environment, FakeMachine, Profile, Temper, our_marker, sweeper_group, sweeper_pid,
 }
+import ./processes { Pid }
 
 with Exec, Scripts = FakeExec.new(),
   Net = FakeStreams.new(),
@@ -33,8 +34,11 @@ fn run_suite(script: Script, helpers: [Temper] = [], flags: [Text] = []) -> u8 {
   code
 }
 
+// How far into a test the suite starts its helpers.
+const helper_delay = 500ms
+
 fn start_helpers(helpers: [Temper]) {
-  _ = tasks.sleep(500ms)
+  _ = tasks.sleep(helper_delay)
   for temper in helpers { _ = Processes.spawn(Profile { temper }) }
 }
 
@@ -156,11 +160,50 @@ fn schedule(profile: Profile, from: MonotonicTime, to: MonotonicTime) -> Int {
   index
 }
 
+// Has the suite start a process that runs until it's stopped.
+fn schedule_helper(profile: Profile) -> Int {
+  born_at = Clock.monotonic() + helper_delay
+  schedule(profile, born_at, born_at + 1h)
+}
+
 type Ms = Int where 0 <= it <= 700
 type Few<T> = List<T> where it.size <= 3
 
-// One process of a teardown, which starts as the one before it exits.
+// One process of a chain, which starts as the one before it exits.
 data Step { ms: Ms, is_in_exec: Bool }
+
+data Chain { lasts: Duration, ends: List<(Pid, MonotonicTime)> }
+
+// The first step is one of the suite's helpers, and the steps' times count from `start`. No exec
+// goes on for more than `exec_limit` after that.
+fn schedule_chain(
+  steps: [Step],
+  profile: Profile,
+  start: MonotonicTime,
+  exec_limit: Duration = forever,
+) -> Chain {
+  var chain = Chain { lasts: 0s, ends: [] }
+  for step in steps {
+    from = if chain.lasts == 0s { Clock.monotonic() + helper_delay } else { start + chain.lasts }
+    chain.lasts += Duration.from_ms(step.ms)
+    index = schedule(profile, from, start + chain.lasts)
+    if step.is_in_exec {
+      Processes.all[index].blank_until = start + min(chain.lasts, exec_limit)
+    }
+
+    chain.ends.push((Processes.all[index].identity.pid, start + chain.lasts))
+  }
+
+  chain
+}
+
+fn Chain.expect_unlisted_if_ended_by(self, due: MonotonicTime) {
+  for (pid, end) in @ends {
+    if end <= due {
+      expect not printed().any(line => line.contains("pid {pid} "))
+    }
+  }
+}
 
 // A process that runs until it's stopped.
 data Bystander { environment: Environment, is_in_group: Bool, is_kept: Bool }
@@ -174,31 +217,23 @@ test "the sweep begins when all that an interruption covers has ended, or after 
 ) {
   sim.set_max_delay(0ms)
   signal = sim.one_of([SignalKind.int, :term, :hup, :quit])
-  born_at = Clock.monotonic() + 500ms
   interrupted_at = Clock.monotonic() + 1s
   Signals.after(1s, signal)
   register_witness(1s, if goes_to_group { [signal] } else { [] })
 
   // This one has detached, and shows when the sweep begins.
-  _ = schedule(Profile {}, born_at, born_at + 1h)
+  _ = schedule_helper(Profile {})
 
-  var group_lasts = 0s, step_ends = List<(Int, MonotonicTime)>()
-  for step in teardown {
-    from = if group_lasts == 0s { born_at } else { interrupted_at + group_lasts }
-    group_lasts += Duration.from_ms(step.ms)
-    to = interrupted_at + group_lasts
-    command: Command = if is_teardown_kept { :daemon } else { :helper }
-    profile = Profile { command, parent: sweeper_pid, group: sweeper_group }
-    index = schedule(profile, from, to)
-    if step.is_in_exec { Processes.all[index].blank_until = to }
-    step_ends.push((index, to))
-  }
+  teardown_command: Command = if is_teardown_kept { :daemon } else { :helper }
+  member = Profile { command: teardown_command, parent: sweeper_pid, group: sweeper_group }
+  chain = schedule_chain(teardown, member, interrupted_at)
 
+  var group_lasts = chain.lasts
   for bystander in bystanders {
     group = if bystander.is_in_group { sweeper_group } else { 7 }
     command: Command = if bystander.is_kept { :daemon } else { :helper }
     profile = Profile { environment: bystander.environment, command, group }
-    index = schedule(profile, born_at, born_at + 1h)
+    index = schedule_helper(profile)
     if bystander.is_in_group and Processes.all[index].is_marked() { group_lasts = 1h }
   }
 
@@ -226,11 +261,7 @@ test "the sweep begins when all that an interruption covers has ended, or after 
     }
   }
 
-  for (index, end) in step_ends {
-    if end <= due {
-      expect not printed().any(line => line.contains("pid {100 + index} "))
-    }
-  }
+  chain.expect_unlisted_if_ended_by(due)
 }
 
 test "with --settle, the sweep begins when no marked process is left, or the time is over" (
@@ -238,45 +269,33 @@ test "with --settle, the sweep begins when no marked process is left, or the tim
   bystanders: Few<Environment>,
 ) {
   sim.set_max_delay(0ms)
-  born_at = Clock.monotonic() + 500ms
   ended_at = Clock.monotonic() + 1s
 
-  var lasts = 0s, step_ends = List<(Int, MonotonicTime)>()
-  for step in workers {
-    from = if lasts == 0s { born_at } else { ended_at + lasts }
-    lasts += Duration.from_ms(step.ms)
-    index = schedule(Profile { parent: sweeper_pid }, from, ended_at + lasts)
-    if step.is_in_exec { Processes.all[index].blank_until = ended_at + min(lasts, 1s) }
-    step_ends.push((index, ended_at + lasts))
-  }
+  chain = schedule_chain(workers, Profile { parent: sweeper_pid }, ended_at, exec_limit: 1s)
 
+  var lasts = chain.lasts
   for environment in bystanders {
-    index = schedule(Profile { environment }, born_at, born_at + 1h)
+    index = schedule_helper(Profile { environment })
     if Processes.all[index].is_marked() { lasts = 1h }
   }
 
   // A new kernel thread looks as if it were in an exec for good, but it's no descendant.
-  kernel_thread = schedule(Profile { environment: :wiped, parent: 2 }, born_at, born_at + 1h)
-  Processes.all[kernel_thread].blank_until = born_at + 1h
+  kernel_thread = schedule_helper(Profile { environment: :wiped, parent: 2 })
+  Processes.all[kernel_thread].blank_until = ended_at + 1h
 
   expect run_suite(Script { code: 4, steps: [:sleep(1s)] }, flags: ["--settle=1s"]) == 4
   due = ended_at + min(lasts, 1s)
   expect due <= Clock.monotonic() <= due + 150ms
   expect Processes.all.all(process => process.signals.all(sent => sent.1 >= ended_at + 1s))
   expect Processes.all.all(process => not (process.is_marked() and process.is_running()))
-  for (index, end) in step_ends {
-    if end <= due {
-      expect not printed().any(line => line.contains("pid {100 + index} "))
-    }
-  }
+  chain.expect_unlisted_if_ended_by(due)
 }
 
 test "the settling ends once a process turns into a kept one, which then fails nothing" {
   sim.set_max_delay(0ms)
-  born_at = Clock.monotonic() + 500ms
   exec_delay = each(600ms, 2s)
   due = Clock.monotonic() + max(exec_delay, 1s)
-  _ = schedule(Profile { parent: sweeper_pid }, born_at, born_at + 1h)
+  _ = schedule_helper(Profile { parent: sweeper_pid })
   flags: List<Text> = ["--settle=1m", "--fail-on=stragglers", "--keep", "--port 9000"]
   (status, _) = tasks.all(
     () => run_suite(Script { steps: [:sleep(1s)] }, flags: flags),
@@ -317,14 +336,13 @@ test "busy kept daemons hold nothing up, and just their other children are swept
   settles: Bool,
 ) {
   sim.set_max_delay(0ms)
-  born_at = Clock.monotonic() + 500ms
   ended_at = Clock.monotonic() + 1s
   kept = Profile { command: :daemon, parent: sweeper_pid }
-  parent = Processes.all[schedule(kept, born_at, born_at + 1h)].identity.pid
+  parent = Processes.all[schedule_helper(kept)].identity.pid
 
   // Each of these matches no text, and is in an exec for that long after the suite has ended.
   others = other_children.map(exec_ms => {
-    index = schedule(Profile { parent }, born_at, born_at + 1h)
+    index = schedule_helper(Profile { parent })
     Processes.all[index].blank_until = ended_at + Duration.from_ms(exec_ms)
     index
   })
@@ -353,9 +371,8 @@ test "a kept daemon's unmatched children are swept, wherever in their lives the 
   head_start_ms: BriefMs,
 ) {
   sim.set_max_delay(0ms)
-  born_at = Clock.monotonic() + 500ms
   kept = Profile { command: :daemon, parent: sweeper_pid }
-  parent = Processes.all[schedule(kept, born_at, born_at + 1h)].identity.pid
+  parent = Processes.all[schedule_helper(kept)].identity.pid
 
   // A child that never shows its program can't be told from one that matches.
   visible = BusyDaemon { ..daemon, run_ms: max(daemon.run_ms, 2) }
@@ -372,15 +389,14 @@ test "an interruption ends the settling, and only one to the group starts a wait
   due = Clock.monotonic() + if goes_to_group { 5s } else { 2s }
   Signals.after(2s, signal)
   register_witness(2s, if goes_to_group { [signal] } else { [] })
-  born_at = Clock.monotonic() + 500ms
   is_member_kept = each(false, true)
   group = if is_member_kept { 7 } else { sweeper_group }
-  _ = schedule(Profile { group }, born_at, born_at + 1h)
+  _ = schedule_helper(Profile { group })
   var flags: List<Text> = ["--settle=1m"]
   if is_member_kept {
     flags.push("--keep=cached")
     profile = Profile { command: :daemon, group: sweeper_group }
-    _ = schedule(profile, born_at, born_at + 1h)
+    _ = schedule_helper(profile)
   }
 
   expect run_suite(Script { steps: [:sleep(1s)] }, flags: flags) == 0
