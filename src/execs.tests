@@ -4,6 +4,7 @@ import exec { Exec, FakeExec, Scripts }
 import system { At, FakeDisk }
 import unix { FakeProcess }
 import ./fake_machine { our_marker }
+import ./fake_stat { Stat }
 import ./keep
 import ./linux { Linux }
 import ./processes { Identity, Processes }
@@ -42,7 +43,7 @@ ExecingProcess is Fs {
     :path(path) = at else panic("/proc is read by paths")
     stage = Stages.next()
     name = path.display()
-    if name.ends_with("stat") { return :ok(stat(@program, stage).into_bytes()) }
+    if name.ends_with("stat") { return :ok(stat(@program, stage).bytes()) }
 
     is_command = name.ends_with("cmdline")
     whole = if is_command { @program.arguments } else { @program.environment }
@@ -69,22 +70,21 @@ ExecingProcess is Fs {
 
 const chunk_size = 65536
 
-// Field 26 is where the code starts, and 48 to 51 are the bounds of the arguments and environment.
-fn stat(program: Program, stage: Stage) -> Text {
+fn stat(program: Program, stage: Stage) -> Stat {
   middle = 9000 + program.arguments.size
-  (code, bounds) = match stage {
+  (code_start, bounds) = match stage {
     :running | :cut_short => (4096, [9000, middle, middle, middle + program.environment.size])
     :changing_threads | :loading => (0, [0, 0, 0, 0])
     :has_arguments_only => (0, [9000, middle, middle, middle])
   }
 
-  "70 (cached) R{" 1".repeat(22)} {code}{" 1".repeat(21)} {bounds.map(n => "{n}").join(" ")} 0\n"
+  Stat { name: "cached", state: "R", code_start, bounds }
 }
 
 fn disk() -> FakeDisk {
   var disk = FakeDisk.new()
   disk.files["/proc/70/task/70/stat"] = []
-  disk.files["/proc/self/stat"] = "4242 (sweep) R{" 1".repeat(40)}\n".into_bytes()
+  disk.files["/proc/self/stat"] = Stat { pid: 4242, name: "sweep" }.bytes()
   disk
 }
 

@@ -2,11 +2,7 @@ import exec { FakeExec, Orphan, Scripts }
 import sim
 import system { FakeDisk }
 import unix { FakeProcess }
-
-fn stat_line(name: Str = "sleep", state: Str = "S", threads: Int = 1) -> Text {
-  "70 ({name}) {state} 61 70 55 0 -1 4194304 90 0 0 0 0 0 0 0 20 0 {threads} 0 9001 2990080 220"
-    + " 18446744073709551615 1 1 0 0 0 4 512 1 2 0 0 0 17 3\n"
-}
+import ./fake_stat { Stat }
 
 const running: Processes.status = :running(Status {
   start_time: 9001,
@@ -17,27 +13,29 @@ const running: Processes.status = :running(Status {
 })
 
 test "a process can't disguise itself by its name" (name: Text) {
-  expect parse_stat(stat_line(name)) == running
-  expect parse_stat(stat_line("{name}) Z 1 (\n")) == running
+  expect parse_stat(Stat { name }.line()) == running
+  expect parse_stat(Stat { name: "{name}) Z 1 (\n" }.line()) == running
 }
 
 test "a zombie has ended, unless it still has threads" {
-  expect parse_stat(stat_line(state: each("Z", "X"))) == :ended
-  expect parse_stat(stat_line(state: "Z", threads: 2)) == running
-  expect parse_stat(stat_line(state: each("R", "D", "T", "t"))) == running
+  expect parse_stat(Stat { state: each("Z", "X") }.line()) == :ended
+  expect parse_stat(Stat { state: "Z", threads: 2 }.line()) == running
+  expect parse_stat(Stat { state: each("R", "D", "T", "t") }.line()) == running
 }
 
 test "a process whose second thread is in the middle of an exec hasn't ended" {
-  expect parse_stat(stat_line(state: each("Z", "X"), threads: each(0, 2))) == running
+  expect parse_stat(Stat { state: each("Z", "X"), threads: each(0, 2) }.line()) == running
 }
 
 expect parse_stat("") is none
 expect parse_stat("70 (sleep) S 61") is none
 
+const own_stat = Stat { pid: 4242, name: "sweep" }
+
 fn fake_proc() -> FakeDisk {
   var disk = FakeDisk.new()
   for (path, contents) in [
-    ("self/stat", stat_line().replace("70 (sleep)", "4242 (sweep)")),
+    ("self/stat", own_stat.line()),
     ("1/stat", ""),
     ("70/environ", ""),
     ("70/task/70/environ", ""),
@@ -67,7 +65,7 @@ test "lists the processes, and reads their environments and commands" {
 
 test "an empty environment or command line counts only if the stat says that it's empty" {
   Fs.files["/proc/80/cmdline"] = []
-  Fs.files["/proc/80/stat"] = "80 (sleep) S{" 9".repeat(49)}\n".into_bytes()
+  Fs.files["/proc/80/stat"] = Stat { pid: 80, bounds: [9, 9, 9, 9] }.bytes()
   expect Processes.environment(80) is :ok([])
   expect Processes.command_line(80) == :ok(CommandLine { arguments: [] })
 }
@@ -113,9 +111,7 @@ test "another namespace's /proc is refused" {
 
 test "knows which signals were ignored at the start" {
   (ignored, bits) = each((SignalKind.int, 2), (:quit, 4), (:term, 16384))
-  Fs.files["/proc/self/stat"] = copy stat_line()
-    .replace("70 (sleep)", "4242 (sweep)")
-    .replace(" 512 1 2 ", " 512 {bits} 2 ").bytes
+  Fs.files["/proc/self/stat"] = Stat { ..own_stat, ignored_signals: bits }.bytes()
   with Processes = Linux.open() else panic("the fake has a /proc") {
     expect [SignalKind.hup, :int, :quit, :usr1, :term].filter(
       signal => Processes.was_ignored_at_start(signal)
@@ -138,7 +134,7 @@ test "reaps every orphan that has exited" {
 test "an orphan that has exited is known by its group until it's reaped" {
   Exec.adopts_orphans = true
   Exec.orphans = [Orphan { pid: 80 }, Orphan { pid: 70 }]
-  Fs.files["/proc/70/stat"] = copy stat_line(state: "Z").bytes
+  Fs.files["/proc/70/stat"] = Stat { state: "Z" }.bytes()
   expect Processes.has_exited_orphan(70) == :ok(true)
   expect Processes.has_exited_orphan(61) == :ok(false)
   expect Processes.reap_orphans() and Processes.has_exited_orphan(70) == :ok(false)

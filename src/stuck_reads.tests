@@ -1,6 +1,7 @@
 // Reads a /proc in which some files never answer, as those of a process that's stuck don't.
 import tasks
 import server/scenarios { HostProcess, set_disk_fault, start_command, write_file }
+import ./fake_stat { Stat }
 import ./linux { Linux }
 import ./processes { Processes }
 
@@ -28,9 +29,7 @@ fn read_each_file() -> u8 {
 
 // Returns just as the reads begin.
 fn start_reader(stuck: Str) -> HostProcess {
-  for file in files + ["self/stat"] {
-    write_file("/proc/{file}", "{reader_pid} (sleep) S{" 1".repeat(40)}\n")
-  }
+  for file in files + ["self/stat"] { write_file("/proc/{file}", Stat { pid: reader_pid }.line()) }
 
   reader = start_command("")
   _ = tasks.sleep(500ms)
