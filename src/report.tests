@@ -1,17 +1,10 @@
-import ./processes { Identity, Pid }
-import ./survey { Spared }
-
-fn straggler(pid: Pid, command_line: Str) -> Straggler {
-  Straggler { process: Identity { pid, start_time: 0 }, command_line }
-}
+import ./samples { finished, given_up, kept, spared, straggler }
 
 const note = "note: a process that wiped or overwrote its environment, or hides it, can slip past"
 
-expect lines(Outcome { stragglers: [], is_settled: true, last_survey: Survey {} }, false)
-  == ["no marked stragglers found", note]
+expect lines(finished(), false) == ["no marked stragglers found", note]
 
-expect lines(Outcome { stragglers: [], is_settled: false, last_survey: none }, false)[1]
-  == "WARNING: /proc couldn't be listed"
+expect lines(given_up(), false)[1] == "WARNING: /proc couldn't be listed"
 
 test "names each straggler, and what became of it" {
   stragglers: List<Straggler> = [
@@ -24,66 +17,47 @@ test "names each straggler, and what became of it" {
     straggler(17, "worker"),
   ]
 
-  expect lines(
-    Outcome { stragglers, is_settled: false, last_survey: Survey { hidden_count: 2 } },
-    false,
-  )
-    == [
-      "7 stragglers found, 4 SURVIVED",
-      "  pid 11 exited by itself: (unknown command)",
-      "  pid 12 exited when asked: redis-server",
-      "  pid 13 killed: sleep 60",
-      "  pid 14 SURVIVED, even after SIGKILL: cp /mnt/a b",
-      "  pid 15 SURVIVED, as we may not signal it: dockerd",
-      "  pid 16 SURVIVED, as its marker could no longer be confirmed: nginx",
-      "  pid 17 SURVIVED, as it was found too late: worker",
-      "2 new processes couldn't be inspected",
-      "WARNING: the sweep gave up, and more may be running",
-      note,
-    ]
+  expect lines(given_up(stragglers, Survey { hidden_count: 2 }), false) == [
+    "7 stragglers found, 4 SURVIVED",
+    "  pid 11 exited by itself: (unknown command)",
+    "  pid 12 exited when asked: redis-server",
+    "  pid 13 killed: sleep 60",
+    "  pid 14 SURVIVED, even after SIGKILL: cp /mnt/a b",
+    "  pid 15 SURVIVED, as we may not signal it: dockerd",
+    "  pid 16 SURVIVED, as its marker could no longer be confirmed: nginx",
+    "  pid 17 SURVIVED, as it was found too late: worker",
+    "2 new processes couldn't be inspected",
+    "WARNING: the sweep gave up, and more may be running",
+    note,
+  ]
 }
 
 test "names the descendants that weren't targets" {
-  spared: List<Spared> = [
-    Spared {
-      process: Identity { pid: 11, start_time: 0 },
-      marking: :unmarked,
-      command_line: "nginx: master",
-    },
-    Spared {
-      process: Identity { pid: 12, start_time: 0 },
-      marking: :unreadable,
-      command_line: "ssh-agent",
-    },
-    Spared { process: Identity { pid: 13, start_time: 0 }, marking: :undecided, command_line: "" },
-  ]
+  survey = Survey {
+    spared: [
+      spared(11, :unmarked, "nginx: master"),
+      spared(12, :unreadable, "ssh-agent"),
+      spared(13, :undecided),
+    ],
+  }
 
-  expect lines(Outcome { stragglers: [], is_settled: true, last_survey: Survey { spared } }, false)
-    == [
-      "no marked stragglers found",
-      "3 other descendants LEFT RUNNING",
-      "  pid 11 has no marker: nginx: master",
-      "  pid 12 hides its environment: ssh-agent",
-      "  pid 13 may be marked, but was starting, exiting or stuck: (unknown command)",
-      note,
-    ]
+  expect lines(finished([], survey), false) == [
+    "no marked stragglers found",
+    "3 other descendants LEFT RUNNING",
+    "  pid 11 has no marker: nginx: master",
+    "  pid 12 hides its environment: ssh-agent",
+    "  pid 13 may be marked, but was starting, exiting or stuck: (unknown command)",
+    note,
+  ]
 }
 
 test "names the kept processes just after the stragglers" {
-  kept: List<Kept> = [
-    Kept { process: Identity { pid: 13, start_time: 0 }, command_line: "cached --port 9000" },
-    Kept { process: Identity { pid: 12, start_time: 1 }, command_line: "a\n{"x".repeat(200)}" },
-  ]
+  survey = Survey {
+    kept: [kept(13, "cached --port 9000"), kept(12, "a\n{"x".repeat(200)}")],
+    spared: [spared(14, :unmarked, "cached")],
+  }
 
-  spared: List<Spared> = [
-    Spared {
-      process: Identity { pid: 14, start_time: 0 },
-      marking: :unmarked,
-      command_line: "cached",
-    },
-  ]
-  stragglers: List<Straggler> = [Straggler { ..straggler(11, "sleep 8"), has_ended: true }]
-  outcome = Outcome { stragglers, is_settled: true, last_survey: Survey { kept, spared } }
+  outcome = finished([Straggler { ..straggler(11, "sleep 8"), has_ended: true }], survey)
   expect lines(outcome, false) == [
     "1 straggler found, none survived",
     "  pid 11 exited by itself: sleep 8",
@@ -161,7 +135,6 @@ test "the record, the printed lines and the verdict agree" (outcome: Outcome, en
 }
 
 test "a suite that survived has no status" {
-  outcome = Outcome { stragglers: [], is_settled: false, last_survey: none }
-  expect json.encode(record(outcome, false, none, :term))
+  expect json.encode(record(given_up(), false, none, :term))
     .starts_with(`{"suite_status":null,"status":125,"interrupted":"SIGTERM",`)
 }
