@@ -134,7 +134,7 @@ test "an exec never makes a process look as if it had lost its marker, or no lon
       match keep.decide(70, ["cached"]) {
         :kept(_) => expect is_match
         :not_kept => expect not is_match
-        :unknown => expect not is_steady
+        :undecided => expect not is_steady
       }
     }
   }

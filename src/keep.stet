@@ -2,9 +2,9 @@
 import system
 import ./processes { CommandLine, Pid, Processes }
 
-// A kept process comes with its command. One that's `unknown` may be a kept helper in the middle of
-// an exec, so it can't be signaled yet.
-pub type Keeping = kept(Text) | not_kept | unknown
+// A kept process comes with its command. One is `undecided` if its command line is blank or can't
+// be read. It may be a kept helper in the middle of an exec, so it can't be signaled yet.
+pub type Keeping = kept(Text) | not_kept | undecided
 
 pub fn decide(pid: Pid, texts: [Text]) -> Keeping {
   // Without --keep, nothing changes.
@@ -23,10 +23,10 @@ pub fn decide(pid: Pid, texts: [Text]) -> Keeping {
   }
 
   // Nor is any other spared, if it shows a command line.
-  claim if result is :unknown { Processes.command_line(pid) never returned :ok(_) }
+  claim if result is :undecided { Processes.command_line(pid) never returned :ok(_) }
 
   if texts.is_empty() { return :not_kept }
-  :ok(line) = Processes.command_line(pid) else return :unknown
+  :ok(line) = Processes.command_line(pid) else return :undecided
   if matches(line, texts) { :kept(line.text()) } else { :not_kept }
 }
 

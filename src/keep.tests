@@ -43,10 +43,10 @@ test "without --keep, nothing is read" {
 test "a command line that can't be read settles nothing" {
   pid = Processes.spawn(Profile { command: :daemon }).pid
   Processes.command_line.answer_next(each(:unreadable, :timed_out))
-  expect decide(pid, ["cached"]) == :unknown
+  expect decide(pid, ["cached"]) == :undecided
 
   Processes.all[0].blank_until = Clock.monotonic() + 1h
-  expect decide(pid, ["cached"]) == :unknown
+  expect decide(pid, ["cached"]) == :undecided
 }
 
 test "a program with no arguments matches nothing" {

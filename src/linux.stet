@@ -68,7 +68,7 @@ pub Linux is Processes {
       == (parse_stat returned some(:ended) or Process.is_alive(pid) returned false)
 
     // A read fails in several ways if the process ends meanwhile, so its error settles nothing.
-    some(some(stat)) = @unless_stuck(pid, () => read_if_possible("/proc/{pid}/stat")) else {
+    some(some(stat)) = @unless_stuck(pid, () => read_proc_file("/proc/{pid}/stat")) else {
       return if Process.is_alive(pid) { :hidden } else { :ended }
     }
 
@@ -128,7 +128,7 @@ fn Linux.unless_stuck<R: Owned>(edit self, pid: Pid, read: concurrent fn() -> R)
 
     // Our own stat never blocks. If that's late too, the stragglers may have used up the limit on
     // processes, and a read that could block is then the only way to find them.
-    own_stat = on_another_thread(time_to_start_thread, () => read_if_possible("/proc/self/stat"))
+    own_stat = on_another_thread(time_to_start_thread, () => read_proc_file("/proc/self/stat"))
     if own_stat is not none { return none }
     @is_out_of_threads = true
   }
@@ -180,19 +180,19 @@ fn read_whole(file: Path, stat_file: Path, area: Area) -> Processes.environment 
 
 // Returns none unless a program is fully loaded. An exec sets the start of its code last.
 fn area_size(stat_file: Path, area: Area) -> Int? {
-  stat = try read_if_possible(stat_file)
+  stat = try read_proc_file(stat_file)
   fields = try stat_fields(stat)
   if stat_number(fields, 26) == 0 { return none }
   (try stat_number(fields, area.end_field)).checked_sub(try stat_number(fields, area.start_field))
 }
 
-fn read_if_possible(path: Path) -> List<u8>? {
+fn read_proc_file(path: Path) -> List<u8>? {
   io.read(path) catch _ { none }
 }
 
 // A zombie can't be stuck, so this needs no other thread.
 fn zombie_group(pid: Int) -> Int? {
-  stat = try read_if_possible("/proc/{pid}/stat")
+  stat = try read_proc_file("/proc/{pid}/stat")
   stat_number(try stat_fields(stat), 5)
 }
 

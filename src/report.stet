@@ -8,14 +8,15 @@ import ./survey { Kept, Survey }
 import ./sweep { Outcome, Straggler }
 import ./verdict
 
-table Fate       | word: FateWord | text: Str {
-  left           | :exited        | "exited by itself"
-  exited         | :asked         | "exited when asked"
-  killed         | :killed        | "killed"
-  outlived_kill  | :survived      | "SURVIVED, even after SIGKILL"
-  out_of_reach   | :survived      | "SURVIVED, as we may not signal it"
-  unconfirmed    | :survived      | "SURVIVED, as its marker could no longer be confirmed"
-  found_too_late | :survived      | "SURVIVED, as it was found too late"
+// What became of a straggler. `word` is for the file, and `text` for the printed report.
+table Fate          | word: FateWord | text: Str {
+  exited_by_itself  | :exited        | "exited by itself"
+  exited_when_asked | :asked         | "exited when asked"
+  killed            | :killed        | "killed"
+  outlived_kill     | :survived      | "SURVIVED, even after SIGKILL"
+  out_of_reach      | :survived      | "SURVIVED, as we may not signal it"
+  unconfirmed       | :survived      | "SURVIVED, as its marker could no longer be confirmed"
+  found_too_late    | :survived      | "SURVIVED, as it was found too late"
 }
 
 // What --report writes.
@@ -48,8 +49,8 @@ fn fate(straggler: Straggler) -> Fate {
 
   if straggler.has_ended {
     return match straggler.pressure {
-      :untouched => :left
-      :asked => :exited
+      :untouched => :exited_by_itself
+      :asked => :exited_when_asked
       :killed => :killed
     }
   }
@@ -74,7 +75,7 @@ pub fn lines(outcome: Outcome, has_failed: Bool) -> List<Text> {
     }
   }
 
-  claim outcome.is_settled or result.has("WARNING: the sweep gave up, and more may be running")
+  claim outcome.went_quiet or result.has("WARNING: the sweep gave up, and more may be running")
   claim result.last() == "note: {caveat}"
   claim if has_failed {
     result.get(result.size - 2) == "FAILED: the suite left processes behind"
@@ -88,7 +89,7 @@ pub fn lines(outcome: Outcome, has_failed: Bool) -> List<Text> {
     some(survey) => lines.append(kept_lines(survey.kept) + untargeted(survey))
   }
 
-  if not outcome.is_settled {
+  if not outcome.went_quiet {
     lines.push("WARNING: the sweep gave up, and more may be running")
   }
 
@@ -158,7 +159,7 @@ pub fn record(
 ) -> Record {
   claim result.failed == has_failed and result.status == verdict.status(ending, has_failed)
   claim result.suite_status == ending.map(known => known.exit_code())
-  claim result.gave_up == (not outcome.is_settled or outcome.last_survey is none)
+  claim result.gave_up == (not outcome.went_quiet or outcome.last_survey is none)
   claim result.stragglers.size == outcome.stragglers.size
   claim every index, straggler in outcome.stragglers {
     result.stragglers[index].pid == straggler.process.pid

@@ -23,7 +23,7 @@ pub fn write(path: Path, contents: Str) {
   _ = has_file(path)
   replace_file(path, contents) catch e {
     // What the suite left mustn't pass for this run's report.
-    if read_if_possible(path) is some(found) and not is_report(found) {
+    if read_regular_file(path) is some(found) and not is_report(found) {
       remove_old(path) catch _ {}
     }
 
@@ -44,7 +44,7 @@ fn replace_file(path: Path, contents: Str) {
 
       // A sync can fail after the file has its name, and it's whole all the same.
       draft.commit() catch e {
-        if read_if_possible(path) != contents.bytes { fail e }
+        if read_regular_file(path) != contents.bytes { fail e }
       }
     })
   })
@@ -69,7 +69,8 @@ fn is_report(contents: [u8]) -> Bool {
   contents.utf8() is some(text) and json.try_decode<Record>(text) is not none
 }
 
-fn read_if_possible(path: Path) -> List<u8>? {
+// Returns none for a link or anything else that isn't a regular file, or if the read fails.
+fn read_regular_file(path: Path) -> List<u8>? {
   {
     if has_file(path) { some(io.read(path)) } else { none }
   } catch _ {

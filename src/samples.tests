@@ -17,9 +17,9 @@ pub fn spared(pid: Pid, marking: NotMarked, command_line: Str = "") -> Spared {
 
 // The outcome of a sweep that didn't give up.
 pub fn finished(stragglers: [Straggler] = [], survey: Survey = Survey {}) -> Outcome {
-  Outcome { stragglers, is_settled: true, last_survey: survey }
+  Outcome { stragglers, went_quiet: true, last_survey: survey }
 }
 
 pub fn given_up(stragglers: [Straggler] = [], last_survey: Survey? = none) -> Outcome {
-  Outcome { stragglers, is_settled: false, last_survey }
+  Outcome { stragglers, went_quiet: false, last_survey }
 }

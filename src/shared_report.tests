@@ -8,7 +8,7 @@ import ./report_file
 import ./sweep { Outcome }
 
 fn report_of(code: u8) -> Text {
-  outcome = Outcome { stragglers: [], is_settled: true, last_survey: none }
+  outcome = Outcome { stragglers: [], went_quiet: true, last_survey: none }
   "{json.encode(report.record(outcome, false, :exited(code), none))}\n"
 }
 

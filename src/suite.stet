@@ -143,7 +143,7 @@ fn Suite.relay_until_interrupted(self, edit relay: Relay, signals: SignalQueue) 
   }
 
   loop {
-    first = @next_signal(signals, time_to_decide(relay))
+    first = @next_signal(signals, time_until_decision(relay))
     has_ended = @has_ended()
 
     now = Clock.monotonic()
@@ -167,7 +167,7 @@ fn Suite.relay_until_interrupted(self, edit relay: Relay, signals: SignalQueue) 
     }
 
     // The interruption may be what ended the suite, and it still matters who else got it.
-    if has_ended { _ = tasks.sleep(time_to_decide(relay)) }
+    if has_ended { _ = tasks.sleep(time_until_decision(relay)) }
   }
 }
 
@@ -180,7 +180,7 @@ spec fn is_why_relaying_stopped(interrupted: Decision?) -> Bool {
   }
 }
 
-fn time_to_decide(relay: Relay) -> Duration {
+fn time_until_decision(relay: Relay) -> Duration {
   if relay.deadline() is some(deadline) { deadline - Clock.monotonic() } else { forever }
 }
 

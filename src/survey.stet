@@ -12,7 +12,7 @@ const newborn_listings = 20
 const name_reads = 10
 
 // How long to wait, after a pass, for the processes that it found in an exec or an exit.
-const time_to_decide = 500ms
+const time_to_recheck = 500ms
 
 // This is short, so that a program that soon exits is still seen.
 const recheck_interval = 1ms
@@ -109,7 +109,7 @@ pub fn Run.survey(
   loop {
     var survey = try @pass(never_kept, edit passed_over)
     passes += 1
-    @wait_for_undecided(edit survey, never_kept, min(Clock.monotonic() + time_to_decide, deadline))
+    @wait_for_undecided(edit survey, never_kept, min(Clock.monotonic() + time_to_recheck, deadline))
 
     // A process that was missed may have a successor, which a quick pass can catch in time.
     if not survey.has_missed_one or not survey.is_clear() or passes >= max_passes { return survey }
@@ -210,7 +210,7 @@ fn Run.add_marked(self, edit survey: Survey, take seen: Sighting, never_kept: Se
   match keeping {
     :not_kept => survey.marked.push(seen)
     :kept(command) => survey.kept.push(Kept { process, command_line: command })
-    :unknown => survey.spared.push(Spared { process, marking: :undecided, command_line: "" })
+    :undecided => survey.spared.push(Spared { process, marking: :undecided, command_line: "" })
   }
 }
 

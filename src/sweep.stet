@@ -34,7 +34,7 @@ pub data Straggler {
 pub data Outcome {
   stragglers: List<Straggler>,
   // False if the sweep gave up before things went quiet.
-  is_settled: Bool,
+  went_quiet: Bool,
   // This is none if the processes couldn't be listed.
   last_survey: Survey?,
 }
@@ -43,9 +43,9 @@ pub data Outcome {
 // that the sweep gave up, that survey found none, left nothing undecided, and every straggler has
 // ended.
 pub spec fn Outcome.is_complete(self) -> Bool {
-  survey = @last_survey else return not @is_settled
+  survey = @last_survey else return not @went_quiet
   survey.marked.all(seen => @stragglers.any(straggler => straggler.process == seen.process))
-    and (not @is_settled
+    and (not @went_quiet
       or (survey.marked.is_empty()
         and survey.spared.all(spared => spared.marking != :undecided)
         and @stragglers.all(straggler => straggler.has_ended)))
@@ -54,12 +54,12 @@ pub spec fn Outcome.is_complete(self) -> Bool {
 // A straggler SURVIVED, a descendant is LEFT RUNNING, or the report warns that there may be more.
 pub spec fn Outcome.admits_survivor(self) -> Bool {
   survey = @last_survey else return true
-  not @is_settled
+  not @went_quiet
     or survey.spared.size > 0
     or any straggler in @stragglers { not straggler.has_ended }
 }
 
-pub fn Outcome.has_warning(self) -> Bool { not @is_settled or @last_survey is none }
+pub fn Outcome.has_warning(self) -> Bool { not @went_quiet or @last_survey is none }
 
 pub type Sweep {
   run: Run,
@@ -145,7 +145,7 @@ pub fn Sweep.stop_stragglers(edit self) -> Outcome {
   claim last Run.survey returned taken and result.last_survey?.kept == taken?.kept
 
   // It never gives up for lack of time alone. Its last look found something, or failed.
-  claim result.is_settled or (last Run.survey returned taken and not @was_quiet(taken))
+  claim result.went_quiet or (last Run.survey returned taken and not @was_quiet(taken))
 
   // Nothing is signaled that could be a kept helper.
   claim before targets.signal_if_marked(process, _, _) { (old self).may_signal(process) }
@@ -163,7 +163,7 @@ pub fn Sweep.stop_stragglers(edit self) -> Outcome {
     survey = @look()
 
     // On a busy machine the quiet looks alone can use up the time, so those may go on.
-    if @is_settled() or (is_out_of_time and @quiet_looks == 0) { return @outcome(survey) }
+    if @went_quiet() or (is_out_of_time and @quiet_looks == 0) { return @outcome(survey) }
 
     var asked = if survey is some(found) { @ask_or_kill(found.marked) } else { [] }
     if asked.is_empty() and @has_turnover and @run.next_newborn() is some(newborn) {
@@ -183,14 +183,14 @@ pub fn Sweep.stop_stragglers(edit self) -> Outcome {
   }
 }
 
-fn Sweep.is_settled(self) -> Bool { @quiet_looks >= quiet_looks_needed }
+fn Sweep.went_quiet(self) -> Bool { @quiet_looks >= quiet_looks_needed }
 
 fn Sweep.outcome(self, take survey: Survey?) -> Outcome {
-  claim result.stragglers == @stragglers.values() and result.is_settled == @is_settled()
+  claim result.stragglers == @stragglers.values() and result.went_quiet == @went_quiet()
   claim result.last_survey?.marked == survey?.marked
   claim result.last_survey?.kept == survey?.kept
   claim if survey is some(given) and given.is_clear() {
-    result.last_survey is some(kept) and kept.is_clear()
+    result.last_survey is some(reported) and reported.is_clear()
   }
 
   var last_survey = survey
@@ -203,7 +203,7 @@ fn Sweep.outcome(self, take survey: Survey?) -> Outcome {
     found.spared.retain(spared => not listed.has(spared.process.pid))
   }
 
-  Outcome { stragglers, is_settled: @is_settled(), last_survey }
+  Outcome { stragglers, went_quiet: @went_quiet(), last_survey }
 }
 
 // Takes a survey, and brings the list of stragglers up to date.

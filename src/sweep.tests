@@ -29,7 +29,7 @@ fn kept(outcome: Outcome) -> List<Identity> {
 test "the sweep takes no longer than its stragglers do" {
   start = Clock.monotonic()
   outcome = sweep_after([Profile { temper: :cleans_up_for_a_second }, Profile { is_paused: true }])
-  expect fates(outcome) == [(:asked, true), (:asked, true)] and outcome.is_settled
+  expect fates(outcome) == [(:asked, true), (:asked, true)] and outcome.went_quiet
   expect 1s <= Clock.monotonic() - start < 1200ms
 }
 
@@ -40,30 +40,30 @@ test "a stubborn straggler is killed" {
 
 test "a process that's spawned during the sweep gets a grace period too" {
   outcome = sweep_after([Profile { temper: :leaves_a_child }])
-  expect fates(outcome) == [(:asked, true), (:asked, true)] and outcome.is_settled
+  expect fates(outcome) == [(:asked, true), (:asked, true)] and outcome.went_quiet
 }
 
 test "a long grace period doesn't use up the time for looking again" {
   outcome = sweep_after([Profile { temper: :ignores_it }, Profile { temper: :leaves_a_child }], 1m)
-  expect fates(outcome) == [(:killed, true), (:asked, true), (:asked, true)] and outcome.is_settled
+  expect fates(outcome) == [(:killed, true), (:asked, true), (:asked, true)] and outcome.went_quiet
 }
 
 test "a look isn't quiet just because the process that it found has gone already" {
   Processes.hops_left = each(1..8)
-  expect sweep_after([Profile {}]).is_settled
+  expect sweep_after([Profile {}]).went_quiet
   expect Processes.all.all(process => not process.is_running())
 }
 
 test "a process that always gets away is admitted" {
   Processes.hops_left = Int.max_value()
-  expect not sweep_after([Profile {}]).is_settled
+  expect not sweep_after([Profile {}]).went_quiet
 }
 
 test "a straggler that can't be stopped is a survivor" {
   temper = each(Temper.cannot_be_killed, :cannot_be_signaled, :wipes_its_environment, :hides_itself)
   outcome = sweep_after([Profile { temper }])
   expect outcome.stragglers.map(straggler => straggler.has_ended) == [false]
-  expect not outcome.is_settled
+  expect not outcome.went_quiet
 }
 
 test "a straggler that's caught in the middle of an exec is still asked first" {
@@ -102,8 +102,8 @@ test "a descendant is judged by its marker, however long it takes to exec or exi
       and survey.spared.any(spared => spared.process.pid == pid)
   if process.is_running() { expect is_listed }
   if not process.is_marked() { expect process.signals.is_empty() }
-  if blank_ms < 4500 { expect outcome.is_settled }
-  if outcome.is_settled {
+  if blank_ms < 4500 { expect outcome.went_quiet }
+  if outcome.went_quiet {
     expect process.is_running() == not (process.is_marked() or is_exiting)
   }
 }
@@ -113,12 +113,12 @@ test "a straggler that turns up in what would have been the last look is stopped
   _ = Processes.spawn(Profile {})
   for _ in 0..3 { Processes.list.answer_next(:ok([])) }
   outcome = sweep.stop_stragglers()
-  expect fates(outcome) == [(:asked, true)] and outcome.is_settled
+  expect fates(outcome) == [(:asked, true)] and outcome.went_quiet
 }
 
 test "a second sweep looks as often as the first" {
   var sweep = begin_sweep()
-  expect sweep.stop_stragglers().is_settled
+  expect sweep.stop_stragglers().went_quiet
   _ = Processes.spawn(Profile {})
   for _ in 0..3 { Processes.list.answer_next(:ok([])) }
   expect fates(sweep.stop_stragglers()) == [(:asked, true)]
@@ -150,7 +150,7 @@ test "the sweep doesn't give up just because its looks are slow" {
   for _ in 0..each(2, 3, 6) { _ = Processes.spawn(bystander) }
   if each(false, true) { _ = Processes.spawn(Profile { temper: :ignores_it }) }
   outcome = with Processes = SlowMachine {} { sweep.stop_stragglers() }
-  expect outcome.is_settled and outcome.stragglers.all(straggler => straggler.has_ended)
+  expect outcome.went_quiet and outcome.stragglers.all(straggler => straggler.has_ended)
 }
 
 test "once its time is up, the sweep gives up at the first look that isn't quiet" {
@@ -160,7 +160,7 @@ test "once its time is up, the sweep gives up at the first look that isn't quiet
   for _ in 0..quiet_looks { Processes.reap_orphans.answer_next(false) }
   Processes.fleeting_orphans_group = 7
   outcome = with Processes = SlowMachine {} { sweep.stop_stragglers() }
-  expect not outcome.is_settled and Processes.reap_orphans.calls.size == quiet_looks + 1
+  expect not outcome.went_quiet and Processes.reap_orphans.calls.size == quiet_looks + 1
 }
 
 type Disturbance = straggler | orphan | failed_listing
@@ -179,7 +179,7 @@ test "the sweep doesn't give up over something that passes, whichever look it co
   }
 
   outcome = sweep.stop_stragglers()
-  expect outcome.is_settled and outcome.stragglers.all(straggler => straggler.has_ended)
+  expect outcome.went_quiet and outcome.stragglers.all(straggler => straggler.has_ended)
 }
 
 test "a straggler whose command line can't be read is still stopped and listed" {
@@ -197,15 +197,15 @@ test "a straggler that the request didn't reach is asked again, and not killed" 
   expect fates(sweep_after([Profile { temper: :cleans_up_for_a_second }])) == [(:asked, true)]
 }
 
-test "a sweep that can't list the processes isn't settled" {
+test "a sweep that can't list the processes gives up" {
   var sweep = begin_sweep()
   Processes.can_list = false
-  expect sweep.stop_stragglers() == Outcome { stragglers: [], is_settled: false, last_survey: none }
+  expect sweep.stop_stragglers() == Outcome { stragglers: [], went_quiet: false, last_survey: none }
 }
 
-test "a sweep isn't settled while processes come and go unseen" {
+test "a sweep doesn't go quiet while processes come and go unseen" {
   Processes.fleeting_orphans_group = 7
-  expect not sweep_after([]).is_settled
+  expect not sweep_after([]).went_quiet
 }
 
 test "a process that dodges the survey is caught as it's born" {
@@ -251,7 +251,7 @@ test "a kept process isn't caught as it's born" {
 test "a marked process whose command line can never be read is left alone, and admitted" {
   Processes.shows_command_lines = false
   outcome = sweep_after([Profile { parent: each(1, sweeper_pid) }], keep_texts: ["cached"])
-  expect not outcome.is_settled and outcome.last_survey?.spared is some([_])
+  expect not outcome.went_quiet and outcome.last_survey?.spared is some([_])
   expect Processes.signal never called
 }
 
@@ -288,7 +288,7 @@ test "the rules hold for any mix of processes" (
 
     expect reported.get(process.identity) == not process.is_running()
     if process.is_running() {
-      expect not outcome.is_settled
+      expect not outcome.went_quiet
       expect process.profile.temper is :cannot_be_killed | :cannot_be_signaled
         | :wipes_its_environment | :hides_itself | :is_replaced_forever
     }
@@ -311,8 +311,8 @@ test "when reads are late or fail, no stranger is signaled and a survivor is adm
   expect Processes.all[1..].all(stranger => stranger.signals.is_empty())
   if not Processes.all[0].is_running() { return }
   if not outcome.stragglers.is_empty() {
-    expect outcome.stragglers.all(straggler => not straggler.has_ended) and not outcome.is_settled
-  } else if outcome.is_settled {
+    expect outcome.stragglers.all(straggler => not straggler.has_ended) and not outcome.went_quiet
+  } else if outcome.went_quiet {
     // Its marker could never be read, so it's no target. It still can't be passed over.
     expect outcome.last_survey is some(survey)
       and (survey.spared.any(spared => spared.process.pid == ours.pid) or survey.hidden_count > 0)

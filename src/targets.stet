@@ -4,8 +4,10 @@ import ./labels { Label, LabelName }
 import ./marker { Marker }
 import ./processes { Identity, Processes }
 
-// A process is `undecided` in the middle of an exec or an exit, which takes as long as freeing its
-// memory does.
+// `blank` is what a read of /proc answers, and `undecided` is what we make of it, both here and in
+// `Keeping`: the process has to be read again. That's so in the middle of an exec or an exit, which
+// takes as long as freeing its memory does, and also if a read is late. One that's `unreadable`
+// hides its environment on purpose, so there's nothing to wait for.
 pub type Marking = marked(List<Label>) | unmarked | unreadable | undecided
 
 pub type Delivery = sent | ended | refused | unconfirmed
@@ -46,6 +48,7 @@ fn own_labels(process: Identity, environment: [u8], names: [LabelName]) -> List<
   if status.start_time == process.start_time { found } else { [] }
 }
 
+// Linux can also deny the read for a process that's exiting, but that shows no command line.
 fn has_program(process: Identity) -> Bool {
   Processes.command_line(process.pid) is :ok(line) and not line.text().is_empty()
 }
