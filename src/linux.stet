@@ -18,11 +18,31 @@ const time_to_reap = 1s
 
 const page_size = 4096
 
-// The parts of a process's memory that /proc shows, and the fields of its stat that bound them.
-table Area    | file: Str | start_field: u8 | end_field: u8 {
-  arguments   | "cmdline" | 48              | 49
-  environment | "environ" | 50              | 51
+// The fields of /proc/PID/stat that we use, with their numbers in proc(5).
+table StatField     | number: Int {
+  state             | 3
+  parent            | 4
+  group             | 5
+  thread_count      | 20
+  start_time        | 22
+  code_start        | 26
+  blocked_signals   | 32
+  ignored_signals   | 33
+  caught_signals    | 34
+  arguments_start   | 48
+  arguments_end     | 49
+  environment_start | 50
+  environment_end   | 51
 }
+
+// The parts of a process's memory that /proc shows, and the fields of its stat that bound them.
+table Area    | file: Str | start: StatField   | end: StatField {
+  arguments   | "cmdline" | :arguments_start   | :arguments_end
+  environment | "environ" | :environment_start | :environment_end
+}
+
+// A read is `blank` if an exec or an exit may have emptied it or cut it short.
+type AreaRead = whole(List<u8>) | blank | denied
 
 pub type Linux {
   group: Int,
@@ -76,14 +96,18 @@ pub Linux is Processes {
   }
 
   fn environment(edit self, pid: Pid) -> Processes.environment {
-    @unless_stuck(pid, () => read_from_any_thread(pid, :environment)) else :unreadable
+    match take @unless_stuck(pid, () => read_from_any_thread(pid, :environment)) {
+      some(:whole(entries)) => :ok(entries)
+      some(:blank) => :blank
+      some(:denied) | none => :unreadable
+    }
   }
 
   fn command_line(edit self, pid: Pid) -> Processes.command_line {
     match @unless_stuck(pid, () => read_from_any_thread(pid, :arguments)) {
-      some(:ok(arguments)) => :ok(CommandLine { arguments })
+      some(:whole(arguments)) => :ok(CommandLine { arguments })
       some(:blank) => :blank
-      else => :unreadable
+      some(:denied) | none => :unreadable
     }
   }
 
@@ -150,17 +174,17 @@ fn on_another_thread<R: Owned>(limit: Duration, read: concurrent fn() -> R) -> R
 }
 
 // Once a process's main thread has exited, its memory can only be read through the other threads.
-fn read_from_any_thread(pid: Pid, area: Area) -> Processes.environment {
+fn read_from_any_thread(pid: Pid, area: Area) -> AreaRead {
   var answer = read_whole("/proc/{pid}/{area.file}", "/proc/{pid}/stat", area)
-  if answer is :ok(_) { return answer }
+  if answer is :whole(_) { return answer }
 
   threads = io.list_names("/proc/{pid}/task") catch _ { return answer }
   for thread in threads {
     file: Path = "/proc/{pid}/task/{thread}/{area.file}"
     match read_whole(file, "/proc/{pid}/task/{thread}/stat", area) {
-      :ok(bytes) => return :ok(bytes)
+      :whole(bytes) => return :whole(bytes)
       :blank => answer = :blank
-      else => {}
+      :denied => {}
     }
   }
 
@@ -169,21 +193,26 @@ fn read_from_any_thread(pid: Pid, area: Area) -> Processes.environment {
 
 // An exec or an exit ends a read without an error, at its start or after some later page. So one
 // that ends there is only whole if the stat gives that size.
-fn read_whole(file: Path, stat_file: Path, area: Area) -> Processes.environment {
+//
+// Exactly one page is the exception. It's where Linux cuts off a long title that a process has
+// written over its arguments, so that size would never match, and the process would stay blank for
+// good. An exec can't be the cause, as it only takes effect between two of `io.read`'s system
+// calls, and the first asks for many pages.
+fn read_whole(file: Path, stat_file: Path, area: Area) -> AreaRead {
   bytes = io.read(file) catch e {
-    return if e.reason == :denied { :unreadable } else { :blank }
+    return if e.reason == :denied { :denied } else { :blank }
   }
 
   may_be_cut_short = bytes.size % page_size == 0 and bytes.size != page_size
-  if may_be_cut_short and area_size(stat_file, area) != bytes.size { :blank } else { :ok(bytes) }
+  if may_be_cut_short and area_size(stat_file, area) != bytes.size { :blank } else { :whole(bytes) }
 }
 
 // Returns none unless a program is fully loaded. An exec sets the start of its code last.
 fn area_size(stat_file: Path, area: Area) -> Int? {
   stat = try read_proc_file(stat_file)
   fields = try stat_fields(stat)
-  if stat_number(fields, 26) == 0 { return none }
-  (try stat_number(fields, area.end_field)).checked_sub(try stat_number(fields, area.start_field))
+  if stat_number(fields, :code_start) == 0 { return none }
+  (try stat_number(fields, area.end)).checked_sub(try stat_number(fields, area.start))
 }
 
 fn read_proc_file(path: Path) -> List<u8>? {
@@ -193,26 +222,26 @@ fn read_proc_file(path: Path) -> List<u8>? {
 // A zombie can't be stuck, so this needs no other thread.
 fn zombie_group(pid: Int) -> Int? {
   stat = try read_proc_file("/proc/{pid}/stat")
-  stat_number(try stat_fields(stat), 5)
+  stat_number(try stat_fields(stat), :group)
 }
 
 // Parses /proc/PID/stat.
 fn parse_stat(stat: [u8]) -> Processes.status? {
   fields = try stat_fields(stat)
-  state = try fields.first()
-  thread_count = try stat_number(fields, 20)
+  state = try stat_text(fields, :state)
+  thread_count = try stat_number(fields, :thread_count)
 
   // A process whose main thread has exited shows as a zombie, though its other threads run on. If
   // one of those calls exec, it shows for a moment as a zombie with no threads at all.
   if (state == "Z" or state == "X") and thread_count == 1 { return :ended }
-  blocked = try u64.of(try stat_number(fields, 32))
-  caught = try u64.of(try stat_number(fields, 34))
+  blocked = try u64.of(try stat_number(fields, :blocked_signals))
+  caught = try u64.of(try stat_number(fields, :caught_signals))
   :running(Status {
-    start_time: try stat_number(fields, 22),
-    parent: try stat_number(fields, 4),
-    group: try stat_number(fields, 5),
+    start_time: try stat_number(fields, :start_time),
+    parent: try stat_number(fields, :parent),
+    group: try stat_number(fields, :group),
     handled_signals: blocked | caught,
-    ignored_signals: try u64.of(try stat_number(fields, 33)),
+    ignored_signals: try u64.of(try stat_number(fields, :ignored_signals)),
   })
 }
 
@@ -223,7 +252,9 @@ fn stat_fields(stat: [u8]) -> List<[u8]>? {
   (try after_name).words().list()
 }
 
-// `position` is the field's number in proc(5), where the first field after the name is 3.
-fn stat_number(fields: [[u8]], position: u8) -> Int? {
-  (try fields.get(Int(position) - 3)).to_int()
+// The state is the first field after the name.
+fn stat_text(fields: [[u8]], field: StatField) -> [u8]? {
+  fields.get(field.number - StatField.state.number)
 }
+
+fn stat_number(fields: [[u8]], field: StatField) -> Int? { (try stat_text(fields, field)).to_int() }

@@ -70,6 +70,13 @@ test "an empty environment or command line counts only if the stat says that it'
   expect Processes.command_line(80) == :ok(CommandLine { arguments: [] })
 }
 
+test "a title of exactly one page is whole, though the stat gives another size" {
+  Fs.files["/proc/80/stat"] = Stat { pid: 80, bounds: [100, 108, 108, 9000] }.bytes()
+  (size, is_whole) = each((4096, true), (8192, false))
+  Fs.files["/proc/80/cmdline"] = "t".repeat(size).into_bytes()
+  expect (Processes.command_line(80) is :ok(_)) == is_whole
+}
+
 test "an environment is hidden only if every thread's is denied" {
   Fs.denied = ["/proc/70/environ", "/proc/70/task/70/environ"]
   Fs.files["/proc/70/task/71/environ"] = []
