@@ -1,29 +1,27 @@
 // Gives a run's processes time to exit by themselves, after the suite has ended.
-import tasks
+import ./pacing { QuietLooks, has_passed }
 import ./processes { Identity, Processes }
 import ./survey { Run }
-import ./sweep { has_passed, poll_interval, quiet_looks_needed }
 import ./targets
 
 pub type Settling {
   deadline: MonotonicTime,
   // What the last survey found. While one of these is left, there's no need for another.
   awaited: List<Identity> = [],
-  pub readonly quiet_looks: Int = 0,
+  pub readonly quiet_looks: QuietLooks = QuietLooks.new(),
 }
 
 pub fn Settling.new(time: Duration) -> Settling { Settling { deadline: Clock.monotonic() + time } }
 
-pub fn Settling.is_over(self) -> Bool {
-  @quiet_looks >= quiet_looks_needed or has_passed(@deadline)
-}
+pub fn Settling.is_over(self) -> Bool { @quiet_looks.are_enough() or has_passed(@deadline) }
 
 // Takes one look, and then pauses.
 pub fn Settling.poll(edit self, run: Run) {
-  claim @quiet_looks <= 0 or (last Run.survey returned some(found) and found.is_clear())
+  claim @quiet_looks.in_a_row == 0 or (last Run.survey returned some(found) and found.is_clear())
 
-  @quiet_looks = if @looks_quiet(run) { @quiet_looks + 1 } else { 0 }
-  _ = tasks.sleep(poll_interval)
+  is_quiet = @looks_quiet(run)
+  @quiet_looks.count(is_quiet)
+  pacing.pause()
 }
 
 fn Settling.looks_quiet(edit self, run: Run) -> Bool {

@@ -5,11 +5,11 @@ import system
 import tasks
 import unix { SignalKind }
 import ./marker { Marker }
+import ./pacing
 import ./processes { Identity, Pid, Processes, Status }
 import ./relay { Arrival, Decision, Relay }
 import ./settling { Settling }
 import ./survey { Run }
-import ./sweep
 import ./witness { Witness, relayed_signals }
 
 // The signals for `Suite.wait` to receive.
@@ -98,7 +98,7 @@ pub fn Suite.wait(
   // Otherwise it ends only when the time to settle is over, or after a survey that was clear.
   claim before Settling.new(time) { time == settle }
   claim result is not none
-    or sweep.has_passed returned true
+    or pacing.has_passed returned true
     or (last Run.survey returned some(found) and found.is_clear())
 
   var relay = Relay.new()
@@ -109,7 +109,7 @@ pub fn Suite.wait(
   var settling = Settling.new(settle)
   while interrupted is none and not settling.is_over() {
     invariant is_why_relaying_stopped(interrupted)
-    invariant settling.quiet_looks <= 0
+    invariant settling.quiet_looks.in_a_row == 0
       or (last Run.survey returned some(found) and found.is_clear())
 
     settling.poll(run)
@@ -232,7 +232,7 @@ fn pending_signals(signals: SignalQueue) -> Map<SignalKind, MonotonicTime> {
 fn Suite.next_signal(self, signals: SignalQueue, wait: Duration) -> SignalKind? {
   // An orphan's SIGCHLD may have left the queue already, and reaping can run out of time. So it's
   // only safe to wait for long just after finding that there's nothing to reap.
-  limit = if Processes.reap_orphans() { min(wait, sweep.poll_interval) } else { wait }
+  limit = if Processes.reap_orphans() { min(wait, pacing.poll_interval) } else { wait }
   (_, _, signal) = tasks.race(
     () => Witness.wait(),
     () => Exec.wait_without_reaping(@child),

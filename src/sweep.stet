@@ -1,7 +1,7 @@
 // Stops a run's stragglers: asks them to exit, kills the stubborn ones, and looks again.
-import tasks
 import unix { SignalKind }
 import ./labels { Label }
+import ./pacing { QuietLooks, has_passed }
 import ./processes { Identity, Processes }
 import ./survey { Run, Sighting, Survey, command_line }
 import ./targets { Delivery, has_ended }
@@ -12,11 +12,6 @@ const max_grace_periods = 2
 
 // How long to go on killing and looking, apart from the grace periods.
 const patience = 5s
-
-// One look isn't enough, because a process can fork or exec while it's being looked at.
-pub const quiet_looks_needed = 4
-
-pub const poll_interval = 10ms
 
 // The strongest signal that has reached a straggler.
 pub type Pressure = untouched | asked | killed
@@ -68,7 +63,7 @@ pub type Sweep {
   // This has each straggler, which stays one whatever its command line becomes.
   never_kept: Set<Identity> = Set(),
   grace_periods: Int = 0,
-  quiet_looks: Size = 0,
+  quiet_looks: QuietLooks = QuietLooks.new(),
   // Whether an orphan exited between the last two looks.
   has_turnover: Bool = false,
 }
@@ -118,20 +113,14 @@ pub fn Sweep.wait_for_group(self, deadline: MonotonicTime) {
   claim before Run.is_group_clear(_, group) { Processes.own_group returned group }
   claim last Run.is_group_clear returned true or has_passed(deadline) returned true
 
-  var quiet_looks = 0
-  while quiet_looks < quiet_looks_needed and not has_passed(deadline) {
-    quiet_looks = if @run.is_group_clear(Processes.own_group()) { quiet_looks + 1 } else { 0 }
+  var quiet_looks = QuietLooks.new()
+  while not quiet_looks.are_enough() and not has_passed(deadline) {
+    quiet_looks.count(@run.is_group_clear(Processes.own_group()))
 
     // A teardown that stops a daemon may wait for its number to vanish.
     _ = Processes.reap_orphans()
-    _ = tasks.sleep(poll_interval)
+    pacing.pause()
   }
-}
-
-pub fn has_passed(deadline: MonotonicTime) -> Bool {
-  claim last Clock.monotonic returned now and result == (now >= deadline)
-
-  Clock.monotonic() >= deadline
 }
 
 // Goes on until things are quiet or its patience runs out, and says where they stood at the last
@@ -151,7 +140,7 @@ pub fn Sweep.stop_stragglers(edit self) -> Outcome {
   claim before targets.signal_if_marked(process, _, _) { (old self).may_signal(process) }
   claim every process in @never_kept { (old self).may_signal(process) }
 
-  @quiet_looks = 0
+  @quiet_looks = QuietLooks.new()
   var deadline = Clock.monotonic() + patience
   loop {
     invariant @follows_from(old self)
@@ -163,7 +152,9 @@ pub fn Sweep.stop_stragglers(edit self) -> Outcome {
     survey = @look()
 
     // On a busy machine the quiet looks alone can use up the time, so those may go on.
-    if @went_quiet() or (is_out_of_time and @quiet_looks == 0) { return @outcome(survey) }
+    if @quiet_looks.are_enough() or (is_out_of_time and @quiet_looks.in_a_row == 0) {
+      return @outcome(survey)
+    }
 
     var asked = if survey is some(found) { @ask_or_kill(found.marked) } else { [] }
     if asked.is_empty() and @has_turnover and @run.next_newborn() is some(newborn) {
@@ -179,14 +170,12 @@ pub fn Sweep.stop_stragglers(edit self) -> Outcome {
       deadline = Clock.monotonic() + patience
     }
 
-    _ = tasks.sleep(poll_interval)
+    pacing.pause()
   }
 }
 
-fn Sweep.went_quiet(self) -> Bool { @quiet_looks >= quiet_looks_needed }
-
 fn Sweep.outcome(self, take survey: Survey?) -> Outcome {
-  claim result.stragglers == @stragglers.values() and result.went_quiet == @went_quiet()
+  claim result.stragglers == @stragglers.values() and result.went_quiet == @quiet_looks.are_enough()
   claim result.last_survey?.marked == survey?.marked
   claim result.last_survey?.kept == survey?.kept
   claim if survey is some(given) and given.is_clear() {
@@ -203,7 +192,7 @@ fn Sweep.outcome(self, take survey: Survey?) -> Outcome {
     found.spared.retain(spared => not listed.has(spared.process.pid))
   }
 
-  Outcome { stragglers, went_quiet: @went_quiet(), last_survey }
+  Outcome { stragglers, went_quiet: @quiet_looks.are_enough(), last_survey }
 }
 
 // Takes a survey, and brings the list of stragglers up to date.
@@ -220,13 +209,13 @@ fn Sweep.look(edit self) -> Survey? {
     every helper in found.kept { not (old @stragglers).has(helper.process) }
   }
 
-  claim if @quiet_looks > 0 {
+  claim if @quiet_looks.in_a_row > 0 {
     result is some(found)
       and found.is_clear()
       and every _, straggler in @stragglers { straggler.has_ended }
   }
 
-  claim @quiet_looks > 0 or not @was_quiet(result)
+  claim @quiet_looks.in_a_row > 0 or not @was_quiet(result)
 
   survey = @run.survey(@never_kept)
   if survey is some(found) {
@@ -244,7 +233,7 @@ fn Sweep.look(edit self) -> Survey? {
 
   // A process that keeps forking and exiting can dodge every survey, but not its parent.
   @has_turnover = Processes.reap_orphans()
-  @quiet_looks = if @is_quiet(survey) and not @has_turnover { @quiet_looks + 1 } else { 0 }
+  @quiet_looks.count(@is_quiet(survey) and not @has_turnover)
   survey
 }
 
@@ -321,7 +310,7 @@ fn Sweep.give_grace(edit self, asked: [Identity]) {
     while Clock.monotonic() < deadline and not has_ended(process) {
       // One straggler's cleanup may be waiting for another's number to vanish.
       _ = Processes.reap_orphans()
-      _ = tasks.sleep(poll_interval)
+      pacing.pause()
     }
   }
 

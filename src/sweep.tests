@@ -1,4 +1,5 @@
 import sim
+import tasks
 import ./fake_machine {
   Environment, FakeMachine, Profile, Temper, begin_run, sweeper_group, sweeper_pid,
 }
