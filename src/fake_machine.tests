@@ -3,7 +3,7 @@ import unix { SignalKind }
 import ./labels { LabelName }
 import ./marker { Marker }
 import ./processes { CommandLine, Identity, Pid, Processes, Status }
-import ./survey { Run }
+import ./run { Run }
 
 pub const sweeper_pid = 50
 pub const sweeper_group = 40

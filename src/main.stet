@@ -13,7 +13,7 @@ import ./processes { Identity, Processes }
 import ./report { Record }
 import ./report_file
 import ./suite { Ending, Suite, watched_signals }
-import ./survey { Run }
+import ./run { Run }
 import ./sweep { Sweep }
 import ./targets
 import ./verdict { FailOn, own_failure }

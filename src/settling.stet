@@ -1,7 +1,8 @@
 // Gives a run's processes time to exit by themselves, after the suite has ended.
 import ./pacing { QuietLooks, has_passed }
 import ./processes { Identity, Processes }
-import ./survey { Run }
+import ./run { Run }
+import ./survey { Survey }
 import ./targets
 
 pub type Settling {
@@ -17,7 +18,7 @@ pub fn Settling.is_over(self) -> Bool { @quiet_looks.are_enough() or has_passed(
 
 // Takes one look, and then pauses.
 pub fn Settling.poll(edit self, run: Run) {
-  claim @quiet_looks.in_a_row == 0 or (last Run.survey returned some(found) and found.is_clear())
+  claim @quiet_looks.in_a_row == 0 or (last Survey.of returned some(found) and found.is_clear())
 
   is_quiet = @looks_quiet(run)
   @quiet_looks.count(is_quiet)
@@ -25,7 +26,7 @@ pub fn Settling.poll(edit self, run: Run) {
 }
 
 fn Settling.looks_quiet(edit self, run: Run) -> Bool {
-  claim not result or (last Run.survey returned some(found) and found.is_clear())
+  claim not result or (last Survey.of returned some(found) and found.is_clear())
 
   while @awaited.last() is some(process) {
     if targets.marking(process, run.marker) is :marked(_) and run.keeping(process) is :not_kept {
@@ -35,7 +36,7 @@ fn Settling.looks_quiet(edit self, run: Run) -> Bool {
     _ = @awaited.pop()
   }
 
-  survey = run.survey(max_wait: @deadline - Clock.monotonic()) else return false
+  survey = Survey.of(run, max_wait: @deadline - Clock.monotonic()) else return false
   @awaited = survey.marked.map(seen => seen.process)
 
   // A process that keeps forking and exiting can dodge every survey, but not its parent.

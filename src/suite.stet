@@ -9,7 +9,8 @@ import ./pacing
 import ./processes { Identity, Pid, Processes, Status }
 import ./relay { Arrival, Decision, Relay }
 import ./settling { Settling }
-import ./survey { Run }
+import ./run { Run }
+import ./survey { Survey }
 import ./witness { Witness, relayed_signals }
 
 // The signals for `Suite.wait` to receive.
@@ -99,7 +100,7 @@ pub fn Suite.wait(
   claim before Settling.new(time) { time == settle }
   claim result is not none
     or pacing.has_passed returned true
-    or (last Run.survey returned some(found) and found.is_clear())
+    or (last Survey.of returned some(found) and found.is_clear())
 
   var relay = Relay.new()
   @hold_startup_signals(edit relay, signals)
@@ -110,7 +111,7 @@ pub fn Suite.wait(
   while interrupted is none and not settling.is_over() {
     invariant is_why_relaying_stopped(interrupted)
     invariant settling.quiet_looks.in_a_row == 0
-      or (last Run.survey returned some(found) and found.is_clear())
+      or (last Survey.of returned some(found) and found.is_clear())
 
     settling.poll(run)
     interrupted = @relay_until_interrupted(edit relay, signals)

@@ -1,9 +1,9 @@
 // Looks through the machine's processes for the ones that belong to a run.
 import tasks
 import ./keep { Keeping }
-import ./labels { Label, LabelName }
-import ./marker { Marker }
+import ./labels { Label }
 import ./processes { Identity, Pid, Processes }
+import ./run { Newcomer, Run, first_status }
 import ./targets { Marking }
 
 const newborn_listings = 20
@@ -19,16 +19,6 @@ const recheck_interval = 1ms
 
 // A busy helper's children can get away from every pass, so a survey has to stop somewhere.
 const max_passes = 3
-
-// `earlier` has the processes that were there before the suite started, including the sweeper. None
-// of them can be the suite's, so their environments are never read.
-pub type Run {
-  pub readonly marker: Marker,
-  label_names: List<LabelName>,
-  keep_texts: List<Text>,
-  earlier: Set<Identity>,
-  earlier_hidden: Set<Pid>,
-}
 
 pub data Survey {
   // The marked processes that aren't kept. Parents come before their children, so that a script is
@@ -54,44 +44,21 @@ pub fn Survey.is_clear(self) -> Bool {
   @marked.is_empty() and @spared.all(spared => spared.marking != :undecided)
 }
 
-data Newcomer { process: Identity, parent: Int, marking: Marking }
-
-// Call this before the suite starts. Returns none if the processes can't be listed.
-pub fn Run.begin(
-  take marker: Marker,
-  take label_names: List<LabelName> = [],
-  take keep_texts: List<Text> = [],
-) -> Run? {
-  :ok(pids) = Processes.list() else return none
-  var run = Run { marker, label_names, keep_texts, earlier: Set(), earlier_hidden: Set() }
-  for pid in pids {
-    match Processes.status(pid) {
-      :running(status) => run.earlier.add(Identity { pid, start_time: status.start_time })
-      :ended => {}
-      else => run.earlier_hidden.add(pid)
-    }
-  }
-
-  run
-}
-
 // Returns none if the processes can't be listed. Those in `never_kept` go by their marker alone.
 // `max_wait` limits the wait for undecided processes.
-pub fn Run.survey(
-  self,
+pub fn Survey.of(
+  run: Run,
   never_kept: Set<Identity> = Set(),
   max_wait: Duration = forever,
 ) -> Survey? {
   // All that the last pass found is followed up.
-  claim last Run.pass returned taken and (result is none) == (taken is none)
-  claim if result is some(survey) {
-    last Run.pass returned some(found) and survey.follows_up(found)
-  }
+  claim last pass returned taken and (result is none) == (taken is none)
+  claim if result is some(survey) { last pass returned some(found) and survey.follows_up(found) }
 
   // Whichever pass or wait finds a process to sweep, it's to be swept.
   claim every targets.marking(process, _, _) returned marking {
     marking is not :marked(_)
-      or not @keep_texts.is_empty()
+      or not run.keep_texts.is_empty()
       or (result is some(survey) and survey.sweeps(process))
   }
 
@@ -102,14 +69,19 @@ pub fn Run.survey(
   claim if result is some(survey) { survey.adds_by_command_lines(Survey {}, never_kept) }
 
   // Only the run's own labels are looked for.
-  claim before targets.marking(_, _, names) { names == @label_names }
+  claim before targets.marking(_, _, names) { names == run.label_names }
 
   deadline = Clock.monotonic() + max_wait
   var passed_over = Set<Pid>(), passes = 0
   loop {
-    var survey = try @pass(never_kept, edit passed_over)
+    var survey = try pass(run, never_kept, edit passed_over)
     passes += 1
-    @wait_for_undecided(edit survey, never_kept, min(Clock.monotonic() + time_to_recheck, deadline))
+    wait_for_undecided(
+      run,
+      edit survey,
+      never_kept,
+      min(Clock.monotonic() + time_to_recheck, deadline),
+    )
 
     // A process that was missed may have a successor, which a quick pass can catch in time.
     if not survey.has_missed_one or not survey.is_clear() or passes >= max_passes { return survey }
@@ -118,7 +90,7 @@ pub fn Run.survey(
 
 // Goes through the processes once. It skips those in `passed_over`, and adds the ones that have
 // ended or are from before the run.
-fn Run.pass(self, never_kept: Set<Identity>, edit passed_over: Set<Pid>) -> Survey? {
+fn pass(run: Run, never_kept: Set<Identity>, edit passed_over: Set<Pid>) -> Survey? {
   // Each process that's listed is looked at, and each new one has its environment checked.
   claim (result is not none) == (Processes.list returned :ok(_))
   claim after Processes.list() returned :ok(pids) {
@@ -127,7 +99,7 @@ fn Run.pass(self, never_kept: Set<Identity>, edit passed_over: Set<Pid>) -> Surv
 
   claim after first_status(pid) returned :running(status) {
     process = Identity { pid, start_time: status.start_time }
-    @earlier.has(process) or targets.marking(process, @marker, _) called
+    run.earlier.has(process) or targets.marking(process, run.marker, _) called
   }
 
   // None that has the marker is left out.
@@ -138,7 +110,7 @@ fn Run.pass(self, never_kept: Set<Identity>, edit passed_over: Set<Pid>) -> Surv
   // Without --keep they're all to be swept, and with it, so is each that's found not to be kept.
   claim every targets.marking(process, _, _) returned marking {
     marking is not :marked(_)
-      or not @keep_texts.is_empty()
+      or not run.keep_texts.is_empty()
       or (result is some(survey) and survey.sweeps(process))
   }
 
@@ -155,7 +127,7 @@ fn Run.pass(self, never_kept: Set<Identity>, edit passed_over: Set<Pid>) -> Surv
       or any first_status(given) returned answer {
         given == pid
           and answer is :running(status)
-          and @earlier.has(Identity { pid, start_time: status.start_time })
+          and run.earlier.has(Identity { pid, start_time: status.start_time })
       }
   }
 
@@ -167,22 +139,16 @@ fn Run.pass(self, never_kept: Set<Identity>, edit passed_over: Set<Pid>) -> Surv
     invariant every done in passed_over { (old passed_over).has(done) or first_status(done) called }
 
     if passed_over.has(pid) { continue }
-    match first_status(pid) {
-      :running(status) => {
-        process = Identity { pid, start_time: status.start_time }
-        if @earlier.has(process) {
-          passed_over.add(pid)
-        } else {
-          marking = targets.marking(process, @marker, @label_names)
-          newcomers.push(Newcomer { process, parent: status.parent, marking })
-        }
-      }
+    match take run.inspect(pid) {
+      :newcomer(newcomer) => newcomers.push(newcomer)
+      :earlier => passed_over.add(pid)
       :ended => {
         // A kept helper may have reaped it, and then it leaves no other trace.
-        has_missed_one = not @keep_texts.is_empty()
+        has_missed_one = not run.keep_texts.is_empty()
         passed_over.add(pid)
       }
-      else => if not @earlier_hidden.has(pid) { hidden_count += 1 }
+      :hidden => if not run.earlier_hidden.has(pid) { hidden_count += 1 }
+      :in_another_group => {}
     }
   }
 
@@ -194,19 +160,19 @@ fn Run.pass(self, never_kept: Set<Identity>, edit passed_over: Set<Pid>) -> Surv
     }
 
     invariant every done in newcomers[..at] {
-      done.marking is not :marked(_) or not @keep_texts.is_empty() or survey.sweeps(done.process)
+      done.marking is not :marked(_) or not run.keep_texts.is_empty() or survey.sweeps(done.process)
     }
 
     :marked(labels) = newcomer.marking else continue
-    @add_marked(edit survey, Sighting { process: newcomer.process, labels }, never_kept)
+    add_marked(run, edit survey, Sighting { process: newcomer.process, labels }, never_kept)
   }
 
   survey
 }
 
-fn Run.add_marked(self, edit survey: Survey, take seen: Sighting, never_kept: Set<Identity>) {
+fn add_marked(run: Run, edit survey: Survey, take seen: Sighting, never_kept: Set<Identity>) {
   process = seen.process
-  keeping: Keeping = if never_kept.has(process) { :not_kept } else { @keeping(process) }
+  keeping: Keeping = if never_kept.has(process) { :not_kept } else { run.keeping(process) }
   match keeping {
     :not_kept => survey.marked.push(seen)
     :kept(command) => survey.kept.push(Kept { process, command_line: command })
@@ -216,36 +182,36 @@ fn Run.add_marked(self, edit survey: Survey, take seen: Sighting, never_kept: Se
 
 // A busy helper may have a different child in an exec or an exit at every moment. So unless there's
 // something to stop, this sees what becomes of the ones that were found.
-fn Run.wait_for_undecided(
-  self,
+fn wait_for_undecided(
+  run: Run,
   edit survey: Survey,
   never_kept: Set<Identity>,
   deadline: MonotonicTime,
 ) {
   claim survey.follows_up(old survey)
-  claim @sweeps_all_found(survey)
+  claim sweeps_all_found(run, survey)
   claim survey.adds_by_command_lines(old survey, never_kept)
 
   while survey.marked.is_empty() and not survey.is_clear() and Clock.monotonic() < deadline {
     invariant survey.follows_up(old survey)
-    invariant @sweeps_all_found(survey)
+    invariant sweeps_all_found(run, survey)
 
     _ = tasks.sleep(recheck_interval)
-    @recheck_undecided(edit survey, never_kept)
+    recheck_undecided(run, edit survey, never_kept)
   }
 
   survey.kept.sort_by(helper => (helper.process.start_time, helper.process.pid))
 }
 
-fn Run.recheck_undecided(self, edit survey: Survey, never_kept: Set<Identity>) {
+fn recheck_undecided(run: Run, edit survey: Survey, never_kept: Set<Identity>) {
   claim survey.follows_up(old survey)
-  claim @sweeps_all_found(survey)
+  claim sweeps_all_found(run, survey)
   claim survey.adds_by_command_lines(old survey, never_kept)
 
   earlier_spared = replace(edit survey.spared, [])
   for at, spared in earlier_spared {
     invariant survey.follows_up(Survey { ..old survey, spared: earlier_spared[..at] })
-    invariant @sweeps_all_found(survey)
+    invariant sweeps_all_found(run, survey)
     invariant survey.adds_by_command_lines(old survey, never_kept)
 
     process = spared.process
@@ -254,21 +220,14 @@ fn Run.recheck_undecided(self, edit survey: Survey, never_kept: Set<Identity>) {
     } else if targets.has_ended(process) {
       survey.has_missed_one = true
     } else {
-      marking = targets.marking(process, @marker, @label_names)
+      marking = targets.marking(process, run.marker, run.label_names)
       if marking is :marked(labels) {
-        @add_marked(edit survey, Sighting { process, labels }, never_kept)
+        add_marked(run, edit survey, Sighting { process, labels }, never_kept)
       } else {
         survey.spared.push(spare(process, marking))
       }
     }
   }
-}
-
-// Whether a marked process is kept, going by its command line as it is now.
-pub fn Run.keeping(self, process: Identity) -> Keeping {
-  claim last keep.decide(process.pid, @keep_texts) returned decided and result == decided
-
-  keep.decide(process.pid, @keep_texts)
 }
 
 spec fn Survey.sweeps(self, process: Identity) -> Bool {
@@ -301,9 +260,9 @@ spec fn Survey.adds_by_command_lines(self, earlier: Survey, never_kept: Set<Iden
 
 // Each process that's been found not to be kept is to be swept. Without --keep, that's each one
 // that's been found marked.
-spec fn Run.sweeps_all_found(self, survey: Survey) -> Bool {
+spec fn sweeps_all_found(run: Run, survey: Survey) -> Bool {
   (every targets.marking(process, _, _) returned marking {
-    marking is not :marked(_) or not @keep_texts.is_empty() or survey.sweeps(process)
+    marking is not :marked(_) or not run.keep_texts.is_empty() or survey.sweeps(process)
   })
     and (every Run.keeping(_, process) returned keeping {
       keeping is not :not_kept or survey.sweeps(process)
@@ -333,7 +292,7 @@ spec fn has_each_marked(newcomers: [Newcomer]) -> Bool {
 }
 
 // Whether one look finds no sign of a marked process in this process group, kept or not.
-pub fn Run.is_group_clear(self, group: Int) -> Bool {
+pub fn is_group_clear(run: Run, group: Int) -> Bool {
   // Each process that's listed was looked at. No new one in the group was marked or undecided.
   claim not result or Processes.list returned :ok(_)
   claim after Processes.list() returned :ok(pids) {
@@ -342,7 +301,9 @@ pub fn Run.is_group_clear(self, group: Int) -> Bool {
 
   claim after first_status(pid) returned :running(status) {
     process = Identity { pid, start_time: status.start_time }
-    status.group != group or @earlier.has(process) or targets.marking(process, @marker, _) called
+    status.group != group
+      or run.earlier.has(process)
+      or targets.marking(process, run.marker, _) called
   }
 
   claim after targets.marking(_, _, _) returned marking {
@@ -351,29 +312,20 @@ pub fn Run.is_group_clear(self, group: Int) -> Bool {
 
   :ok(pids) = Processes.list() else return false
   for pid in pids {
-    :running(status) = first_status(pid) else continue
-    process = Identity { pid, start_time: status.start_time }
-    if status.group != group or @earlier.has(process) { continue }
-    if targets.marking(process, @marker) is :marked(_) | :undecided { return false }
+    :newcomer(member) = run.inspect(pid, only_in_group: group) else continue
+    if member.marking is :marked(_) | :undecided { return false }
   }
 
   // One that has only just exited may have left a child that the listing missed.
   Processes.has_exited_orphan(group) is :ok(false)
 }
 
-// This has a name so that claims can tell it from the second read, which confirms labels.
-fn first_status(pid: Pid) -> Processes.status {
-  claim last Processes.status(pid) returned answer and result == answer
-
-  Processes.status(pid)
-}
-
 // Watches briefly for a marked process that's just been born. This is much quicker off the mark
 // than a survey, so it can catch one that forks and exits over and over.
-pub fn Run.next_newborn(self) -> Sighting? {
+pub fn next_newborn(run: Run) -> Sighting? {
   // What it returns is reported as a straggler, so it can't be a stranger or a kept helper.
   claim if result is some(seen) {
-    targets.marking(seen.process, @marker, _) returned :marked(_)
+    targets.marking(seen.process, run.marker, _) returned :marked(_)
   }
 
   claim if result is some(seen) { Run.keeping(_, seen.process) returned :not_kept }
@@ -385,12 +337,9 @@ pub fn Run.next_newborn(self) -> Sighting? {
     for pid in pids {
       if known.has(pid) { continue }
       known.add(pid)
-      :running(status) = Processes.status(pid) else continue
-      process = Identity { pid, start_time: status.start_time }
-      if @earlier.has(process) { continue }
-      if targets.marking(process, @marker, @label_names) is :marked(labels)
-          and @keeping(process) is :not_kept {
-        return Sighting { process, labels }
+      :newcomer(newborn) = run.inspect(pid) else continue
+      if newborn.marking is :marked(labels) and run.keeping(newborn.process) is :not_kept {
+        return Sighting { process: newborn.process, labels }
       }
     }
   }

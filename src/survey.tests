@@ -12,7 +12,7 @@ test "finds the marked processes and no others, oldest first" {
     _ = Processes.spawn(Profile { environment })
   }
 
-  expect marked(run.survey()) == [parent, child]
+  expect marked(Survey.of(run)) == [parent, child]
 }
 
 test "a parent comes before its child, even if the listing has it later" {
@@ -20,32 +20,32 @@ test "a parent comes before its child, even if the listing has it later" {
   parent = Processes.spawn(Profile {}, 900)
   child = Processes.spawn(Profile {}, 5)
   Processes.list.answer_next(:ok([5, 900]))
-  expect marked(run.survey()) == [parent, child]
+  expect marked(Survey.of(run)) == [parent, child]
 }
 
 test "a process from before the run is left out, but one that reuses its number isn't" {
   earlier = Processes.spawn(Profile {})
   run = begin_run()
-  expect run.survey() == Survey {}
+  expect Survey.of(run) == Survey {}
   expect Processes.environment never called
 
   Processes.end(earlier)
   later = Processes.spawn(Profile {}, earlier.pid)
-  expect marked(run.survey()) == [later]
+  expect marked(Survey.of(run)) == [later]
 }
 
 test "a process from before the run isn't a newborn, even if a listing missed it" {
   _ = Processes.spawn(Profile {})
   run = begin_run()
   Processes.list.answer_next(:ok([]))
-  expect run.next_newborn() is none
+  expect next_newborn(run) is none
 }
 
 test "a newborn has its labels" {
   run = begin_run(["HOME"])
   _ = Processes.spawn(Profile {})
   Processes.list.answer_next(:ok([]))
-  expect run.next_newborn()?.labels == [Label { name: "HOME", value: "/root".bytes }]
+  expect next_newborn(run)?.labels == [Label { name: "HOME", value: "/root".bytes }]
 }
 
 test "unmarked descendants are listed at any depth, and strangers aren't" {
@@ -54,7 +54,7 @@ test "unmarked descendants are listed at any depth, and strangers aren't" {
   ours = Processes.spawn(Profile { parent: child.pid })
   hider = Processes.spawn(Profile { environment: :unreadable, parent: ours.pid })
   _ = Processes.spawn(Profile { environment: :wiped })
-  survey = run.survey()
+  survey = Survey.of(run)
   expect marked(survey) == [ours]
   expect survey?.spared is some([first, second])
     and (first.process, first.marking) == (child, :unmarked)
@@ -67,13 +67,13 @@ test "only new hidden processes are counted" {
   run = begin_run()
   _ = Processes.spawn(Profile {})
   for _ in 0..2 { Processes.status.answer_next(:hidden) }
-  expect run.survey() == Survey { hidden_count: 1 }
+  expect Survey.of(run) == Survey { hidden_count: 1 }
 }
 
 test "a listing that fails isn't taken for an empty one" {
   run = begin_run()
   Processes.list.answer_next(each(:unreadable, :timed_out))
-  expect run.survey() is none
+  expect Survey.of(run) is none
 }
 
 test "kept processes come oldest first, and their children go by their own command lines" {
@@ -83,7 +83,7 @@ test "kept processes come oldest first, and their children go by their own comma
   worker = Processes.spawn(Profile { parent: 900 }, 6)
   wiped = Processes.spawn(Profile { command: :daemon, environment: :wiped, parent: 900 }, 7)
   Processes.list.answer_next(:ok([5, 6, 7, 900]))
-  survey = run.survey()
+  survey = Survey.of(run)
   expect survey?.kept is some([first, second])
     and (first.process, second.process) == (daemon, forked)
   expect marked(survey) == [worker]
@@ -95,12 +95,12 @@ test "a helper that's caught in one exec after another is still kept" {
   run = begin_run(keep_texts: ["cached"])
   process = Processes.spawn(Profile { command: :daemon })
   for _ in 0..each(1, 2, 3, 4, 30) { Processes.command_line.answer_next(:blank) }
-  expect run.survey() == Survey { kept: [Kept { process, command_line: "cached --port 9000" }] }
+  expect Survey.of(run) == Survey { kept: [Kept { process, command_line: "cached --port 9000" }] }
 }
 
 test "an unmarked descendant that's in an exec just as its name is read is still named" {
   run = begin_run()
   _ = Processes.spawn(Profile { environment: :wiped, parent: sweeper_pid })
   for _ in 0..each(1..6) { Processes.command_line.answer_next(:blank) }
-  expect run.survey()?.spared is some([spared]) and spared.command_line == "helper SWEEP_RUN_aa=1"
+  expect Survey.of(run)?.spared is some([spared]) and spared.command_line == "helper SWEEP_RUN_aa=1"
 }

@@ -3,7 +3,8 @@ import unix { SignalKind }
 import ./labels { Label }
 import ./pacing { QuietLooks, has_passed }
 import ./processes { Identity, Processes }
-import ./survey { Run, Sighting, Survey, command_line }
+import ./run { Run }
+import ./survey { Sighting, Survey, command_line, next_newborn }
 import ./targets { Delivery, has_ended }
 
 // After this many grace periods, stragglers are being replaced as fast as they leave, so later ones
@@ -110,12 +111,12 @@ pub fn Sweep.never_keep(edit self, process: Identity) { @never_kept.add(process)
 // Waits until no marked process is left in this program's group, or until `deadline`.
 pub fn Sweep.wait_for_group(self, deadline: MonotonicTime) {
   claim never uses Processes.signal
-  claim before Run.is_group_clear(_, group) { Processes.own_group returned group }
-  claim last Run.is_group_clear returned true or has_passed(deadline) returned true
+  claim before survey.is_group_clear(_, group) { Processes.own_group returned group }
+  claim last survey.is_group_clear returned true or has_passed(deadline) returned true
 
   var quiet_looks = QuietLooks.new()
   while not quiet_looks.are_enough() and not has_passed(deadline) {
-    quiet_looks.count(@run.is_group_clear(Processes.own_group()))
+    quiet_looks.count(survey.is_group_clear(@run, Processes.own_group()))
 
     // A teardown that stops a daemon may wait for its number to vanish.
     _ = Processes.reap_orphans()
@@ -130,11 +131,11 @@ pub fn Sweep.stop_stragglers(edit self) -> Outcome {
   claim @follows_from(old self)
   claim result.stragglers == @stragglers.values()
   claim result.is_complete()
-  claim last Run.survey returned taken and result.last_survey?.marked == taken?.marked
-  claim last Run.survey returned taken and result.last_survey?.kept == taken?.kept
+  claim last Survey.of returned taken and result.last_survey?.marked == taken?.marked
+  claim last Survey.of returned taken and result.last_survey?.kept == taken?.kept
 
   // It never gives up for lack of time alone. Its last look found something, or failed.
-  claim result.went_quiet or (last Run.survey returned taken and not @was_quiet(taken))
+  claim result.went_quiet or (last Survey.of returned taken and not @was_quiet(taken))
 
   // Nothing is signaled that could be a kept helper.
   claim before targets.signal_if_marked(process, _, _) { (old self).may_signal(process) }
@@ -157,7 +158,7 @@ pub fn Sweep.stop_stragglers(edit self) -> Outcome {
     }
 
     var asked = if survey is some(found) { @ask_or_kill(found.marked) } else { [] }
-    if asked.is_empty() and @has_turnover and @run.next_newborn() is some(newborn) {
+    if asked.is_empty() and @has_turnover and next_newborn(@run) is some(newborn) {
       prove @follows_from(old self)
       @record(newborn)
       prove @follows_from(old self)
@@ -198,7 +199,7 @@ fn Sweep.outcome(self, take survey: Survey?) -> Outcome {
 // Takes a survey, and brings the list of stragglers up to date.
 fn Sweep.look(edit self) -> Survey? {
   claim @follows_from(old self)
-  claim last Run.survey returned taken and result == taken
+  claim last Survey.of returned taken and result == taken
   claim if result is some(found) {
     every seen in found.marked { @stragglers.has(seen.process) }
   }
@@ -217,7 +218,7 @@ fn Sweep.look(edit self) -> Survey? {
 
   claim @quiet_looks.in_a_row > 0 or not @was_quiet(result)
 
-  survey = @run.survey(@never_kept)
+  survey = Survey.of(@run, @never_kept)
   if survey is some(found) {
     for at, seen in found.marked {
       invariant @follows_from(old self)
