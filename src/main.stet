@@ -6,6 +6,7 @@ import sockets { SignalQueue, Signals }
 import system
 import tasks
 import unix { ProcessControl, SignalKind }
+import ./group { wait_for_group }
 import ./labels { LabelName }
 import ./linux { Linux }
 import ./marker { Marker }
@@ -72,14 +73,11 @@ fn run_and_sweep(options: Options, run_marker: Marker, signals: SignalQueue) -> 
     last Suite.wait returned interruption
       and (interruption is none
         or (interruption is some(cause)
-          and (not cause.went_to_group
-            or Sweep.wait_for_group(deadline: cause.grace_ends) returned _)))
+          and (not cause.went_to_group or wait_for_group(deadline: cause.grace_ends) returned _)))
   }
 
   // In no other run is it waited for.
-  claim before Sweep.wait_for_group(_, _) {
-    last Suite.wait returned some(cause) and cause.went_to_group
-  }
+  claim before wait_for_group(_, _) { last Suite.wait returned some(cause) and cause.went_to_group }
 
   // The suite can start processes for as long as it lives, so a sweep comes after its end.
   claim after Suite.finish returned _ { Sweep.stop_stragglers called }
@@ -148,12 +146,12 @@ fn run_and_sweep(options: Options, run_marker: Marker, signals: SignalQueue) -> 
   }
 
   witness_process.stop()
-  var sweep = Sweep.new(run, options.grace)
 
   // The suite's own process may be just a shell, which has left the teardown to others.
-  if interruption is some(cause) and cause.went_to_group { sweep.wait_for_group(cause.grace_ends) }
+  if interruption is some(cause) and cause.went_to_group { wait_for_group(run, cause.grace_ends) }
 
   // A suite that has outlasted its grace period is first asked to exit along with its stragglers.
+  var sweep = Sweep.new(run, options.grace)
   var suite_process: Identity? = none
   if not suite.has_ended() {
     // It's no helper, though its command line may well name one.

@@ -2,14 +2,10 @@
 import tasks
 import ./keep { Keeping }
 import ./labels { Label }
+import ./names
 import ./processes { Identity, Pid, Processes }
 import ./run { Newcomer, Run, first_status }
 import ./targets { Marking }
-
-const newborn_listings = 20
-
-// A chain of wrappers, as in `setsid nohup cached`, can be in an exec at several reads in a row.
-const name_reads = 10
 
 // How long to wait, after a pass, for the processes that it found in an exec or an exit.
 const time_to_recheck = 500ms
@@ -69,7 +65,7 @@ pub fn Survey.of(
   claim if result is some(survey) { survey.adds_by_command_lines(Survey {}, never_kept) }
 
   // Only the run's own labels are looked for.
-  claim before targets.marking(_, _, names) { names == run.label_names }
+  claim before targets.marking(_, _, sought) { sought == run.label_names }
 
   deadline = Clock.monotonic() + max_wait
   var passed_over = Set<Pid>(), passes = 0
@@ -291,62 +287,6 @@ spec fn has_each_marked(newcomers: [Newcomer]) -> Bool {
   }
 }
 
-// Whether one look finds no sign of a marked process in this process group, kept or not.
-pub fn is_group_clear(run: Run, group: Int) -> Bool {
-  // Each process that's listed was looked at. No new one in the group was marked or undecided.
-  claim not result or Processes.list returned :ok(_)
-  claim after Processes.list() returned :ok(pids) {
-    not result or every pid in pids { first_status(pid) called }
-  }
-
-  claim after first_status(pid) returned :running(status) {
-    process = Identity { pid, start_time: status.start_time }
-    status.group != group
-      or run.earlier.has(process)
-      or targets.marking(process, run.marker, _) called
-  }
-
-  claim after targets.marking(_, _, _) returned marking {
-    not result or marking is :unmarked | :unreadable
-  }
-
-  :ok(pids) = Processes.list() else return false
-  for pid in pids {
-    :newcomer(member) = run.inspect(pid, only_in_group: group) else continue
-    if member.marking is :marked(_) | :undecided { return false }
-  }
-
-  // One that has only just exited may have left a child that the listing missed.
-  Processes.has_exited_orphan(group) is :ok(false)
-}
-
-// Watches briefly for a marked process that's just been born. This is much quicker off the mark
-// than a survey, so it can catch one that forks and exits over and over.
-pub fn next_newborn(run: Run) -> Sighting? {
-  // What it returns is reported as a straggler, so it can't be a stranger or a kept helper.
-  claim if result is some(seen) {
-    targets.marking(seen.process, run.marker, _) returned :marked(_)
-  }
-
-  claim if result is some(seen) { Run.keeping(_, seen.process) returned :not_kept }
-
-  :ok(first_pids) = Processes.list() else return none
-  var known = Set.of(first_pids)
-  for _ in 0..newborn_listings {
-    :ok(pids) = Processes.list() else return none
-    for pid in pids {
-      if known.has(pid) { continue }
-      known.add(pid)
-      :newcomer(newborn) = run.inspect(pid) else continue
-      if newborn.marking is :marked(labels) and run.keeping(newborn.process) is :not_kept {
-        return Sighting { process: newborn.process, labels }
-      }
-    }
-  }
-
-  none
-}
-
 // This program adopts the suite's orphans, so even one that has detached is still below it.
 fn spared_descendants(newcomers: [Newcomer]) -> List<Spared> {
   var children = newcomers.group_by(newcomer => newcomer.parent)
@@ -364,19 +304,11 @@ fn spared_descendants(newcomers: [Newcomer]) -> List<Spared> {
 
 fn spare(process: Identity, take marking: NotMarked) -> Spared {
   // One that's undecided may be blank for a long while, and will be looked at again.
-  reads = if marking == :undecided { 1 } else { name_reads }
-  Spared { process, marking, command_line: command_line(process.pid, reads) }
-}
-
-// Returns an empty text if it can't be read, or is blank at each of `reads`.
-pub fn command_line(pid: Pid, reads: Int = name_reads) -> Text {
-  for _ in 0..reads {
-    match Processes.command_line(pid) {
-      :ok(line) => return line.text()
-      :blank => {}
-      else => break
-    }
+  command_line = if marking == :undecided {
+    names.at_first_read(process.pid)
+  } else {
+    names.of(process.pid)
   }
 
-  ""
+  Spared { process, marking, command_line }
 }

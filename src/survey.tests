@@ -34,20 +34,6 @@ test "a process from before the run is left out, but one that reuses its number 
   expect marked(Survey.of(run)) == [later]
 }
 
-test "a process from before the run isn't a newborn, even if a listing missed it" {
-  _ = Processes.spawn(Profile {})
-  run = begin_run()
-  Processes.list.answer_next(:ok([]))
-  expect next_newborn(run) is none
-}
-
-test "a newborn has its labels" {
-  run = begin_run(["HOME"])
-  _ = Processes.spawn(Profile {})
-  Processes.list.answer_next(:ok([]))
-  expect next_newborn(run)?.labels == [Label { name: "HOME", value: "/root".bytes }]
-}
-
 test "unmarked descendants are listed at any depth, and strangers aren't" {
   run = begin_run()
   child = Processes.spawn(Profile { environment: :wiped, parent: sweeper_pid })

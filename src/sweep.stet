@@ -1,10 +1,12 @@
 // Stops a run's stragglers: asks them to exit, kills the stubborn ones, and looks again.
 import unix { SignalKind }
 import ./labels { Label }
-import ./pacing { QuietLooks, has_passed }
+import ./names
+import ./newborns
+import ./pacing { QuietLooks }
 import ./processes { Identity, Processes }
 import ./run { Run }
-import ./survey { Sighting, Survey, command_line, next_newborn }
+import ./survey { Sighting, Survey }
 import ./targets { Delivery, has_ended }
 
 // After this many grace periods, stragglers are being replaced as fast as they leave, so later ones
@@ -108,22 +110,6 @@ pub fn Sweep.new(take run: Run, grace: Duration) -> Sweep { Sweep { run, grace }
 // Has this process go by its marker alone, as a straggler does.
 pub fn Sweep.never_keep(edit self, process: Identity) { @never_kept.add(process) }
 
-// Waits until no marked process is left in this program's group, or until `deadline`.
-pub fn Sweep.wait_for_group(self, deadline: MonotonicTime) {
-  claim never uses Processes.signal
-  claim before survey.is_group_clear(_, group) { Processes.own_group returned group }
-  claim last survey.is_group_clear returned true or has_passed(deadline) returned true
-
-  var quiet_looks = QuietLooks.new()
-  while not quiet_looks.are_enough() and not has_passed(deadline) {
-    quiet_looks.count(survey.is_group_clear(@run, Processes.own_group()))
-
-    // A teardown that stops a daemon may wait for its number to vanish.
-    _ = Processes.reap_orphans()
-    pacing.pause()
-  }
-}
-
 // Goes on until things are quiet or its patience runs out, and says where they stood at the last
 // look. If it's called again, the stragglers and the grace periods so far still count.
 pub fn Sweep.stop_stragglers(edit self) -> Outcome {
@@ -158,7 +144,7 @@ pub fn Sweep.stop_stragglers(edit self) -> Outcome {
     }
 
     var asked = if survey is some(found) { @ask_or_kill(found.marked) } else { [] }
-    if asked.is_empty() and @has_turnover and next_newborn(@run) is some(newborn) {
+    if asked.is_empty() and @has_turnover and newborns.catch_one(@run) is some(newborn) {
       prove @follows_from(old self)
       @record(newborn)
       prove @follows_from(old self)
@@ -260,7 +246,7 @@ fn Sweep.record(edit self, seen: Sighting) {
   @never_kept.add(process)
   @stragglers[process] = Straggler {
     process,
-    command_line: command_line(process.pid),
+    command_line: names.of(process.pid),
     labels: seen.labels,
   }
 }
