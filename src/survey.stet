@@ -1,4 +1,8 @@
-// Looks through the machine's processes for the ones that belong to a run.
+// Finds a run's processes, and sorts them into those to sweep, to keep and to leave running.
+//
+// A *pass* goes through /proc once. A *survey* is a pass, a short wait for the processes that it
+// left undecided, and up to two more of each if one got away. A survey only reads. The loops that
+// take one at each *look*, and act on it, are described in pacing.stet.
 import tasks
 import ./keep { Keeping }
 import ./labels { Label }
@@ -51,17 +55,8 @@ pub fn Survey.of(
   claim last pass returned taken and (result is none) == (taken is none)
   claim if result is some(survey) { last pass returned some(found) and survey.follows_up(found) }
 
-  // Whichever pass or wait finds a process to sweep, it's to be swept.
-  claim every targets.marking(process, _, _) returned marking {
-    marking is not :marked(_)
-      or not run.keep_texts.is_empty()
-      or (result is some(survey) and survey.sweeps(process))
-  }
-
-  claim every Run.keeping(_, process) returned keeping {
-    keeping is not :not_kept or (result is some(survey) and survey.sweeps(process))
-  }
-
+  // Whichever pass or wait finds a process to sweep, it's to be swept. With no survey, none has.
+  claim sweeps_all_found(run, result else Survey {})
   claim if result is some(survey) { survey.adds_by_command_lines(Survey {}, never_kept) }
 
   // Only the run's own labels are looked for.
@@ -103,17 +98,7 @@ fn pass(run: Run, never_kept: Set<Identity>, edit passed_over: Set<Pid>) -> Surv
     marking is not :marked(_) or (result is some(survey) and survey.accounts_for(process))
   }
 
-  // Without --keep they're all to be swept, and with it, so is each that's found not to be kept.
-  claim every targets.marking(process, _, _) returned marking {
-    marking is not :marked(_)
-      or not run.keep_texts.is_empty()
-      or (result is some(survey) and survey.sweeps(process))
-  }
-
-  claim every Run.keeping(_, process) returned keeping {
-    keeping is not :not_kept or (result is some(survey) and survey.sweeps(process))
-  }
-
+  claim sweeps_all_found(run, result else Survey {})
   claim if result is some(survey) { survey.adds_by_command_lines(Survey {}, never_kept) }
 
   // No other process is skipped by a later pass.
