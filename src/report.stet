@@ -4,7 +4,7 @@ import printf
 import unix { SignalKind }
 import ./labels { Label }
 import ./suite { Ending }
-import ./survey { Kept, Survey }
+import ./survey { Kept, LeftRunning, Spared, Survey }
 import ./sweep { Outcome, Straggler }
 import ./verdict
 
@@ -40,6 +40,8 @@ pub type FateWord = exited | asked | killed | survived
 pub Record is Json { writes_null = true }
 
 const caveat = "a process that wiped or overwrote its environment, or hides it, can slip past"
+
+const unknown_command = "(unknown command)"
 
 // A command line can run to megabytes, and its start is enough to recognize it.
 const shown_bytes = 200
@@ -126,21 +128,13 @@ fn kept_line(helper: Kept) -> Text {
 
 fn untargeted(survey: Survey) -> List<Text> {
   var lines = List<Text>()
-  if not survey.spared.is_empty() {
+  if not survey.left_running.is_empty() {
     lines.push(
-      "{survey.spared.size.with_noun("other descendant", "other descendants")} LEFT RUNNING"
+      "{survey.left_running.size.with_noun("other descendant", "other descendants")} LEFT RUNNING"
     )
   }
 
-  for spared in survey.spared {
-    reason = match spared.marking {
-      :unmarked => "has no marker"
-      :unreadable => "hides its environment"
-      else => "may be marked, but was starting, exiting or stuck"
-    }
-
-    lines.push("  pid {spared.process.pid} {reason}: {shown_command(spared.command_line)}")
-  }
+  for left in survey.left_running { lines.push(left_running_line(left)) }
 
   if survey.hidden_count > 0 {
     lines.push(
@@ -149,6 +143,23 @@ fn untargeted(survey: Survey) -> List<Text> {
   }
 
   lines
+}
+
+fn left_running_line(left: LeftRunning) -> Text {
+  reason = match left {
+    :spared(Spared { marking: :unmarked, .. }) => "has no marker"
+    :spared(Spared { marking: :unreadable, .. }) => "hides its environment"
+    :spared(_) | :may_be_kept(_) => "may be marked, but was starting, exiting or stuck"
+  }
+
+  "  pid {left.process().pid} {reason}: {left_running_command(left)}"
+}
+
+fn left_running_command(left: LeftRunning) -> Text {
+  match left {
+    :spared(spared) => shown_command(spared.command_line)
+    :may_be_kept(_) => unknown_command
+  }
 }
 
 pub fn record(
@@ -184,9 +195,9 @@ pub fn record(
       pid: helper.process.pid,
       command: shown_command(helper.command_line),
     }),
-    left_running: survey.spared.map(spared => ProcessRecord {
-      pid: spared.process.pid,
-      command: shown_command(spared.command_line),
+    left_running: survey.left_running.map(left => ProcessRecord {
+      pid: left.process().pid,
+      command: left_running_command(left),
     }),
     uninspected: survey.hidden_count,
     note: caveat,
@@ -207,7 +218,7 @@ fn straggler_record(straggler: Straggler) -> StragglerRecord {
 pub fn signal_name(signal: SignalKind) -> Text { "SIG{signal.name.upper_ascii()}" }
 
 fn shown_command(command_line: Str) -> Text {
-  if command_line.is_empty() { "(unknown command)" } else { shown(command_line) }
+  if command_line.is_empty() { unknown_command } else { shown(command_line) }
 }
 
 fn shown_value(label: Label) -> Text { shown(label.value.utf8_lossy()) }

@@ -1,4 +1,4 @@
-import ./samples { finished, given_up, kept, spared, straggler }
+import ./samples { finished, given_up, identity, kept, spared, straggler }
 
 const note = "note: a process that wiped or overwrote its environment, or hides it, can slip past"
 
@@ -34,19 +34,21 @@ test "names each straggler, and what became of it" {
 
 test "names the descendants that weren't targets" {
   survey = Survey {
-    spared: [
+    left_running: [
       spared(11, :unmarked, "nginx: master"),
       spared(12, :unreadable, "ssh-agent"),
       spared(13, :undecided),
+      :may_be_kept(identity(14)),
     ],
   }
 
   expect lines(finished([], survey), false) == [
     "no marked stragglers found",
-    "3 other descendants LEFT RUNNING",
+    "4 other descendants LEFT RUNNING",
     "  pid 11 has no marker: nginx: master",
     "  pid 12 hides its environment: ssh-agent",
     "  pid 13 may be marked, but was starting, exiting or stuck: (unknown command)",
+    "  pid 14 may be marked, but was starting, exiting or stuck: (unknown command)",
     note,
   ]
 }
@@ -54,7 +56,7 @@ test "names the descendants that weren't targets" {
 test "names the kept processes just after the stragglers" {
   survey = Survey {
     kept: [kept(13, "cached --port 9000"), kept(12, "a\n{"x".repeat(200)}")],
-    spared: [spared(14, :unmarked, "cached")],
+    left_running: [spared(14, :unmarked, "cached")],
   }
 
   outcome = finished([Straggler { ..straggler(11, "sleep 8"), has_ended: true }], survey)

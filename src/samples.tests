@@ -1,6 +1,6 @@
 // Short ways to write what a sweep found.
 import ./processes { Identity, Pid }
-import ./survey { Kept, NotMarked, Spared, Survey }
+import ./survey { Kept, LeftRunning, NotMarked, Spared, Survey }
 import ./sweep { Outcome, Straggler }
 
 pub fn identity(pid: Pid) -> Identity { Identity { pid, start_time: 5 } }
@@ -11,8 +11,8 @@ pub fn straggler(pid: Pid, command_line: Str = "") -> Straggler {
 
 pub fn kept(pid: Pid, command_line: Str) -> Kept { Kept { process: identity(pid), command_line } }
 
-pub fn spared(pid: Pid, marking: NotMarked, command_line: Str = "") -> Spared {
-  Spared { process: identity(pid), marking, command_line }
+pub fn spared(pid: Pid, marking: NotMarked, command_line: Str = "") -> LeftRunning {
+  :spared(Spared { process: identity(pid), marking, command_line })
 }
 
 // The outcome of a sweep that didn't give up.

@@ -26,8 +26,8 @@ pub data Survey {
   marked: List<Sighting> = [],
   // Those that are kept, oldest first.
   kept: List<Kept> = [],
-  // The suite's other descendants, and any marked process that can't yet be put in either list.
-  spared: List<Spared> = [],
+  // Those that are neither, in one list, since the report has them in the order they were found.
+  left_running: List<LeftRunning> = [],
   // How many new processes the system wouldn't describe.
   hidden_count: Int = 0,
   // Whether a process that may have been a straggler ended before that could be told.
@@ -36,12 +36,33 @@ pub data Survey {
 
 pub data Sighting { process: Identity, labels: List<Label> }
 pub data Kept { process: Identity, command_line: Text }
+
+pub type LeftRunning =
+  // A descendant of the suite that isn't a target, or a process that has just lost its marker.
+  | spared(Spared)
+  // A marked process whose command line couldn't be read, so it can't yet be swept or kept.
+  | may_be_kept(Identity)
+
 pub data Spared { process: Identity, marking: NotMarked, command_line: Text }
 pub type NotMarked = Marking where it is not :marked(_)
 
-// Whether there's nothing to stop, and no descendant that may yet turn out to be a straggler.
+pub fn LeftRunning.process(self) -> Identity {
+  match self {
+    :spared(spared) => spared.process
+    :may_be_kept(process) => process
+  }
+}
+
+fn LeftRunning.is_undecided(self) -> Bool {
+  match self {
+    :spared(spared) => spared.marking == :undecided
+    :may_be_kept(_) => true
+  }
+}
+
+// Whether there's nothing to stop, and no process that may yet turn out to be a straggler.
 pub fn Survey.is_clear(self) -> Bool {
-  @marked.is_empty() and @spared.all(spared => spared.marking != :undecided)
+  @marked.is_empty() and @left_running.all(left => not left.is_undecided())
 }
 
 // Returns none if the processes can't be listed. Those in `never_kept` go by their marker alone.
@@ -134,7 +155,7 @@ fn pass(run: Run, never_kept: Set<Identity>, edit passed_over: Set<Pid>) -> Surv
   }
 
   newcomers.sort_by(newcomer => (newcomer.process.start_time, newcomer.process.pid))
-  var survey = Survey { spared: spared_descendants(newcomers), hidden_count, has_missed_one }
+  var survey = Survey { left_running: spared_descendants(newcomers), hidden_count, has_missed_one }
   for at, newcomer in newcomers {
     invariant every done in newcomers[..at] {
       done.marking is not :marked(_) or survey.accounts_for(done.process)
@@ -157,7 +178,7 @@ fn add_marked(run: Run, edit survey: Survey, take seen: Sighting, never_kept: Se
   match keeping {
     :not_kept => survey.marked.push(seen)
     :kept(command) => survey.kept.push(Kept { process, command_line: command })
-    :undecided => survey.spared.push(Spared { process, marking: :undecided, command_line: "" })
+    :undecided => survey.left_running.push(:may_be_kept(process))
   }
 }
 
@@ -189,15 +210,15 @@ fn recheck_undecided(run: Run, edit survey: Survey, never_kept: Set<Identity>) {
   claim sweeps_all_found(run, survey)
   claim survey.adds_by_command_lines(old survey, never_kept)
 
-  earlier_spared = replace(edit survey.spared, [])
-  for at, spared in earlier_spared {
-    invariant survey.follows_up(Survey { ..old survey, spared: earlier_spared[..at] })
+  to_recheck = replace(edit survey.left_running, [])
+  for at, left in to_recheck {
+    invariant survey.follows_up(Survey { ..old survey, left_running: to_recheck[..at] })
     invariant sweeps_all_found(run, survey)
     invariant survey.adds_by_command_lines(old survey, never_kept)
 
-    process = spared.process
-    if spared.marking != :undecided {
-      survey.spared.push(spared)
+    process = left.process()
+    if not left.is_undecided() {
+      survey.left_running.push(left)
     } else if targets.has_ended(process) {
       survey.has_missed_one = true
     } else {
@@ -205,10 +226,15 @@ fn recheck_undecided(run: Run, edit survey: Survey, never_kept: Set<Identity>) {
       if marking is :marked(labels) {
         add_marked(run, edit survey, Sighting { process, labels }, never_kept)
       } else {
-        survey.spared.push(spare(process, marking))
+        survey.left_running.push(spare(process, marking))
       }
     }
   }
+}
+
+// The report says of these that they "may be marked".
+pub spec fn LeftRunning.may_be_straggler(self) -> Bool {
+  self is :may_be_kept(_) or (self is :spared(spared) and spared.marking == :undecided)
 }
 
 spec fn Survey.sweeps(self, process: Identity) -> Bool {
@@ -222,7 +248,7 @@ spec fn Survey.keeps(self, process: Identity) -> Bool {
 spec fn Survey.accounts_for(self, process: Identity) -> Bool {
   @sweeps(process)
     or @keeps(process)
-    or @spared.any(spared => spared.process == process and spared.marking == :undecided)
+    or @left_running.any(left => left.process() == process and left.may_be_straggler())
 }
 
 // Each process that's new since `earlier` is swept or kept as its own command line says, unless
@@ -255,12 +281,12 @@ spec fn sweeps_all_found(run: Run, survey: Survey) -> Bool {
 spec fn Survey.follows_up(self, earlier: Survey) -> Bool {
   (every seen in earlier.marked { @sweeps(seen.process) })
     and (every helper in earlier.kept { @keeps(helper.process) })
-    and every spared in earlier.spared {
-      @accounts_for(spared.process)
-        or targets.has_ended(spared.process) returned true
-        or (@spared.any(other => other.process == spared.process)
-          and (spared.marking != :undecided
-            or targets.marking(spared.process, _, _) returned :unmarked | :unreadable))
+    and every left in earlier.left_running {
+      @accounts_for(left.process())
+        or targets.has_ended(left.process()) returned true
+        or (@left_running.any(other => other.process() == left.process())
+          and (not left.may_be_straggler()
+            or targets.marking(left.process(), _, _) returned :unmarked | :unreadable))
     }
 }
 
@@ -273,9 +299,9 @@ spec fn has_each_marked(newcomers: [Newcomer]) -> Bool {
 }
 
 // This program adopts the suite's orphans, so even one that has detached is still below it.
-fn spared_descendants(newcomers: [Newcomer]) -> List<Spared> {
+fn spared_descendants(newcomers: [Newcomer]) -> List<LeftRunning> {
   var children = newcomers.group_by(newcomer => newcomer.parent)
-  var parents: List<Int> = [Processes.own_pid()], spared = List<Spared>()
+  var parents: List<Int> = [Processes.own_pid()], spared = List<LeftRunning>()
   while parents.pop() is some(parent) {
     for child in children.swap_remove(parent) else [] {
       parents.push(child.process.pid)
@@ -287,7 +313,7 @@ fn spared_descendants(newcomers: [Newcomer]) -> List<Spared> {
   spared
 }
 
-fn spare(process: Identity, take marking: NotMarked) -> Spared {
+fn spare(process: Identity, take marking: NotMarked) -> LeftRunning {
   // One that's undecided may be blank for a long while, and will be looked at again.
   command_line = if marking == :undecided {
     names.at_first_read(process.pid)
@@ -295,5 +321,5 @@ fn spare(process: Identity, take marking: NotMarked) -> Spared {
     names.of(process.pid)
   }
 
-  Spared { process, marking, command_line }
+  :spared(Spared { process, marking, command_line })
 }

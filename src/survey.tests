@@ -42,7 +42,7 @@ test "unmarked descendants are listed at any depth, and strangers aren't" {
   _ = Processes.spawn(Profile { environment: :wiped })
   survey = Survey.of(run)
   expect marked(survey) == [ours]
-  expect survey?.spared is some([first, second])
+  expect survey?.left_running is some([:spared(first), :spared(second)])
     and (first.process, first.marking) == (child, :unmarked)
     and (second.process, second.marking) == (hider, :unreadable)
 }
@@ -73,8 +73,8 @@ test "kept processes come oldest first, and their children go by their own comma
   expect survey?.kept is some([first, second])
     and (first.process, second.process) == (daemon, forked)
   expect marked(survey) == [worker]
-  expect survey?.spared
-    == [Spared { process: wiped, marking: :unmarked, command_line: "cached --port 9000" }]
+  expect survey?.left_running
+    == [:spared(Spared { process: wiped, marking: :unmarked, command_line: "cached --port 9000" })]
 }
 
 test "a helper that's caught in one exec after another is still kept" {
@@ -88,5 +88,6 @@ test "an unmarked descendant that's in an exec just as its name is read is still
   run = begin_run()
   _ = Processes.spawn(Profile { environment: :wiped, parent: sweeper_pid })
   for _ in 0..each(1..6) { Processes.command_line.answer_next(:blank) }
-  expect Survey.of(run)?.spared is some([spared]) and spared.command_line == "helper SWEEP_RUN_aa=1"
+  expect Survey.of(run)?.left_running is some([:spared(spared)])
+    and spared.command_line == "helper SWEEP_RUN_aa=1"
 }

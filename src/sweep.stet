@@ -45,7 +45,7 @@ pub spec fn Outcome.is_complete(self) -> Bool {
   survey.marked.all(seen => @stragglers.any(straggler => straggler.process == seen.process))
     and (not @went_quiet
       or (survey.marked.is_empty()
-        and survey.spared.all(spared => spared.marking != :undecided)
+        and survey.left_running.all(left => not left.may_be_straggler())
         and @stragglers.all(straggler => straggler.has_ended)))
 }
 
@@ -53,7 +53,7 @@ pub spec fn Outcome.is_complete(self) -> Bool {
 pub spec fn Outcome.admits_survivor(self) -> Bool {
   survey = @last_survey else return true
   not @went_quiet
-    or survey.spared.size > 0
+    or survey.left_running.size > 0
     or any straggler in @stragglers { not straggler.has_ended }
 }
 
@@ -176,7 +176,7 @@ fn Sweep.outcome(self, take survey: Survey?) -> Outcome {
   survivors = stragglers.filter(straggler => not straggler.has_ended)
   listed = Set.of(survivors.map(survivor => survivor.process.pid))
   if edit last_survey is some(found) {
-    found.spared.retain(spared => not listed.has(spared.process.pid))
+    found.left_running.retain(left => not listed.has(left.process().pid))
   }
 
   Outcome { stragglers, went_quiet: @quiet_looks.are_enough(), last_survey }

@@ -98,7 +98,7 @@ test "a descendant is judged by its marker, however long it takes to exec or exi
   process = copy Processes.all[1]
   is_listed = outcome.stragglers.any(straggler => straggler.process.pid == pid)
     or outcome.last_survey is some(survey)
-      and survey.spared.any(spared => spared.process.pid == pid)
+      and survey.left_running.any(left => left.process().pid == pid)
   if process.is_running() { expect is_listed }
   if not process.is_marked() { expect process.signals.is_empty() }
   if blank_ms < 4500 { expect outcome.went_quiet }
@@ -236,7 +236,8 @@ test "a later sweep goes by each command line as it is then, except for a stragg
   Processes.end(daemons[2])
   outcome = sweep.stop_stragglers()
   expect fates(outcome) == [(:killed, false), (:asked, true)] and kept(outcome) == [daemons[3]]
-  expect outcome.last_survey?.spared is some([spared]) and spared.process.pid == daemons[1].pid
+  expect outcome.last_survey?.left_running is some([:spared(spared)])
+    and spared.process.pid == daemons[1].pid
 }
 
 test "a kept process isn't caught as it's born" {
@@ -250,7 +251,7 @@ test "a kept process isn't caught as it's born" {
 test "a marked process whose command line can never be read is left alone, and admitted" {
   Processes.shows_command_lines = false
   outcome = sweep_after([Profile { parent: each(1, sweeper_pid) }], keep_texts: ["cached"])
-  expect not outcome.went_quiet and outcome.last_survey?.spared is some([_])
+  expect not outcome.went_quiet and outcome.last_survey?.left_running is some([:may_be_kept(_)])
   expect Processes.signal never called
 }
 
@@ -314,6 +315,7 @@ test "when reads are late or fail, no stranger is signaled and a survivor is adm
   } else if outcome.went_quiet {
     // Its marker could never be read, so it's no target. It still can't be passed over.
     expect outcome.last_survey is some(survey)
-      and (survey.spared.any(spared => spared.process.pid == ours.pid) or survey.hidden_count > 0)
+      and (survey.left_running.any(left => left.process().pid == ours.pid)
+        or survey.hidden_count > 0)
   }
 }

@@ -24,7 +24,7 @@ pub fn has_failed(fail_on: FailOn?, outcome: Outcome, suite_process: Identity?) 
   level = fail_on else return false
   has_survivors = outcome.has_warning()
     or outcome.stragglers.any(straggler => not straggler.has_ended)
-    or (outcome.last_survey is some(survey) and not survey.spared.is_empty())
+    or (outcome.last_survey is some(survey) and not survey.left_running.is_empty())
   match level {
     :survivors => has_survivors
     :stragglers => has_survivors or outcome.stragglers.any(straggler => {

@@ -21,7 +21,7 @@ test "a survivor, a descendant that's left running and a warning each fail the r
   outcome = each(
     with_straggler(:untouched, false),
     with_straggler(:killed, false),
-    finished([], Survey { spared: [spared(12, :unmarked, "nginx")] }),
+    finished([], Survey { left_running: [spared(12, :unmarked, "nginx")] }),
     Outcome { ..finished(), last_survey: none },
     given_up([], Survey {}),
   )
