@@ -10,11 +10,15 @@ import ./group { wait_for_group }
 import ./labels { LabelName }
 import ./linux { Linux }
 import ./marker { Marker }
+import ./pacing
 import ./processes { Identity, Processes }
+import ./relay { Relay }
 import ./report { Record }
 import ./report_file
-import ./suite { Ending, Suite, watched_signals }
 import ./run { Run }
+import ./settling { wait_to_settle }
+import ./suite { Ending, Interruption, Suite, watched_signals }
+import ./survey { Survey }
 import ./sweep { Sweep }
 import ./targets
 import ./verdict { FailOn, own_failure }
@@ -65,19 +69,24 @@ fn run_and_sweep(options: Options, run_marker: Marker, signals: SignalQueue) -> 
 
   // A suite that has started is swept up after and reported on, however it ends.
   claim after Suite.start returned _ { report.lines called and Suite.finish called }
-  claim before Sweep.stop_stragglers(_) { Suite.wait returned _ and WitnessProcess.stop called }
+  claim before Sweep.stop_stragglers(_) {
+    wait_before_sweep returned _ and WitnessProcess.stop called
+  }
+
   claim before report.lines(outcome, _) { last Sweep.stop_stragglers returned outcome }
 
   // After an interruption to the group, nothing is signaled until the group has been waited for.
   claim before targets.signal_if_marked(_, _, _) {
-    last Suite.wait returned interruption
+    last wait_before_sweep returned interruption
       and (interruption is none
         or (interruption is some(cause)
           and (not cause.went_to_group or wait_for_group(deadline: cause.grace_ends) returned _)))
   }
 
   // In no other run is it waited for.
-  claim before wait_for_group(_, _) { last Suite.wait returned some(cause) and cause.went_to_group }
+  claim before wait_for_group(_, _) {
+    last wait_before_sweep returned some(cause) and cause.went_to_group
+  }
 
   // The suite can start processes for as long as it lives, so a sweep comes after its end.
   claim after Suite.finish returned _ { Sweep.stop_stragglers called }
@@ -137,12 +146,12 @@ fn run_and_sweep(options: Options, run_marker: Marker, signals: SignalQueue) -> 
   run = Run.begin(run_marker, options.labels, options.keep.map(option => option.text()))
     else return io.report(own_failure, "sweep: /proc can't be listed")
   program = options.program.text()
-  suite = Suite.start(program, options.arguments.texts(), run_marker, signals) catch e {
+  var suite = Suite.start(program, options.arguments.texts(), run_marker, signals) catch e {
     return io.report(e.exit_code, "sweep: {program}: {system.unquoted_line(e.message)}")
   }
 
   interruption = with Witness = edit witness_process {
-    suite.wait(signals, options.grace, run, options.settle)
+    wait_before_sweep(edit suite, run, options, signals)
   }
 
   witness_process.stop()
@@ -186,6 +195,40 @@ fn run_and_sweep(options: Options, run_marker: Marker, signals: SignalQueue) -> 
 
   status = verdict.status(ending, has_failed)
   if status == 0 and write_error is not none { own_failure } else { status }
+}
+
+// Waits for the suite to end, and then for its processes to settle. An interruption ends either
+// wait, and the suite then has its grace period.
+fn wait_before_sweep(
+  edit suite: Suite,
+  run: Run,
+  options: Options,
+  signals: SignalQueue,
+) -> Interruption? {
+  claim never uses Processes.signal
+
+  // Only an interruption cuts the wait short, and a signal that was ignored at the start isn't one.
+  claim if result is some(interruption) {
+    Processes.was_ignored_at_start(interruption.signal) returned false
+  } else {
+    Suite.has_ended returned true
+  }
+
+  // Whether it went to the group is as the relay decided.
+  claim if result is some(interruption) {
+    last Relay.decide returned some(decision)
+      and decision.signal == interruption.signal
+      and decision.went_to_group == interruption.went_to_group
+  }
+
+  // Otherwise it ends only when the time to settle is over, or after a survey that was clear.
+  claim before wait_to_settle(_, time, _, _) { time == options.settle }
+  claim result is not none
+    or pacing.has_passed returned true
+    or (last Survey.of returned some(found) and found.is_clear())
+
+  cause = suite.wait(signals) else wait_to_settle(run, options.settle, edit suite, signals)
+  suite.give_grace(signals, try cause, options.grace)
 }
 
 fn save_report(path: Path, record: Record) -> io.Error? {

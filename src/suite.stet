@@ -8,9 +8,6 @@ import ./marker { Marker }
 import ./pacing
 import ./processes { Identity, Pid, Processes, Status }
 import ./relay { Arrival, Decision, Relay }
-import ./settling { Settling }
-import ./run { Run }
-import ./survey { Survey }
 import ./witness { Witness, relayed_signals }
 
 // The signals for `Suite.wait` to receive.
@@ -19,7 +16,7 @@ pub const watched_signals: List<SignalKind> = relayed_signals + [:chld]
 const time_to_die = 5s
 
 // `early_signals` came before the suite was there to get them.
-pub type Suite { child: exec.Child, early_signals: List<SignalKind> }
+pub type Suite { child: exec.Child, early_signals: List<SignalKind>, relay: Relay = Relay.new() }
 pub type Ending = exited(u8) | killed(SignalNumber)
 pub type SignalNumber = Int where 1 <= it <= 64
 
@@ -67,63 +64,26 @@ fn withheld_variables() -> List<exec.EnvVar> {
   })
 }
 
-// Waits for the suite to end. If a signal interrupts the wait, the suite gets that signal and
-// `grace` to shut down by itself, and may still be running when this returns.
-//
-// If it ends uninterrupted, this goes on to wait up to `settle` for the rest of `run`'s processes.
-//
-// Call this as soon as the suite has started.
-pub fn Suite.wait(
+// Waits for the suite to end, unless an interruption comes first, which it returns. Call this as
+// soon as the suite has started.
+pub fn Suite.wait(edit self, signals: SignalQueue) -> Decision? {
+  @hold_startup_signals(signals)
+  @relay_until_interrupted(signals)
+}
+
+// Gives an interrupted suite `grace` to shut down by itself. It may still be running afterwards.
+pub fn Suite.give_grace(
   self,
   signals: SignalQueue,
+  cause: Decision,
   grace: Duration,
-  run: Run,
-  settle: Duration,
-) -> Interruption? {
-  claim never uses Processes.signal
-
-  // Only an interruption cuts the wait short, and a signal that was ignored at the start isn't one.
-  claim if result is some(interruption) {
-    Processes.was_ignored_at_start(interruption.signal) returned false
-  } else {
-    Suite.has_ended returned true
-  }
-
-  // Whether it went to the group is as the relay decided.
-  claim if result is some(interruption) {
-    last Relay.decide returned some(decision)
-      and decision.signal == interruption.signal
-      and decision.went_to_group == interruption.went_to_group
-  }
-
-  // Otherwise it ends only when the time to settle is over, or after a survey that was clear.
-  claim before Settling.new(time) { time == settle }
-  claim result is not none
-    or pacing.has_passed returned true
-    or (last Survey.of returned some(found) and found.is_clear())
-
-  var relay = Relay.new()
-  @hold_startup_signals(edit relay, signals)
-  var interrupted = @relay_until_interrupted(edit relay, signals)
-
-  // Now that the suite has ended, each of these calls just deals with the signals that have come.
-  var settling = Settling.new(settle)
-  while interrupted is none and not settling.is_over() {
-    invariant is_why_relaying_stopped(interrupted)
-    invariant settling.quiet_looks.in_a_row == 0
-      or (last Survey.of returned some(found) and found.is_clear())
-
-    settling.poll(run)
-    interrupted = @relay_until_interrupted(edit relay, signals)
-  }
-
-  decision = try interrupted
+) -> Interruption {
   grace_ends = Clock.monotonic() + grace
   while Clock.monotonic() < grace_ends and not @has_ended() {
     _ = @next_signal(signals, grace_ends - Clock.monotonic())
   }
 
-  Interruption { signal: decision.signal, went_to_group: decision.went_to_group, grace_ends }
+  Interruption { signal: cause.signal, went_to_group: cause.went_to_group, grace_ends }
 }
 
 pub fn Suite.has_ended(self) -> Bool { Exec.has_ended(@child) }
@@ -137,38 +97,38 @@ pub fn Suite.process(self) -> Identity? {
 
 // Sees that each signal reaches the suite once, up to the first interruption, and returns that.
 // Returns none if the suite ends without one.
-fn Suite.relay_until_interrupted(self, edit relay: Relay, signals: SignalQueue) -> Decision? {
+pub fn Suite.relay_until_interrupted(edit self, signals: SignalQueue) -> Decision? {
   claim is_why_relaying_stopped(result)
   claim before Suite.signal(_, sent) {
     last Relay.decide returned some(decision) and decision.passes_on and decision.signal == sent
   }
 
   loop {
-    first = @next_signal(signals, time_until_decision(relay))
+    first = @next_signal(signals, time_until_decision(@relay))
     has_ended = @has_ended()
 
     now = Clock.monotonic()
-    if first is some(signal) { @hold(edit relay, signal, now) }
+    if first is some(signal) { @hold(signal, now) }
     asked_at = Clock.monotonic()
-    needs_witness = not has_ended or holds_interruption(relay)
+    needs_witness = not has_ended or holds_interruption(@relay)
     witnessed = if needs_witness and Witness.collect() is :ok(had) { had } else { [] }
-    for signal in witnessed { relay.note_witnessed(signal, now) }
+    for signal in witnessed { @relay.note_witnessed(signal, now) }
 
     // Two copies in one pass have one time, so that a delay in it can't set them apart. Any other
     // signal has its own, or it could be taken for one that the witness had well before.
     for signal, noticed_at in pending_signals(signals) {
-      @hold(edit relay, signal, if witnessed.has(signal) { now } else { noticed_at })
+      @hold(signal, if witnessed.has(signal) { now } else { noticed_at })
     }
 
-    if has_ended and not holds_interruption(relay) { return none }
+    if has_ended and not holds_interruption(@relay) { return none }
 
-    while relay.decide(asked_at) is some(decision) {
+    while @relay.decide(asked_at) is some(decision) {
       if decision.passes_on and not has_ended { @signal(decision.signal) }
       if is_interruption(decision.signal) { return decision }
     }
 
     // The interruption may be what ended the suite, and it still matters who else got it.
-    if has_ended { _ = tasks.sleep(time_until_decision(relay)) }
+    if has_ended { _ = tasks.sleep(time_until_decision(@relay)) }
   }
 }
 
@@ -185,23 +145,23 @@ fn time_until_decision(relay: Relay) -> Duration {
   if relay.deadline() is some(deadline) { deadline - Clock.monotonic() } else { forever }
 }
 
-fn Suite.hold_startup_signals(self, edit relay: Relay, signals: SignalQueue) {
+fn Suite.hold_startup_signals(edit self, signals: SignalQueue) {
   time = Clock.monotonic()
   for signal in @early_signals {
-    relay.hold(Arrival { signal, time, group_includes_suite: false })
+    @relay.hold(Arrival { signal, time, group_includes_suite: false })
   }
 
   // These may have come just before the suite's birth, or just after. It can only have had one and
   // lived if it handles that signal already.
   for signal, _ in pending_signals(signals) {
     group_includes_suite = @status_in_our_group() is some(status) and status.handles(signal)
-    relay.hold(Arrival { signal, time, group_includes_suite })
+    @relay.hold(Arrival { signal, time, group_includes_suite })
   }
 }
 
-fn Suite.hold(self, edit relay: Relay, signal: SignalKind, time: MonotonicTime) {
+fn Suite.hold(edit self, signal: SignalKind, time: MonotonicTime) {
   if signal == :chld { return }
-  relay.hold(Arrival { signal, time, group_includes_suite: @status_in_our_group() is not none })
+  @relay.hold(Arrival { signal, time, group_includes_suite: @status_in_our_group() is not none })
 }
 
 // What the others mean is up to the suite. If one ends it, the sweep follows as usual.

@@ -3,7 +3,7 @@ import sim
 import sockets { FakeSignals, Signals }
 import system { FakeEnv }
 import tasks
-import ./fake_machine { FakeMachine, Profile, begin_run, our_marker, sweeper_group }
+import ./fake_machine { FakeMachine, Profile, our_marker, sweeper_group }
 import ./processes { Status }
 
 with Exec, Scripts = FakeExec.new(),
@@ -106,13 +106,13 @@ fn run_in_full(script: Script, sendings: [Sending], lag: Duration) -> (Interrupt
 
   Exec.register("tests", script)
   sockets.receive_signals(watched_signals, signals => {
-    our_run = begin_run()
-    suite = Suite.start("tests", [], our_marker(), signals)
+    var suite = Suite.start("tests", [], our_marker(), signals)
     profile = Profile { group: sweeper_group, handled_signals: all_signals }
     _ = Processes.spawn(profile, Exec.pid(suite.child))
     interruption = with Witness = edit fake_witness, Signals = NoticedSignals {} {
       with Witness = NoticedWitness { last_asked: Clock.monotonic() } {
-        suite.wait(signals, 3s, our_run, 0s)
+        cause = suite.wait(signals)
+        cause.map(decision => suite.give_grace(signals, decision, 3s))
       }
     }
 
