@@ -193,8 +193,7 @@ fn run_and_sweep(options: Options, run_marker: Marker, signals: SignalQueue) -> 
     Log.line("sweep: the suite itself SURVIVED")
   }
 
-  status = verdict.status(ending, has_failed)
-  if status == 0 and write_error is not none { own_failure } else { status }
+  verdict.status(ending, has_failed, has_write_error: write_error is not none)
 }
 
 // Waits for the suite to end, and then for its processes to settle. An interruption ends either

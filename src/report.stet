@@ -168,7 +168,7 @@ pub fn record(
   ending: Ending?,
   interruption: SignalKind?,
 ) -> Record {
-  claim result.failed == has_failed and result.status == verdict.status(ending, has_failed)
+  claim result.failed == has_failed and result.status == verdict.status(ending, has_failed, false)
   claim result.suite_status == ending.map(known => known.exit_code())
   claim result.gave_up == (not outcome.went_quiet or outcome.last_survey is none)
   claim result.stragglers.size == outcome.stragglers.size
@@ -186,7 +186,8 @@ pub fn record(
   survey = outcome.last_survey else Survey {}
   Record {
     suite_status: ending.map(known => known.exit_code()),
-    status: verdict.status(ending, has_failed),
+    // Nobody reads this unless it was written.
+    status: verdict.status(ending, has_failed, has_write_error: false),
     interrupted: interruption.map(signal => signal_name(signal)),
     failed: has_failed,
     gave_up: outcome.has_warning(),

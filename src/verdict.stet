@@ -33,15 +33,17 @@ pub fn has_failed(fail_on: FailOn?, outcome: Outcome, suite_process: Identity?) 
   }
 }
 
-// `ending` is none if the suite survived.
-pub fn status(ending: Ending?, has_failed: Bool) -> u8 {
+// `ending` is none if the suite survived. `has_write_error` is about the --report file.
+pub fn status(ending: Ending?, has_failed: Bool, has_write_error: Bool) -> u8 {
   claim if ending is some(known) and known.exit_code() != 0 { result == known.exit_code() }
   claim if ending is some(:exited(0)) {
-    result == if has_failed { 123 } else { 0 }
+    result == if has_failed { 123 } else if has_write_error { 125 } else { 0 }
   }
 
   claim if ending is none { result == 125 }
 
   code = (ending else return own_failure).exit_code()
-  if code == 0 and has_failed { left_processes_behind } else { code }
+  if code != 0 { return code }
+  if has_failed { return left_processes_behind }
+  if has_write_error { own_failure } else { 0 }
 }
