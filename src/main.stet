@@ -19,7 +19,7 @@ import ./run { Run }
 import ./settling { wait_to_settle }
 import ./suite { Ending, Interruption, Suite, watched_signals }
 import ./survey { Survey }
-import ./sweep { Sweep }
+import ./sweep { Outcome, Sweep }
 import ./targets
 import ./verdict { FailOn, own_failure }
 import ./witness { Witness, WitnessProcess }
@@ -56,6 +56,12 @@ Options is cli.Cli {
   arguments as "ARGUMENT"
 }
 
+// How things stood after the last sweep. `ending` is none if the suite survived, and
+// `suite_process` is its own process, if that was still running when the sweep began.
+data Aftermath { outcome: Outcome, ending: Ending?, suite_process: Identity? }
+
+// A run's course: start the suite, wait, sweep and report. The claims are about how those fit
+// together.
 fn run_and_sweep(options: Options, run_marker: Marker, signals: SignalQueue) -> u8 {
   // The suite is given the very marker that the sweep goes by.
   claim before Suite.start(_, _, given, _) { given == run_marker }
@@ -159,41 +165,8 @@ fn run_and_sweep(options: Options, run_marker: Marker, signals: SignalQueue) -> 
   // The suite's own process may be just a shell, which has left the teardown to others.
   if interruption is some(cause) and cause.went_to_group { wait_for_group(run, cause.grace_ends) }
 
-  // A suite that has outlasted its grace period is first asked to exit along with its stragglers.
-  var sweep = Sweep.new(run, options.grace)
-  var suite_process: Identity? = none
-  if not suite.has_ended() {
-    // It's no helper, though its command line may well name one.
-    suite_process = suite.process()
-    if suite_process is some(process) { sweep.never_keep(process) }
-    _ = sweep.stop_stragglers()
-  }
-
-  ending = suite.finish()
-  outcome = sweep.stop_stragglers()
-  has_failed = verdict.has_failed(options.fail_on, outcome, suite_process)
-
-  write_error = if options.report is some(file) {
-    save_report(file.path(), report.record(outcome, has_failed, ending, interruption?.signal))
-  } else {
-    none
-  }
-
-  // Nothing is printed any sooner, so that a closed or full pipe can't hold up the sweep or the
-  // file.
-  if interruption is some(cause) { say("interrupted by {report.signal_name(cause.signal)}") }
-  for line in report.lines(outcome, has_failed) { say(line) }
-  if write_error is some(e) {
-    say("the report couldn't be written: {report_file.explain(e)}")
-  }
-
-  if ending is some(known) {
-    pass_along_sigint(known)
-  } else {
-    Log.line("sweep: the suite itself SURVIVED")
-  }
-
-  verdict.status(ending, has_failed, has_write_error: write_error is not none)
+  aftermath = sweep_up(suite, run, options.grace)
+  report_on(aftermath, interruption?.signal, options)
 }
 
 // Waits for the suite to end, and then for its processes to settle. An interruption ends either
@@ -230,6 +203,45 @@ fn wait_before_sweep(
   suite.give_grace(signals, try cause, options.grace)
 }
 
+// Stops the stragglers, and the suite too if it has outlasted its grace period.
+fn sweep_up(take suite: Suite, take run: Run, grace: Duration) -> Aftermath {
+  var sweep = Sweep.new(run, grace), suite_process: Identity? = none
+
+  // Such a suite is first asked to exit along with its stragglers, in a sweep of its own.
+  if not suite.has_ended() {
+    // It's no helper, though its command line may well name one.
+    suite_process = suite.process()
+    if suite_process is some(process) { sweep.never_keep(process) }
+    _ = sweep.stop_stragglers()
+  }
+
+  ending = suite.finish()
+  Aftermath { outcome: sweep.stop_stragglers(), ending, suite_process }
+}
+
+// Saves and prints the report, and returns the exit status. If SIGINT killed the suite, this dies
+// of it instead.
+fn report_on(aftermath: Aftermath, interruption: SignalKind?, options: Options) -> u8 {
+  Aftermath { outcome, ending, suite_process } = aftermath
+  has_failed = verdict.has_failed(options.fail_on, outcome, suite_process)
+  write_error = if options.report is some(file) {
+    save_report(file.path(), report.record(outcome, has_failed, ending, interruption))
+  } else {
+    none
+  }
+
+  // Nothing is printed any sooner, so that a closed or full pipe can't hold up the sweep or the
+  // file.
+  if interruption is some(signal) { say("interrupted by {report.signal_name(signal)}") }
+  for line in report.lines(outcome, has_failed) { say(line) }
+  if write_error is some(e) {
+    say("the report couldn't be written: {report_file.explain(e)}")
+  }
+
+  if ending is some(known) { pass_along_sigint(known) } else { say("the suite itself SURVIVED") }
+  verdict.status(ending, has_failed, has_write_error: write_error is not none)
+}
+
 fn save_report(path: Path, record: Record) -> io.Error? {
   claim (result is none) == (report_file.write returned _)
 
@@ -237,6 +249,9 @@ fn save_report(path: Path, record: Record) -> io.Error? {
   none
 }
 
+// Prints all that's said about the report, as it stands, since its parts are cleaned already and
+// have to match the file's. The other reasons not to start go through `io.report`, which is a log
+// line: it quotes an odd command name, and cuts a long one.
 fn say(line: Str) { io.print_error("sweep: {line}") }
 
 // A shell only stops its script at Ctrl-C if the command dies of the signal.

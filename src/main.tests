@@ -112,7 +112,7 @@ test "a suite that can't be killed fails the run, which still ends" {
   Signals.after(1s, :term)
   for _ in [SignalKind.term, :kill] { Exec.signal.answer_next(each(:done, :failed(:denied))) }
   expect run_suite(Script { steps: [:sleep(1h)] }, [:exits]) == 125
-  expect Log.lines == ["sweep: the suite itself SURVIVED"] and printed().last() == note
+  expect printed().last_items(2) == [note, "sweep: the suite itself SURVIVED"]
   expect not Processes.all[0].is_running() and Clock.monotonic() - start < 10s
 }
 
