@@ -68,10 +68,7 @@ fn run_and_sweep(options: Options, run_marker: Marker, signals: SignalQueue) -> 
   claim before targets.signal_if_marked(_, _, sought) { sought == run_marker }
 
   // Apart from the suite's own, no process is signaled unless it was found not to be kept.
-  claim before targets.signal_if_marked(process, _, _) {
-    Run.keeping(_, process) returned :not_kept
-      or (last Suite.process returned some(own) and own == process)
-  }
+  claim before targets.signal_if_marked(process, _, _) { may_be_signaled(process) }
 
   // A suite that has started is swept up after and reported on, however it ends.
   claim after Suite.start returned _ { report.lines called and Suite.finish called }
@@ -169,6 +166,11 @@ fn run_and_sweep(options: Options, run_marker: Marker, signals: SignalQueue) -> 
   report_on(aftermath, interruption?.signal, options)
 }
 
+spec fn may_be_signaled(process: Identity) -> Bool {
+  Run.keeping(_, process) returned :not_kept
+    or (last Suite.process returned some(own) and own == process)
+}
+
 // Waits for the suite to end, and then for its processes to settle. An interruption ends either
 // wait, and the suite then has its grace period.
 fn wait_before_sweep(
@@ -205,6 +207,8 @@ fn wait_before_sweep(
 
 // Stops the stragglers, and the suite too if it has outlasted its grace period.
 fn sweep_up(take suite: Suite, take run: Run, grace: Duration) -> Aftermath {
+  claim before targets.signal_if_marked(process, _, _) { may_be_signaled(process) }
+
   var sweep = Sweep.new(run, grace), suite_process: Identity? = none
 
   // Such a suite is first asked to exit along with its stragglers, in a sweep of its own.
