@@ -253,9 +253,9 @@ fn save_report(path: Path, record: Record) -> io.Error? {
   none
 }
 
-// Prints all that's said about the report, as it stands, since its parts are cleaned already and
-// have to match the file's. The other reasons not to start go through `io.report`, which is a log
-// line: it quotes an odd command name, and cuts a long one.
+// Everything about the report is printed by this, which doesn't quote or cut a line, so that it
+// matches the file. A run that can't begin says why by `io.report`, which does both, since the
+// command's name can be anything.
 fn say(line: Str) { io.print_error("sweep: {line}") }
 
 // A shell only stops its script at Ctrl-C if the command dies of the signal.

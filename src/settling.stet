@@ -16,6 +16,10 @@ pub fn wait_to_settle(
   edit suite: Suite,
   signals: SignalQueue,
 ) -> Decision? {
+  claim result is not none
+    or has_passed returned true
+    or (last Survey.of returned some(found) and found.is_clear())
+
   deadline = Clock.monotonic() + time
   var quiet_looks = QuietLooks.new(), awaited = List<Identity>()
   while not quiet_looks.are_enough() and not has_passed(deadline) {
