@@ -107,7 +107,8 @@ suite starts, and the new one appears whole or not at all. A run that would have
 - Without `--settle`, the sweep can cut off a passing suite's log compressor, as in
   `exec > >(gzip > out.gz)`.
 - A kept daemon that logs through a pipe dies if the reader is swept. Sweeping its child can upset
-  it too, and if it keeps replacing the child, the sweep gives up. Give each a `--keep` of its own.
+  it too, and if it keeps replacing the child, the sweep gives up. Give the reader or the child a
+  `--keep` of its own.
 - A wrapper that's slow to start a daemon can be swept before `--keep` matches it. Give it time with
   `--settle`.
 - In `sweep timeout 600 sh -c ...`, the sweeper can't know of the signal that `timeout` sends, and
